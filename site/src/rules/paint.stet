@@ -1,0 +1,60 @@
+// Paint, which is counted in whole specks of each color.
+
+pub table Pigment | label: Str {
+  red             | "Red"
+  yellow          | "Yellow"
+  green           | "Green"
+  blue            | "Blue"
+  white           | "White"
+  black           | "Black"
+}
+
+pub const pigment_count = 6
+
+// How hard wet paint has to be pushed before it moves at all. It rises as the paint dries.
+pub type Stiffness = Int where 20 <= it <= 2000
+
+pub table Body | label: Str | stiffness: Stiffness {
+  thin         | "Thin"     | 40
+  thick        | "Thick"    | 170
+}
+
+// A fraction of some paint, out of `whole`.
+pub type Share = Int where 0 <= it <= whole
+pub const whole = 65_536
+
+// How many specks there are of each pigment, in the order of that table.
+pub data Mix { specks: [Size; pigment_count] = [0; pigment_count] }
+
+pub fn Mix.only(pigment: Pigment, specks: Size) -> Mix {
+  var mix = Mix {}
+  mix.specks[Int(pigment)] = specks
+  mix
+}
+
+pub fn Mix.of(self, pigment: Pigment) -> Size { @specks[Int(pigment)] }
+
+pub fn Mix.total(self) -> Int {
+  @specks[0] + @specks[1] + @specks[2] + @specks[3] + @specks[4] + @specks[5]
+}
+
+pub fn Mix.add(edit self, more: Mix) {
+  claim every k in 0..pigment_count { @specks[k] == (old @specks)[k] + more.specks[k] }
+
+  for k in 0..pigment_count { @specks[k] += more.specks[k] }
+}
+
+pub fn Mix.remove(edit self, part: Mix) {
+  claim every k in 0..pigment_count { @specks[k] == (old @specks)[k] - part.specks[k] }
+
+  for k in 0..pigment_count { @specks[k] -= part.specks[k] }
+}
+
+// The same share of each color, rounded down.
+pub fn Mix.part(self, share: Share) -> Mix {
+  claim every k in 0..pigment_count { result.specks[k] == @specks[k] * share / whole }
+
+  var part = Mix {}
+  for k in 0..pigment_count { part.specks[k] = @specks[k] * share / whole }
+  part
+}
