@@ -12,11 +12,12 @@ pub table Pigment | label: Str {
 pub const pigment_count = 6
 
 // How hard wet paint has to be pushed before it moves at all. It rises as the paint dries.
-pub type Stiffness = Int where 20 <= it <= 2000
+pub type Stiffness = Int where 1 <= it <= most_stiffness
+pub const most_stiffness = 30_000
 
 pub table Body | label: Str | stiffness: Stiffness {
-  thin         | "Thin"     | 40
-  thick        | "Thick"    | 170
+  thin         | "Thin"     | 640
+  thick        | "Thick"    | 2600
 }
 
 // A fraction of some paint, out of `whole`.
@@ -36,6 +37,11 @@ pub fn Mix.of(self, pigment: Pigment) -> Size { @specks[Int(pigment)] }
 
 pub fn Mix.total(self) -> Int {
   @specks[0] + @specks[1] + @specks[2] + @specks[3] + @specks[4] + @specks[5]
+}
+
+// Whether this has at least as much of every color.
+pub spec fn Mix.has_all(self, other: Mix) -> Bool {
+  every k in 0..pigment_count { @specks[k] >= other.specks[k] }
 }
 
 pub fn Mix.add(edit self, more: Mix) {

@@ -1,0 +1,47 @@
+// The forces on the wet paint in one cell, and how fast they move it. A push, a grip and a
+// stiffness are all in the same units.
+import ./grid { Direction }
+import ./paint { Stiffness, whole }
+
+// The number of wet specks in a cell. A fresh drop is a few thousand deep.
+pub type Depth = Int where 0 <= it < 1 << 24
+
+// The turntable's pull on the paint in one cell. At full speed it's about 2,000 at the rim.
+pub data Pull { x: i16 = 0, y: i16 = 0 }
+
+// How much of the pull is toward this neighbor. It's negative if the pull is away from it.
+pub fn Pull.along(self, toward: Direction) -> Int { Int(@x) * toward.dx + Int(@y) * toward.dy }
+
+// The wet paint in one cell, as far as forces are concerned.
+pub data Film { depth: Depth, stiffness: Stiffness }
+
+// How hard the paint presses toward a neighbor that's `next_depth` deep. The turntable pulls on
+// all of its depth, and it also slumps toward a shallower cell. Stiff paint holds together more,
+// which makes its rays wider.
+pub fn Film.push(self, pull: Pull, toward: Direction, next_depth: Depth) -> Int {
+  // Nothing pushes paint both against the pull and uphill.
+  claim if pull.along(toward) <= 0 and next_depth >= @depth { result <= 0 }
+
+  slump = (@depth - next_depth) * (400 + min(@stiffness, 3000)) / 16_384
+  @depth * (pull.along(toward) + slump) * toward.nearness / 65_536
+}
+
+// How freely the paint runs once it's moving. Deep, thin paint runs fastest.
+pub fn Film.runniness(self) -> Int {
+  whole * 64 * min(@depth, 2000) / (@stiffness * max(@depth, 1))
+}
+
+// How rough the paper is in one cell. The average is 256.
+pub type Grain = Int where 128 <= it <= 384
+
+pub type NeighborCount = Int where 0 <= it <= 8
+
+// How firmly the paint's edge holds on where it meets a dry cell. Surface tension fills a notch
+// and holds back a spike, so the grip is weaker if that cell has more wet neighbors. This is what
+// breaks the edge of a puddle into rays with round heads.
+pub fn grip(grain: Grain, wet_neighbors: NeighborCount) -> Int {
+  // Dry ground is always harder to cross than wet.
+  claim result > 0
+
+  grain * max(140 - 20 * wet_neighbors, 5)
+}
