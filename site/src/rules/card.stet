@@ -106,3 +106,101 @@ pub fn Card.dry(edit self, place: Place, specks: u8) -> Mix {
   @stiffnesses[place] = min(@stiffnesses[place] + Int(specks) * 2, paint.most_stiffness)
   set
 }
+
+// The grip that paint has to break to get onto this cell. Wet ground has none, and nor does the
+// air beyond the rim.
+pub fn Card.grip_at(self, place: Place) -> Int {
+  claim (result > 0) == (@depths[place] == 0 and grid.is_on_card(place))
+  claim result >= 0
+
+  if @depths[place] > 0 or not grid.is_on_card(place) { return 0 }
+  flow.grip(@grains[place], Direction.all.count(toward => @depths[neighbor(place, toward)] > 0))
+}
+
+// The rule for moving: the push has to exceed the paint's own stiffness, plus the edge's grip if
+// the next cell is dry.
+pub spec fn Card.gives_way(self, from: Place, toward: Direction, pull: Pull) -> Bool {
+  to = neighbor(from, toward)
+  @film(from).push(pull, toward, @depths[to]) > @stiffnesses[from] + @grip_at(to)
+}
+
+// Lets the wet paint in one cell run to its neighbors for one step. Returns what flew off the rim,
+// which is counted on the guard.
+pub fn Card.run(edit self, from: Place, pull: Pull) -> Mix {
+  // Paint only gets to a neighbor, and only by the rule.
+  claim every to in 0..cell_count {
+    if to != from and @wet[to] != (old @wet)[to] {
+      any toward: Direction {
+        to == neighbor(from, toward) and (old self).gives_way(from, toward, pull)
+      }
+    }
+  }
+
+  claim if every toward: Direction { not (old self).gives_way(from, toward, pull) } {
+    identical(self, old self)
+  }
+
+  claim @tally.poured == old @tally.poured and @dried == old @dried
+  claim every k in 0..pigment_count {
+    @tally.on_guard.specks[k] == (old @tally).on_guard.specks[k] + result.specks[k]
+  }
+
+  // All eight shares are settled before any paint moves, so that no direction is favored.
+  shares = @outflows(from, pull)
+  mix = copy @wet[from]
+  var flung = Mix {}
+  for toward in Direction.all {
+    share = shares[Int(toward)]
+    if share == 0 { continue }
+    (to, part) = (neighbor(from, toward), mix.part(share))
+    if grid.is_on_card(to) {
+      @pass(from, to, part)
+    } else {
+      @fling(from, part)
+      flung.add(part)
+    }
+  }
+
+  flung
+}
+
+// No more than this leaves a cell in one step, or the paint would slosh back and forth.
+const most_outflow = whole * 3 / 5
+
+// The share of a cell's paint that runs in each direction.
+fn Card.outflows(self, from: Place, pull: Pull) -> [Int; 8] {
+  claim every toward: Direction { result[Int(toward)] == 0 or @gives_way(from, toward, pull) }
+
+  film = @film(from)
+  runniness = film.runniness()
+  var shares = [0; 8], total = 0
+  for toward in Direction.all {
+    to = neighbor(from, toward)
+    excess = film.push(pull, toward, @depths[to]) - film.stiffness
+    if excess > 0 and excess > @grip_at(to) {
+      shares[Int(toward)] = min(excess, 1 << 24) * runniness * toward.nearness / (1024 * 1024)
+      total += shares[Int(toward)]
+    }
+  }
+
+  if total > most_outflow {
+    for k in 0..8 { shares[k] = shares[k] * most_outflow / total }
+  }
+
+  shares
+}
+
+fn Card.pass(edit self, from: Place, to: Place, part: Mix) {
+  @stiffnesses[to] = blend(@film(to), part.total(), @stiffnesses[from])
+  @wet[from].remove(part)
+  @depths[from] -= part.total()
+  @wet[to].add(part)
+  @depths[to] += part.total()
+}
+
+fn Card.fling(edit self, from: Place, part: Mix) {
+  @wet[from].remove(part)
+  @depths[from] -= part.total()
+  @tally.wet.remove(part)
+  @tally.on_guard.add(part)
+}

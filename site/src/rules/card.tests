@@ -32,3 +32,61 @@ test "paint stiffens as it dries, and every trace dries in the end" {
   expect card.dried[at(0, 0)] == mix
   expect card.tally == Tally { poured: mix, dried: mix }
 }
+
+const eastward = Pull { x: 1024 }
+
+fn card_with(place: Place, depth: Size, stiffness: Stiffness) -> Card {
+  var card = even_card()
+  card.pour(place, Mix.only(:red, depth), stiffness)
+  card
+}
+
+// By hand: 1,000 specks of stiffness 624 push east with 1000 * (1024 + 62) / 64 = 16,968. A dry
+// cell with one wet neighbor grips with 256 * 120 = 30,720.
+test "a push that can't break the edge's grip still follows a wet track" {
+  var card = card_with(at(0, 0), 1000, 624)
+  _ = card.run(at(0, 0), eastward)
+  expect card.depths[at(0, 0)] == 1000
+
+  card.pour(at(1, 0), Mix.only(:blue, 1), 624)
+  _ = card.run(at(0, 0), eastward)
+  expect card.wet[at(1, 0)].of(:red) == 1000 - card.depths[at(0, 0)] > 500
+}
+
+// By hand: 1,767 specks push with 1767 * (1024 + 110) / 64 = 31,309 and 1,769 with 31,344, which
+// only equals the stiffness plus the grip. 1,770 push with 31,362.
+test "paint advances onto a dry cell as soon as its push exceeds the grip" {
+  (depth, advances) = each((1767, false), (1769, false), (1770, true))
+  var card = card_with(at(0, 0), Size(depth), 624)
+  _ = card.run(at(0, 0), eastward)
+  expect (card.depths[at(1, 0)] > 0) == advances
+}
+
+test "a shallow film of thick paint stays put, even on wet ground, where thin paint runs" {
+  body = each(paint.Body.all)
+  var card = card_with(at(0, 0), 120, body.stiffness)
+  card.pour(at(1, 0), Mix.only(:red, 120), body.stiffness)
+  _ = card.run(at(0, 0), eastward)
+  expect (card.depths[at(1, 0)] > 120) == (body == :thin)
+}
+
+test "dried paint grips like bare paper" {
+  var card = card_with(at(0, 0), 1000, 624)
+  card.pour(at(1, 0), Mix.only(:blue, 5), 624)
+  _ = card.dry(at(1, 0), 5)
+  _ = card.run(at(0, 0), eastward)
+  expect card.depths[at(1, 0)] == 0 and card.dried[at(1, 0)] == Mix.only(:blue, 5)
+}
+
+test "paint that runs over the rim is counted on the guard" {
+  var card = card_with(at(251, 0), 1000, 624)
+  flung = card.run(at(251, 0), eastward)
+  expect flung == card.tally.on_guard
+  expect flung.of(:red) == 1000 - card.depths[at(251, 0)] > 500
+}
+
+test "the deepest heap and the hardest pull overflow nothing" {
+  var card = card_with(at(0, 0), (1 << 24) - 1, each(1, paint.most_stiffness))
+  _ = card.run(at(0, 0), Pull { x: 32_767, y: -32_768 })
+  expect card.depths[at(0, 0)] >= (1 << 24) * 2 / 5
+}
