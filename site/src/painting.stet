@@ -1,12 +1,14 @@
 // A painting in progress. This puts drops on a card, and has every wet cell run and dry in turn.
+// It's the heavy part, so the page runs it as Wasm.
 import shading { Vec2, noise, random, vec2 }
 import ./rules/card { Card, Tally }
 import ./rules/flow { Grain }
 import ./rules/grid { Place, cell_count, side }
 import ./rules/paint { Body, Mix, Pigment }
 import ./rules/spin { Spin }
+import ./surface { Surface }
 
-pub unique type Painting { card: Card, steps: Size = 0 }
+pub unique type Painting { card: Card, surface: Surface, steps: Size = 0 }
 
 // A round heap of paint that's `depth` specks deep in the middle. Its place and its radius are in
 // card radii.
@@ -14,7 +16,10 @@ pub data Dab { at: Vec2, radius: F32, depth: F32, pigment: Pigment, body: Body }
 
 // Each seed gives a sheet of paper with a different grain, and so different rays.
 export fn Painting.new(seed: u16) -> Painting {
-  Painting { card: Card(List.filled_by(cell_count, place => grain_at(place, seed))) }
+  Painting {
+    card: Card(List.filled_by(cell_count, place => grain_at(place, seed))),
+    surface: Surface(),
+  }
 }
 
 fn grain_at(place: Place, seed: u16) -> Grain {
@@ -24,6 +29,8 @@ fn grain_at(place: Place, seed: u16) -> Grain {
 }
 
 export fn Painting.tally(self) -> Tally { @card.tally }
+
+export fn Painting.picture(self) -> List<u32> { @surface.words }
 
 export fn Painting.dab(edit self, dab: Dab) {
   (center, radius) = (dab.at * F32(grid.card_radius), dab.radius * F32(grid.card_radius))
@@ -57,9 +64,12 @@ export fn Painting.step(edit self, spin: Spin) {
 
 fn Painting.step_cell(edit self, place: Place, spin: Spin) {
   _ = @card.run(place, spin.pull_at(place, @card.stiffnesses[place]))
-  if (place + @steps) % steps_between_drying != 0 { return }
+  if (place + @steps) % steps_between_drying == 0 { @dry_cell(place, spin) }
+  @surface.refresh(place, @card)
+}
 
+fn Painting.dry_cell(edit self, place: Place, spin: Spin) {
   // Rounding at random keeps whole specks from showing as rings.
   specks = specks_dried * spin.breeze_at(place) + random(place + @steps * cell_count)
-  _ = @card.dry(place, u8(specks.to_int_clamped(1, 255)))
+  @surface.add_dried(place, @card.dry(place, u8(specks.to_int_clamped(1, 255))))
 }

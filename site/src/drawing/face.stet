@@ -1,0 +1,101 @@
+// The painted face of a card, on the GPU.
+import gpu
+import graphics { Texture }
+import shading { Rgb, Rgba, Vec2, exp, floor, mix, noise, rgba, smoothstep, sqrt, srgb, vec2 }
+import ../rules/grid { card_radius, side }
+import ../surface
+import ./light
+
+// `colors` has the square root of each cell's color, and how much of the paper is hidden. `relief`
+// has the way that the paint leans, and how wet it is.
+pub type Face { colors: Texture, relief: Texture }
+
+pub fn Face.new() -> Face {
+  Face {
+    colors: graphics.create_writable_texture(side, side),
+    relief: graphics.create_writable_texture(side, side),
+  }
+}
+
+// Takes in a picture that's laid out as surface.stet says.
+pub fn Face.load(self, picture: List<u32>) {
+  words = gpu.Buffer.of(picture)
+  paper = surface.density_of(srgb(0xf6f1e6))
+  graphics.redraw_textures([@colors, @relief], none, (edit pass) => {
+    pass.fill_with_output(:replace, pixel => graphics.Output {
+      color: flat_color_at(words.items(), pixel.column(), pixel.row(), paper),
+      second: relief_at(words.items(), pixel.column(), pixel.row()),
+    })
+  })
+}
+
+fn flat_color_at(words: [u32], x: Size, y: Size, paper: Rgb) -> Rgba {
+  coat = Rgba.from_bytes(word_at(words, x, y, 0))
+  density = coat.rgb() + paper * (1 - coat.a)
+  density.map(amount => exp(-amount * surface.darkest / 2)).with_alpha(coat.a)
+}
+
+fn word_at(words: [u32], x: Int, y: Int, which: Int) -> u32 {
+  words.get((y.clamp(0, side - 1) * side + x.clamp(0, side - 1)) * 2 + which) else 0
+}
+
+// The lean is averaged over the cells around, and paint shrinks as it dries.
+fn relief_at(words: [u32], x: Size, y: Size) -> Rgba {
+  var lean = Vec2.zero(), wetness: F32 = 0
+  for dy in -2..=2 {
+    for dx in -2..=2 {
+      depths = word_at(words, x + dx, y + dy, 1)
+      (wet, dried) = (F32(depths & 0xffff), F32(depths >> 16))
+      offset = vec2(F32(dx), F32(dy))
+      weight = exp(-offset.length_squared() * 0.5) / 6.17
+      lean -= offset * (weight * sqrt(wet + dried * 0.4))
+      wetness += weight * smoothstep(0, 40, wet)
+    }
+  }
+
+  rgba(lean.x * 0.11, lean.y * 0.11, wetness, 0)
+}
+
+// The color at a place on the card. `turn` is the direction of the card's x axis on the screen.
+pub fn Face.color_at(self, at: Vec2, turn: Vec2) -> Rgb {
+  cell = at * F32(card_radius) + F32(side / 2)
+  relief = @relief.sample((cell + 0.5) / F32(side))
+  paint = @crisp_color(cell)
+  tooth = (noise(cell * 1.1) + noise(cell * 0.37) - 1) * mix(0.07, 0.04, paint.a) * (1 - relief.b)
+  color = paint.rgb() * paint.rgb() * (1 + tooth)
+  light.shade_paint(color, relief.rg().rotate(turn), relief.b)
+}
+
+// A cell is larger than a pixel, so plain blending would blur each edge. This blurs first, and then
+// favors the cells that are most like the blur, which leaves edges that are both smooth and sharp.
+fn Face.crisp_color(self, cell: Vec2) -> Rgba {
+  nearest = (cell + 0.5).map(floor)
+  (x, y) = (nearest.x.to_int_clamped(0, side), nearest.y.to_int_clamped(0, side))
+  var colors = [shading.transparent; 9], weights: [F32; 9] = [0; 9]
+  for k in 0..9 {
+    offset = cell - nearest - vec2(F32(k % 3 - 1), F32(k / 3 - 1))
+    colors[k] = @colors.load(x + k % 3 - 1, y + k / 3 - 1)
+
+    // Paint counts for more than paper, so that a ray that's one cell wide doesn't break up.
+    weights[k] = spline(offset.x) * spline(offset.y) * (1 + colors[k].a * 0.5)
+  }
+
+  blur = average(colors, weights)
+  for k in 0..9 { weights[k] *= exp(-(colors[k] - blur).xyz().length() * 7) }
+  average(colors, weights)
+}
+
+// The weight of a cell at this distance, by a quadratic B-spline.
+fn spline(distance: F32) -> F32 {
+  if distance.abs() < 0.5 { 0.75 - distance * distance } else { (1.5 - distance.abs()).powi(2) / 2 }
+}
+
+fn average(colors: [Rgba; 9], weights: [F32; 9]) -> Rgba {
+  var sum = shading.transparent, total: F32 = 0
+  for k in 0..9 {
+    sum += colors[k] * weights[k]
+    total += weights[k]
+  }
+
+  sum / total
+}

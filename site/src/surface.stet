@@ -1,0 +1,68 @@
+// What the paint on the card looks like from above. The card only counts specks, and this
+// remembers which color dried over which.
+import shading { Rgb, Rgba, ln, srgb }
+import ./rules/card { Card }
+import ./rules/grid { Place, cell_count }
+import ./rules/paint { Mix, Pigment, pigment_count }
+
+pub table hex_of(pigment: Pigment) -> u32 {
+  :red    => 0xee1f55
+  :yellow => 0xffc814
+  :green  => 0x12bf94
+  :blue   => 0x1466dc
+  :white  => 0xfffdf6
+  :black  => 0x191726
+}
+
+// Colors are mixed as densities, which say how much light they absorb, from 0 to 1. That's why
+// blue and yellow make green and not gray.
+pub const darkest: F32 = 5.5
+
+pub fn density_of(color: Rgb) -> Rgb { color.map(light => -ln(light) / darkest) }
+
+const densities: List<Rgb> = Pigment.all.map(pigment => density_of(srgb(hex_of(pigment))))
+
+// The density of a mix. Each pigment counts by the cube of its amount, so colors stay clean, and
+// blend only in a narrow band where they meet.
+pub fn blend(mix: Mix) -> Rgb {
+  var sum = shading.black, weights: F32 = 1e-6
+  for k in 0..pigment_count {
+    weight = F32(mix.specks[k]).powi(3)
+    sum += densities[k] * weight
+    weights += weight
+  }
+
+  sum / weights
+}
+
+// A layer this many specks deep hides about two thirds of what's under it.
+const hiding_depth: F32 = 36
+
+// Lays paint over a coat. A coat's alpha says how much of the paper it hides, and its density is
+// already scaled by that.
+fn cover(coat: Rgba, mix: Mix) -> Rgba {
+  depth = F32(mix.total()) / hiding_depth
+  coat.mix(blend(mix).opaque(), 1 - 1 / (1 + depth + depth * depth / 2))
+}
+
+// `words` is the picture for the GPU, with two for each cell. The first has the bytes of the coat,
+// with the wet paint over it. The second has the wet depth in its low half, and the dried depth in
+// its high one.
+pub type Surface { dried_coats: List<Rgba>, pub readonly words: List<u32> }
+
+pub fn Surface.new() -> Surface {
+  Surface {
+    dried_coats: List.filled(cell_count, shading.transparent),
+    words: List.filled(2 * cell_count, u32(0)),
+  }
+}
+
+pub fn Surface.add_dried(edit self, place: Place, dried: Mix) {
+  @dried_coats[place] = cover(@dried_coats[place], dried)
+}
+
+pub fn Surface.refresh(edit self, place: Place, card: Card) {
+  (wet, dried) = (min(card.depths[place], 0xffff), min(card.dried[place].total(), 0xffff))
+  @words[2 * place] = cover(@dried_coats[place], card.wet[place]).to_bytes()
+  @words[2 * place + 1] = u32(wet | (dried << 16))
+}
