@@ -63,9 +63,16 @@ export fn Painting.step(edit self, spin: Spin) {
 }
 
 fn Painting.step_cell(edit self, place: Place, spin: Spin) {
-  _ = @card.run(place, spin.pull_at(place, @card.stiffnesses[place]))
-  if (place + @steps) % steps_between_drying == 0 { @dry_cell(place, spin) }
-  @surface.refresh(place, @card)
+  // Neighbors take their turns at different steps, which spreads the work evenly.
+  turn = @steps + place + place / side * 3
+  film = @card.film(place)
+  pull = spin.pull_at(place, film.stiffness)
+  stride = film.stride(pull)
+  if (turn & (stride - 1)) != 0 { return }
+
+  _ = @card.run(place, pull, stride)
+  if turn % steps_between_drying == 0 { @dry_cell(place, spin) }
+  @surface.show_wet(place, @card.wet[place])
 }
 
 fn Painting.dry_cell(edit self, place: Place, spin: Spin) {

@@ -1,7 +1,6 @@
 // What the paint on the card looks like from above. The card only counts specks, and this
 // remembers which color dried over which.
 import shading { Rgb, Rgba, ln, srgb }
-import ./rules/card { Card }
 import ./rules/grid { Place, cell_count }
 import ./rules/paint { Mix, Pigment, pigment_count }
 
@@ -59,10 +58,12 @@ pub fn Surface.new() -> Surface {
 
 pub fn Surface.add_dried(edit self, place: Place, dried: Mix) {
   @dried_coats[place] = cover(@dried_coats[place], dried)
+  edit depths = @words[2 * place + 1]
+  depths = (u32(min((depths >> 16) + dried.total(), 0xffff)) << 16) | (depths & 0xffff)
 }
 
-pub fn Surface.refresh(edit self, place: Place, card: Card) {
-  (wet, dried) = (min(card.depths[place], 0xffff), min(card.dried[place].total(), 0xffff))
-  @words[2 * place] = cover(@dried_coats[place], card.wet[place]).to_bytes()
-  @words[2 * place + 1] = u32(wet | (dried << 16))
+pub fn Surface.show_wet(edit self, place: Place, wet: Mix) {
+  @words[2 * place] = cover(@dried_coats[place], wet).to_bytes()
+  edit depths = @words[2 * place + 1]
+  depths = (depths & 0xffff_0000) | u32(min(wet.total(), 0xffff))
 }

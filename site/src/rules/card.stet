@@ -1,6 +1,6 @@
 // The card, and all the paint that has been poured over it. Other modules can only change a Card
 // through these methods, so its rules hold whatever they do.
-import ./flow { Depth, Film, Grain, NeighborCount, Pull }
+import ./flow { Depth, Film, Grain, NeighborCount, Pull, Steps }
 import ./grid { Direction, Place, cell_count, neighbor }
 import ./paint { Mix, Share, Stiffness, pigment_count, whole }
 
@@ -124,9 +124,9 @@ pub spec fn Card.gives_way(self, from: Place, toward: Direction, pull: Pull) -> 
   @film(from).push(pull, toward, @depths[to]) > @stiffnesses[from] + @grip_at(to)
 }
 
-// Lets the wet paint in one cell run to its neighbors for one step. Returns what flew off the rim,
-// which is counted on the guard.
-pub fn Card.run(edit self, from: Place, pull: Pull) -> Mix {
+// Lets the wet paint in one cell run to its neighbors for this many steps. Returns what flew off
+// the rim, which is counted on the guard.
+pub fn Card.run(edit self, from: Place, pull: Pull, steps: Steps = 1) -> Mix {
   // Paint only gets to a neighbor, and only by the rule.
   claim every to in 0..cell_count {
     if to != from and @wet[to] != (old @wet)[to] {
@@ -146,7 +146,7 @@ pub fn Card.run(edit self, from: Place, pull: Pull) -> Mix {
   }
 
   // All eight shares are settled before any paint moves, so that no direction is favored.
-  shares = @outflows(from, pull)
+  shares = @outflows(from, pull, steps)
   mix = copy @wet[from]
   var flung = Mix {}
   for toward in Direction.all {
@@ -164,15 +164,15 @@ pub fn Card.run(edit self, from: Place, pull: Pull) -> Mix {
   flung
 }
 
-// No more than this leaves a cell in one step, or the paint would slosh back and forth.
+// No more than this leaves a cell at once, or the paint would slosh back and forth.
 const most_outflow = whole * 3 / 5
 
 // The share of a cell's paint that runs in each direction.
-fn Card.outflows(self, from: Place, pull: Pull) -> [Int; 8] {
+fn Card.outflows(self, from: Place, pull: Pull, steps: Steps) -> [Int; 8] {
   claim every toward: Direction { result[Int(toward)] == 0 or @gives_way(from, toward, pull) }
 
   film = @film(from)
-  runniness = film.runniness()
+  runniness = film.runniness() * steps
   var shares = [0; 8], total = 0
   for toward in Direction.all {
     to = neighbor(from, toward)

@@ -28,7 +28,19 @@ pub fn Film.push(self, pull: Pull, toward: Direction, next_depth: Depth) -> Int 
 
 // How freely the paint runs once it's moving. Deep, thin paint runs fastest.
 pub fn Film.runniness(self) -> Int {
-  whole * 64 * min(@depth, 2000) / (@stiffness * max(@depth, 1))
+  whole * 28 * min(@depth, 2000) / (@stiffness * max(@depth, 1))
+}
+
+pub type Steps = Int where 1 <= it <= 8
+
+// How many steps this film can take at once. Most wet paint is a shallow track that only
+// creeps, and it saves most of the work to move that farther and less often.
+pub fn Film.stride(self, pull: Pull) -> Steps {
+  (x, y) = (Int(pull.x).abs(), Int(pull.y).abs())
+  about_the_push = @depth * (max(x, y) + min(x, y) / 2 + @depth / 32) / 64
+  if about_the_push < @stiffness * 2 { return 8 }
+  if about_the_push < @stiffness * 4 { return 4 }
+  if about_the_push < @stiffness * 8 { 2 } else { 1 }
 }
 
 // How rough the paper is in one cell. The average is 256.
