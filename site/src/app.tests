@@ -6,7 +6,7 @@ with test_tabs
 fn open_booth() -> BrowserTab {
   tab = open_blank_tab()
   tab.add_gpu()
-  tab.resize(400, 300)
+  tab.resize(360, 900)
   tab.set_frame_rate(30)
   tab.visit("/")
   wait(100ms)
@@ -35,15 +35,54 @@ fn is_paper(seen: TestColor) -> Bool { seen.r > 225 and seen.g > 220 and seen.b 
 fn is_red(seen: TestColor) -> Bool { seen.r > 150 and seen.g < 80 and seen.b < 120 }
 fn is_tin(seen: TestColor) -> Bool { 60 < seen.r < seen.b < seen.r + 30 < 220 }
 
-test "a clean card lies in a tin bowl with a red lip, and a press drips paint on it" {
+fn is_blue(seen: TestColor) -> Bool { seen.b > 150 and seen.r < 70 and seen.g < 140 }
+
+// Lets time pass without drawing, which is much quicker, and then draws again.
+fn skip(tab: BrowserTab, time: Duration) {
+  tab.set_gpu_drawing(false)
+  wait(time)
+  tab.set_gpu_drawing(true)
+  wait(70ms)
+}
+
+// Squeezes the bottle for a while, and then takes it away.
+fn pour(tab: BrowserTab, x: F64, y: F64, time: Duration = 0s) {
+  tab.set_gpu_drawing(false)
+  point_at(tab, x, y)
+  tab.pointer_down()
+  wait(time)
+  tab.pointer_up()
+  tab.hover(css("h1"))
+  skip(tab, 200ms)
+}
+
+test "a clean card lies in a tin bowl with a red lip" {
   tab = open_booth()
   expect is_paper(color(tab, 0, 0)) and is_paper(color(tab, 0.95, 0))
   expect is_tin(color(tab, 0, -1.25)) and is_red(color(tab, 1.4, 0))
+}
 
+test "the bottle follows the pointer, and a tap drips the chosen color" {
+  tab = open_booth()
+  tab.click("Blue")
   point_at(tab, 0, 0)
-  tab.pointer_down()
-  wait(100ms)
-  expect is_red(color(tab, 0, 0)) and is_paper(color(tab, 0.2, 0))
+  wait(70ms)
+  expect is_blue(color(tab, 0.24, -0.35))
+
+  pour(tab, 0, 0)
+  expect is_blue(color(tab, 0, 0)) and is_paper(color(tab, 0.24, -0.35))
+}
+
+test "a stream that's held still draws a ring on the turning card" {
+  tab = open_booth()
+  tab.click("Thick")
+  tab.click("Stream")
+  pour(tab, 0.2, 0, 1500ms)
+  for (x, y) in [(0.205, 0.0), (-0.205, 0.0), (0.0, 0.205), (0.0, -0.205)] {
+    expect is_red(color(tab, x, y))
+  }
+
+  expect is_paper(color(tab, 0, 0))
 }
 
 test "a browser with no GPU is told what it needs" {

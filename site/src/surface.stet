@@ -4,6 +4,8 @@ import shading { Rgb, Rgba, ln, srgb }
 import ./rules/grid { Place, cell_count }
 import ./rules/paint { Mix, Pigment, pigment_count }
 
+pub fn color_of(pigment: Pigment) -> Rgb { srgb(hex_of(pigment)) }
+
 pub table hex_of(pigment: Pigment) -> u32 {
   :red    => 0xee1f55
   :yellow => 0xffc814
@@ -19,7 +21,7 @@ pub const darkest: F32 = 5.5
 
 pub fn density_of(color: Rgb) -> Rgb { color.map(light => -ln(light) / darkest) }
 
-const densities: List<Rgb> = Pigment.all.map(pigment => density_of(srgb(hex_of(pigment))))
+const densities: List<Rgb> = Pigment.all.map(pigment => density_of(color_of(pigment)))
 
 // The density of a mix. Each pigment counts by the cube of its amount, so colors stay clean, and
 // blend only in a narrow band where they meet.

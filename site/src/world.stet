@@ -1,6 +1,7 @@
 // Everything that moves. None of it is kept on the GPU, so it outlasts losing that.
-import shading { Vec2 }
-import ./painting { Dab, Painting }
+import ./bottle { Bottle, Hand }
+import ./painting { Painting }
+import ./setup { Setup }
 import ./turntable { Turntable }
 
 const paint_step: F32 = 1 / 60.0
@@ -9,6 +10,7 @@ const paint_step: F32 = 1 / 60.0
 pub type World {
   pub readonly painting: Painting,
   pub readonly turntable: Turntable,
+  pub readonly bottle: Bottle = Bottle(),
   unspent: F32 = paint_step / 2,
 }
 
@@ -16,18 +18,9 @@ pub fn World.new(seed: u16) -> World {
   World { painting: Painting(seed), turntable: Turntable(0.7) }
 }
 
-pub fn World.drip(edit self, at: Vec2) {
-  @painting.dab(Dab {
-    at: @turntable.to_card(at),
-    radius: 0.036,
-    depth: 4200,
-    pigment: :red,
-    body: :thin,
-  })
-}
-
-pub fn World.step(edit self, seconds: F32) {
+pub fn World.step(edit self, seconds: F32, setup: Setup, hand: Hand?) {
   @turntable.step(seconds, 0.7)
+  for dab in @bottle.step(seconds, hand, setup, @turntable) { @painting.dab(dab) }
 
   // The paint's steps are all the same length, whatever the screen's frame rate.
   @unspent += seconds

@@ -3,10 +3,12 @@ import browser
 import gpu
 import graphics { Frame, RenderPass }
 import shading { Camera2d, Quad, Rgba, Vec2, direction, smoothstep, vec2 }
+import ../setup { Setup }
 import ../world { World }
 import ./booth
 import ./face { Face }
 import ./light { coverage }
+import ./pouring
 
 // The part of the scene that a canvas of this shape shows. The whole bowl always fits.
 pub fn camera_for(width: F32, height: F32) -> Camera2d {
@@ -19,7 +21,7 @@ pub type Scene { face: Face }
 
 pub fn Scene.new() -> Scene { Scene { face: Face() } }
 
-pub fn Scene.draw(self, canvas: HTMLCanvasElement, world: World) {
+pub fn Scene.draw(self, canvas: HTMLCanvasElement, world: World, setup: Setup) {
   @face.load(world.painting.picture())
 
   frame = Frame.new(canvas)
@@ -29,6 +31,7 @@ pub fn Scene.draw(self, canvas: HTMLCanvasElement, world: World) {
     pass.camera = camera
     pass.fill(pixel => booth.color_at(pixel.position_2d(), pixel_size))
     draw_card(edit pass, @face, Pose { angle: world.turntable.angle }, pixel_size)
+    pouring.draw(edit pass, world.bottle, setup.pigment, pixel_size)
   })
 }
 

@@ -1,0 +1,101 @@
+// The squeeze bottle, and the paint on its way from there to the card.
+import shading { Vec2, random, vec2 }
+import ./painting { Dab }
+import ./rules/paint { Body }
+import ./setup { Setup }
+import ./turntable { Turntable }
+
+// Where in the scene someone is aiming the bottle.
+pub data Hand { at: Vec2, is_squeezing: Bool = false }
+
+// A drop in the air. Its dab's place is in the scene, and `fallen` runs from 0 to 1.
+pub data Drop { dab: Dab, fallen: F32 = 0 }
+
+// `stream_end` is the place on the card where the stream last landed, if it's running.
+pub type Bottle {
+  pub readonly hand: Hand? = none,
+  pub readonly falling: List<Drop> = [],
+  pub readonly stream_end: Vec2? = none,
+  until_next_drop: F32 = 0,
+  drop_count: Size = 0,
+}
+
+pub fn Bottle.new() -> Bottle { Bottle {} }
+
+const seconds_to_fall: F32 = 0.1
+
+// Thick paint comes out in fatter drops, and less often. Radii are in card radii.
+data Nozzle { seconds_apart: F32, drop_radius: F32, stream_radius: F32, depth: F32 }
+
+table nozzle_for(body: Body) -> Nozzle {
+  :thin  => Nozzle { seconds_apart: 0.13, drop_radius: 0.034, stream_radius: 0.016, depth: 4200 }
+  :thick => Nozzle { seconds_apart: 0.21, drop_radius: 0.044, stream_radius: 0.021, depth: 5600 }
+}
+
+// Returns the paint that has landed in this time, by its place on the card.
+pub fn Bottle.step(
+  edit self,
+  seconds: F32,
+  hand: Hand?,
+  setup: Setup,
+  turntable: Turntable,
+) -> List<Dab> {
+  @hand = hand
+  @until_next_drop -= seconds
+  var landed = @let_drops_fall(seconds, turntable)
+  stream_start = @stream_end.take()
+  some(Hand { at, is_squeezing: true }) = hand else {
+    @until_next_drop = 0
+    return landed
+  }
+
+  if setup.spout == :stream {
+    end = turntable.to_card(at)
+    landed.append(stream(stream_start else end, end, seconds, setup))
+    (@stream_end, @until_next_drop) = (end, 0)
+  } else if @until_next_drop <= 0 {
+    @release_drop(at, setup)
+  }
+
+  landed
+}
+
+// No two drops are quite the same size, or land in quite the same place.
+fn Bottle.release_drop(edit self, at: Vec2, setup: Setup) {
+  nozzle = nozzle_for(setup.body)
+  @drop_count += 1
+  seed = @drop_count * 3
+  dab = Dab {
+    at: at + (vec2(random(seed), random(seed + 1)) - 0.5) * 0.008,
+    radius: nozzle.drop_radius * (0.88 + random(seed + 2) * 0.24),
+    depth: nozzle.depth,
+    pigment: setup.pigment,
+    body: setup.body,
+  }
+
+  @falling.push(Drop { dab })
+  @until_next_drop += nozzle.seconds_apart
+}
+
+fn Bottle.let_drops_fall(edit self, seconds: F32, turntable: Turntable) -> List<Dab> {
+  for edit drop in @falling { drop.fallen += seconds / seconds_to_fall }
+  landed = @falling.filter(drop => drop.fallen >= 1)
+  @falling.retain(drop => drop.fallen < 1)
+  landed.map(drop => Dab { ..drop.dab, at: turntable.to_card(drop.dab.at) })
+}
+
+// The stream lays down this many of its nozzle's depths in a second, however far it's spread.
+const stream_rate: F32 = 42
+
+// A line of overlapping dabs, so that the stream is unbroken however fast the card goes by.
+fn stream(from: Vec2, to: Vec2, seconds: F32, setup: Setup) -> List<Dab> {
+  nozzle = nozzle_for(setup.body)
+  count = ((to - from).length() / nozzle.stream_radius * 2).to_int_clamped(0, 500) + 1
+  List.filled_by(count, k => Dab {
+    at: from.mix(to, F32(k + 1) / F32(count)),
+    radius: nozzle.stream_radius,
+    depth: nozzle.depth * stream_rate * seconds / F32(count),
+    pigment: setup.pigment,
+    body: setup.body,
+  })
+}

@@ -1,0 +1,44 @@
+// The controls beside the turntable.
+import ../rules/paint { Body, Pigment }
+import ../setup { Setup, Spout }
+import ./parts { Choice, Dot }
+
+pub view Panel(edit setup: Setup) {
+  <aside class="panel">
+    <header>
+      <h1>"Paint on a Turntable"</h1>
+      <p class="muted">"Press and hold over the card to drip paint."</p>
+    </header>
+    <Paints setup={edit @setup}/>
+  </aside>
+}
+
+view Paints(edit setup: Setup) {
+  <section>
+    <h2>"Paint"</h2>
+    <div class="pots" role="group" aria-label="Color">
+      for pigment in Pigment.all {
+        <button
+          class="plain"
+          aria-label={pigment.label}
+          aria-pressed={pigment == @setup.pigment}
+          on.click={@setup.pigment = pigment}
+        >
+          <Dot pigment={pigment}/>
+        </button>
+      }
+    </div>
+    <div class="pair">
+      <Choice
+        label="Thickness"
+        options={Body.all.map(body => (body, Text(body.label)))}
+        chosen={edit @setup.body}
+      />
+      <Choice
+        label="Spout"
+        options={Spout.all.map(spout => (spout, Text(spout.label)))}
+        chosen={edit @setup.spout}
+      />
+    </div>
+  </section>
+}

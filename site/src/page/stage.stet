@@ -1,0 +1,49 @@
+// The canvas, and the viewer's hand over it.
+import browser
+import shading { vec2 }
+import ../bottle { Hand }
+import ../drawing/scene
+
+pub var screen: HTMLCanvasElement? = none
+var hand: Hand? = none
+
+// A tap can begin and end between two frames, and it still has to drip.
+var unseen_press: Hand? = none
+
+// The hand that the next frame should use.
+pub fn take_hand() -> Hand? {
+  if @unseen_press.take() is some(press) { press } else { @hand }
+}
+
+fn follow(event: PointerEvent, is_squeezing: Bool) {
+  camera = scene.camera_for(F32(event.width), F32(event.height))
+  uv = vec2(F32(event.x / max(event.width, 1.0)), F32(event.y / max(event.height, 1.0)))
+  at = camera.top_left + uv * camera.size
+
+  // The bottle stays over the bowl, where it can't make a mess of the counter.
+  @hand = Hand { at: at * (reach / max(at.length(), reach)), is_squeezing }
+}
+
+const reach: F32 = 1.33
+
+fn press(event: PointerEvent) {
+  if event.button != 0 { return }
+  follow(event, true)
+  @unseen_press = @hand
+}
+
+pub view Stage(children: view()) {
+  <div class="stage">
+    <canvas
+      role="img"
+      aria-label="A round card on a turntable, inside a splash guard. Press on it to drip paint."
+      on.mount={@screen = element}
+      on.pointerdown={press(event)}
+      on.pointermove={follow(event, @hand?.is_squeezing == true)}
+      on.pointerup={follow(event, false)}
+      on.pointercancel={@hand = none}
+      on.pointerleave={@hand = none}
+    ></canvas>
+    children()
+  </div>
+}
