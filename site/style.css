@@ -26,6 +26,14 @@ body { margin: 0; }
 .pots button[aria-pressed=true] { box-shadow: inset 0 0 0 2px #ffe9b8; }
 .pots .dot { width: 100%; background-image: radial-gradient(circle at 34% 28%, #fffc 0 5%, #fff2 14%, #0000 50%, #0004); }
 
+.motor { display: grid; grid-template-columns: 1fr auto; gap: 1rem; }
+.motor .stack { --gap: 0.5rem; justify-content: space-between; }
+.motor input { width: 100%; margin: 0; }
+.shift { display: grid; justify-items: center; gap: 0.2rem; width: 6.2rem; color: var(--muted-foreground); white-space: nowrap; }
+.pad { position: relative; width: 5.2rem; aspect-ratio: 1; border-radius: 50%; cursor: grab; touch-action: none; background: #ffffff12; box-shadow: inset 0 0 0 1px #fff3; }
+.pad span { position: absolute; width: 40%; aspect-ratio: 1; translate: -50% -50%; border-radius: 50%; background: #f6f1e6; }
+.pad::after { content: ""; position: absolute; inset: 46%; border-radius: 50%; background: #c22; }
+
 /* A tall window has the turntable on top, where it stays while the controls scroll. */
 @media (max-aspect-ratio: 1) {
   .booth { grid-template: minmax(0, min(100vw, 62dvh)) minmax(0, 1fr) / minmax(0, 1fr); }

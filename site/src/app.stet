@@ -33,7 +33,7 @@ task find_gpu {
 task play {
   run while @has_gpu == true and stage.screen is some(canvas)
 
-  var world = World(1)
+  var world = World(1, @setup)
   drawn = Scene()
   var last_frame = await Window.next_frame()
   loop {

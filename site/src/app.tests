@@ -85,6 +85,32 @@ test "a stream that's held still draws a ring on the turning card" {
   expect is_paper(color(tab, 0, 0))
 }
 
+fn stop(tab: BrowserTab) {
+  tab.type("Speed", "0")
+  skip(tab, 2s)
+}
+
+test "the speed and the direction are shown as they're set" {
+  tab = open_booth()
+  expect tab.texts(css("#speed")) == ["48 rpm, clockwise"]
+  tab.click("Reverse")
+  tab.type("Speed", "75")
+  expect tab.texts(css("#speed")) == ["75 rpm, counterclockwise"]
+  tab.type("Speed", "0")
+  expect tab.texts(css("#speed")) == ["Stopped"]
+}
+
+test "on a stopped card that's off center, paint lands where it's aimed and stays there" {
+  tab = open_booth()
+  tab.press_in(css(".pad"), "right")
+  tab.press_in(css(".pad"), "right")
+  expect tab.texts(css("#shift")) == ["10% off center"]
+  stop(tab)
+  pour(tab, -0.5, 0.3)
+  skip(tab, 1s)
+  expect is_red(color(tab, -0.5, 0.3)) and is_paper(color(tab, -0.6, 0.36))
+}
+
 test "a browser with no GPU is told what it needs" {
   tab = test_tabs.open_tab("/")
   expect tab.is_visible("This page needs WebGPU.")

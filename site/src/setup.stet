@@ -1,4 +1,5 @@
 // The choices that shape a painting.
+import shading { Vec2 }
 import ./rules/paint { Body, Pigment }
 
 pub table Spout | label: Str {
@@ -6,4 +7,28 @@ pub table Spout | label: Str {
   stream        | "Stream"
 }
 
-pub data Setup { pigment: Pigment = :red, body: Body = :thin, spout: Spout = :drops }
+pub const most_rpm = 90
+pub type Rpm = Int where 0 <= it <= most_rpm
+
+// Shifted any farther, in card radii, the card would scrape the guard.
+pub const most_shift: F32 = 0.3
+
+// `shift` is where the card's center is, measured from the spindle while the card is upright.
+pub data Setup {
+  pigment: Pigment = :red,
+  body: Body = :thin,
+  spout: Spout = :drops,
+  rpm: Rpm = 48,
+  is_reversed: Bool = false,
+  shift: Vec2 = Vec2.zero(),
+}
+
+// In turns a second, clockwise.
+pub fn Setup.speed(self) -> F32 {
+  F32(if @is_reversed { -@rpm } else { @rpm }) / 60
+}
+
+pub fn Setup.shift_to(edit self, wanted: Vec2) { @shift = within(wanted, most_shift) }
+
+// The nearest place that's no farther than this from the origin.
+pub fn within(at: Vec2, radius: F32) -> Vec2 { at * (radius / max(at.length(), radius)) }

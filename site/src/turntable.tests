@@ -1,19 +1,28 @@
 import shading { vec2 }
 
-fn run_for(edit turntable: Turntable, steps: Int, speed: F32) {
-  for _ in 0..steps { turntable.step(1 / 60.0, speed) }
+fn run_for(edit turntable: Turntable, steps: Int, setup: Setup) {
+  for _ in 0..steps { turntable.step(1 / 60.0, setup) }
 }
 
+fn is_at(place: Vec2, x: F32, y: F32) -> Bool { (place - vec2(x, y)).length() < 0.001 }
+
 test "the card turns clockwise under a point that stays still" {
-  var turntable = Turntable(0.5)
-  run_for(edit turntable, 30, 0.5)
-  expect (turntable.to_card(vec2(0, 1)) - vec2(1, 0)).length() < 0.001
+  var turntable = Turntable(Setup { rpm: 30 })
+  run_for(edit turntable, 30, Setup { rpm: 30 })
+  expect is_at(turntable.to_card(vec2(0, 1)), 1, 0)
 }
 
 test "the motor takes time to reverse, and the paint feels it" {
-  var turntable = Turntable(0.9)
-  run_for(edit turntable, 60, -0.9)
+  var turntable = Turntable(Setup { rpm: 54 })
+  run_for(edit turntable, 60, Setup { rpm: 54, is_reversed: true })
   expect turntable.speed.abs() < 0.01 and turntable.spin().surge < -0.8
-  run_for(edit turntable, 180, -0.9)
+  run_for(edit turntable, 180, Setup { rpm: 54, is_reversed: true })
   expect turntable.speed.is_near(-0.9, 0.001) and turntable.spin().surge.abs() < 0.01
+}
+
+test "a shifted card circles the spindle, and paint is thrown from the point that's over it" {
+  var turntable = Turntable(Setup { rpm: 30 })
+  run_for(edit turntable, 150, Setup { rpm: 30, shift: vec2(0.2, 0) })
+  expect is_at(turntable.to_scene(Vec2.zero()), 0, 0.2)
+  expect is_at(turntable.to_card(Vec2.zero()), -0.2, 0) and is_at(turntable.spin().axis, -0.2, 0)
 }

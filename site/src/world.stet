@@ -14,12 +14,12 @@ pub type World {
   unspent: F32 = paint_step / 2,
 }
 
-pub fn World.new(seed: u16) -> World {
-  World { painting: Painting(seed), turntable: Turntable(0.7) }
+pub fn World.new(seed: u16, setup: Setup) -> World {
+  World { painting: Painting(seed), turntable: Turntable(setup) }
 }
 
 pub fn World.step(edit self, seconds: F32, setup: Setup, hand: Hand?) {
-  @turntable.step(seconds, 0.7)
+  @turntable.step(seconds, setup)
   for dab in @bottle.step(seconds, hand, setup, @turntable) { @painting.dab(dab) }
 
   // The paint's steps are all the same length, whatever the screen's frame rate.

@@ -30,13 +30,18 @@ pub fn Scene.draw(self, canvas: HTMLCanvasElement, world: World, setup: Setup) {
   frame.render_to_screen(shading.black, (edit pass) => {
     pass.camera = camera
     pass.fill(pixel => booth.color_at(pixel.position_2d(), pixel_size))
-    draw_card(edit pass, @face, Pose { angle: world.turntable.angle }, pixel_size)
+    draw_card(
+      edit pass,
+      @face,
+      Pose { center: world.turntable.to_scene(Vec2.zero()), angle: world.turntable.angle },
+      pixel_size,
+    )
     pouring.draw(edit pass, world.bottle, setup.pigment, pixel_size)
   })
 }
 
 // Where a card lies in the scene.
-data Pose { center: Vec2 = Vec2.zero(), radius: F32 = 1, angle: F32 }
+data Pose { center: Vec2, radius: F32 = 1, angle: F32 }
 
 fn draw_card(edit pass: RenderPass, face: Face, pose: Pose, pixel_size: F32) {
   pass.draw_quads(

@@ -1,6 +1,7 @@
 // The controls beside the turntable.
 import ../rules/paint { Body, Pigment }
 import ../setup { Setup, Spout }
+import ./motor { Motor }
 import ./parts { Choice, Dot }
 
 pub view Panel(edit setup: Setup) {
@@ -10,6 +11,7 @@ pub view Panel(edit setup: Setup) {
       <p class="muted">"Press and hold over the card to drip paint."</p>
     </header>
     <Paints setup={edit @setup}/>
+    <Motor setup={edit @setup}/>
   </aside>
 }
 

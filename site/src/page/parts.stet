@@ -1,6 +1,18 @@
 // Small controls that the panel uses in several places.
+import shading { Vec2, vec2 }
 import ../rules/paint { Pigment }
 import ../surface
+
+// The way that an arrow key points.
+pub fn arrow_of(event: KeyEvent) -> Vec2? {
+  match event.key {
+    "ArrowLeft" => vec2(-1, 0)
+    "ArrowRight" => vec2(1, 0)
+    "ArrowUp" => vec2(0, -1)
+    "ArrowDown" => vec2(0, 1)
+    else => none
+  }
+}
 
 // A row of buttons, of which one is chosen.
 pub view Choice<T: Copy + Equal + Owned>(label: Str, options: List<(T, Text)>, edit chosen: T) {

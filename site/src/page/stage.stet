@@ -3,6 +3,7 @@ import browser
 import shading { vec2 }
 import ../bottle { Hand }
 import ../drawing/scene
+import ../setup { within }
 
 pub var screen: HTMLCanvasElement? = none
 var hand: Hand? = none
@@ -21,7 +22,7 @@ fn follow(event: PointerEvent, is_squeezing: Bool) {
   at = camera.top_left + uv * camera.size
 
   // The bottle stays over the bowl, where it can't make a mess of the counter.
-  @hand = Hand { at: at * (reach / max(at.length(), reach)), is_squeezing }
+  @hand = Hand { at: within(at, reach), is_squeezing }
 }
 
 const reach: F32 = 1.33
