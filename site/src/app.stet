@@ -7,6 +7,7 @@ import ./drawing/scene { Scene }
 import ./page/panel { Panel }
 import ./page/stage { Stage }
 import ./setup { Setup }
+import ./viewing { Viewing }
 import ./world { World }
 
 const config = site.Config { wasm: ["site/src/painting"] }
@@ -16,6 +17,7 @@ const longest_frame = 0.034
 
 var has_gpu: Bool? = none
 var setup = Setup {}
+var viewing = Viewing {}
 
 // A browser may take its GPU away, as after a long sleep, and then have none for a while.
 task find_gpu {
@@ -40,7 +42,7 @@ task play {
     now = await Window.next_frame()
     seconds = F32(min((now - last_frame) / 1000.0, longest_frame))
     last_frame = now
-    world.step(seconds, @setup, stage.take_hand())
+    world.step(seconds, @setup, @viewing, stage.take_hand())
     graphics.resize_to_display(canvas)
     drawn.draw(canvas, world, @setup)
   }
@@ -51,6 +53,6 @@ view Page() {
     <Stage>
       if @has_gpu == false { <p role="alert">"This page needs WebGPU."</p> }
     </Stage>
-    <Panel setup={edit @setup}/>
+    <Panel setup={edit @setup} viewing={edit @viewing}/>
   </main>
 }

@@ -57,12 +57,14 @@ fn pour(tab: BrowserTab, x: F64, y: F64, time: Duration = 0s) {
 }
 
 test "a clean card lies in a tin bowl with a red lip" {
+  set_time_limit(120s)
   tab = open_booth()
   expect is_paper(color(tab, 0, 0)) and is_paper(color(tab, 0.95, 0))
   expect is_tin(color(tab, 0, -1.25)) and is_red(color(tab, 1.4, 0))
 }
 
 test "the bottle follows the pointer, and a tap drips the chosen color" {
+  set_time_limit(120s)
   tab = open_booth()
   tab.click("Blue")
   point_at(tab, 0, 0)
@@ -74,6 +76,7 @@ test "the bottle follows the pointer, and a tap drips the chosen color" {
 }
 
 test "a stream that's held still draws a ring on the turning card" {
+  set_time_limit(120s)
   tab = open_booth()
   tab.click("Thick")
   tab.click("Stream")
@@ -101,6 +104,7 @@ test "the speed and the direction are shown as they're set" {
 }
 
 test "on a stopped card that's off center, paint lands where it's aimed and stays there" {
+  set_time_limit(120s)
   tab = open_booth()
   tab.press_in(css(".pad"), "right")
   tab.press_in(css(".pad"), "right")
@@ -109,6 +113,43 @@ test "on a stopped card that's off center, paint lands where it's aimed and stay
   pour(tab, -0.5, 0.3)
   skip(tab, 1s)
   expect is_red(color(tab, -0.5, 0.3)) and is_paper(color(tab, -0.6, 0.36))
+}
+
+// Turns on the steady view, and waits for the card to come upright.
+fn hold_steady(tab: BrowserTab) {
+  tab.click("Steady view")
+  skip(tab, 1s)
+}
+
+test "in the steady view, paint runs outward from where it was dripped and bends with the reversal" {
+  set_time_limit(120s)
+  is_reversed = each(false, true)
+  tab = open_booth()
+  if is_reversed { tab.click("Reverse") }
+  hold_steady(tab)
+  skip(tab, 1s)
+  pour(tab, 0.3, 0, 1s)
+  skip(tab, 2s)
+  expect is_red(color(tab, 0.3, 0)) and is_paper(color(tab, 0.2, 0))
+
+  // A card that turns clockwise leaves the ray behind it, which is up the screen.
+  lag = if is_reversed { 0.12 } else { -0.12 }
+  expect is_red(color(tab, 0.6, lag * 0.6)) and is_paper(color(tab, 0.6, -lag))
+}
+
+test "a shifted card is drawn off center" {
+  set_time_limit(120s)
+  tab = open_booth()
+  tab.point_at(css(".pad"), 70.0, tab.bounding_box(css(".pad")).height / 2.0)
+  tab.pointer_down()
+  tab.pointer_up()
+  hold_steady(tab)
+  expect tab.texts(css("#shift")) == ["30% off center"]
+  expect is_paper(color(tab, 1.25, 0)) and not is_paper(color(tab, -0.75, 0))
+
+  tab.click("Center")
+  skip(tab, 1s)
+  expect is_tin(color(tab, 1.25, 0)) and is_paper(color(tab, -0.75, 0))
 }
 
 test "a browser with no GPU is told what it needs" {

@@ -8,11 +8,13 @@ import ./setup { Setup }
 // The motor gains or loses at most this many turns a second in each second.
 const most_surge: F32 = 0.9
 
-// `speed` is in turns a second, clockwise, and `angle` is how far the card has turned.
+// `speed` is in turns a second, clockwise, and `angle` is how far the card has turned on the
+// screen. `room_angle` is the same for the guard, which only seems to turn in a steady view.
 pub type Turntable {
   pub readonly speed: F32,
   surge: F32 = 0,
   pub readonly angle: F32 = 0,
+  pub readonly room_angle: F32 = 0,
   shift: Vec2,
 }
 
@@ -20,11 +22,17 @@ pub fn Turntable.new(setup: Setup) -> Turntable {
   Turntable { speed: setup.speed(), shift: setup.shift }
 }
 
-pub fn Turntable.step(edit self, seconds: F32, setup: Setup) {
+pub fn Turntable.step(edit self, seconds: F32, setup: Setup, is_steady: Bool = false) {
   @surge = clamp((setup.speed() - @speed) * 6, -most_surge, most_surge)
   @speed += @surge * seconds
-  @angle = (@angle + @speed * tau * seconds).floor_mod(tau)
   @shift = @shift.mix(setup.shift, seconds * 6)
+
+  // A steady view eases the card upright by the shorter way, and then holds it there.
+  turned = @speed * tau * seconds
+  to_upright = (@angle / tau).round() * tau - @angle
+  seen = if is_steady { to_upright * seconds * 8 } else { turned }
+  @angle = (@angle + seen).floor_mod(tau)
+  @room_angle = (@room_angle + seen - turned).floor_mod(tau)
 }
 
 pub fn Turntable.spin(self) -> Spin { Spin { speed: @speed, surge: @surge, axis: @shift * -1 } }

@@ -3,6 +3,7 @@ import ./bottle { Bottle, Hand }
 import ./painting { Painting }
 import ./setup { Setup }
 import ./turntable { Turntable }
+import ./viewing { Viewing }
 
 const paint_step: F32 = 1 / 60.0
 
@@ -18,8 +19,8 @@ pub fn World.new(seed: u16, setup: Setup) -> World {
   World { painting: Painting(seed), turntable: Turntable(setup) }
 }
 
-pub fn World.step(edit self, seconds: F32, setup: Setup, hand: Hand?) {
-  @turntable.step(seconds, setup)
+pub fn World.step(edit self, seconds: F32, setup: Setup, viewing: Viewing, hand: Hand?) {
+  @turntable.step(seconds, setup, viewing.is_steady)
   for dab in @bottle.step(seconds, hand, setup, @turntable) { @painting.dab(dab) }
 
   // The paint's steps are all the same length, whatever the screen's frame rate.

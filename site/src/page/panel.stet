@@ -1,10 +1,11 @@
 // The controls beside the turntable.
 import ../rules/paint { Body, Pigment }
 import ../setup { Setup, Spout }
+import ../viewing { Viewing }
 import ./motor { Motor }
 import ./parts { Choice, Dot }
 
-pub view Panel(edit setup: Setup) {
+pub view Panel(edit setup: Setup, edit viewing: Viewing) {
   <aside class="panel">
     <header>
       <h1>"Paint on a Turntable"</h1>
@@ -12,6 +13,7 @@ pub view Panel(edit setup: Setup) {
     </header>
     <Paints setup={edit @setup}/>
     <Motor setup={edit @setup}/>
+    <Study viewing={edit @viewing}/>
   </aside>
 }
 
@@ -41,6 +43,17 @@ view Paints(edit setup: Setup) {
         options={Spout.all.map(spout => (spout, Text(spout.label)))}
         chosen={edit @setup.spout}
       />
+    </div>
+  </section>
+}
+
+view Study(edit viewing: Viewing) {
+  <section>
+    <h2>"Study"</h2>
+    <div class="pair">
+      <label>
+        <input type="checkbox" role="switch" checked={edit @viewing.is_steady}/>"Steady view"
+      </label>
     </div>
   </section>
 }
