@@ -1,3 +1,4 @@
+import math
 import test_tabs { BrowserTab, TestColor, css, open_blank_tab, wait }
 
 with test_tabs
@@ -150,6 +151,31 @@ test "a shifted card is drawn off center" {
   tab.click("Center")
   skip(tab, 1s)
   expect is_tin(color(tab, 1.25, 0)) and is_paper(color(tab, -0.75, 0))
+}
+
+// How many of some places around a circle have this color.
+fn count_around(tab: BrowserTab, radius: F64, has_color: fn(TestColor) -> Bool) -> Int {
+  angles = List.filled_by(24, k => F64(k) * math.tau / 24.0)
+  angles.count(angle => has_color(color(tab, angle.cos() * radius, angle.sin() * radius)))
+}
+
+fn is_bluish(seen: TestColor) -> Bool { seen.b > seen.r + 60 }
+
+test "paint that flies off the card stains the guard" {
+  set_time_limit(120s)
+  tab = open_booth()
+  expect count_around(tab, 1.22, is_bluish) == 0
+  tab.click("Blue")
+  pour(tab, 0.85, 0, 2s)
+  skip(tab, 1s)
+  expect count_around(tab, 1.22, is_bluish) >= 3
+}
+
+test "a drop that misses the card stains the guard where it falls" {
+  set_time_limit(120s)
+  tab = open_booth()
+  pour(tab, 0, 1.25)
+  expect is_red(color(tab, 0, 1.25)) and is_tin(color(tab, 0, -1.25))
 }
 
 test "a browser with no GPU is told what it needs" {

@@ -1,14 +1,15 @@
 // A painting in progress. This puts drops on a card, and has every wet cell run and dry in turn.
 // It's the heavy part, so the page runs it as Wasm.
 import shading { Vec2, noise, random, vec2 }
+import ./rim { Rim, Spill }
 import ./rules/card { Card, Tally }
 import ./rules/flow { Grain }
 import ./rules/grid { Place, cell_count, side }
 import ./rules/paint { Body, Mix, Pigment }
-import ./rules/spin { Spin }
+import ./rules/spin { Spin, position_of }
 import ./surface { Surface }
 
-pub unique type Painting { card: Card, surface: Surface, steps: Size = 0 }
+pub unique type Painting { card: Card, surface: Surface, rim: Rim = Rim(), steps: Size = 0 }
 
 // A round heap of paint that's `depth` specks deep in the middle. Its place and its radius are in
 // card radii.
@@ -23,7 +24,7 @@ export fn Painting.new(seed: u16) -> Painting {
 }
 
 fn grain_at(place: Place, seed: u16) -> Grain {
-  patches = noise(spin.position_of(place) * 63 + vec2(F32(seed % 1000) * 7, 0))
+  patches = noise(position_of(place) * 63 + vec2(F32(seed % 1000) * 7, 0))
   fibers = random(place + Int(seed) * cell_count)
   (154 + patches * 143 + fibers * 61).to_int_clamped(128, 384)
 }
@@ -49,8 +50,8 @@ export fn Painting.dab(edit self, dab: Dab) {
 const steps_between_drying = 16
 const specks_dried: F32 = 4
 
-// Moves the paint on by a sixtieth of a second.
-export fn Painting.step(edit self, spin: Spin) {
+// Moves the paint on by a sixtieth of a second, and returns the beads that leave the rim.
+export fn Painting.step(edit self, spin: Spin) -> List<Spill> {
   @steps += 1
 
   // Paint runs a little faster in the order that the cells are visited. So each step starts from
@@ -60,6 +61,8 @@ export fn Painting.step(edit self, spin: Spin) {
     place = k ^ corner
     if @card.depths[place] > 0 { @step_cell(place, spin) }
   }
+
+  @rim.take_spills()
 }
 
 fn Painting.step_cell(edit self, place: Place, spin: Spin) {
@@ -70,7 +73,8 @@ fn Painting.step_cell(edit self, place: Place, spin: Spin) {
   stride = film.stride(pull)
   if (turn & (stride - 1)) != 0 { return }
 
-  _ = @card.run(place, pull, stride)
+  flung = @card.run(place, pull, stride)
+  if flung.total() > 0 { @rim.gather(position_of(place), flung) }
   if turn % steps_between_drying == 0 { @dry_cell(place, spin) }
   @surface.show_wet(place, @card.wet[place])
 }

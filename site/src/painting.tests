@@ -9,7 +9,7 @@ fn painting_with(dabs: [Dab]) -> Painting {
 }
 
 fn run_for(edit painting: Painting, steps: Int, spin: Spin) {
-  for _ in 0..steps { painting.step(spin) }
+  for _ in 0..steps { _ = painting.step(spin) }
 }
 
 // Where there's any of this color, wet or dry.
@@ -17,7 +17,7 @@ fn marks(painting: Painting, pigment: Pigment = :red) -> List<Vec2> {
   var found = List<Vec2>()
   for place in 0..cell_count {
     if painting.card.wet[place].of(pigment) + painting.card.dried[place].of(pigment) > 0 {
-      found.push(spin.position_of(place))
+      found.push(position_of(place))
     }
   }
 
@@ -55,4 +55,13 @@ test "a drop's specks are all counted, even if it hangs over the rim" {
   half_off = painting_with([drop_at(1, 0)]).tally()
   expect whole_drop.wet == whole_drop.poured == half_off.poured
   expect half_off.wet.of(:red) > 200_000 and half_off.on_guard.of(:red) > 200_000
+}
+
+test "paint that runs off the card leaves in beads of its own color, from where it crossed the rim" {
+  var painting = painting_with([drop_at(0, 0.9, :thin, :blue)]), spills = List<Spill>()
+  for _ in 0..120 { spills.append(painting.step(Spin { speed: 1 })) }
+  expect spills.all(spill => spill.at.y > 0.95 and spill.color.b > 0.6 and spill.color.r < 0.1)
+
+  on_guard = painting.tally().on_guard.of(:blue)
+  expect on_guard / 2 < spills.sum(spill => spill.specks) <= on_guard
 }

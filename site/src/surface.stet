@@ -1,6 +1,6 @@
 // What the paint on the card looks like from above. The card only counts specks, and this
 // remembers which color dried over which.
-import shading { Rgb, Rgba, ln, srgb }
+import shading { Rgb, Rgba, exp, ln, srgb }
 import ./rules/grid { Place, cell_count }
 import ./rules/paint { Mix, Pigment, pigment_count }
 
@@ -25,7 +25,7 @@ const densities: List<Rgb> = Pigment.all.map(pigment => density_of(color_of(pigm
 
 // The density of a mix. Each pigment counts by the cube of its amount, so colors stay clean, and
 // blend only in a narrow band where they meet.
-pub fn blend(mix: Mix) -> Rgb {
+fn blend(mix: Mix) -> Rgb {
   var sum = shading.black, weights: F32 = 1e-6
   for k in 0..pigment_count {
     weight = F32(mix.specks[k]).powi(3)
@@ -35,6 +35,8 @@ pub fn blend(mix: Mix) -> Rgb {
 
   sum / weights
 }
+
+pub fn color_of_mix(mix: Mix) -> Rgb { blend(mix).map(density => exp(-density * darkest)) }
 
 // A layer this many specks deep hides about two thirds of what's under it.
 const hiding_depth: F32 = 36

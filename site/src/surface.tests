@@ -1,7 +1,7 @@
 fn light_from(density: Rgb) -> Rgb { density.map(amount => (-amount * darkest).exp()) }
 
 test "blue and yellow make green" {
-  mixed = light_from(blend(Mix { specks: [0, 100, 0, 100, 0, 0] }))
+  mixed = color_of_mix(Mix { specks: [0, 100, 0, 100, 0, 0] })
   expect mixed.g > 2 * mixed.r and mixed.g > 2 * mixed.b
 }
 

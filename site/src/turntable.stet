@@ -9,11 +9,12 @@ import ./setup { Setup }
 const most_surge: F32 = 0.9
 
 // `speed` is in turns a second, clockwise, and `angle` is how far the card has turned on the
-// screen. `room_angle` is the same for the guard, which only seems to turn in a steady view.
+// screen. `room_speed` and `room_angle` are the guard's, which seems to turn in a steady view.
 pub type Turntable {
   pub readonly speed: F32,
   surge: F32 = 0,
   pub readonly angle: F32 = 0,
+  pub readonly room_speed: F32 = 0,
   pub readonly room_angle: F32 = 0,
   shift: Vec2,
 }
@@ -32,6 +33,7 @@ pub fn Turntable.step(edit self, seconds: F32, setup: Setup, is_steady: Bool = f
   to_upright = (@angle / tau).round() * tau - @angle
   seen = if is_steady { to_upright * seconds * 8 } else { turned }
   @angle = (@angle + seen).floor_mod(tau)
+  @room_speed = if is_steady { -@speed } else { 0 }
   @room_angle = (@room_angle + seen - turned).floor_mod(tau)
 }
 
@@ -40,3 +42,6 @@ pub fn Turntable.spin(self) -> Spin { Spin { speed: @speed, surge: @surge, axis:
 // The place on the card that's under a place in the scene, and the reverse.
 pub fn Turntable.to_card(self, at: Vec2) -> Vec2 { at.rotate(direction(-@angle)) - @shift }
 pub fn Turntable.to_scene(self, at: Vec2) -> Vec2 { (at + @shift).rotate(direction(@angle)) }
+
+// The place in the room that's seen at a place in the scene.
+pub fn Turntable.to_room(self, at: Vec2) -> Vec2 { at.rotate(direction(-@room_angle)) }

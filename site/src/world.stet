@@ -2,6 +2,7 @@
 import ./bottle { Bottle, Hand }
 import ./painting { Painting }
 import ./setup { Setup }
+import ./spray { Spray }
 import ./turntable { Turntable }
 import ./viewing { Viewing }
 
@@ -12,6 +13,7 @@ pub type World {
   pub readonly painting: Painting,
   pub readonly turntable: Turntable,
   pub readonly bottle: Bottle = Bottle(),
+  pub readonly spray: Spray = Spray(),
   unspent: F32 = paint_step / 2,
 }
 
@@ -21,12 +23,17 @@ pub fn World.new(seed: u16, setup: Setup) -> World {
 
 pub fn World.step(edit self, seconds: F32, setup: Setup, viewing: Viewing, hand: Hand?) {
   @turntable.step(seconds, setup, viewing.is_steady)
-  for dab in @bottle.step(seconds, hand, setup, @turntable) { @painting.dab(dab) }
+  for dab in @bottle.step(seconds, hand, setup, @turntable) {
+    @painting.dab(dab)
+    @spray.catch_miss(dab, @turntable)
+  }
+
+  @spray.step(seconds)
 
   // The paint's steps are all the same length, whatever the screen's frame rate.
   @unspent += seconds
   while @unspent >= paint_step {
-    @painting.step(@turntable.spin())
+    for spill in @painting.step(@turntable.spin()) { @spray.throw(spill, @turntable) }
     @unspent -= paint_step
   }
 }

@@ -1,10 +1,9 @@
 // The things that stay still: the counter, and the tin bowl whose sloping wall is the splash guard.
 import shading { Rgb, Vec2, gray, mix, noise, rgb, saturate, smoothstep, vec2 }
+import ../spray { wall_foot, wall_top }
 import ./light { coverage, toward_lamp }
 
-// The wall's foot and top, and the outside of the lip, in card radii from the spindle.
-pub const wall_foot: F32 = 1.1
-pub const wall_top: F32 = 1.37
+// The outside of the bowl's lip, in card radii from the spindle.
 pub const lip_edge: F32 = 1.43
 
 pub fn color_at(at: Vec2, pixel_size: F32) -> Rgb {

@@ -9,6 +9,7 @@ import ./booth
 import ./face { Face }
 import ./light { coverage }
 import ./pouring
+import ./splashes
 
 // The part of the scene that a canvas of this shape shows. The whole bowl always fits.
 pub fn camera_for(width: F32, height: F32) -> Camera2d {
@@ -30,6 +31,8 @@ pub fn Scene.draw(self, canvas: HTMLCanvasElement, world: World, setup: Setup) {
   frame.render_to_screen(shading.black, (edit pass) => {
     pass.camera = camera
     pass.fill(pixel => booth.color_at(pixel.position_2d(), pixel_size))
+    splashes.draw_stains(edit pass, world.spray, world.turntable, pixel_size)
+    splashes.draw_droplets(edit pass, world.spray, world.turntable, pixel_size)
     draw_card(
       edit pass,
       @face,
