@@ -34,6 +34,11 @@ body { margin: 0; }
 .pad span { position: absolute; width: 40%; aspect-ratio: 1; translate: -50% -50%; border-radius: 50%; background: #f6f1e6; }
 .pad::after { content: ""; position: absolute; inset: 46%; border-radius: 50%; background: #c22; }
 
+.counts table { width: 100%; table-layout: fixed; font-size: 0.8rem; font-variant-numeric: tabular-nums; }
+.counts th, .counts td { height: auto; padding: 0.3rem 0.4rem 0.3rem 0; background: none; white-space: nowrap; }
+.counts tr > :first-child { width: 2.7rem; padding-left: 0.5rem; }
+.counts td[colspan] { padding: 1rem 0; }
+
 /* A tall window has the turntable on top, where it stays while the controls scroll. */
 @media (max-aspect-ratio: 1) {
   .booth { grid-template: minmax(0, min(100vw, 62dvh)) minmax(0, 1fr) / minmax(0, 1fr); }

@@ -178,6 +178,32 @@ test "a drop that misses the card stains the guard where it falls" {
   expect is_red(color(tab, 0, 1.25)) and is_tin(color(tab, 0, -1.25))
 }
 
+// The wet, dry, guard and poured counts in one row of the table.
+fn counts(tab: BrowserTab, row: Int) -> (Int, Int, Int, Int) {
+  cells = tab.texts(css(".counts tbody tr:nth-child({row}) > *"))
+  [wet, dry, guard, poured] = cells[1..].filter_map(cell => cell.replace(",", "").to_int())
+    else panic("that row doesn't have four numbers")
+  (wet, dry, guard, poured)
+}
+
+test "the table says where each color has got to, and its rows add up" {
+  set_time_limit(120s)
+  tab = open_booth()
+  expect tab.is_visible("Nothing has been poured on this card.")
+  pour(tab, 0, 0)
+  tab.click("Blue")
+  pour(tab, 0, 1.25)
+  skip(tab, 500ms)
+  expect tab.texts(css(".counts th[scope=col]")) == ["Color", "Wet", "+ Dry", "+ Guard", "= Poured"]
+  expect tab.texts(css(".counts tbody tr > :first-child")) == ["Red", "Blue"]
+
+  // A drop is a dome that's 4,200 specks deep and 7.5 to 9.6 cells in radius.
+  (wet, dry, guard, poured) = counts(tab, 1)
+  expect 370_000 < poured < 610_000 and wet + dry == poured and wet > dry > 0 and guard == 0
+  (_, _, _, missed) = counts(tab, 2)
+  expect counts(tab, 2) == (0, 0, missed, missed) and 370_000 < missed < 610_000
+}
+
 test "a browser with no GPU is told what it needs" {
   tab = test_tabs.open_tab("/")
   expect tab.is_visible("This page needs WebGPU.")

@@ -5,7 +5,7 @@ import ../viewing { Viewing }
 import ./motor { Motor }
 import ./parts { Choice, Dot }
 
-pub view Panel(edit setup: Setup, edit viewing: Viewing) {
+pub view Panel(edit setup: Setup, edit viewing: Viewing, children: view()) {
   <aside class="panel">
     <header>
       <h1>"Paint on a Turntable"</h1>
@@ -14,6 +14,7 @@ pub view Panel(edit setup: Setup, edit viewing: Viewing) {
     <Paints setup={edit @setup}/>
     <Motor setup={edit @setup}/>
     <Study viewing={edit @viewing}/>
+    children()
   </aside>
 }
 
