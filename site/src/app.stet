@@ -1,9 +1,9 @@
 // The page: it passes the viewer's wishes to the world, and draws the world on each frame.
 import browser
 import gpu
-import graphics
 import site
 import ./drawing/scene { Scene }
+import ./gallery { Paper }
 import ./page/counts { Counts }
 import ./page/panel { Panel }
 import ./page/stage { Stage }
@@ -20,49 +20,56 @@ const longest_frame = 0.034
 // Numbers that changed on every frame couldn't be read.
 const ms_between_counts = 200.0
 
-var has_gpu: Bool? = none
+var lacks_gpu = false
+var drawing: Scene? = none
 var setup = Setup {}
 var viewing = Viewing {}
+var wanted_card: Paper? = none
 var tally = Tally {}
 
 // A browser may take its GPU away, as after a long sleep, and then have none for a while.
 task find_gpu {
   loop {
-    @has_gpu = await gpu.start()
-    if @has_gpu == true {
+    @lacks_gpu = not await gpu.start()
+    if not @lacks_gpu {
+      @drawing = Scene()
       await gpu.lost()
-      @has_gpu = none
+      @drawing = none
     }
 
     await sleep(2s)
   }
 }
 
+// The world waits while there's no GPU, so the painting is still there when one comes back.
 task play {
-  run while @has_gpu == true and stage.screen is some(canvas)
+  run while stage.screen is some(canvas)
 
-  var world = World(1, @setup)
-  drawn = Scene()
+  var world = World(u16(Random.below(65_536)), @setup)
   var last_frame = await Window.next_frame(), last_count = last_frame
   loop {
     now = await Window.next_frame()
     seconds = F32(min((now - last_frame) / 1000.0, longest_frame))
     last_frame = now
-    world.step(seconds, @setup, @viewing, stage.take_hand())
+    if edit @drawing is some(drawn) {
+      if @wanted_card.take() is some(paper) { world.change_card(paper) }
+      world.step(seconds, @setup, @viewing, stage.take_hand())
+      drawn.draw(canvas, world, @setup)
+    }
+
     if now - last_count >= ms_between_counts {
       (@tally, last_count) = (world.painting.tally(), now)
     }
-
-    graphics.resize_to_display(canvas)
-    drawn.draw(canvas, world, @setup)
   }
 }
 
 view Page() {
   <main class="booth dark">
     <Stage>
-      if @has_gpu == false { <p role="alert">"This page needs WebGPU."</p> }
+      if @lacks_gpu { <p role="alert">"This page needs WebGPU."</p> }
     </Stage>
-    <Panel setup={edit @setup} viewing={edit @viewing}><Counts tally={@tally}/></Panel>
+    <Panel setup={edit @setup} viewing={edit @viewing} on.new_card={@wanted_card = value}>
+      <Counts tally={@tally}/>
+    </Panel>
   </main>
 }

@@ -204,6 +204,36 @@ test "the table says where each color has got to, and its rows add up" {
   expect counts(tab, 2) == (0, 0, missed, missed) and 370_000 < missed < 610_000
 }
 
+fn is_black(seen: TestColor) -> Bool { max(seen.r, max(seen.g, seen.b)) < 55 }
+
+test "a new card is clean, the guard is rinsed, and the old card is laid in the corner" {
+  set_time_limit(120s)
+  tab = open_booth()
+  pour(tab, 0, 1.25)
+  pour(tab, 0, 0, 1s)
+  expect not is_red(color(tab, -1.2, -1.2))
+
+  tab.click("New black card")
+  wait(70ms)
+  skip(tab, 1200ms)
+  expect is_black(color(tab, 0, 0)) and is_tin(color(tab, 0, 1.25))
+  expect tab.is_visible("Nothing has been poured on this card.")
+
+  // Cards are laid a little askew, and this is where the middle of the first one comes to rest.
+  expect is_red(color(tab, -1.22, -1.214)) and is_paper(color(tab, -1.38, -1.214))
+}
+
+test "the painting outlasts losing the GPU" {
+  set_time_limit(120s)
+  tab = open_booth()
+  pour(tab, 0, 0)
+  tab.lose_gpu(missing_for: 3s)
+  wait(2500ms)
+  expect tab.is_visible("This page needs WebGPU.")
+  skip(tab, 2s)
+  expect is_red(color(tab, 0, 0)) and not tab.is_visible("This page needs WebGPU.")
+}
+
 test "a browser with no GPU is told what it needs" {
   tab = test_tabs.open_tab("/")
   expect tab.is_visible("This page needs WebGPU.")

@@ -1,7 +1,8 @@
 // The painted face of a card, on the GPU.
 import gpu
 import graphics { Texture }
-import shading { Rgb, Rgba, Vec2, exp, floor, mix, noise, rgba, smoothstep, sqrt, srgb, vec2 }
+import shading { Rgb, Rgba, Vec2, exp, floor, log2, mix, noise, rgba, smoothstep, sqrt, srgb, vec2 }
+import ../gallery { Paper }
 import ../rules/grid { card_radius, side }
 import ../surface
 import ./light
@@ -10,20 +11,22 @@ import ./light
 // has the way that the paint leans, and how wet it is.
 pub type Face { colors: Texture, relief: Texture }
 
-pub fn Face.new() -> Face {
+// A face that can shrink keeps smaller copies of itself, which takes time at each load.
+pub fn Face.new(can_shrink: Bool = false) -> Face {
+  sampler = graphics.Sampler { repeats: false, mipmaps: can_shrink }
   Face {
-    colors: graphics.create_writable_texture(side, side),
-    relief: graphics.create_writable_texture(side, side),
+    colors: graphics.create_writable_texture(side, side, sampler: sampler),
+    relief: graphics.create_writable_texture(side, side, sampler: sampler),
   }
 }
 
 // Takes in a picture that's laid out as surface.stet says.
-pub fn Face.load(self, picture: List<u32>) {
+pub fn Face.load(self, picture: List<u32>, paper: Paper) {
   words = gpu.Buffer.of(picture)
-  paper = surface.density_of(srgb(0xf6f1e6))
+  paper_density = surface.density_of(srgb(paper.hex))
   graphics.redraw_textures([@colors, @relief], none, (edit pass) => {
     pass.fill_with_output(:replace, pixel => graphics.Output {
-      color: flat_color_at(words.items(), pixel.column(), pixel.row(), paper),
+      color: flat_color_at(words.items(), pixel.column(), pixel.row(), paper_density),
       second: relief_at(words.items(), pixel.column(), pixel.row()),
     })
   })
@@ -57,10 +60,11 @@ fn relief_at(words: [u32], x: Size, y: Size) -> Rgba {
 }
 
 // The color at a place on the card. `turn` is the direction of the card's x axis on the screen.
-pub fn Face.color_at(self, at: Vec2, turn: Vec2) -> Rgb {
+pub fn Face.color_at(self, at: Vec2, turn: Vec2, pixel_size: F32) -> Rgb {
   cell = at * F32(card_radius) + F32(side / 2)
-  relief = @relief.sample((cell + 0.5) / F32(side))
-  paint = @crisp_color(cell)
+  (uv, shrinkage) = ((cell + 0.5) / F32(side), log2(pixel_size * F32(card_radius)))
+  relief = @relief.sample(uv, shrinkage)
+  paint = if shrinkage > 0.3 { @colors.sample(uv, shrinkage - 0.3) } else { @crisp_color(cell) }
   tooth = (noise(cell * 1.1) + noise(cell * 0.37) - 1) * mix(0.07, 0.04, paint.a) * (1 - relief.b)
   color = paint.rgb() * paint.rgb() * (1 + tooth)
   light.shade_paint(color, relief.rg().rotate(turn), relief.b)

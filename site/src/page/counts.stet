@@ -1,6 +1,6 @@
 // The table of where each color has got to.
-import extra/data_table
 import fields
+import extra/data_table
 import ../rules/card { Tally }
 import ../rules/paint { Pigment }
 import ./parts { Dot }
@@ -35,7 +35,12 @@ pub view Counts(tally: Tally) {
 
   <section class="counts">
     <h2>"Every speck, counted"</h2>
-    <data_table.Table table={@table} label="Specks of paint" empty="Nothing has been poured on this card." cards={false}>
+    <data_table.Table
+      table={@table}
+      label="Specks of paint"
+      empty="Nothing has been poured on this card."
+      cards={false}
+    >
       view cell(count, field) {
         match field {
           "wet" => "{count.wet.with_commas()}"

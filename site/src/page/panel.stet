@@ -1,11 +1,12 @@
 // The controls beside the turntable.
+import ../gallery { Paper }
 import ../rules/paint { Body, Pigment }
 import ../setup { Setup, Spout }
 import ../viewing { Viewing }
 import ./motor { Motor }
 import ./parts { Choice, Dot }
 
-pub view Panel(edit setup: Setup, edit viewing: Viewing, children: view()) {
+pub view Panel(edit setup: Setup, edit viewing: Viewing, on.new_card: Paper, children: view()) {
   <aside class="panel">
     <header>
       <h1>"Paint on a Turntable"</h1>
@@ -13,6 +14,11 @@ pub view Panel(edit setup: Setup, edit viewing: Viewing, children: view()) {
     </header>
     <Paints setup={edit @setup}/>
     <Motor setup={edit @setup}/>
+    <div class="pair">
+      for paper in Paper.all {
+        <button on.click={on.new_card(paper)}>"New {paper.name} card"</button>
+      }
+    </div>
     <Study viewing={edit @viewing}/>
     children()
   </aside>
