@@ -15,6 +15,8 @@ body { margin: 0; }
 .panel h1 { margin: 0; font-size: 1.6rem; font-weight: normal; font-style: italic; color: #ffe9b8; }
 .panel h2 { margin: 0; font: 600 0.72rem var(--font-sans); letter-spacing: 0.12em; text-transform: uppercase; color: var(--muted-foreground); }
 .panel p { margin: 0; }
+.panel .attendant { gap: 0.3rem; padding: 0.6rem 0.8rem; border-radius: var(--radius); background: #ffffff0d; }
+#remark { min-height: 2lh; font: italic 1.05rem/1.3 var(--font-heading); color: #ffe9b8; }
 
 .pair { display: grid; grid-template-columns: 1fr 1fr; gap: 0.6rem; }
 .segmented { display: flex; width: auto; }

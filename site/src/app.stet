@@ -20,12 +20,19 @@ const longest_frame = 0.034
 // Numbers that changed on every frame couldn't be read.
 const ms_between_counts = 200.0
 
+// The attendant has already begun when the page opens, so that there's something to see.
+const head_start_frames = 170
+
 var lacks_gpu = false
 var drawing: Scene? = none
 var setup = Setup {}
 var viewing = Viewing {}
 var wanted_card: Paper? = none
 var tally = Tally {}
+
+// Someone who has asked for less motion starts with a clean card, and no attendant.
+var is_attended = not Window.matches_media("(prefers-reduced-motion: reduce)")
+var remark = ""
 
 // A browser may take its GPU away, as after a long sleep, and then have none for a while.
 task find_gpu {
@@ -46,14 +53,17 @@ task play {
   run while stage.screen is some(canvas)
 
   var world = World(u16(Random.below(65_536)), @setup)
+  if @is_attended {
+    for _ in 0..head_start_frames { advance(edit world, F32(longest_frame)) }
+  }
+
   var last_frame = await Window.next_frame(), last_count = last_frame
   loop {
     now = await Window.next_frame()
     seconds = F32(min((now - last_frame) / 1000.0, longest_frame))
     last_frame = now
     if edit @drawing is some(drawn) {
-      if @wanted_card.take() is some(paper) { world.change_card(paper) }
-      world.step(seconds, @setup, @viewing, stage.take_hand())
+      advance(edit world, seconds)
       drawn.draw(canvas, world, @setup)
     }
 
@@ -63,12 +73,30 @@ task play {
   }
 }
 
+fn advance(edit world: World, seconds: F32) {
+  if @wanted_card.take() is some(paper) {
+    world.change_card(paper)
+    @is_attended = false
+  }
+
+  world.set_attended(@is_attended, @setup)
+  world.step(seconds, edit @setup, @viewing, stage.take_hand())
+  @is_attended = world.attendant is not none
+  @remark = world.attendant?.saying else ""
+}
+
 view Page() {
   <main class="booth dark">
     <Stage>
       if @lacks_gpu { <p role="alert">"This page needs WebGPU."</p> }
     </Stage>
-    <Panel setup={edit @setup} viewing={edit @viewing} on.new_card={@wanted_card = value}>
+    <Panel
+      is_attended={edit @is_attended}
+      remark={@remark}
+      setup={edit @setup}
+      viewing={edit @viewing}
+      on.new_card={@wanted_card = value}
+    >
       <Counts tally={@tally}/>
     </Panel>
   </main>

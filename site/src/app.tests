@@ -4,8 +4,9 @@ import test_tabs { BrowserTab, TestColor, css, open_blank_tab, wait }
 with test_tabs
 
 // A small window and a low frame rate keep the software GPU quick.
-fn open_booth() -> BrowserTab {
+fn open_booth(is_attended: Bool = false) -> BrowserTab {
   tab = open_blank_tab()
+  tab.set_reduced_motion(not is_attended)
   tab.add_gpu()
   tab.resize(360, 900)
   tab.set_frame_rate(30)
@@ -232,6 +233,22 @@ test "the painting outlasts losing the GPU" {
   expect tab.is_visible("This page needs WebGPU.")
   skip(tab, 2s)
   expect is_red(color(tab, 0, 0)) and not tab.is_visible("This page needs WebGPU.")
+}
+
+test "the page opens on the attendant's painting, and a press takes the bottle over" {
+  set_time_limit(120s)
+  tab = open_booth(is_attended: true)
+  expect tab.is_checked("Let the attendant paint") and count_around(tab, 0.24, is_paper) == 0
+  expect tab.texts(css("#remark")) == ["Later paint follows the tracks that are still wet."]
+  expect tab.attribute("Yellow", "aria-pressed") == "true"
+
+  pour(tab, 0.8, 0)
+  expect not tab.is_checked("Let the attendant paint")
+  expect tab.texts(css("#remark")) == ["The bottle is yours. Try a few drops near the middle."]
+
+  tab.click("Let the attendant paint")
+  wait(200ms)
+  expect tab.has_text(css("#remark"), "each reversal crosses the last rays")
 }
 
 test "a browser with no GPU is told what it needs" {

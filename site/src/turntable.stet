@@ -43,5 +43,6 @@ pub fn Turntable.spin(self) -> Spin { Spin { speed: @speed, surge: @surge, axis:
 pub fn Turntable.to_card(self, at: Vec2) -> Vec2 { at.rotate(direction(-@angle)) - @shift }
 pub fn Turntable.to_scene(self, at: Vec2) -> Vec2 { (at + @shift).rotate(direction(@angle)) }
 
-// The place in the room that's seen at a place in the scene.
+// The place in the room that's seen at a place in the scene, and the reverse.
 pub fn Turntable.to_room(self, at: Vec2) -> Vec2 { at.rotate(direction(-@room_angle)) }
+pub fn Turntable.from_room(self, at: Vec2) -> Vec2 { at.rotate(direction(@room_angle)) }

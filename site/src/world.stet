@@ -1,5 +1,6 @@
 // Everything that moves. None of it is kept on the GPU, so it outlasts losing that.
 import shading { Vec2 }
+import ./attendant { Attendant }
 import ./bottle { Bottle, Hand }
 import ./gallery { Gallery, Paper, Pose }
 import ./painting { Painting }
@@ -18,6 +19,8 @@ pub type World {
   pub readonly bottle: Bottle = Bottle(),
   pub readonly spray: Spray = Spray(),
   pub readonly gallery: Gallery = Gallery(),
+  pub readonly attendant: Attendant? = none,
+  attendants_next_card: Size = 0,
   seed: u16,
   unspent: F32 = paint_step / 2,
 }
@@ -41,7 +44,29 @@ pub fn World.change_card(edit self, paper: Paper) {
   (@painting, @paper, @spray) = (Painting(@seed), paper, Spray())
 }
 
-pub fn World.step(edit self, seconds: F32, setup: Setup, viewing: Viewing, hand: Hand?) {
+// An attendant who's called back starts on the next routine, and not on the same one again.
+pub fn World.set_attended(edit self, is_attended: Bool, setup: Setup) {
+  if not is_attended { @attendant = none }
+  if is_attended and @attendant is none { @attendant = Attendant(setup, @attendants_next_card) }
+}
+
+// The attendant leaves as soon as the viewer squeezes the bottle or changes the setup.
+pub fn World.step(edit self, seconds: F32, edit setup: Setup, viewing: Viewing, hand: Hand?) {
+  if hand?.is_squeezing == true or @attendant?.setup != setup { @attendant = none }
+  attendants_hand = @let_attendant_work(seconds, edit setup)
+  @move(seconds, setup, viewing, if @attendant is none { hand } else { attendants_hand })
+}
+
+fn World.let_attendant_work(edit self, seconds: F32, edit setup: Setup) -> Hand? {
+  var attendant = try @attendant.take()
+  if attendant.step(seconds) is some(paper) { @change_card(paper) }
+  (setup, @attendants_next_card) = (attendant.setup, attendant.next_card)
+  hand = Hand { ..attendant.hand, at: @turntable.from_room(attendant.hand.at) }
+  @attendant = attendant
+  hand
+}
+
+fn World.move(edit self, seconds: F32, setup: Setup, viewing: Viewing, hand: Hand?) {
   @gallery.step(seconds)
   @turntable.step(seconds, setup, viewing.is_steady)
   @spray.step(seconds)

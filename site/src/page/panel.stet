@@ -6,12 +6,31 @@ import ../viewing { Viewing }
 import ./motor { Motor }
 import ./parts { Choice, Dot }
 
-pub view Panel(edit setup: Setup, edit viewing: Viewing, on.new_card: Paper, children: view()) {
+pub view Panel(
+  edit is_attended: Bool,
+  remark: Str,
+  edit setup: Setup,
+  edit viewing: Viewing,
+  on.new_card: Paper,
+  children: view(),
+) {
   <aside class="panel">
     <header>
       <h1>"Paint on a Turntable"</h1>
       <p class="muted">"Press and hold over the card to drip paint."</p>
     </header>
+    <section class="attendant">
+      <label>
+        <input type="checkbox" role="switch" checked={edit @is_attended}/>"Let the attendant paint"
+      </label>
+      <p id="remark">
+        if @is_attended {
+          {remark}
+        } else {
+          "The bottle is yours. Try a few drops near the middle."
+        }
+      </p>
+    </section>
     <Paints setup={edit @setup}/>
     <Motor setup={edit @setup}/>
     <div class="pair">
