@@ -21,7 +21,7 @@ const longest_frame = 0.034
 const ms_between_counts = 200.0
 
 // The attendant has already begun when the page opens, so that there's something to see.
-const head_start_frames = 170
+const head_start_frames = 215
 
 var lacks_gpu = false
 var drawing: Scene? = none

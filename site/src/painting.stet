@@ -3,10 +3,10 @@
 import shading { Vec2, noise, random, vec2 }
 import ./rim { Rim, Spill }
 import ./rules/card { Card, Tally }
-import ./rules/flow { Grain }
+import ./rules/flow { Grain, Pull }
 import ./rules/grid { Place, cell_count, side }
 import ./rules/paint { Body, Mix, Pigment }
-import ./rules/spin { Spin, position_of }
+import ./rules/spin { Spin, position_of, whole_pull }
 import ./surface { Surface }
 
 pub unique type Painting { card: Card, surface: Surface, rim: Rim = Rim(), steps: Size = 0 }
@@ -73,14 +73,23 @@ fn Painting.step_cell(edit self, place: Place, spin: Spin) {
   stride = film.stride(pull)
   if (turn & (stride - 1)) != 0 { return }
 
-  flung = @card.run(place, pull, stride)
+  chance = random(place + @steps * cell_count)
+  flung = @card.run(place, if stride >= 4 { waver(pull, chance) } else { pull }, stride)
   if flung.total() > 0 { @rim.gather(position_of(place), flung) }
-  if turn % steps_between_drying == 0 { @dry_cell(place, spin) }
+  if turn % steps_between_drying == 0 { @dry_cell(place, spin, chance) }
   @surface.show_wet(place, @card.wet[place])
 }
 
-fn Painting.dry_cell(edit self, place: Place, spin: Spin) {
+// A creeping film can only overcome its stiffness toward the neighbor that's most in line,
+// which would draw the grid's eight directions on the card. So its pull is turned a little, by
+// chance.
+fn waver(pull: Pull, chance: F32) -> Pull {
+  turn = (chance - 0.5) * 0.8
+  whole_pull(vec2(F32(pull.x), F32(pull.y)).rotate(vec2(1 - turn * turn / 2, turn)))
+}
+
+fn Painting.dry_cell(edit self, place: Place, spin: Spin, chance: F32) {
   // Rounding at random keeps whole specks from showing as rings.
-  specks = specks_dried * spin.breeze_at(place) + random(place + @steps * cell_count)
+  specks = specks_dried * spin.breeze_at(place) + chance
   @surface.add_dried(place, @card.dry(place, u8(specks.to_int_clamped(1, 255))))
 }

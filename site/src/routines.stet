@@ -23,11 +23,11 @@ data Scheme { paper: Paper, colors: [Pigment; 4] }
 const schemes: List<Scheme> = [
   Scheme { paper: :white, colors: [:blue, :red, :yellow, :green] },
   Scheme { paper: :black, colors: [:blue, :green, :yellow, :red] },
-  Scheme { paper: :white, colors: [:yellow, :red, :black, :white] },
+  Scheme { paper: :white, colors: [:red, :yellow, :blue, :black] },
   Scheme { paper: :black, colors: [:red, :yellow, :white, :blue] },
-  Scheme { paper: :white, colors: [:green, :blue, :yellow, :black] },
+  Scheme { paper: :white, colors: [:green, :blue, :yellow, :red] },
   Scheme { paper: :black, colors: [:blue, :red, :white, :green] },
-  Scheme { paper: :white, colors: [:yellow, :green, :blue, :red] },
+  Scheme { paper: :white, colors: [:black, :yellow, :red, :white] },
 ]
 
 pub const routine_count = 6
@@ -61,20 +61,25 @@ fn hold(pigment: Pigment, body: Body, spout: Spout, radius: F32, seconds: F32) -
   [:pick(pigment, body, spout), :reach(at, 0.4), :pour(at, seconds)]
 }
 
+// How long a ring of paint takes to draw, at this speed.
+fn turns(count: F32, rpm: Rpm) -> F32 { count * 60 / F32(rpm) }
+
 fn sunburst(colors: [Pigment; 4]) -> List<Move> {
   var moves: List<Move> = [
     :motor(54, false),
     :say("A puddle deepens at its edge until it breaks into rays."),
   ]
-  moves += hold(colors[0], :thin, :stream, 0.2, 2.2) + hold(colors[1], :thin, :stream, 0.12, 2.2)
+  moves += hold(colors[0], :thin, :stream, 0.3, turns(3, 54))
+  moves += hold(colors[1], :thin, :stream, 0.2, turns(2, 54))
   moves += [:say("Later paint follows the tracks that are still wet.")]
-  moves += hold(colors[2], :thin, :drops, 0.06, 3)
-    + [:rest(6), :say("Once they've dried, it has to find its own way.")]
-  moves += [:motor(66, false), :rest(4)] + hold(colors[3], :thin, :stream, 0.08, 2.4) + [:rest(4)]
+  moves += hold(colors[2], :thin, :drops, 0.1, 2.9) + [:rest(8)]
+  moves += [:say("Once they've dried, it has to find its own way."), :motor(66, true), :rest(4)]
+  moves += hold(colors[3], :thin, :stream, 0.12, turns(2, 66)) + [:rest(6)]
   moves
-    + hold(colors[1], :thick, :drops, 0.03, 1.5)
-    + hold(colors[2], :thick, :drops, 0, 0.5)
-    + [:rest(6)]
+    + hold(colors[1], :thick, :drops, 0.04, 0.85)
+    + [:rest(2)]
+    + hold(colors[2], :thick, :drops, 0, 0.4)
+    + [:rest(4)]
 }
 
 fn crossing(colors: [Pigment; 4]) -> List<Move> {
@@ -83,10 +88,11 @@ fn crossing(colors: [Pigment; 4]) -> List<Move> {
   ]
   for k, color in colors {
     moves += [:motor(80, k % 2 == 1), :rest(if k == 0 { 1 } else { 3 })]
-    moves += hold(color, :thin, :stream, 0.22 - F32(k) * 0.055, 2.25) + [:rest(5)]
+    moves += hold(color, :thin, :stream, 0.26 - F32(k) * 0.07, turns(F32(min(4 - k, 3)), 80))
+      + [:rest(5)]
   }
 
-  moves
+  moves + hold(colors[0], :thick, :drops, 0, 0.4) + [:rest(2)]
 }
 
 fn flower(colors: [Pigment; 4]) -> List<Move> {
@@ -95,66 +101,70 @@ fn flower(colors: [Pigment; 4]) -> List<Move> {
     :say("On a still card, a drop is held by its own edge."),
     :rest(1),
   ]
-  for k, color in colors[..3] {
-    moves.push(:pick(color, :thin, :drops))
-    (count, radius) = (if k < 2 { 14 } else { 7 }, 0.5 - F32(k) * 0.18)
-    for petal in 0..count {
-      at = direction((F32(petal) + F32(k) * 0.5) * tau / F32(count)) * radius
-      moves += [:reach(at, 0.12), :pour(at, 0.2)]
-    }
+  moves += circle_of_drops(colors[0], 0.5, 16) + circle_of_drops(colors[1], 0.31, 8)
+  moves += circle_of_drops(colors[2], 0.15, 8)
+  moves += [:say("Now spin it. The outer drops feel the most pull, and go first.")]
+  moves += [:motor(38, false), :rest(6), :motor(58, false), :rest(6)]
+  moves
+    + hold(colors[3], :thin, :drops, 0.04, 1)
+    + [:rest(4)]
+    + hold(colors[1], :thick, :drops, 0, 0.4)
+    + [:rest(3)]
+}
+
+fn circle_of_drops(pigment: Pigment, radius: F32, count: Int) -> List<Move> {
+  var moves: List<Move> = [:pick(pigment, :thin, :drops), :reach(vec2(radius, 0), 0.4)]
+  for k in 0..count {
+    at = direction(F32(k) * tau / F32(count)) * radius
+    moves += [:reach(at, 0.12), :pour(at, 0.2)]
   }
 
-  moves += [
-    :say("Now spin it. The outer drops feel the most pull, and go first."),
-    :motor(40, false),
-    :rest(3),
-  ]
-  moves += [:motor(72, false), :rest(6)]
-  moves + hold(colors[3], :thick, :drops, 0.04, 2) + [:rest(6)]
+  moves
 }
 
 fn rings(colors: [Pigment; 4]) -> List<Move> {
   var moves: List<Move> = [
-    :motor(44, true),
+    :motor(42, true),
     :say("A stream draws a ring, and each ring grows a fringe."),
-    :rest(1.5),
+    :rest(2),
   ]
-  for k in 0..6 {
-    radius = 0.66 - F32(k) * 0.12
-    moves += hold(colors[k % 4], if k % 2 == 0 { :thick } else { :thin }, :stream, radius, 2.75)
-      + [:rest(1.5)]
+  for k, radius in [F32(0.64), 0.48, 0.33, 0.19] {
+    moves += hold(colors[k], :thin, :stream, radius, turns(if k < 2 { 2 } else { 1 }, 42))
+      + [:rest(6)]
   }
 
-  moves + [:motor(64, true), :rest(7)]
+  moves + hold(colors[0], :thick, :drops, 0.05, 1.3) + [:motor(64, true), :rest(6)]
 }
 
 fn three_suns(colors: [Pigment; 4]) -> List<Move> {
   var moves: List<Move> = [
-    :motor(62, false),
+    :motor(66, false),
     :say("Off center, paint flies from the spindle, wherever the card is."),
   ]
   for k in 0..3 {
     moves += [:shift(direction(F32(k) * tau / 3) * 0.3), :rest(1)]
-    moves += hold(colors[k], :thin, :stream, 0.07, 2.9) + [:rest(2.5)]
-    moves += hold(colors[(k + 1) % 3], :thick, :drops, 0, 0.6) + [:rest(5)]
+    moves += hold(colors[k], :thin, :stream, 0.15, turns(2, 66)) + [:rest(3)]
+    moves += hold(colors[3], :thin, :stream, 0.1, turns(1, 66)) + [:rest(8)]
   }
 
-  moves + [:shift(Vec2.zero()), :rest(1)] + hold(colors[3], :thick, :stream, 0.06, 1.9) + [:rest(6)]
+  moves
 }
 
 fn whirlpool(colors: [Pigment; 4]) -> List<Move> {
   var moves: List<Move> = [
     :motor(36, false),
     :say("Thick paint is stiff enough to keep its shape."),
+    :rest(1),
   ]
   for color in colors[..2] {
-    moves += [:pick(color, :thick, :stream), :reach(vec2(0.75, 0), 0.83), :pour(vec2(0.1, 0), 5)]
+    moves += [
+      :pick(color, :thick, :stream),
+      :reach(vec2(0.7, 0), 0.8),
+      :pour(vec2(0.08, 0), turns(3, 36)),
+    ]
   }
 
-  moves += [:say("Thin paint runs on ahead, and zigzags as the motor changes its mind.")]
-  moves += [:motor(70, false)]
-    + hold(colors[2], :thin, :stream, 0.12, 2.6)
-    + hold(colors[3], :thin, :drops, 0.04, 1.5)
-  for k in 0..3 { moves += [:motor(75, k % 2 == 0), :rest(4.2)] }
-  moves
+  moves += [:say("But with enough speed it all gives way, and the colors marble.")]
+  moves += [:motor(60, false), :rest(4)] + hold(colors[2], :thin, :drops, 0.2, 1) + [:rest(2)]
+  moves + hold(colors[3], :thin, :drops, 0.1, 0.9) + [:rest(5)]
 }

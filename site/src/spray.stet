@@ -35,7 +35,7 @@ pub fn Spray.throw(edit self, spill: Spill, turntable: Turntable) {
   @droplets.push(Droplet {
     at,
     velocity: at.perpendicular() * (turntable.speed * 2) + outward,
-    radius: sqrt(F32(spill.specks)) * 0.00006,
+    radius: sqrt(F32(spill.specks)) * 0.00008,
     color: spill.color,
     range: mix(max(wall_foot, at.length()), wall_top - 0.04, random(@thrown_count * 2 + 1)),
   })
@@ -68,7 +68,7 @@ fn Droplet.stain(self) -> Stain {
   Stain {
     at: outward * @range,
     smear: skid * (@radius * 2.4),
-    radius: @radius * 1.35,
+    radius: @radius * 1.7,
     color: @color,
   }
 }

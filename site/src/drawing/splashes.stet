@@ -19,7 +19,7 @@ pub fn draw_stains(edit pass: RenderPass, spray: Spray, turntable: Turntable, pi
       tail: at + half_streak + stain.smear.rotate(turn) * (1 - streak * 5),
       radius: stain.radius,
       tail_radius: stain.radius * mix(0.3, 1, streak * 5),
-      color: stain.color * mix(0.5, 0.95, height),
+      color: stain.color * mix(0.62, 1, height),
       bulge: 0.55 * (1 - streak * 5),
       opacity: 1 - streak * 3,
     }

@@ -16,13 +16,12 @@ pub fn Pull.along(self, toward: Direction) -> Int { Int(@x) * toward.dx + Int(@y
 pub data Film { depth: Depth, stiffness: Stiffness }
 
 // How hard the paint presses toward a neighbor that's `next_depth` deep. The turntable pulls on
-// all of its depth, and it also slumps toward a shallower cell. Stiff paint holds together more,
-// which makes its rays wider.
+// all of its depth, and it also slumps toward a shallower cell.
 pub fn Film.push(self, pull: Pull, toward: Direction, next_depth: Depth) -> Int {
   // Nothing pushes paint both against the pull and uphill.
   claim if pull.along(toward) <= 0 and next_depth >= @depth { result <= 0 }
 
-  slump = (@depth - next_depth) * (400 + min(@stiffness, 3000)) / 16_384
+  slump = (@depth - next_depth) / 16
   @depth * (pull.along(toward) + slump) * toward.nearness / 65_536
 }
 
