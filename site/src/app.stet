@@ -57,14 +57,14 @@ task play {
     for _ in 0..head_start_frames { advance(edit world, F32(longest_frame)) }
   }
 
-  var last_frame = await Window.next_frame(), last_count = last_frame
+  var last_frame = await Window.next_frame(), last_count = last_frame - ms_between_counts
   loop {
     now = await Window.next_frame()
     seconds = F32(min((now - last_frame) / 1000.0, longest_frame))
     last_frame = now
     if edit @drawing is some(drawn) {
       advance(edit world, seconds)
-      drawn.draw(canvas, world, @setup)
+      drawn.draw(canvas, world, @setup, @viewing)
     }
 
     if now - last_count >= ms_between_counts {

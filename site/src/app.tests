@@ -251,6 +251,25 @@ test "the page opens on the attendant's painting, and a press takes the bottle o
   expect tab.has_text(css("#remark"), "each reversal crosses the last rays")
 }
 
+test "fading the dry paint leaves only what's wet in color, even while the world is paused" {
+  set_time_limit(180s)
+  tab = open_booth()
+  tab.click("Steady view")
+  pour(tab, 0, 0)
+  tab.click("Blue")
+  tab.type("Speed", "90")
+  skip(tab, 1s)
+  pour(tab, 0.6, 0)
+  skip(tab, 4s)
+  tab.click("Paused")
+  expect is_blue(color(tab, 0.6, 0))
+
+  tab.click("Fade dry paint")
+  wait(70ms)
+  ghost = color(tab, 0.6, 0)
+  expect is_red(color(tab, 0, 0)) and 170 < ghost.b <= ghost.r < 225
+}
+
 test "a browser with no GPU is told what it needs" {
   tab = test_tabs.open_tab("/")
   expect tab.is_visible("This page needs WebGPU.")

@@ -23,6 +23,7 @@ pub fn Attendant.new(setup: Setup, first_card: Size) -> Attendant {
 
 // Returns the paper for a new card, if it's time for one.
 pub fn Attendant.step(edit self, seconds: F32) -> Paper? {
+  if seconds == 0 { return none }
   if @moves.is_empty() {
     @moves = routines.for_card(@next_card).reversed()
     @next_card += 1

@@ -4,6 +4,7 @@ import math { tau }
 import shading { Vec2, clamp, direction }
 import ./rules/spin { Spin }
 import ./setup { Setup }
+import ./viewing { Viewing }
 
 // The motor gains or loses at most this many turns a second in each second.
 const most_surge: F32 = 0.9
@@ -23,7 +24,9 @@ pub fn Turntable.new(setup: Setup) -> Turntable {
   Turntable { speed: setup.speed(), shift: setup.shift }
 }
 
-pub fn Turntable.step(edit self, seconds: F32, setup: Setup, is_steady: Bool = false) {
+// The view goes by real time, so that it can be changed while the world is paused.
+pub fn Turntable.step(edit self, real_seconds: F32, setup: Setup, viewing: Viewing = Viewing {}) {
+  seconds = real_seconds * viewing.pace.rate
   @surge = clamp((setup.speed() - @speed) * 6, -most_surge, most_surge)
   @speed += @surge * seconds
   @shift = @shift.mix(setup.shift, seconds * 6)
@@ -31,9 +34,9 @@ pub fn Turntable.step(edit self, seconds: F32, setup: Setup, is_steady: Bool = f
   // A steady view eases the card upright by the shorter way, and then holds it there.
   turned = @speed * tau * seconds
   to_upright = (@angle / tau).round() * tau - @angle
-  seen = if is_steady { to_upright * seconds * 8 } else { turned }
+  seen = if viewing.is_steady { to_upright * real_seconds * 8 } else { turned }
   @angle = (@angle + seen).floor_mod(tau)
-  @room_speed = if is_steady { -@speed } else { 0 }
+  @room_speed = if viewing.is_steady { -@speed * viewing.pace.rate } else { 0 }
   @room_angle = (@room_angle + seen - turned).floor_mod(tau)
 }
 

@@ -31,7 +31,7 @@ test "a steady view holds the card upright, while the paint still feels it spin"
   setup = Setup { rpm: 30 }
   var turntable = Turntable(setup)
   run_for(edit turntable, 45, setup)
-  for _ in 0..105 { turntable.step(1 / 60.0, setup, is_steady: true) }
+  for _ in 0..105 { turntable.step(1 / 60.0, setup, Viewing { is_steady: true }) }
   expect is_at(turntable.to_card(vec2(0, 1)), 0, 1) and turntable.spin().speed == 0.5
 
   // The card has really made a turn and a quarter, so the guard seems to have gone back that far.

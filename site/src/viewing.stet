@@ -1,4 +1,12 @@
 // The choices about how to watch, none of which changes what the paint does.
 
-// A steady view turns with the card, so the card looks still and the guard whirls around it.
-pub data Viewing { is_steady: Bool = false }
+// `rate` is how many of the world's seconds pass in each real one.
+pub table Pace | label: Str | rate: F32 {
+  paused | "Paused" | 0
+  slow | "Slow" | 0.2
+  full | "Full speed" | 1
+}
+
+// A steady view turns with the card, so the card looks still and the guard whirls around it. With
+// `fades_dry`, only the wet paint is shown in color.
+pub data Viewing { is_steady: Bool = false, fades_dry: Bool = false, pace: Pace = :full }

@@ -53,7 +53,7 @@ pub fn World.set_attended(edit self, is_attended: Bool, setup: Setup) {
 // The attendant leaves as soon as the viewer squeezes the bottle or changes the setup.
 pub fn World.step(edit self, seconds: F32, edit setup: Setup, viewing: Viewing, hand: Hand?) {
   if hand?.is_squeezing == true or @attendant?.setup != setup { @attendant = none }
-  attendants_hand = @let_attendant_work(seconds, edit setup)
+  attendants_hand = @let_attendant_work(seconds * viewing.pace.rate, edit setup)
   @move(seconds, setup, viewing, if @attendant is none { hand } else { attendants_hand })
 }
 
@@ -66,11 +66,14 @@ fn World.let_attendant_work(edit self, seconds: F32, edit setup: Setup) -> Hand?
   hand
 }
 
-fn World.move(edit self, seconds: F32, setup: Setup, viewing: Viewing, hand: Hand?) {
-  @gallery.step(seconds)
-  @turntable.step(seconds, setup, viewing.is_steady)
+fn World.move(edit self, real_seconds: F32, setup: Setup, viewing: Viewing, hand: Hand?) {
+  @gallery.step(real_seconds)
+  @turntable.step(real_seconds, setup, viewing)
+
+  seconds = real_seconds * viewing.pace.rate
   @spray.step(seconds)
-  for dab in @bottle.step(seconds, hand, setup, @turntable) {
+  held = if viewing.pace == :paused { hand.map(seen => Hand { at: seen.at }) } else { hand }
+  for dab in @bottle.step(seconds, held, setup, @turntable) {
     @painting.dab(dab)
     @spray.catch_miss(dab, @turntable)
   }

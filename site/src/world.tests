@@ -32,3 +32,33 @@ test "a card with no paint on it isn't kept" {
   world.change_card(:black)
   expect world.gallery.cards.is_empty() and world.paper == :black
 }
+
+test "nothing moves, drips or dries while the world is paused" {
+  var setup = Setup {}
+  var world = attended_world(edit setup)
+  (picture, tally, pose) = (world.painting.picture(), world.painting.tally(), world.card_pose())
+  hand = Hand { at: vec2(0.5, 0.5), is_squeezing: each(false, true) }
+  for _ in 0..30 {
+    world.step(1 / 60.0, edit setup, Viewing { pace: :paused }, hand)
+  }
+
+  expect world.painting.picture() == picture and world.painting.tally() == tally
+  expect world.card_pose() == pose and world.bottle.falling.is_empty()
+}
+
+test "slow motion turns the card a fifth as far" {
+  var setup = Setup { rpm: 60 }
+  var world = World(1, setup)
+  for _ in 0..60 {
+    world.step(1 / 60.0, edit setup, Viewing { pace: :slow }, none)
+  }
+
+  expect world.card_pose().angle.is_near(6.2832 / 5, 0.001)
+}
+
+test "a tap drips, even on a frame that took no time" {
+  var setup = Setup {}
+  var world = World(1, setup)
+  world.step(0, edit setup, Viewing {}, Hand { at: vec2(0, 0), is_squeezing: true })
+  expect world.bottle.falling.size == 1
+}

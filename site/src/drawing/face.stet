@@ -21,19 +21,23 @@ pub fn Face.new(can_shrink: Bool = false) -> Face {
 }
 
 // Takes in a picture that's laid out as surface.stet says.
-pub fn Face.load(self, picture: List<u32>, paper: Paper) {
+pub fn Face.load(self, picture: List<u32>, paper: Paper, fades_dry: Bool = false) {
   words = gpu.Buffer.of(picture)
   paper_density = surface.density_of(srgb(paper.hex))
   graphics.redraw_textures([@colors, @relief], none, (edit pass) => {
     pass.fill_with_output(:replace, pixel => graphics.Output {
-      color: flat_color_at(words.items(), pixel.column(), pixel.row(), paper_density),
+      color: flat_color_at(words.items(), pixel.column(), pixel.row(), paper_density, fades_dry),
       second: relief_at(words.items(), pixel.column(), pixel.row()),
     })
   })
 }
 
-fn flat_color_at(words: [u32], x: Size, y: Size, paper: Rgb) -> Rgba {
-  coat = Rgba.from_bytes(word_at(words, x, y, 0))
+// The density of a middle gray, which shows faintly on either paper.
+const ghost: Rgba = rgba(0.27, 0.27, 0.27, 1)
+
+fn flat_color_at(words: [u32], x: Size, y: Size, paper: Rgb, fades_dry: Bool) -> Rgba {
+  var coat = Rgba.from_bytes(word_at(words, x, y, 0))
+  if fades_dry and (word_at(words, x, y, 1) & 0xffff) == 0 { coat = ghost * (coat.a * 0.3) }
   density = coat.rgb() + paper * (1 - coat.a)
   density.map(amount => exp(-amount * surface.darkest / 2)).with_alpha(coat.a)
 }

@@ -4,6 +4,7 @@ import graphics { Frame }
 import shading { Camera2d, vec2 }
 import ../gallery { Gallery }
 import ../setup { Setup }
+import ../viewing { Viewing }
 import ../world { World }
 import ./booth
 import ./cards
@@ -23,8 +24,8 @@ pub type Scene { face: Face, finished: Map<Size, Face> = Map() }
 
 pub fn Scene.new() -> Scene { Scene { face: Face(can_shrink: false) } }
 
-pub fn Scene.draw(edit self, canvas: HTMLCanvasElement, world: World, setup: Setup) {
-  @face.load(world.painting.picture(), world.paper)
+pub fn Scene.draw(edit self, canvas: HTMLCanvasElement, world: World, setup: Setup, viewing: Viewing) {
+  @face.load(world.painting.picture(), world.paper, viewing.fades_dry)
   @load_finished(world.gallery)
 
   graphics.resize_to_display(canvas)

@@ -2,9 +2,9 @@
 import ../gallery { Paper }
 import ../rules/paint { Body, Pigment }
 import ../setup { Setup, Spout }
-import ../viewing { Viewing }
+import ../viewing { Pace, Viewing }
 import ./motor { Motor }
-import ./parts { Choice, Dot }
+import ./parts { Choice, Dot, Switch }
 
 pub view Panel(
   edit is_attended: Bool,
@@ -20,9 +20,7 @@ pub view Panel(
       <p class="muted">"Press and hold over the card to drip paint."</p>
     </header>
     <section class="attendant">
-      <label>
-        <input type="checkbox" role="switch" checked={edit @is_attended}/>"Let the attendant paint"
-      </label>
+      <Switch label="Let the attendant paint" is_on={edit @is_attended}/>
       <p id="remark">
         if @is_attended {
           {remark}
@@ -77,9 +75,9 @@ view Study(edit viewing: Viewing) {
   <section>
     <h2>"Study"</h2>
     <div class="pair">
-      <label>
-        <input type="checkbox" role="switch" checked={edit @viewing.is_steady}/>"Steady view"
-      </label>
+      <Switch label="Steady view" is_on={edit @viewing.is_steady}/>
+      <Switch label="Fade dry paint" is_on={edit @viewing.fades_dry}/>
     </div>
+    <Choice label="Pace" options={Pace.all.map(pace => (pace, Text(pace.label)))} chosen={edit @viewing.pace}/>
   </section>
 }

@@ -23,6 +23,10 @@ pub view Choice<T: Copy + Equal + Owned>(label: Str, options: List<(T, Text)>, e
   </div>
 }
 
+pub view Switch(label: Str, edit is_on: Bool) {
+  <label><input type="checkbox" role="switch" checked={edit @is_on}/>{label}</label>
+}
+
 // A dot of one color of paint.
 pub view Dot(pigment: Pigment) {
   live hex = surface.hex_of(pigment)
