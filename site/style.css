@@ -7,11 +7,14 @@ body { margin: 0; }
 .booth { display: grid; grid-template-columns: minmax(0, 1fr) min(24rem, 50%); height: 100dvh; background: #101b22; }
 
 .stage { position: relative; min-height: 0; }
-.stage canvas { position: absolute; inset: 0; width: 100%; height: 100%; touch-action: none; cursor: crosshair; }
+.stage canvas { position: absolute; inset: 0; width: 100%; height: 100%; touch-action: none; cursor: crosshair; outline-offset: -3px; }
 .stage [role=alert] { position: absolute; inset: 45% 0 auto; text-align: center; }
 
 .panel { display: flex; flex-direction: column; gap: 1.1rem; padding: 1.1rem 1.25rem; overflow-y: auto; box-shadow: 0 0 2rem #000a; z-index: 1; }
 .panel section { display: grid; gap: 0.6rem; }
+.panel header { display: grid; grid-template-columns: 1fr auto; align-items: center; }
+.panel header > p { grid-column: span 2; }
+.panel dialog dl { margin: 1rem 0; }
 .panel h1 { margin: 0; font-size: 1.6rem; font-weight: normal; font-style: italic; color: #ffe9b8; }
 .panel h2 { margin: 0; font: 600 0.72rem var(--font-sans); letter-spacing: 0.12em; text-transform: uppercase; color: var(--muted-foreground); }
 .panel p { margin: 0; }

@@ -5,6 +5,7 @@ import site
 import ./drawing/scene { Scene }
 import ./gallery { Paper }
 import ./page/counts { Counts }
+import ./page/keys
 import ./page/panel { Panel }
 import ./page/stage { Stage }
 import ./rules/card { Tally }
@@ -52,6 +53,8 @@ task find_gpu {
 task play {
   run while stage.screen is some(canvas)
 
+  while @drawing is none { await sleep(20ms) }
+
   var world = World(u16(Random.below(65_536)), @setup)
   if @is_attended {
     for _ in 0..head_start_frames { advance(edit world, F32(longest_frame)) }
@@ -86,7 +89,7 @@ fn advance(edit world: World, seconds: F32) {
 }
 
 view Page() {
-  <main class="booth dark">
+  <main class="booth dark" on.keydown={keys.press(event, edit @setup, edit @viewing)}>
     <Stage>
       if @lacks_gpu { <p role="alert">"This page needs WebGPU."</p> }
     </Stage>

@@ -270,6 +270,29 @@ test "fading the dry paint leaves only what's wet in color, even while the world
   expect is_red(color(tab, 0, 0)) and 170 < ghost.b <= ghost.r < 225
 }
 
+test "the keyboard alone can choose a color, move the bottle and drip" {
+  set_time_limit(120s)
+  tab = open_booth()
+  tab.press("4")
+  tab.press("s")
+  skip(tab, 1s)
+  for _ in 0..5 { tab.press_in(css("canvas"), "left") }
+  tab.press_in(css("canvas"), "space")
+  skip(tab, 200ms)
+  expect is_blue(color(tab, -0.21, 0.01)) and is_paper(color(tab, 0, 0.1))
+}
+
+test "each shortcut works its control, and the list of them can be opened" {
+  tab = test_tabs.open_tab("/")
+  for key in ["t", "d", "x", "x", "z", "r", "f", "p"] { tab.press(key) }
+  expect tab.texts(css(".segmented [aria-pressed=true]")) == ["Thick", "Stream", "Paused"]
+  expect tab.is_checked("Fade dry paint") and not tab.is_checked("Steady view")
+  expect tab.texts(css("#speed")) == ["54 rpm, counterclockwise"]
+
+  tab.click("Keys")
+  expect tab.is_visible("Drops or stream")
+}
+
 test "a browser with no GPU is told what it needs" {
   tab = test_tabs.open_tab("/")
   expect tab.is_visible("This page needs WebGPU.")

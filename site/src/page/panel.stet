@@ -3,6 +3,7 @@ import ../gallery { Paper }
 import ../rules/paint { Body, Pigment }
 import ../setup { Setup, Spout }
 import ../viewing { Pace, Viewing }
+import ./keys { KeysButton }
 import ./motor { Motor }
 import ./parts { Choice, Dot, Switch }
 
@@ -17,6 +18,7 @@ pub view Panel(
   <aside class="panel">
     <header>
       <h1>"Paint on a Turntable"</h1>
+      <KeysButton/>
       <p class="muted">"Press and hold over the card to drip paint."</p>
     </header>
     <section class="attendant">

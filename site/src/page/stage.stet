@@ -1,9 +1,10 @@
 // The canvas, and the viewer's hand over it.
 import browser
-import shading { vec2 }
+import shading { Vec2, vec2 }
 import ../bottle { Hand }
 import ../drawing/scene
 import ../setup { within }
+import ./parts
 
 pub var screen: HTMLCanvasElement? = none
 var hand: Hand? = none
@@ -33,17 +34,39 @@ fn press(event: PointerEvent) {
   @unseen_press = @hand
 }
 
+// The arrows move the bottle, and Space squeezes it.
+fn press_key(event: KeyEvent) {
+  var moved = copy @hand else Hand { at: Vec2.zero() }
+  if parts.arrow_of(event) is some(arrow) {
+    moved.at = within(moved.at + arrow * 0.04, reach)
+  } else if event.key == " " {
+    moved.is_squeezing = true
+    @unseen_press = moved
+  } else {
+    return
+  }
+
+  event.prevent_default()
+  @hand = moved
+}
+
+fn let_go() { @hand = @hand.map(held => Hand { at: held.at }) }
+
 pub view Stage(children: view()) {
   <div class="stage">
     <canvas
-      role="img"
-      aria-label="A round card on a turntable, inside a splash guard. Press on it to drip paint."
+      role="application"
+      tabindex="0"
+      aria-label="A round card on a turntable, inside a splash guard. Press on it to drip paint, or use the arrow keys and Space."
       on.mount={@screen = element}
       on.pointerdown={press(event)}
       on.pointermove={follow(event, @hand?.is_squeezing == true)}
       on.pointerup={follow(event, false)}
       on.pointercancel={@hand = none}
       on.pointerleave={@hand = none}
+      on.keydown={press_key(event)}
+      on.keyup={if event.key == " " { let_go() }}
+      on.blur={let_go()}
     ></canvas>
     children()
   </div>
