@@ -39,10 +39,14 @@ body { margin: 0; }
 .pad span { position: absolute; width: 40%; aspect-ratio: 1; translate: -50% -50%; border-radius: 50%; background: #f6f1e6; }
 .pad::after { content: ""; position: absolute; inset: 46%; border-radius: 50%; background: #c22; }
 
-.counts table { width: 100%; table-layout: fixed; font-size: 0.8rem; font-variant-numeric: tabular-nums; }
-.counts th, .counts td { height: auto; padding: 0.3rem 0.4rem 0.3rem 0; background: none; white-space: nowrap; }
-.counts tr > :first-child { width: 2.7rem; padding-left: 0.5rem; }
-.counts td[colspan] { padding: 1rem 0; }
+.counts table { width: 100%; font-size: 0.78rem; font-variant-numeric: tabular-nums; }
+.counts th, .counts td { height: auto; padding: 0.3rem 0 0.3rem 0.3rem; background: none; box-shadow: none; white-space: nowrap; }
+.counts th::before, .counts th::after { display: none; }
+.counts tr > :first-child { width: 2.2rem; padding-left: 1px; }
+.counts tr > :not(:first-child) { width: 22%; }
+.counts .empty { padding: 0.8rem 0; }
+.counts .empty * { font: inherit; color: var(--muted-foreground); }
+.counts .empty svg { display: none; }
 
 /* A tall window has the turntable on top, where it stays while the controls scroll. */
 @media (max-aspect-ratio: 1) {

@@ -34,10 +34,10 @@ fn point_at(tab: BrowserTab, x: F64, y: F64) {
 }
 
 fn is_paper(seen: TestColor) -> Bool { seen.r > 225 and seen.g > 220 and seen.b > 205 }
-fn is_red(seen: TestColor) -> Bool { seen.r > 150 and seen.g < 80 and seen.b < 120 }
+fn is_red(seen: TestColor) -> Bool { seen.r > seen.g + 110 and seen.r > seen.b + 80 }
 fn is_tin(seen: TestColor) -> Bool { 60 < seen.r < seen.b < seen.r + 30 < 220 }
 
-fn is_blue(seen: TestColor) -> Bool { seen.b > 150 and seen.r < 70 and seen.g < 140 }
+fn is_blue(seen: TestColor) -> Bool { seen.b > seen.r + 130 and seen.b > seen.g + 60 }
 
 // Lets time pass without drawing, which is much quicker, and then draws again.
 fn skip(tab: BrowserTab, time: Duration) {

@@ -48,7 +48,7 @@ export fn Painting.dab(edit self, dab: Dab) {
 
 // A cell dries a little once in this many steps, by this many specks in still air.
 const steps_between_drying = 16
-const specks_dried: F32 = 4
+const specks_dried: F32 = 2.8
 
 // Moves the paint on by a sixtieth of a second, and returns the beads that leave the rim.
 export fn Painting.step(edit self, spin: Spin) -> List<Spill> {

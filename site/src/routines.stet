@@ -143,11 +143,13 @@ fn three_suns(colors: [Pigment; 4]) -> List<Move> {
   ]
   for k in 0..3 {
     moves += [:shift(direction(F32(k) * tau / 3) * 0.3), :rest(1)]
-    moves += hold(colors[k], :thin, :stream, 0.15, turns(2, 66)) + [:rest(3)]
-    moves += hold(colors[3], :thin, :stream, 0.1, turns(1, 66)) + [:rest(8)]
+    moves += hold(colors[k], :thin, :stream, 0.12, turns(2, 66)) + [:rest(11)]
   }
 
   moves
+    + [:shift(Vec2.zero()), :rest(1)]
+    + hold(colors[3], :thin, :stream, 0.06, turns(1, 66))
+    + [:rest(5)]
 }
 
 fn whirlpool(colors: [Pigment; 4]) -> List<Move> {

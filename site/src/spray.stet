@@ -67,7 +67,7 @@ fn Droplet.stain(self) -> Stain {
   skid = @velocity - outward * (@velocity.dot(outward) * 1.1)
   Stain {
     at: outward * @range,
-    smear: skid * (@radius * 2.4),
+    smear: skid * (@radius * 3.6),
     radius: @radius * 1.7,
     color: @color,
   }

@@ -1,10 +1,10 @@
 // The choices about how to watch, none of which changes what the paint does.
 
 // `rate` is how many of the world's seconds pass in each real one.
-pub table Pace | label: Str | rate: F32 {
-  paused | "Paused" | 0
-  slow | "Slow" | 0.2
-  full | "Full speed" | 1
+pub table Pace | label: Str   | rate: F32 {
+  paused       | "Paused"     | 0
+  slow         | "Slow"       | 0.2
+  full         | "Full speed" | 1
 }
 
 // A steady view turns with the card, so the card looks still and the guard whirls around it. With

@@ -41,7 +41,7 @@ pub fn World.change_card(edit self, paper: Paper) {
   }
 
   @seed = @seed +% 1
-  (@painting, @paper, @spray) = (Painting(@seed), paper, Spray())
+  (@painting, @paper, @spray, @bottle) = (Painting(@seed), paper, Spray(), Bottle())
 }
 
 // An attendant who's called back starts on the next routine, and not on the same one again.
@@ -53,17 +53,19 @@ pub fn World.set_attended(edit self, is_attended: Bool, setup: Setup) {
 // The attendant leaves as soon as the viewer squeezes the bottle or changes the setup.
 pub fn World.step(edit self, seconds: F32, edit setup: Setup, viewing: Viewing, hand: Hand?) {
   if hand?.is_squeezing == true or @attendant?.setup != setup { @attendant = none }
-  attendants_hand = @let_attendant_work(seconds * viewing.pace.rate, edit setup)
+  attendants_hand = @let_attendant_work(seconds, edit setup, viewing)
   @move(seconds, setup, viewing, if @attendant is none { hand } else { attendants_hand })
 }
 
-fn World.let_attendant_work(edit self, seconds: F32, edit setup: Setup) -> Hand? {
+fn World.let_attendant_work(edit self, seconds: F32, edit setup: Setup, viewing: Viewing) -> Hand? {
   var attendant = try @attendant.take()
-  if attendant.step(seconds) is some(paper) { @change_card(paper) }
+  if attendant.step(seconds * viewing.pace.rate) is some(paper) { @change_card(paper) }
   (setup, @attendants_next_card) = (attendant.setup, attendant.next_card)
   hand = Hand { ..attendant.hand, at: @turntable.from_room(attendant.hand.at) }
   @attendant = attendant
-  hand
+
+  // In a steady view, a bottle that's resting beside the card would only whirl around it.
+  if viewing.is_steady and hand.at.length() > 1 { none } else { hand }
 }
 
 fn World.move(edit self, real_seconds: F32, setup: Setup, viewing: Viewing, hand: Hand?) {

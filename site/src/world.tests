@@ -62,3 +62,12 @@ test "a tap drips, even on a frame that took no time" {
   world.step(0, edit setup, Viewing {}, Hand { at: vec2(0, 0), is_squeezing: true })
   expect world.bottle.falling.size == 1
 }
+
+test "a drop that's still in the air doesn't land on the next card" {
+  var setup = Setup {}
+  var world = World(1, setup)
+  world.step(1 / 60.0, edit setup, Viewing {}, Hand { at: vec2(0, 0), is_squeezing: true })
+  world.change_card(:white)
+  for _ in 0..20 { world.step(1 / 60.0, edit setup, Viewing {}, none) }
+  expect world.painting.tally().poured.total() == 0
+}

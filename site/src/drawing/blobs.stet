@@ -1,7 +1,7 @@
 // Draws paint that's off the card, as teardrops.
 import gpu
 import graphics { RenderPass }
-import shading { Quad, Rgb, Rgba, Vec2, mix, saturate }
+import shading { Quad, Rgb, Rgba, Vec2, mix, saturate, smoothstep }
 import ./light
 
 // A round head that tapers to a round tail. `bulge` is how steeply its sides slope.
@@ -25,9 +25,17 @@ pub fn draw(edit pass: RenderPass, blobs: List<Blob>, pixel_size: F32) {
 }
 
 fn Blob.color_at(self, at: Vec2, pixel_size: F32) -> Rgba {
-  span = @tail - @head
-  along = saturate((at - @head).dot(span) / max(span.length_squared(), 1e-9))
-  (offset, radius) = (at - @head - span * along, mix(@radius, @tail_radius, along))
-  lit = light.shade_paint(@color, offset * (@bulge / radius), 1)
-  lit.with_alpha(light.coverage(offset.length() - radius, pixel_size) * @opacity)
+  (from_head, span) = (at - @head, @tail - @head)
+  along = saturate(from_head.dot(span) / max(span.length_squared(), 1e-9))
+  from_tail = from_head - span * along
+  tail_width = mix(max(@radius * 0.6, @tail_radius), @tail_radius, along)
+  outside = min(from_head.length() - @radius, from_tail.length() - tail_width)
+
+  // The head is a dome, which runs smoothly into the ridge of the tail.
+  lean = (from_head / @radius).mix(
+    from_tail / tail_width,
+    smoothstep(0.6, 1.3, along * span.length() / @radius),
+  )
+  light.shade_paint(@color, lean * @bulge, 0.8)
+    .with_alpha(light.coverage(outside, pixel_size) * @opacity)
 }

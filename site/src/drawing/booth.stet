@@ -15,7 +15,7 @@ pub fn color_at(at: Vec2, pixel_size: F32) -> Rgb {
 }
 
 fn floor_color(radius: F32) -> Rgb {
-  rgb(0.02, 0.023, 0.032) * (0.8 + noise(vec2(radius * 130, 0)) * 0.5)
+  rgb(0.075, 0.083, 0.1) * (0.85 + noise(vec2(radius * 130, 0)) * 0.3)
 }
 
 // The wall was spun on a lathe, so it has fine rings, and they smear the lamp into a spoke.
@@ -26,7 +26,7 @@ fn wall_color(at: Vec2) -> Rgb {
   shine = facing.powi(8) * (0.3 + facing * 0.14)
   under_lip = smoothstep(1, 0.8 + facing * 0.12, height) * 0.5 + 0.5
   rgb(0.3, 0.33, 0.38)
-    * ((0.62 + facing * 0.16 + rings + shine) * mix(0.35, 1.15, height) * under_lip)
+    * ((0.62 + facing * 0.16 + rings + shine) * mix(0.5, 1.15, height) * under_lip)
 }
 
 // The lip is rolled over, and enameled in red.

@@ -24,5 +24,8 @@ fn color_at(face: Face, pose: Pose, at: Vec2, pixel_size: F32) -> Rgba {
 
   color =
     face.color_at(from_center.rotate(direction(-pose.angle)), direction(pose.angle), pixel_size)
-  black.with_alpha(shadow).mix(color.opaque(), inside)
+
+  // The cut edge catches the light, which outlines a black card.
+  edge = smoothstep(0.986, 0.993, from_center.length()) * 0.12
+  black.with_alpha(shadow).mix(color.mix(shading.white, edge).opaque(), inside)
 }

@@ -54,7 +54,7 @@ fn relief_at(words: [u32], x: Size, y: Size) -> Rgba {
       depths = word_at(words, x + dx, y + dy, 1)
       (wet, dried) = (F32(depths & 0xffff), F32(depths >> 16))
       offset = vec2(F32(dx), F32(dy))
-      weight = exp(-offset.length_squared() * 0.5) / 6.17
+      weight = exp(-offset.length_squared() * 0.3) / 9.55
       lean -= offset * (weight * sqrt(wet + dried * 0.4))
       wetness += weight * smoothstep(0, 40, wet)
     }
@@ -69,9 +69,14 @@ pub fn Face.color_at(self, at: Vec2, turn: Vec2, pixel_size: F32) -> Rgb {
   (uv, shrinkage) = ((cell + 0.5) / F32(side), log2(pixel_size * F32(card_radius)))
   relief = @relief.sample(uv, shrinkage)
   paint = if shrinkage > 0.3 { @colors.sample(uv, shrinkage - 0.3) } else { @crisp_color(cell) }
-  tooth = (noise(cell * 1.1) + noise(cell * 0.37) - 1) * mix(0.07, 0.04, paint.a) * (1 - relief.b)
+  tooth = (noise(cell * 1.1) + noise(cell * 0.37) - 1) * mix(0.07, 0.05, paint.a) * (1 - relief.b)
   color = paint.rgb() * paint.rgb() * (1 + tooth)
-  light.shade_paint(color, relief.rg().rotate(turn), relief.b)
+
+  // A glint on a hairline would hide it, so only paint that's wet all around is glossy.
+  (lean, gloss) = (relief.rg().rotate(turn), smoothstep(0.6, 1, relief.b))
+  ripple = (vec2(noise(cell * 0.07), noise(cell * 0.07 + 40)) - 0.5) * 0.012
+  light.shade_paint(color, lean, gloss)
+    .mix(shading.white, light.sheen(at.rotate(turn), lean + ripple) * gloss)
 }
 
 // A cell is larger than a pixel, so plain blending would blur each edge. This blurs first, and then

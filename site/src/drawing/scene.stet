@@ -24,7 +24,13 @@ pub type Scene { face: Face, finished: Map<Size, Face> = Map() }
 
 pub fn Scene.new() -> Scene { Scene { face: Face(can_shrink: false) } }
 
-pub fn Scene.draw(edit self, canvas: HTMLCanvasElement, world: World, setup: Setup, viewing: Viewing) {
+pub fn Scene.draw(
+  edit self,
+  canvas: HTMLCanvasElement,
+  world: World,
+  setup: Setup,
+  viewing: Viewing,
+) {
   @face.load(world.painting.picture(), world.paper, viewing.fades_dry)
   @load_finished(world.gallery)
 

@@ -18,9 +18,9 @@ pub fn draw_stains(edit pass: RenderPass, spray: Spray, turntable: Turntable, pi
       head: at - half_streak,
       tail: at + half_streak + stain.smear.rotate(turn) * (1 - streak * 5),
       radius: stain.radius,
-      tail_radius: stain.radius * mix(0.3, 1, streak * 5),
+      tail_radius: stain.radius * mix(0.15, 1, streak * 5),
       color: stain.color * mix(0.62, 1, height),
-      bulge: 0.55 * (1 - streak * 5),
+      bulge: 0.42 * (1 - streak * 5),
       opacity: 1 - streak * 3,
     }
   })

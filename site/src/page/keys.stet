@@ -23,7 +23,9 @@ fn commands() -> List<Command<Action>> {
   ]
 }
 
-fn command(keys: shortcuts.Keys, label: Str, id: Action) -> Command<Action> { Command { id, label, keys } }
+fn command(keys: shortcuts.Keys, label: Str, id: Action) -> Command<Action> {
+  Command { id, label, keys }
+}
 
 pub fn press(event: KeyEvent, edit setup: Setup, edit viewing: Viewing) {
   chosen = @listener.press(event, commands()) else return

@@ -80,6 +80,10 @@ view Study(edit viewing: Viewing) {
       <Switch label="Steady view" is_on={edit @viewing.is_steady}/>
       <Switch label="Fade dry paint" is_on={edit @viewing.fades_dry}/>
     </div>
-    <Choice label="Pace" options={Pace.all.map(pace => (pace, Text(pace.label)))} chosen={edit @viewing.pace}/>
+    <Choice
+      label="Pace"
+      options={Pace.all.map(pace => (pace, Text(pace.label)))}
+      chosen={edit @viewing.pace}
+    />
   </section>
 }
