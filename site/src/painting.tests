@@ -65,3 +65,83 @@ test "paint that runs off the card leaves in beads of its own color, from where 
   on_guard = painting.tally().on_guard.of(:blue)
   expect on_guard / 2 < spills.sum(spill => spill.specks) <= on_guard
 }
+
+type Deed = drip(x: i8, y: i8, pigment: Pigment, body: Body) | turn(speed: i8, surge: i8, axis: i8)
+
+fn carry_out(edit painting: Painting, deed: Deed) {
+  match deed {
+    :drip(x, y, pigment, body) => painting.dab(drop_at(F32(x) / 120, F32(y) / 120, body, pigment))
+    :turn(speed, surge, axis) => {
+      run_for(edit painting, 6, Spin {
+        speed: F32(speed) / 85,
+        surge: F32(surge) / 140,
+        axis: vec2(F32(axis) / 420, 0),
+      })
+    }
+  }
+}
+
+// This counts the cells afresh, and doesn't rely on the tally's running totals.
+test "whatever is done to a painting, no speck is lost and no dried speck moves" (
+  first: Deed,
+  second: Deed,
+  third: Deed,
+) {
+  set_time_limit(120s)
+  var painting = painting_with([drop_at(0.5, 0), drop_at(0.53, 0, :thick, :blue), drop_at(0, 0.97)])
+  for deed in [first, second] { carry_out(edit painting, deed) }
+  dried_before = copy painting.card.dried
+  carry_out(edit painting, third)
+
+  var found = copy painting.tally().on_guard
+  for place in 0..cell_count {
+    found.add(painting.card.wet[place])
+    found.add(painting.card.dried[place])
+    if dried_before[place].total() > 0 {
+      expect Pigment.all.all(
+        color => painting.card.dried[place].of(color) >= dried_before[place].of(color)
+      )
+    }
+  }
+
+  expect found == painting.tally().poured
+}
+
+// The card is reversed for the second drop, so by itself that would bend the other way.
+// Some of it breaks out and does.
+test "a later drop follows a wet track, and only while it's wet" {
+  is_wet = each(true, false)
+  var painting = painting_with([drop_at(0.3, 0)])
+  run_for(edit painting, if is_wet { 150 } else { 1500 }, Spin { speed: 0.8 })
+  painting.dab(Dab { ..drop_at(0.3, 0, :thin, :blue), depth: 1500 })
+  run_for(edit painting, 200, Spin { speed: -0.8 })
+
+  beyond = marks(painting, :blue).filter(mark => mark.x > 0.45)
+  on_the_old_side = beyond.count(mark => mark.y < 0)
+  expect beyond.size > 200 and (if is_wet { on_the_old_side > 50 } else { on_the_old_side == 0 })
+}
+
+test "a puddle breaks into separate rays" {
+  var painting = painting_with([Dab { ..drop_at(0, 0), radius: 0.14 }])
+  run_for(edit painting, 400, Spin { speed: 1 })
+  is_painted = List.filled_by(1000, k => {
+    at = shading.direction(F32(k) * 0.006283) * 130
+    place =
+      grid.place_at(at.x.to_int_clamped(), at.y.to_int_clamped()) else panic("that's on the card")
+    painting.card.wet[place].total() + painting.card.dried[place].total() > 0
+  })
+
+  rays = List.filled_by(999, k => is_painted[k + 1] and not is_painted[k]).count(starts => starts)
+  expect rays >= 12 and is_painted.count(painted => painted) < 500
+}
+
+test "a stream that's left running on one spot of a still card spreads out, and doesn't pile up" {
+  set_time_limit(120s)
+  var painting = Painting(1)
+  for _ in 0..900 {
+    painting.dab(Dab { ..drop_at(0, 0, :thick), radius: 0.021, depth: 4000 })
+    _ = painting.step(Spin {})
+  }
+
+  expect (painting.card.depths.max() else 0) < 100_000
+}

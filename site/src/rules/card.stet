@@ -61,6 +61,13 @@ pub fn Card.pour(edit self, onto: Place?, mix: Mix, stiffness: Stiffness) {
   }
 
   claim every place in 0..cell_count { place == onto or @wet[place] == (old @wet)[place] }
+  claim if onto is none {
+    @tally.wet == old @tally.wet
+  } else {
+    @tally.on_guard == old @tally.on_guard
+  }
+
+  claim @dried == old @dried
 
   if onto is some(place) {
     @stiffnesses[place] = blend(@film(place), mix.total(), stiffness)
@@ -91,6 +98,8 @@ pub fn Card.dry(edit self, place: Place, specks: u8) -> Mix {
   claim every other in 0..cell_count {
     other == place or (@wet[other] == (old @wet)[other] and @dried[other] == (old @dried)[other])
   }
+
+  claim @tally.poured == old @tally.poured
 
   depth = @depths[place]
   if depth == 0 { return Mix {} }
@@ -133,6 +142,13 @@ pub fn Card.run(edit self, from: Place, pull: Pull, steps: Steps = 1) -> Mix {
       any toward: Direction {
         to == neighbor(from, toward) and (old self).gives_way(from, toward, pull)
       }
+    }
+  }
+
+  // Paint never climbs to a deeper cell unless it's pulled that way, so it can't heap itself up.
+  claim every to in 0..cell_count {
+    if to != from and @wet[to] != (old @wet)[to] and (old @depths)[to] >= (old @depths)[from] {
+      any toward: Direction { to == neighbor(from, toward) and pull.along(toward) > 0 }
     }
   }
 

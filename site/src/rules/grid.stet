@@ -39,5 +39,9 @@ pub fn is_on_card(place: Place) -> Bool {
 
 // The grid wraps around at its border, where no paint ever comes.
 pub fn neighbor(place: Place, toward: Direction) -> Place {
+  claim if is_on_card(place) {
+    x_of(result) == x_of(place) + toward.dx and y_of(result) == y_of(place) + toward.dy
+  }
+
   (place + Int(toward.dy) * side + Int(toward.dx) + cell_count) % cell_count
 }

@@ -36,6 +36,8 @@ pub fn Mix.only(pigment: Pigment, specks: Size) -> Mix {
 pub fn Mix.of(self, pigment: Pigment) -> Size { @specks[Int(pigment)] }
 
 pub fn Mix.total(self) -> Int {
+  claim result == @specks.sum()
+
   @specks[0] + @specks[1] + @specks[2] + @specks[3] + @specks[4] + @specks[5]
 }
 
