@@ -1,62 +1,10 @@
-import math
-import test_tabs { BrowserTab, TestColor, css, open_blank_tab, wait }
+import test_tabs { becomes_true, css, wait }
+import ./helpers {
+  color, count_around, counts, hold_steady, is_black, is_blue, is_bluish, is_paper, is_red, is_tin,
+  open_booth, point_at, pour, skip, stop,
+}
 
 with test_tabs
-
-// A small window and a low frame rate keep the software GPU quick.
-fn open_booth(is_attended: Bool = false) -> BrowserTab {
-  tab = open_blank_tab()
-  tab.set_reduced_motion(not is_attended)
-  tab.add_gpu()
-  tab.resize(360, 900)
-  tab.set_frame_rate(30)
-  tab.visit("/")
-  wait(100ms)
-  tab
-}
-
-// Turns card radii from the spindle into the canvas's pixels. The bowl and its margin are 2.93
-// radii across.
-fn pixel_of(tab: BrowserTab, x: F64, y: F64) -> (F64, F64) {
-  box = tab.bounding_box(css("canvas"))
-  scale = min(box.width, box.height) / 2.93
-  (box.width / 2.0 + x * scale, box.height / 2.0 + y * scale)
-}
-
-fn color(tab: BrowserTab, x: F64, y: F64) -> TestColor {
-  (left, top) = pixel_of(tab, x, y)
-  tab.color_at(css("canvas"), left, top)
-}
-
-fn point_at(tab: BrowserTab, x: F64, y: F64) {
-  (left, top) = pixel_of(tab, x, y)
-  tab.point_at(css("canvas"), left, top)
-}
-
-fn is_paper(seen: TestColor) -> Bool { seen.r > 225 and seen.g > 220 and seen.b > 205 }
-fn is_red(seen: TestColor) -> Bool { seen.r > seen.g + 110 and seen.r > seen.b + 80 }
-fn is_tin(seen: TestColor) -> Bool { 60 < seen.r < seen.b < seen.r + 30 < 220 }
-
-fn is_blue(seen: TestColor) -> Bool { seen.b > seen.r + 130 and seen.b > seen.g + 60 }
-
-// Lets time pass without drawing, which is much quicker, and then draws again.
-fn skip(tab: BrowserTab, time: Duration) {
-  tab.set_gpu_drawing(false)
-  wait(time)
-  tab.set_gpu_drawing(true)
-  wait(70ms)
-}
-
-// Squeezes the bottle for a while, and then takes it away.
-fn pour(tab: BrowserTab, x: F64, y: F64, time: Duration = 0s) {
-  tab.set_gpu_drawing(false)
-  point_at(tab, x, y)
-  tab.pointer_down()
-  wait(time)
-  tab.pointer_up()
-  tab.hover(css("h1"))
-  skip(tab, 200ms)
-}
 
 test "a clean card lies in a tin bowl with a red lip" {
   set_time_limit(120s)
@@ -90,11 +38,6 @@ test "a stream that's held still draws a ring on the turning card" {
   expect is_paper(color(tab, 0, 0))
 }
 
-fn stop(tab: BrowserTab) {
-  tab.type("Speed", "0")
-  skip(tab, 2s)
-}
-
 test "the speed and the direction are shown as they're set" {
   tab = open_booth()
   expect tab.texts(css("#speed")) == ["48 rpm, clockwise"]
@@ -115,12 +58,6 @@ test "on a stopped card that's off center, paint lands where it's aimed and stay
   pour(tab, -0.5, 0.3)
   skip(tab, 1s)
   expect is_red(color(tab, -0.5, 0.3)) and is_paper(color(tab, -0.6, 0.36))
-}
-
-// Turns on the steady view, and waits for the card to come upright.
-fn hold_steady(tab: BrowserTab) {
-  tab.click("Steady view")
-  skip(tab, 1s)
 }
 
 test "in the steady view, paint runs outward from where it was dripped and bends with the reversal" {
@@ -154,13 +91,33 @@ test "a shifted card is drawn off center" {
   expect is_tin(color(tab, 1.25, 0)) and is_paper(color(tab, -0.75, 0))
 }
 
-// How many of some places around a circle have this color.
-fn count_around(tab: BrowserTab, radius: F64, has_color: fn(TestColor) -> Bool) -> Int {
-  angles = List.filled_by(24, k => F64(k) * math.tau / 24.0)
-  angles.count(angle => has_color(color(tab, angle.cos() * radius, angle.sin() * radius)))
+test "paint is seen on its way down from the bottle, as a drop or as a thread" {
+  set_time_limit(120s)
+  tab = open_booth()
+  tab.click(each("Drops", "Stream"))
+  tab.click("Slow")
+  tab.resize(720, 1800)
+  point_at(tab, 0, 0.5)
+  wait(70ms)
+  expect not is_red(color(tab, 0.02, 0.45))
+
+  tab.pointer_down()
+  wait(200ms)
+  expect is_red(color(tab, 0.02, 0.45))
 }
 
-fn is_bluish(seen: TestColor) -> Bool { seen.b > seen.r + 60 }
+// In the steady view, droplets from one ray all cross the bowl's floor along the same curve.
+test "droplets are seen flying from the rim" {
+  set_time_limit(120s)
+  tab = open_booth()
+  tab.click("Blue")
+  hold_steady(tab)
+  pour(tab, 0.93, 0, 1s)
+  expect becomes_true(
+    1s,
+    () => [-0.2, -0.24, -0.28, -0.32].any(y => is_bluish(color(tab, 1.02, y))),
+  )
+}
 
 test "paint that flies off the card stains the guard" {
   set_time_limit(120s)
@@ -177,14 +134,6 @@ test "a drop that misses the card stains the guard where it falls" {
   tab = open_booth()
   pour(tab, 0, 1.25)
   expect is_red(color(tab, 0, 1.25)) and is_tin(color(tab, 0, -1.25))
-}
-
-// The wet, dry, guard and poured counts in one row of the table.
-fn counts(tab: BrowserTab, row: Int) -> (Int, Int, Int, Int) {
-  cells = tab.texts(css(".counts tbody tr:nth-child({row}) > *"))
-  [wet, dry, guard, poured] = cells[1..].filter_map(cell => cell.replace(",", "").to_int())
-    else panic("that row doesn't have four numbers")
-  (wet, dry, guard, poured)
 }
 
 test "the table says where each color has got to, and its rows add up" {
@@ -204,8 +153,6 @@ test "the table says where each color has got to, and its rows add up" {
   (_, _, _, missed) = counts(tab, 2)
   expect counts(tab, 2) == (0, 0, missed, missed) and 370_000 < missed < 610_000
 }
-
-fn is_black(seen: TestColor) -> Bool { max(seen.r, max(seen.g, seen.b)) < 55 }
 
 test "a new card is clean, the guard is rinsed, and the old card is laid in the corner" {
   set_time_limit(120s)

@@ -1,0 +1,85 @@
+// What the page's tests share. Places are in card radii from the spindle.
+import math
+import test_tabs { BrowserTab, TestColor, css, open_blank_tab, wait }
+
+// A small window and a low frame rate keep the software GPU quick. Asking for less motion is what
+// opens the page on a clean card.
+pub fn open_booth(is_attended: Bool = false) -> BrowserTab {
+  tab = open_blank_tab()
+  tab.set_reduced_motion(not is_attended)
+  tab.add_gpu()
+  tab.resize(360, 900)
+  tab.set_frame_rate(30)
+  tab.visit("/")
+  wait(100ms)
+  tab
+}
+
+// Turns card radii from the spindle into the canvas's pixels. The bowl and its margin are 2.93
+// radii across.
+fn pixel_of(tab: BrowserTab, x: F64, y: F64) -> (F64, F64) {
+  box = tab.bounding_box(css("canvas"))
+  scale = min(box.width, box.height) / 2.93
+  (box.width / 2.0 + x * scale, box.height / 2.0 + y * scale)
+}
+
+pub fn color(tab: BrowserTab, x: F64, y: F64) -> TestColor {
+  (left, top) = pixel_of(tab, x, y)
+  tab.color_at(css("canvas"), left, top)
+}
+
+pub fn point_at(tab: BrowserTab, x: F64, y: F64) {
+  (left, top) = pixel_of(tab, x, y)
+  tab.point_at(css("canvas"), left, top)
+}
+
+// Lets time pass without drawing, which is much quicker, and then draws again.
+pub fn skip(tab: BrowserTab, time: Duration) {
+  tab.set_gpu_drawing(false)
+  wait(time)
+  tab.set_gpu_drawing(true)
+  wait(70ms)
+}
+
+// Squeezes the bottle for a while, and then takes it away.
+pub fn pour(tab: BrowserTab, x: F64, y: F64, time: Duration = 0s) {
+  tab.set_gpu_drawing(false)
+  point_at(tab, x, y)
+  tab.pointer_down()
+  wait(time)
+  tab.pointer_up()
+  tab.hover(css("h1"))
+  skip(tab, 200ms)
+}
+
+pub fn stop(tab: BrowserTab) {
+  tab.type("Speed", "0")
+  skip(tab, 2s)
+}
+
+// Turns on the steady view, and waits for the card to come upright.
+pub fn hold_steady(tab: BrowserTab) {
+  tab.click("Steady view")
+  skip(tab, 1s)
+}
+
+// How many of some places around a circle have this color.
+pub fn count_around(tab: BrowserTab, radius: F64, has_color: fn(TestColor) -> Bool) -> Int {
+  angles = List.filled_by(24, k => F64(k) * math.tau / 24.0)
+  angles.count(angle => has_color(color(tab, angle.cos() * radius, angle.sin() * radius)))
+}
+
+// The wet, dry, guard and poured counts in one row of the table.
+pub fn counts(tab: BrowserTab, row: Int) -> (Int, Int, Int, Int) {
+  cells = tab.texts(css(".counts tbody tr:nth-child({row}) > *"))
+  [wet, dry, guard, poured] = cells[1..].filter_map(cell => cell.replace(",", "").to_int())
+    else panic("that row doesn't have four numbers")
+  (wet, dry, guard, poured)
+}
+
+pub fn is_paper(seen: TestColor) -> Bool { seen.r > 225 and seen.g > 220 and seen.b > 205 }
+pub fn is_red(seen: TestColor) -> Bool { seen.r > seen.g + 110 and seen.r > seen.b + 80 }
+pub fn is_tin(seen: TestColor) -> Bool { 60 < seen.r < seen.b < seen.r + 30 < 220 }
+pub fn is_blue(seen: TestColor) -> Bool { seen.b > seen.r + 130 and seen.b > seen.g + 60 }
+pub fn is_bluish(seen: TestColor) -> Bool { seen.b > seen.r + 60 }
+pub fn is_black(seen: TestColor) -> Bool { max(seen.r, max(seen.g, seen.b)) < 55 }
