@@ -136,6 +136,18 @@ test "a drop that misses the card stains the guard where it falls" {
   expect is_red(color(tab, 0, 1.25)) and is_tin(color(tab, 0, -1.25))
 }
 
+test "the steady view turns the guard's stains along with the card" {
+  set_time_limit(120s)
+  tab = open_booth()
+  stop(tab)
+  pour(tab, 0, 1.25)
+  hold_steady(tab)
+  expect not is_red(color(tab, 0, 1.25))
+
+  pour(tab, -1.25, 0)
+  expect is_red(color(tab, -1.25, 0))
+}
+
 test "the table says where each color has got to, and its rows add up" {
   set_time_limit(120s)
   tab = open_booth()
