@@ -173,8 +173,8 @@ test "a new card is clean, the guard is rinsed, and the old card is laid in the 
   pour(tab, 0, 0, 1s)
   expect not is_red(color(tab, -1.2, -1.2))
 
+  tab.set_gpu_drawing(false)
   tab.click("New black card")
-  wait(70ms)
   skip(tab, 1200ms)
   expect is_black(color(tab, 0, 0)) and is_tin(color(tab, 0, 1.25))
   expect tab.is_visible("Nothing has been poured on this card.")

@@ -2,7 +2,7 @@
 import gpu
 import graphics { Texture }
 import shading { Rgb, Rgba, Vec2, exp, floor, log2, mix, noise, rgba, smoothstep, sqrt, srgb, vec2 }
-import ../gallery { Paper }
+import ../gallery { Finished, Paper }
 import ../rules/grid { card_radius, side }
 import ../surface
 import ./light
@@ -11,17 +11,26 @@ import ./light
 // has the way that the paint leans, and how wet it is.
 pub type Face { colors: Texture, relief: Texture }
 
-// A face that can shrink keeps smaller copies of itself, which takes time at each load.
-pub fn Face.new(can_shrink: Bool = false) -> Face {
-  sampler = graphics.Sampler { repeats: false, mipmaps: can_shrink }
+pub fn Face.new(mipmaps: Bool = false) -> Face {
+  sampler = graphics.Sampler { repeats: false, mipmaps }
   Face {
     colors: graphics.create_writable_texture(side, side, sampler: sampler),
     relief: graphics.create_writable_texture(side, side, sampler: sampler),
   }
 }
 
+// A finished card is shown small, so it needs mipmaps. It's only loaded once, and a draw that's
+// skipped would leave it blank for good, so this fills it by loops.
+pub fn Face.of_finished(card: Finished) -> Face {
+  (face, words) = (Face(mipmaps: true), gpu.Buffer.of(card.picture))
+  paper_density = surface.density_of(srgb(card.paper.hex))
+  face.colors.fill((x, y) => flat_color_at(words.items(), x, y, paper_density, false))
+  face.relief.fill((x, y) => relief_at(words.items(), x, y))
+  face
+}
+
 // Takes in a picture that's laid out as surface.stet says.
-pub fn Face.load(self, picture: List<u32>, paper: Paper, fades_dry: Bool = false) {
+pub fn Face.load(self, picture: List<u32>, paper: Paper, fades_dry: Bool) {
   words = gpu.Buffer.of(picture)
   paper_density = surface.density_of(srgb(paper.hex))
   graphics.redraw_textures([@colors, @relief], none, (edit pass) => {

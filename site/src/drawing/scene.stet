@@ -22,7 +22,7 @@ pub fn camera_for(width: F32, height: F32) -> Camera2d {
 // those of the finished cards, by their numbers.
 pub type Scene { face: Face, finished: Map<Size, Face> = Map() }
 
-pub fn Scene.new() -> Scene { Scene { face: Face(can_shrink: false) } }
+pub fn Scene.new() -> Scene { Scene { face: Face() } }
 
 pub fn Scene.draw(
   edit self,
@@ -56,9 +56,6 @@ pub fn Scene.draw(
 fn Scene.load_finished(edit self, gallery: Gallery) {
   @finished.retain((number, _) => gallery.cards.any(card => card.number == number))
   for card in gallery.cards {
-    if @finished.has(card.number) { continue }
-    loaded = Face(can_shrink: true)
-    loaded.load(card.picture, card.paper)
-    @finished[card.number] = loaded
+    if not @finished.has(card.number) { @finished[card.number] = Face.of_finished(card) }
   }
 }
