@@ -38,7 +38,7 @@ The proofs are about calls that return. A cell that got 16 million specks deep w
 
 The droplets and stains illustrate the guard's count, and aren't part of it. A speck is counted there as soon as it crosses the rim, and only the newest 3,000 stains are drawn.
 
-The page has only been run on a software GPU, so its frame rate on a real one isn't known.
+The page has only been run on a software GPU, so its frame rate on a real one isn't known. A broad sheet of thick paint spreads into a faint octagon, which is the grid showing through.
 
 ## The code
 

@@ -66,7 +66,8 @@ export fn Painting.step(edit self, spin: Spin) -> List<Spill> {
 }
 
 fn Painting.step_cell(edit self, place: Place, spin: Spin) {
-  // Neighbors take their turns at different steps, which spreads the work evenly.
+  // Neighbors take their turns at different steps, which spreads the work evenly. A stride is a
+  // power of two, so the mask picks one step in that many, and those include each step that dries.
   turn = @steps + place + place / side * 3
   film = @card.film(place)
   pull = spin.pull_at(place, film.stiffness)
