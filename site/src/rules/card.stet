@@ -31,6 +31,10 @@ pub type Card {
   // The tally is what you'd get by counting the specks in every cell.
   claim every k in 0..pigment_count { @tally.wet.specks[k] == @wet.sum(mix => mix.specks[k]) }
   claim every k in 0..pigment_count { @tally.dried.specks[k] == @dried.sum(mix => mix.specks[k]) }
+  // The grid is square, but only the cells inside the rim ever hold paint.
+  claim every place in 0..cell_count {
+    grid.is_on_card(place) or (@wet[place].total() == 0 and @dried[place].total() == 0)
+  }
   // Dried paint never moves again: no cell ever loses a dried speck.
   claim every method {
     every place in 0..cell_count { @dried[place].has_all((old @dried)[place]) }
@@ -54,22 +58,23 @@ pub fn Card.film(self, place: Place) -> Film {
   Film { depth: @depths[place], stiffness: @stiffnesses[place] }
 }
 
-// Pours paint on one cell. With no place, it misses the card and lands on the guard.
+// Pours paint on one cell. With no place, or one that's beyond the rim, it misses the card and
+// lands on the guard.
 pub fn Card.pour(edit self, onto: Place?, mix: Mix, stiffness: Stiffness) {
   claim every k in 0..pigment_count {
     @tally.poured.specks[k] == (old @tally).poured.specks[k] + mix.specks[k]
   }
 
   claim every place in 0..cell_count { place == onto or @wet[place] == (old @wet)[place] }
-  claim if onto is none {
-    @tally.wet == old @tally.wet
+  claim if onto is some(place) and grid.is_on_card(place) {
+    @wet[place].is_sum_of((old @wet)[place], mix) and @tally.on_guard == old @tally.on_guard
   } else {
-    @tally.on_guard == old @tally.on_guard
+    @wet == old @wet and @tally.on_guard.is_sum_of(old @tally.on_guard, mix)
   }
 
   claim @dried == old @dried
 
-  if onto is some(place) {
+  if onto is some(place) and grid.is_on_card(place) {
     @stiffnesses[place] = blend(@film(place), mix.total(), stiffness)
     @wet[place].add(mix)
     @depths[place] += mix.total()
@@ -207,6 +212,8 @@ fn Card.outflows(self, from: Place, pull: Pull, steps: Steps) -> [Int; 8] {
 }
 
 fn Card.pass(edit self, from: Place, to: Place, part: Mix) {
+  proved require grid.is_on_card(to)
+
   @stiffnesses[to] = blend(@film(to), part.total(), @stiffnesses[from])
   @wet[from].remove(part)
   @depths[from] -= part.total()

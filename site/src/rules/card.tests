@@ -14,6 +14,14 @@ test "paint is counted on the card, or on the guard if it misses" {
   }
 }
 
+test "paint that's poured on the grid beyond the rim lands on the guard" {
+  beyond: Place = each(0, at(251, 0) + 1, cell_count - 1)
+  var card = even_card()
+  mix = Mix.only(:green, 90)
+  card.pour(beyond, mix, 640)
+  expect card.tally == Tally { poured: mix, on_guard: mix } and card.depths[beyond] == 0
+}
+
 test "thick and thin paint blend in proportion" {
   var card = even_card()
   card.pour(at(0, 0), Mix.only(:red, 300), 600)

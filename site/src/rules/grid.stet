@@ -23,6 +23,9 @@ pub table Direction | dx: i8 | dy: i8 | nearness: u16 {
 
 // The cell that's this far from the card's center, or none if that's off the card.
 pub fn place_at(x: Int, y: Int) -> Place? {
+  claim (result is none) == (x * x + y * y >= card_radius * card_radius)
+  claim if result is some(place) { x_of(place) == x and y_of(place) == y and is_on_card(place) }
+
   if x.abs() >= card_radius or y.abs() >= card_radius { return none }
   place = (y + side / 2) * side + x + side / 2
   if is_on_card(place) { place } else { none }

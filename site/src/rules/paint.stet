@@ -46,6 +46,10 @@ pub spec fn Mix.has_all(self, other: Mix) -> Bool {
   every k in 0..pigment_count { @specks[k] >= other.specks[k] }
 }
 
+pub spec fn Mix.is_sum_of(self, one: Mix, other: Mix) -> Bool {
+  every k in 0..pigment_count { @specks[k] == one.specks[k] + other.specks[k] }
+}
+
 pub fn Mix.add(edit self, more: Mix) {
   claim every k in 0..pigment_count { @specks[k] == (old @specks)[k] + more.specks[k] }
 
