@@ -39,6 +39,12 @@ pub type Card {
   claim every method {
     every place in 0..cell_count { @dried[place].has_all((old @dried)[place]) }
   }
+  // A method that's added later can't move wet paint by some other rule.
+  claim every pub method except [run, dry] {
+    every place in 0..cell_count { @wet[place].has_all((old @wet)[place]) }
+  }
+  // Nothing comes back from the guard.
+  claim every method { @tally.on_guard.has_all(old @tally.on_guard) }
 
 // A clean card, with this grain in each cell.
 pub fn Card.new(take grains: List<Grain>) -> Card {
@@ -138,6 +144,18 @@ pub spec fn Card.gives_way(self, from: Place, toward: Direction, pull: Pull) -> 
   @film(from).push(pull, toward, @depths[to]) > @stiffnesses[from] + @grip_at(to)
 }
 
+// How many specks of the pigment numbered k run this way.
+spec fn Card.runoff(
+  self,
+  from: Place,
+  toward: Direction,
+  pull: Pull,
+  steps: Steps,
+  k: paint.PigmentNumber,
+) -> Int {
+  @wet[from].specks[k] * @outflows(from, pull, steps)[Int(toward)] / whole
+}
+
 // Lets the wet paint in one cell run to its neighbors for this many steps. Returns what flew off
 // the rim, which is counted on the guard.
 pub fn Card.run(edit self, from: Place, pull: Pull, steps: Steps = 1) -> Mix {
@@ -148,6 +166,37 @@ pub fn Card.run(edit self, from: Place, pull: Pull, steps: Steps = 1) -> Mix {
         to == neighbor(from, toward) and (old self).gives_way(from, toward, pull)
       }
     }
+  }
+
+  // Paint only gets to the guard from a cell on the rim, and by the same rule.
+  claim if result.total() > 0 {
+    any toward: Direction {
+      not grid.is_on_card(neighbor(from, toward)) and (old self).gives_way(from, toward, pull)
+    }
+  }
+
+  // No other cell loses any.
+  claim every other in 0..cell_count { other == from or @wet[other].has_all((old @wet)[other]) }
+
+  // All that runs toward a cell of the card gets there, and the guard gets just the rest.
+  claim every toward: Direction {
+    to = neighbor(from, toward)
+    if grid.is_on_card(to) {
+      every k in 0..pigment_count {
+        @wet[to].specks[k]
+          == (old @wet)[to].specks[k] + (old self).runoff(from, toward, pull, steps, k)
+      }
+    }
+  }
+
+  claim every k in 0..pigment_count {
+    result.specks[k] == Direction.all.sum(toward => {
+      if grid.is_on_card(neighbor(from, toward)) {
+        0
+      } else {
+        (old self).runoff(from, toward, pull, steps, k)
+      }
+    })
   }
 
   // Paint never climbs to a deeper cell unless it's pulled that way, so it can't heap itself up.
@@ -170,7 +219,38 @@ pub fn Card.run(edit self, from: Place, pull: Pull, steps: Steps = 1) -> Mix {
   shares = @outflows(from, pull, steps)
   mix = copy @wet[from]
   var flung = Mix {}
-  for toward in Direction.all {
+  proof grid.neighbors_differ(from)
+  for done, toward in Direction.all {
+    invariant every way: Direction {
+      next = neighbor(from, way)
+      if Int(way) < done and grid.is_on_card(next) {
+        every k in 0..pigment_count {
+          @wet[next].specks[k]
+            == (old @wet)[next].specks[k] + mix.specks[k] * shares[Int(way)] / whole
+        }
+      } else {
+        @wet[next] == (old @wet)[next]
+      }
+    }
+
+    invariant every other in 0..cell_count {
+      other == from
+        or @wet[other] == (old @wet)[other]
+        or any way: Direction { other == neighbor(from, way) }
+    }
+
+    invariant every k in 0..pigment_count {
+      flung.specks[k] == Direction.all[..done].sum(way => {
+        if grid.is_on_card(neighbor(from, way)) {
+          0
+        } else {
+          (old self).runoff(from, way, pull, steps, k)
+        }
+      })
+    }
+
+    invariant @tally.on_guard.is_sum_of(old @tally.on_guard, flung)
+
     share = shares[Int(toward)]
     if share == 0 { continue }
     (to, part) = (neighbor(from, toward), mix.part(share))
@@ -191,6 +271,7 @@ const most_outflow = whole * 3 / 5
 // The share of a cell's paint that runs in each direction.
 fn Card.outflows(self, from: Place, pull: Pull, steps: Steps) -> [Int; 8] {
   claim every toward: Direction { result[Int(toward)] == 0 or @gives_way(from, toward, pull) }
+  claim never panics
 
   film = @film(from)
   runniness = film.runniness() * steps
@@ -212,7 +293,13 @@ fn Card.outflows(self, from: Place, pull: Pull, steps: Steps) -> [Int; 8] {
 }
 
 fn Card.pass(edit self, from: Place, to: Place, part: Mix) {
-  proved require grid.is_on_card(to)
+  proved require grid.is_on_card(to) and to != from
+  claim @wet[to].is_sum_of((old @wet)[to], part)
+  claim every other in 0..cell_count {
+    other == from or other == to or @wet[other] == (old @wet)[other]
+  }
+
+  claim @tally == old @tally
 
   @stiffnesses[to] = blend(@film(to), part.total(), @stiffnesses[from])
   @wet[from].remove(part)
@@ -222,6 +309,9 @@ fn Card.pass(edit self, from: Place, to: Place, part: Mix) {
 }
 
 fn Card.fling(edit self, from: Place, part: Mix) {
+  claim @tally.on_guard.is_sum_of(old @tally.on_guard, part)
+  claim every other in 0..cell_count { other == from or @wet[other] == (old @wet)[other] }
+
   @wet[from].remove(part)
   @depths[from] -= part.total()
   @tally.wet.remove(part)

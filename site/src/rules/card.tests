@@ -93,6 +93,14 @@ test "paint that runs over the rim is counted on the guard" {
   expect flung.of(:red) == 1000 - card.depths[at(251, 0)] > 500
 }
 
+test "a heap on the rim sheds to the guard only what runs outward" {
+  var card = card_with(at(251, 0), 80_000, 624)
+  flung = card.run(at(251, 0), Pull {}).total()
+
+  // Three of its neighbors are beyond the rim, and each mirrors one that's on the card.
+  expect flung == card.depths[at(250, -1)] + card.depths[at(250, 0)] + card.depths[at(250, 1)] > 0
+}
+
 test "the deepest heap and the hardest pull overflow nothing" {
   var card = card_with(at(0, 0), (1 << 24) - 1, each(1, paint.most_stiffness))
   _ = card.run(at(0, 0), Pull { x: 32_767, y: -32_768 })

@@ -48,3 +48,13 @@ pub fn neighbor(place: Place, toward: Direction) -> Place {
 
   (place + Int(toward.dy) * side + Int(toward.dx) + cell_count) % cell_count
 }
+
+// A cell and its eight neighbors are nine different cells.
+pub proof fn neighbors_differ(place: Place) {
+  claim every toward: Direction { neighbor(place, toward) != place }
+  claim every one: Direction {
+    every other: Direction {
+      one == other or neighbor(place, one) != neighbor(place, other)
+    }
+  }
+}

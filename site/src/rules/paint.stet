@@ -10,6 +10,7 @@ pub table Pigment | label: Str {
 }
 
 pub const pigment_count = 6
+pub type PigmentNumber = Int where 0 <= it < pigment_count
 
 // How hard wet paint has to be pushed before it moves at all. It rises as the paint dries.
 pub type Stiffness = Int where 1 <= it <= most_stiffness
