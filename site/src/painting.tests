@@ -50,6 +50,15 @@ test "thin paint runs farther than thick" {
   expect farthest(thin).x > farthest(thick).x + 0.03
 }
 
+test "thick paint is still thick wherever it has run to" {
+  var painting = painting_with([drop_at(0.5, 0, :thick)])
+  run_for(edit painting, 120, Spin { speed: 1.2 })
+  expect farthest(painting).x > 0.65
+  for place, depth in painting.card.depths {
+    if depth > 0 { expect painting.card.stiffnesses[place] >= 2600 }
+  }
+}
+
 test "a drop's specks are all counted, even if it hangs over the rim" {
   whole_drop = painting_with([drop_at(0, 0)]).tally()
   half_off = painting_with([drop_at(1, 0)]).tally()

@@ -79,6 +79,13 @@ pub fn Card.pour(edit self, onto: Place?, mix: Mix, stiffness: Stiffness) {
   }
 
   claim @dried == old @dried
+  claim every place in 0..cell_count {
+    if place == onto and grid.is_on_card(place) {
+      is_blend(@stiffnesses[place], (old self).film(place), mix.total(), stiffness)
+    } else {
+      @stiffnesses[place] == (old @stiffnesses)[place]
+    }
+  }
 
   if onto is some(place) and grid.is_on_card(place) {
     @stiffnesses[place] = blend(@film(place), mix.total(), stiffness)
@@ -92,8 +99,19 @@ pub fn Card.pour(edit self, onto: Place?, mix: Mix, stiffness: Stiffness) {
   @tally.poured.add(mix)
 }
 
+// Whether `blended` is the average stiffness of a film's specks and some that are added to it, to
+// the nearest whole number.
+pub spec fn is_blend(blended: Int, film: Film, added: Int, stiffness: Stiffness) -> Bool {
+  claim if result and film.depth == 0 and added > 0 { blended == stiffness }
+
+  depth = film.depth + added
+  -depth <= 2 * (blended * depth - film.stiffness * film.depth - stiffness * added) <= depth
+}
+
 // The stiffness of a film once more paint has run into it.
-fn blend(film: Film, added: Int, stiffness: Stiffness) -> Stiffness {
+fn blend(film: Film, added: Size, stiffness: Stiffness) -> Stiffness {
+  claim is_blend(result, film, added, stiffness)
+
   depth = film.depth + added
   if depth == 0 { return film.stiffness }
   (film.stiffness * film.depth + stiffness * added + depth / 2) / depth
@@ -111,6 +129,15 @@ pub fn Card.dry(edit self, place: Place, specks: u8) -> Mix {
   }
 
   claim @tally.poured == old @tally.poured
+
+  // Drying never thins any paint.
+  claim every other in 0..cell_count {
+    if other == place {
+      @stiffnesses[other] >= (old @stiffnesses)[other]
+    } else {
+      @stiffnesses[other] == (old @stiffnesses)[other]
+    }
+  }
 
   depth = @depths[place]
   if depth == 0 { return Mix {} }
@@ -199,6 +226,23 @@ pub fn Card.run(edit self, from: Place, pull: Pull, steps: Steps = 1) -> Mix {
     })
   }
 
+  // Paint carries its stiffness with it, and blends with what it meets.
+  claim every toward: Direction {
+    to = neighbor(from, toward)
+    added = @depths[to] - (old @depths)[to]
+    is_blend(@stiffnesses[to], (old self).film(to), added, (old @stiffnesses)[from])
+  }
+
+  claim every other in 0..cell_count {
+    @stiffnesses[other] == (old @stiffnesses)[other]
+      or any toward: Direction { other == neighbor(from, toward) }
+  }
+
+  // So thick paint that runs onto dry ground is still just as thick.
+  claim every to in 0..cell_count {
+    if (old @depths)[to] == 0 and @depths[to] > 0 { @stiffnesses[to] == (old @stiffnesses)[from] }
+  }
+
   // Paint never climbs to a deeper cell unless it's pulled that way, so it can't heap itself up.
   claim every to in 0..cell_count {
     if to != from and @wet[to] != (old @wet)[to] and (old @depths)[to] >= (old @depths)[from] {
@@ -247,6 +291,25 @@ pub fn Card.run(edit self, from: Place, pull: Pull, steps: Steps = 1) -> Mix {
           (old self).runoff(from, way, pull, steps, k)
         }
       })
+    }
+
+    invariant every way: Direction {
+      next = neighbor(from, way)
+      if Int(way) < done {
+        is_blend(
+          @stiffnesses[next],
+          (old self).film(next),
+          @depths[next] - (old @depths)[next],
+          (old @stiffnesses)[from],
+        )
+      } else {
+        @stiffnesses[next] == (old @stiffnesses)[next]
+      }
+    }
+
+    invariant every other in 0..cell_count {
+      @stiffnesses[other] == (old @stiffnesses)[other]
+        or any way: Direction { other == neighbor(from, way) }
     }
 
     invariant @tally.on_guard.is_sum_of(old @tally.on_guard, flung)
@@ -300,6 +363,10 @@ fn Card.pass(edit self, from: Place, to: Place, part: Mix) {
   }
 
   claim @tally == old @tally
+  claim is_blend(@stiffnesses[to], (old self).film(to), part.total(), (old @stiffnesses)[from])
+  claim every other in 0..cell_count {
+    other == to or @stiffnesses[other] == (old @stiffnesses)[other]
+  }
 
   @stiffnesses[to] = blend(@film(to), part.total(), @stiffnesses[from])
   @wet[from].remove(part)
