@@ -130,6 +130,10 @@ pub fn Card.dry(edit self, place: Place, specks: u8) -> Mix {
 
   claim @tally.poured == old @tally.poured
 
+  // It dries all that it's asked to, and only rounding adds to that.
+  claim result.total() >= min(specks, (old @depths)[place])
+  claim result.total() <= specks + pigment_count + (old @depths)[place] / whole
+
   // Drying never thins any paint.
   claim every other in 0..cell_count {
     if other == place {

@@ -106,3 +106,102 @@ test "the deepest heap and the hardest pull overflow nothing" {
   _ = card.run(at(0, 0), Pull { x: 32_767, y: -32_768 })
   expect card.depths[at(0, 0)] >= (1 << 24) * 2 / 5
 }
+
+// A plain model of one cell's run, which shares no helper or table with the code. It keeps a patch
+// of five cells by five, since a neighbor's grip depends on its own neighbors.
+type Specks = Int where 0 <= it <= 4000
+type Strength = Int where -3000 <= it <= 3000
+type Thickness = Int where 640 <= it <= 4000
+
+data Cell { red: Specks, blue: Specks, stiffness: Thickness, grain: Grain, is_wet: Bool }
+
+// The patch's middle is at x and y, and the pull is on that cell.
+data Patch { cells: [Cell; 25], x: Int, y: Int, pull_x: Int, pull_y: Int, steps: Int }
+
+fn Patch.cell(self, dx: Int, dy: Int) -> Cell { @cells[(dy + 2) * 5 + dx + 2] }
+
+fn Patch.is_inside(self, dx: Int, dy: Int) -> Bool {
+  (@x + dx).pow(2) + (@y + dy).pow(2) < 252 * 252
+}
+
+fn Patch.mix(self, dx: Int, dy: Int) -> Mix {
+  cell = @cell(dx, dy)
+  is_wet = @is_inside(dx, dy) and (cell.is_wet or (dx, dy) == (0, 0))
+  if is_wet { Mix { specks: [cell.red, 0, 0, cell.blue, 0, 0] } } else { Mix {} }
+}
+
+fn Patch.depth(self, dx: Int, dy: Int) -> Int { @mix(dx, dy).specks.sum() }
+
+const around: List<(Int, Int)> = [
+  (-1, -1), (0, -1), (1, -1), (-1, 0), (1, 0), (-1, 1), (0, 1), (1, 1),
+]
+
+fn Patch.grip(self, dx: Int, dy: Int) -> Int {
+  if @depth(dx, dy) > 0 or not @is_inside(dx, dy) { return 0 }
+  wet_neighbors = around.count(((x, y)) => @depth(dx + x, dy + y) > 0)
+  @cell(dx, dy).grain * [140, 120, 100, 80, 60, 40, 20, 5, 5][wet_neighbors]
+}
+
+// The share that would run to this neighbor, out of 65,536, if there were no limit on the total.
+fn Patch.share(self, dx: Int, dy: Int) -> Int {
+  (depth, stiffness) = (@depth(0, 0), Int(@cell(0, 0).stiffness))
+  nearness = if dx == 0 or dy == 0 { 1024 } else { 724 }
+  push = depth * (@pull_x * dx + @pull_y * dy + (depth - @depth(dx, dy)) / 16) * nearness / 65_536
+  if push <= stiffness + @grip(dx, dy) { return 0 }
+  runniness = 65_536 * 28 * min(depth, 2000) / (stiffness * depth)
+  (push - stiffness) * runniness * @steps * nearness / 1_048_576
+}
+
+// What runs to this neighbor. At most three fifths of the paint leaves.
+fn Patch.runoff(self, dx: Int, dy: Int) -> Mix {
+  total = around.sum(((x, y)) => @share(x, y))
+  share = @share(dx, dy) * 39_321 / max(total, 39_321)
+  var runoff = @mix(0, 0)
+  for edit specks in runoff.specks { specks = specks * share / 65_536 }
+  runoff
+}
+
+fn Patch.place(self, dx: Int, dy: Int) -> Place { (@y + dy + 256) * 512 + @x + dx + 256 }
+
+fn Patch.card(self) -> Card {
+  var grains: List<Grain> = List.filled(cell_count, 256)
+  for k, cell in @cells { grains[@place(k % 5 - 2, k / 5 - 2)] = cell.grain }
+  var card = Card(grains)
+  for k, cell in @cells {
+    card.pour(@place(k % 5 - 2, k / 5 - 2), @mix(k % 5 - 2, k / 5 - 2), cell.stiffness)
+  }
+
+  card
+}
+
+table Spot     | x: Int | y: Int {
+  middle       | 40     | -7
+  east_rim     | 251    | 0
+  north_rim    | 0      | -251
+  slanting_rim | -178   | 178
+}
+
+test "a cell's paint runs just as a plain model's does" (
+  cells: [Cell; 25],
+  spot: Spot,
+  pull_x: Strength,
+  pull_y: Strength,
+  steps: Steps,
+) {
+  set_time_limit(120s)
+  patch = Patch { cells, x: spot.x, y: spot.y, pull_x, pull_y, steps }
+  var card = patch.card(), over_the_rim = Mix {}
+  flung = card.run(patch.place(0, 0), Pull { x: i16(pull_x), y: i16(pull_y) }, steps)
+  for (dx, dy) in around {
+    var expected = patch.mix(dx, dy)
+    if patch.is_inside(dx, dy) {
+      expected.add(patch.runoff(dx, dy))
+    } else {
+      over_the_rim.add(patch.runoff(dx, dy))
+    }
+
+    expect card.wet[patch.place(dx, dy)] == expected
+  }
+
+  expect flung == over_the_rim
+}
