@@ -17,6 +17,8 @@ The Keys button lists the shortcuts. If your device asks for less motion, the pa
 
 The card is a grid of about 200,000 cells, and paint is counted in whole specks. The turntable pulls on all of a cell's wet paint, and a heap also slumps toward shallower cells. Together those make its *push* toward each of eight neighbors. A cell is *dry* if it has no wet paint, whether it's bare or has dried paint on it.
 
+A film is *creeping* if its push is less than about four times its stiffness. Its pull is turned by chance, by up to 24 degrees either way, or its tracks would all follow the grid's eight directions. **The rules below judge a creeping film by that turned pull,** so it may take a step that the turntable's own pull would not have allowed, or miss one. All other paint is judged by the turntable's own.
+
 ### Proved
 
 These hold for any pouring, any pull and any order of cells. The claims are in [card.stet](site/src/rules/card.stet), and no other module can write a card's fields.

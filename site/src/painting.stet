@@ -34,6 +34,11 @@ export fn Painting.tally(self) -> Tally { @card.tally }
 export fn Painting.picture(self) -> List<u32> { @surface.words }
 
 export fn Painting.dab(edit self, dab: Dab) {
+  // Nothing is poured but the dab's own color, at its own stiffness.
+  claim before Card.pour(_, _, mix, stiffness) {
+    mix.total() == mix.of(dab.pigment) and stiffness == dab.body.stiffness
+  }
+
   (center, radius) = (dab.at * F32(grid.card_radius), dab.radius * F32(grid.card_radius))
   (middle_x, middle_y) = (center.x.round().to_int_clamped(), center.y.round().to_int_clamped())
   reach = radius.to_int_clamped(0, side) + 1
@@ -46,12 +51,27 @@ export fn Painting.dab(edit self, dab: Dab) {
   }
 }
 
-// A cell dries a little once in this many steps, by this many specks in still air.
+// A cell dries a little once in this many steps, by this many specks in still air. Rounding adds
+// about one more for each color.
 const steps_between_drying = 16
 const specks_dried: F32 = 2.8
 
 // Moves the paint on by a sixtieth of a second, and returns the beads that leave the rim.
 export fn Painting.step(edit self, spin: Spin) -> List<Spill> {
+  // A cell's paint is pulled by this spin, as it's felt at that cell by paint of that stiffness.
+  // Only a film that's creeping has its pull turned.
+  claim before Card.run(card, place, pull, _) {
+    own = spin.pull_at(place, card.stiffnesses[place])
+    pull == own
+      or (card.film(place).stride(own) >= creeping_stride
+        and pull == waver(own, chance_at(place, old @steps + 1)))
+  }
+
+  // It dries by the breeze at that cell.
+  claim before Card.dry(_, place, specks) {
+    specks == specks_to_dry(spin.breeze_at(place), chance_at(place, old @steps + 1))
+  }
+
   @steps += 1
 
   // Paint runs a little faster in the order that the cells are visited. So each step starts from
@@ -74,12 +94,19 @@ fn Painting.step_cell(edit self, place: Place, spin: Spin) {
   stride = film.stride(pull)
   if (turn & (stride - 1)) != 0 { return }
 
-  chance = random(place + @steps * cell_count)
-  flung = @card.run(place, if stride >= 4 { waver(pull, chance) } else { pull }, stride)
+  chance = chance_at(place, @steps)
+  flung =
+    @card.run(place, if stride >= creeping_stride { waver(pull, chance) } else { pull }, stride)
   if flung.total() > 0 { @rim.gather(position_of(place), flung) }
   if turn % steps_between_drying == 0 { @dry_cell(place, spin, chance) }
   @surface.show_wet(place, @card.wet[place])
 }
+
+fn chance_at(place: Place, step: Size) -> F32 { random(place + step * cell_count) }
+
+// A film is creeping if it takes this many steps at once, which is when its push is less than
+// about four times its stiffness.
+const creeping_stride = 4
 
 // A creeping film can only overcome its stiffness toward the neighbor that's most in line,
 // which would draw the grid's eight directions on the card. So its pull is turned a little, by
@@ -90,7 +117,10 @@ fn waver(pull: Pull, chance: F32) -> Pull {
 }
 
 fn Painting.dry_cell(edit self, place: Place, spin: Spin, chance: F32) {
-  // Rounding at random keeps whole specks from showing as rings.
-  specks = specks_dried * spin.breeze_at(place) + chance
-  @surface.add_dried(place, @card.dry(place, u8(specks.to_int_clamped(1, 255))))
+  @surface.add_dried(place, @card.dry(place, specks_to_dry(spin.breeze_at(place), chance)))
+}
+
+// Rounding at random keeps whole specks from showing as rings.
+fn specks_to_dry(breeze: F32, chance: F32) -> u8 {
+  u8((specks_dried * breeze + chance).to_int_clamped(1, 255))
 }

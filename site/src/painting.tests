@@ -43,6 +43,68 @@ test "on a turning card, a drop runs outward and bends against the turn" {
   expect marks(painting).all(mark => mark.x > 0.35)
 }
 
+test "on a shifted card, paint runs away from the spindle and not from the card's middle" {
+  away = each(vec2(1, 0), vec2(0, -1))
+  axis = away * -0.3
+  var painting = painting_with([drop_at(0, 0), drop_at(axis.x, axis.y, :thin, :blue)])
+  run_for(edit painting, 120, Spin { speed: 1, axis })
+  expect farthest(painting).dot(away) > 0.12 and marks(painting).all(mark => mark.dot(away) > -0.05)
+  expect marks(painting, :blue).all(mark => (mark - axis).length() < 0.06)
+}
+
+// The specks that have dried in each of the 25 cells around a place, on average.
+fn dried_around(painting: Painting, x: Int, y: Int) -> F32 {
+  places = List.filled_by(
+    25,
+    k => grid.place_at(x + k % 5 - 2, y + k / 5 - 2) else panic("that's on the card"),
+  )
+  F32(places.sum(place => painting.card.dried[place].total())) / 25
+}
+
+// These films are too shallow to run. By hand: in 160 steps a cell dries ten times, which is 28
+// specks in still air, and 56 more for each card radius from the spindle at one turn a second.
+// What stays wet is rounded down, which nearly always dries one more each time.
+test "paint dries faster the farther it is from the spindle, and the faster the card turns" {
+  (spin, at_middle, halfway_out) = each(
+    (Spin {}, 38, 38),
+    (Spin { speed: 1 }, 38, 66),
+    (Spin { speed: -0.5 }, 38, 52),
+    (Spin { speed: 1, axis: vec2(0.3, 0) }, 55, 49),
+  )
+
+  var painting = painting_with([
+    Dab { ..drop_at(0, 0, :thick), depth: 100 },
+    Dab { ..drop_at(0.5, 0, :thick), depth: 100 },
+  ])
+  run_for(edit painting, 160, spin)
+  expect dried_around(painting, 0, 0).is_near(F32(at_middle), 1.5)
+  expect dried_around(painting, 126, 0).is_near(F32(halfway_out), 1.5)
+}
+
+test "no wet cell goes 16 steps without drying a little" {
+  var painting = painting_with([Dab { ..drop_at(0, 0, :thick), radius: 1.1, depth: 40 }])
+  run_for(edit painting, 16, Spin { speed: 0.5 })
+  for place, dried in painting.card.dried { expect (dried.total() > 0) == grid.is_on_card(place) }
+}
+
+fn as_vector(pull: Pull) -> Vec2 { vec2(F32(pull.x), F32(pull.y)) }
+
+// Rounding to whole numbers can move a pull by up to 1.5.
+test "a creeping film's pull is turned by less than 24 degrees, as much one way as the other" (
+  x: i16,
+  y: i16,
+  thousandths: u16,
+) {
+  (pull, chance) = (Pull { x: x / 2, y: y / 2 }, F32(thousandths % 1001) / 1000)
+  (own, turned) = (as_vector(pull), as_vector(waver(pull, chance)))
+  along = own.normalize_or_zero()
+  expect turned.length().is_near(own.length(), own.length() * 0.004 + 1.5)
+  expect turned.dot(along) >= own.length() * F32(0.4189).cos() - 1.5
+
+  opposite = as_vector(waver(pull, 1 - chance))
+  expect (turned + opposite).dot(along.perpendicular()).abs() <= 3
+}
+
 test "thin paint runs farther than thick" {
   var thin = painting_with([drop_at(0.3, 0)]), thick = painting_with([drop_at(0.3, 0, :thick)])
   run_for(edit thin, 120, Spin { speed: 0.7 })

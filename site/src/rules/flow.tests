@@ -9,6 +9,26 @@ test "the pull pushes in proportion to the depth, and less on a slant" {
   expect Film { ..film, depth: 2000 }.push(eastward, :east, 2000) == 32_000
 }
 
+test "a pull pushes alike whichever way it points" {
+  (toward, pull) = each(
+    (Direction.east, eastward),
+    (Direction.south, Pull { y: 1024 }),
+    (Direction.west, Pull { x: -1024 }),
+    (Direction.north, Pull { y: -1024 }),
+  )
+  film = Film { depth: 1000, stiffness: 640 }
+  pushes = List.filled_by(8, k => film.push(pull, Direction.all[(Int(toward) + k) % 8], 1000))
+  expect pushes == [16_000, 11_312, 0, -11_312, -16_000, -11_312, 0, 11_312]
+}
+
+// By hand: this film's push is reckoned as the pull plus 2.
+test "a film takes longer strides the nearer its push is to its stiffness" {
+  film = Film { depth: 64, stiffness: 500 }
+  pulls: [i16] = [997, 998, 1997, 1998, 3997, 3998]
+  expect pulls.map(x => Int(film.stride(Pull { x }))) == [8, 4, 4, 2, 2, 1]
+  expect pulls.map(y => Int(film.stride(Pull { y: -y }))) == [8, 4, 4, 2, 2, 1]
+}
+
 test "a heap slumps toward shallower ground, with no pull at all" {
   film = Film { depth: 4096, stiffness: 624 }
   expect film.push(Pull {}, :north, 0) == 16_384
