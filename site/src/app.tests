@@ -229,6 +229,27 @@ test "fading the dry paint leaves only what's wet in color, even while the world
   expect is_red(color(tab, 0, 0)) and 170 < ghost.b <= ghost.r < 225
 }
 
+test "dried paint stays where it's seen while the card is reversed" {
+  set_time_limit(180s)
+  tab = open_booth()
+  tab.click("Steady view")
+  tab.type("Speed", "90")
+  skip(tab, 1s)
+  pour(tab, 0.6, 0)
+  skip(tab, 6s)
+  (wet, _, _, _) = counts(tab, 1)
+  expect wet == 0
+
+  // These places cross the drop and its rays, and reach the bare paper on both sides.
+  across = List.filled_by(24, k => (0.6 + F64(k / 8) * 0.06, F64(k % 8 - 5) * 0.03))
+  before = across.map(((x, y)) => color(tab, x, y))
+  expect before.any(is_red) and before.any(is_paper)
+
+  tab.click("Reverse")
+  skip(tab, 3s)
+  expect across.map(((x, y)) => color(tab, x, y)) == before
+}
+
 test "the keyboard alone can choose a color, move the bottle and drip" {
   set_time_limit(120s)
   tab = open_booth()

@@ -7,9 +7,24 @@ import ./rules/flow { Grain, Pull }
 import ./rules/grid { Place, cell_count, side }
 import ./rules/paint { Body, Mix, Pigment }
 import ./rules/spin { Spin, position_of, whole_pull }
-import ./surface { Surface }
+import ./surface { Surface, deepest_shown }
 
 pub unique type Painting { card: Card, surface: Surface, rim: Rim = Rim(), steps: Size = 0 }
+  // The picture has dried paint in just the cells where the card has, and as deep.
+  claim every place in 0..cell_count {
+    @surface.dried_depth_at(place) == min(@card.dried[place].total(), deepest_shown)
+  }
+  // Where there's no wet paint, it shows the dried coat and nothing else.
+  claim every place in 0..cell_count { @card.depths[place] > 0 or @surface.looks_dry_at(place) }
+  // Dried paint never moves in the picture either: a cell's coat only changes when more dries
+  // there.
+  claim every method {
+    every place in 0..cell_count {
+      @card.dried[place].has_all((old @card.dried)[place])
+        and (@card.dried[place].total() > (old @card.dried)[place].total()
+          or identical(@surface.dried_coats[place], (old @surface.dried_coats)[place]))
+    }
+  }
 
 // A round heap of paint that's `depth` specks deep in the middle. Its place and its radius are in
 // card radii.
@@ -29,9 +44,17 @@ fn grain_at(place: Place, seed: u16) -> Grain {
   (154 + patches * 143 + fibers * 61).to_int_clamped(128, 384)
 }
 
-export fn Painting.tally(self) -> Tally { @card.tally }
+export fn Painting.tally(self) -> Tally {
+  claim result == @card.tally
 
-export fn Painting.picture(self) -> List<u32> { @surface.words }
+  @card.tally
+}
+
+export fn Painting.picture(self) -> List<u32> {
+  claim result == @surface.words
+
+  @surface.words
+}
 
 export fn Painting.dab(edit self, dab: Dab) {
   // Nothing is poured but the dab's own color, at its own stiffness.
@@ -72,6 +95,9 @@ export fn Painting.step(edit self, spin: Spin) -> List<Spill> {
     specks == specks_to_dry(spin.breeze_at(place), chance_at(place, old @steps + 1))
   }
 
+  // What's added to the picture's dried paint is just what has dried, in the cell where it did.
+  claim before Surface.add_dried(_, place, dried) { last Card.dry(_, place, _) returned dried }
+
   @steps += 1
 
   // Paint runs a little faster in the order that the cells are visited. So each step starts from
@@ -86,6 +112,9 @@ export fn Painting.step(edit self, spin: Spin) -> List<Spill> {
 }
 
 fn Painting.step_cell(edit self, place: Place, spin: Spin) {
+  // A cell that takes its turn is shown as it then is, with its wet paint over its dried coat.
+  claim identical(self, old self) or @surface.shows(place, @card.wet[place])
+
   // Neighbors take their turns at different steps, which spreads the work evenly. A stride is a
   // power of two, so the mask picks one step in that many, and those include each step that dries.
   turn = @steps + place + place / side * 3
@@ -98,7 +127,10 @@ fn Painting.step_cell(edit self, place: Place, spin: Spin) {
   flung =
     @card.run(place, if stride >= creeping_stride { waver(pull, chance) } else { pull }, stride)
   if flung.total() > 0 { @rim.gather(position_of(place), flung) }
-  if turn % steps_between_drying == 0 { @dry_cell(place, spin, chance) }
+  if turn % steps_between_drying == 0 {
+    @surface.add_dried(place, @card.dry(place, specks_to_dry(spin.breeze_at(place), chance)))
+  }
+
   @surface.show_wet(place, @card.wet[place])
 }
 
@@ -114,10 +146,6 @@ const creeping_stride = 4
 fn waver(pull: Pull, chance: F32) -> Pull {
   turn = (chance - 0.5) * 0.8
   whole_pull(vec2(F32(pull.x), F32(pull.y)).rotate(vec2(1 - turn * turn / 2, turn)))
-}
-
-fn Painting.dry_cell(edit self, place: Place, spin: Spin, chance: F32) {
-  @surface.add_dried(place, @card.dry(place, specks_to_dry(spin.breeze_at(place), chance)))
 }
 
 // Rounding at random keeps whole specks from showing as rings.

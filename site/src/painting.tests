@@ -192,6 +192,53 @@ test "a later drop follows a wet track, and only while it's wet" {
   expect beyond.size > 200 and (if is_wet { on_the_old_side > 50 } else { on_the_old_side == 0 })
 }
 
+// The light that a cell of the picture gives back, as if its paint hid all of the paper.
+fn seen_at(picture: [u32], place: Place) -> shading.Rgb {
+  coat = shading.Rgba.from_bytes(picture[2 * place])
+  coat.rgb().map(density => (-density / coat.a * surface.darkest).exp())
+}
+
+// The later paint is thick, since a thin ray dries too shallow to hide much.
+test "a later ray covers a dried one, and the rest of the dried picture stays as it was" {
+  var painting = painting_with([drop_at(0.5, 0)])
+  run_for(edit painting, 600, Spin { speed: 1.5 })
+  expect painting.tally().wet == Mix {}
+  before = painting.picture()
+
+  painting.dab(drop_at(0.5, 0, :thick, :blue))
+  run_for(edit painting, 600, Spin { speed: -1.5 })
+  expect painting.tally().wet == Mix {}
+  after = painting.picture()
+
+  var covered = 0, left_alone = 0
+  for place, dried in painting.card.dried {
+    if dried.of(:blue) == 0 {
+      expect after[2 * place..2 * place + 2] == before[2 * place..2 * place + 2]
+      if dried.of(:red) > 20 {
+        expect seen_at(after, place).r > 0.7 and seen_at(after, place).b < 0.15
+        left_alone += 1
+      }
+    } else if dried.of(:red) > 20 and dried.of(:blue) > 80 {
+      expect seen_at(after, place).b > 4 * seen_at(after, place).r
+      covered += 1
+    }
+  }
+
+  expect covered > 50 and left_alone > 50
+}
+
+test "even paint that isn't moving is all in the picture within eight steps" {
+  var painting = painting_with([Dab { ..drop_at(0.3, 0.2, :thick, :blue), depth: 100 }])
+  run_for(edit painting, 8, Spin {})
+  picture = painting.picture()
+  for place, depth in painting.card.depths {
+    expect (picture[2 * place + 1] & 0xffff) == depth
+    if depth > 20 {
+      expect seen_at(picture, place).b > 0.6 and seen_at(picture, place).r < 0.05
+    }
+  }
+}
+
 test "a puddle breaks into separate rays" {
   var painting = painting_with([Dab { ..drop_at(0, 0), radius: 0.14 }])
   run_for(edit painting, 400, Spin { speed: 1 })

@@ -44,6 +44,7 @@ const hiding_depth: F32 = 36
 // Lays paint over a coat. A coat's alpha says how much of the paper it hides, and its density is
 // already scaled by that.
 fn cover(coat: Rgba, mix: Mix) -> Rgba {
+  if mix.total() == 0 { return coat }
   depth = F32(mix.total()) / hiding_depth
   coat.mix(blend(mix).opaque(), 1 - 1 / (1 + depth + depth * depth / 2))
 }
@@ -51,9 +52,42 @@ fn cover(coat: Rgba, mix: Mix) -> Rgba {
 // `words` is the picture for the GPU, with two for each cell. The first has the bytes of the coat,
 // with the wet paint over it. The second has the wet depth in its low half, and the dried depth in
 // its high one.
-pub type Surface { dried_coats: List<Rgba>, pub readonly words: List<u32> }
+pub type Surface { pub readonly dried_coats: List<Rgba>, pub readonly words: List<u32> }
+  claim @dried_coats.size == cell_count and @words.size == 2 * cell_count
+
+// The picture shows no depth that's greater than this.
+pub const deepest_shown = 0xffff
+
+// What the picture has for one cell.
+pub spec fn Surface.coat_at(self, place: Place) -> u32 { @words[2 * place] }
+pub spec fn Surface.wet_depth_at(self, place: Place) -> Int { @words[2 * place + 1] % 0x1_0000 }
+pub spec fn Surface.dried_depth_at(self, place: Place) -> Int { @words[2 * place + 1] / 0x1_0000 }
+
+// Whether a cell shows this wet paint over its dried coat.
+pub spec fn Surface.shows(self, place: Place, wet: Mix) -> Bool {
+  @coat_at(place) == cover(@dried_coats[place], wet).to_bytes()
+    and @wet_depth_at(place) == min(wet.total(), deepest_shown)
+}
+
+// Whether a cell shows its dried coat, with no wet paint over it.
+pub spec fn Surface.looks_dry_at(self, place: Place) -> Bool {
+  @wet_depth_at(place) == 0 and @coat_at(place) == @dried_coats[place].to_bytes()
+}
+
+spec fn Surface.only_differs_at(self, other: Surface, changed: Place) -> Bool {
+  every place in 0..cell_count {
+    place == changed
+      or (identical(@dried_coats[place], other.dried_coats[place])
+        and @words[2 * place] == other.words[2 * place]
+        and @words[2 * place + 1] == other.words[2 * place + 1])
+  }
+}
 
 pub fn Surface.new() -> Surface {
+  claim every place in 0..cell_count {
+    result.looks_dry_at(place) and result.dried_depth_at(place) == 0
+  }
+
   Surface {
     dried_coats: List.filled(cell_count, shading.transparent),
     words: List.filled(2 * cell_count, u32(0)),
@@ -61,13 +95,22 @@ pub fn Surface.new() -> Surface {
 }
 
 pub fn Surface.add_dried(edit self, place: Place, dried: Mix) {
+  claim @only_differs_at(old self, place)
+  claim identical(@dried_coats[place], cover((old @dried_coats)[place], dried))
+  claim @dried_depth_at(place)
+    == min((old self).dried_depth_at(place) + dried.total(), deepest_shown)
+
   @dried_coats[place] = cover(@dried_coats[place], dried)
   edit depths = @words[2 * place + 1]
-  depths = (u32(min((depths >> 16) + dried.total(), 0xffff)) << 16) | (depths & 0xffff)
+  depths = (u32(min((depths >> 16) + dried.total(), deepest_shown)) << 16) | (depths & 0xffff)
 }
 
 pub fn Surface.show_wet(edit self, place: Place, wet: Mix) {
+  claim @only_differs_at(old self, place) and identical(@dried_coats, old @dried_coats)
+  claim @shows(place, wet)
+  claim @dried_depth_at(place) == (old self).dried_depth_at(place)
+
   @words[2 * place] = cover(@dried_coats[place], wet).to_bytes()
   edit depths = @words[2 * place + 1]
-  depths = (depths & 0xffff_0000) | u32(min(wet.total(), 0xffff))
+  depths = (depths & 0xffff_0000) | u32(min(wet.total(), deepest_shown))
 }
