@@ -82,12 +82,11 @@ const specks_dried: F32 = 2.8
 // Moves the paint on by a sixtieth of a second, and returns the beads that leave the rim.
 export fn Painting.step(edit self, spin: Spin) -> List<Spill> {
   // A cell's paint is pulled by this spin, as it's felt at that cell by paint of that stiffness.
-  // Only a film that's creeping has its pull turned.
-  claim before Card.run(card, place, pull, _) {
+  // The pull is turned if the film is creeping, and only then.
+  claim before Card.run(card, place, pull, steps) {
     own = spin.pull_at(place, card.stiffnesses[place])
-    pull == own
-      or (card.film(place).stride(own) >= creeping_stride
-        and pull == waver(own, chance_at(place, old @steps + 1)))
+    steps == card.film(place).stride(own)
+      and pull == if steps >= 4 { waver(own, chance_at(place, old @steps + 1)) } else { own }
   }
 
   // It dries by the breeze at that cell.

@@ -44,4 +44,6 @@ test "thin paint is runnier than thick" {
 test "the edge grips harder on rough paper, and at a spike than in a notch" {
   expect grip(300, 3) > grip(256, 3)
   expect grip(256, 1) > grip(256, 3) > grip(256, 5)
+  expect List.filled_by(9, wet => grip(200, wet))
+    == [28_000, 24_000, 20_000, 16_000, 12_000, 8000, 4000, 1000, 1000]
 }
