@@ -97,6 +97,9 @@ export fn Painting.step(edit self, spin: Spin) -> List<Spill> {
   // What's added to the picture's dried paint is just what has dried, in the cell where it did.
   claim before Surface.add_dried(_, place, dried) { last Card.dry(_, place, _) returned dried }
 
+  // Running and drying make no new paint.
+  claim @card.tally.poured == old @card.tally.poured
+
   @steps += 1
 
   // Paint runs a little faster in the order that the cells are visited. So each step starts from
@@ -125,6 +128,12 @@ fn Painting.step_cell(edit self, place: Place, spin: Spin) {
   chance = chance_at(place, @steps)
   flung =
     @card.run(place, if stride >= creeping_stride { waver(pull, chance) } else { pull }, stride)
+
+  // No other cell dries out here, so only this one can need its dried coat shown again.
+  prove every other in 0..cell_count {
+    other == place or @card.depths[other] >= (old @card.depths)[other]
+  }
+
   if flung.total() > 0 { @rim.gather(position_of(place), flung) }
   if turn % steps_between_drying == 0 {
     @surface.add_dried(place, @card.dry(place, specks_to_dry(spin.breeze_at(place), chance)))

@@ -108,6 +108,7 @@ pub fn Surface.add_dried(edit self, place: Place, dried: Mix) {
 pub fn Surface.show_wet(edit self, place: Place, wet: Mix) {
   claim @only_differs_at(old self, place) and identical(@dried_coats, old @dried_coats)
   claim @shows(place, wet)
+  claim if wet.total() == 0 { @looks_dry_at(place) }
   claim @dried_depth_at(place) == (old self).dried_depth_at(place)
 
   @words[2 * place] = cover(@dried_coats[place], wet).to_bytes()
