@@ -1,3 +1,6 @@
+import ./rules/paint { Pigment }
+import ./setup { Spout }
+
 const squeezing = Hand { at: vec2(0.5, 0), is_squeezing: true }
 
 // Holds the hand for some frames, lets go, and returns all that lands.
@@ -16,6 +19,24 @@ test "the shortest squeeze gives one drop of the chosen paint, and no squeeze gi
     pour(1, Setup { pigment: :green, body: :thick, rpm: 0 }) else panic("that isn't one drop")
   expect (drop.pigment, drop.body) == (:green, :thick) and (drop.at - squeezing.at).length() < 0.01
   expect pour(60, Setup {}, hand: Hand { at: vec2(0.5, 0) }).is_empty()
+}
+
+test "drops and streams are of the chosen paint" {
+  setup = Setup { pigment: each(Pigment.all), body: each(Body.all), spout: each(Spout.all) }
+  landed = pour(10, setup)
+  expect not landed.is_empty()
+  expect landed.all(dab => (dab.pigment, dab.body) == (setup.pigment, setup.body))
+}
+
+// By hand: after a quarter turn clockwise, the point that's 0.5 below the spindle is 0.5 along the
+// card's x axis from it, and the card's middle is 0.2 along.
+test "paint lands where it's aimed on a card that has turned and is off center" {
+  setup = Setup { spout: each(Spout.all), rpm: 15, shift: vec2(0.2, 0) }
+  var turntable = Turntable(setup), bottle = Bottle()
+  for _ in 0..60 { turntable.step(1 / 60.0, setup) }
+  hand = Hand { at: vec2(0, 0.5), is_squeezing: true }
+  landed = bottle.step(0.1, hand, setup, turntable) + bottle.step(0.11, none, setup, turntable)
+  expect landed.size == 1 and (landed[0].at - vec2(0.3, 0)).length() < 0.01
 }
 
 test "thin paint drips faster than thick" {

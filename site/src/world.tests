@@ -1,4 +1,7 @@
 import shading { vec2 }
+import ./rules/grid
+import ./rules/paint { Body, Pigment }
+import ./setup { Rpm, Spout }
 
 fn attended_world(edit setup: Setup) -> World {
   var world = World(1, setup)
@@ -70,4 +73,109 @@ test "a drop that's still in the air doesn't land on the next card" {
   world.change_card(:white)
   for _ in 0..20 { world.step(1 / 60.0, edit setup, Viewing {}, none) }
   expect world.painting.tally().poured.total() == 0
+}
+
+fn run_for(
+  edit world: World,
+  frames: Int,
+  setup: Setup,
+  viewing: Viewing = Viewing {},
+  seconds: F32 = 1 / 60.0,
+) {
+  var chosen = copy setup
+  for _ in 0..frames { world.step(seconds, edit chosen, viewing, none) }
+}
+
+// A world in which a stream has just been squirted at a place on the card.
+fn squirted_world(setup: Setup, at: Vec2) -> World {
+  var world = World(1, setup), streaming = Setup { ..setup, spout: :stream }
+  hand = Hand { at: world.turntable.to_scene(at), is_squeezing: true }
+  world.step(1 / 30.0, edit streaming, Viewing {}, hand)
+  world
+}
+
+// Where the picture has any paint, in cells from the card's middle.
+fn marks(world: World) -> List<Vec2> {
+  picture = world.painting.picture()
+  var found = List<Vec2>()
+  for place in 0..grid.cell_count {
+    if picture[2 * place + 1] > 0 {
+      found.push(vec2(F32(grid.x_of(place)), F32(grid.y_of(place))))
+    }
+  }
+
+  found
+}
+
+test "paint at the card's middle stays there until the card is shifted, and then runs that way" {
+  way = each(Vec2.zero(), vec2(1, 0), vec2(0, -1))
+  var world = squirted_world(Setup { rpm: 60 }, Vec2.zero())
+  run_for(edit world, 90, Setup { rpm: 60, shift: way * 0.3 })
+  farthest = marks(world).max_by(mark => mark.length()) else panic("the card is clean")
+  expect if way == Vec2.zero() { farthest.length() < 6 } else { farthest.dot(way) > 45 }
+}
+
+test "the steady view, slow motion and the frame rate don't change what the paint does" {
+  (viewing, frames, seconds) = each(
+    (Viewing { is_steady: true }, 60, F32(1 / 60.0)),
+    (Viewing { pace: :slow }, 300, F32(1 / 60.0)),
+    (Viewing {}, 30, F32(1 / 30.0)),
+    (Viewing {}, 144, F32(1 / 144.0)),
+  )
+
+  setup = Setup { rpm: 70, shift: vec2(0.2, 0.1) }
+  var plain = squirted_world(setup, vec2(0.4, 0)), watched = squirted_world(setup, vec2(0.4, 0))
+  run_for(edit plain, 60, setup)
+  run_for(edit watched, frames, setup, viewing, seconds)
+  expect marks(plain).size > 150
+  expect watched.painting.tally() == plain.painting.tally()
+  expect watched.painting.picture() == plain.painting.picture()
+}
+
+test "a new speed or shift waits until the pause is over" {
+  var world = World(1, Setup {})
+  spin = world.turntable.spin()
+  run_for(edit world, 30, Setup { rpm: 5, shift: vec2(0.2, 0) }, Viewing { pace: :paused })
+  expect (world.turntable.spin().speed, world.turntable.spin().axis) == (spin.speed, spin.axis)
+}
+
+// The hand's place and the shift are in hundredths of a card radius.
+type Reach = Int where -130 <= it <= 130
+type Shift = Int where -30 <= it <= 30
+
+data Gesture {
+  x: Reach,
+  y: Reach,
+  pigment: Pigment,
+  body: Body,
+  spout: Spout,
+  rpm: Rpm,
+  is_reversed: Bool,
+  shift: Shift,
+}
+
+// The model works a turntable, a bottle and a painting by hand, one step to a frame.
+test "the card gets all that leaves the bottle, once, and feels the motor as it really turns" (
+  gestures: [Gesture; 3],
+) {
+  set_time_limit(120s)
+  var chosen = Setup {}
+  var world = World(1, chosen)
+  var turntable = Turntable(chosen)
+  var bottle = Bottle()
+  var painting = Painting(1)
+  for gesture in gestures {
+    Gesture { pigment, body, spout, rpm, is_reversed, shift, x, y } = gesture
+    chosen = Setup { pigment, body, spout, rpm, is_reversed, shift: vec2(F32(shift) / 100, 0) }
+    hand = Hand { at: vec2(F32(x), F32(y)) / 100, is_squeezing: true }
+    for _ in 0..5 {
+      world.step(1 / 60.0, edit chosen, Viewing {}, hand)
+      turntable.step(1 / 60.0, chosen)
+      for dab in bottle.step(1 / 60.0, hand, chosen, turntable) { painting.dab(dab) }
+      _ = painting.step(turntable.spin())
+    }
+  }
+
+  expect painting.tally().poured.total() > 0 and world.painting.tally() == painting.tally()
+  expect world.painting.picture() == painting.picture()
 }
