@@ -23,10 +23,29 @@ pub data Finished {
 const most_cards = 8
 
 pub type Gallery { pub readonly cards: List<Finished> = [] }
+  claim @cards.size <= most_cards
+  // The paint on a finished card never changes.
+  claim every method except [add] {
+    @cards.size == (old @cards).size
+      and every k, card in @cards { card.looks_like((old @cards)[k]) }
+  }
+
+spec fn Finished.looks_like(self, other: Finished) -> Bool {
+  @number == other.number and @picture == other.picture and @paper == other.paper
+}
 
 pub fn Gallery.new() -> Gallery { Gallery {} }
 
 pub fn Gallery.add(edit self, take picture: List<u32>, paper: Paper, lifted_from: Pose) {
+  // The new card goes last, and the others are kept as they are, but for the oldest of a full set.
+  spec kept = min((old @cards).size, most_cards - 1)
+  claim @cards.size == kept + 1
+    and @cards[kept].picture == old picture
+    and @cards[kept].paper == paper
+  claim every k in 0..kept {
+    @cards[k].looks_like((old @cards)[(old @cards).size - kept + k])
+  }
+
   number = if @cards.last() is some(last) { last.number + 1 } else { 0 }
   @cards.push(Finished { number, picture, paper, lifted_from })
   if @cards.size > most_cards { _ = @cards.remove(0) }

@@ -179,3 +179,16 @@ test "the card gets all that leaves the bottle, once, and feels the motor as it 
   expect painting.tally().poured.total() > 0 and world.painting.tally() == painting.tally()
   expect world.painting.picture() == painting.picture()
 }
+
+test "a finished card keeps its own paper and its picture, even if it's all dry" {
+  setup = Setup { rpm: 90 }
+  var world = squirted_world(setup, vec2(0.6, 0))
+  run_for(edit world, 400, setup)
+  expect world.painting.tally().wet.total() == 0
+
+  picture = world.painting.picture()
+  world.change_card(:black)
+  run_for(edit world, 90, setup)
+  expect world.gallery.cards.size == 1 and world.gallery.cards[0].paper == :white
+  expect world.gallery.cards[0].picture == picture and marks(world).is_empty()
+}
