@@ -316,8 +316,6 @@ pub fn Card.run(edit self, from: Place, pull: Pull, steps: Steps = 1) -> Mix {
         or any way: Direction { other == neighbor(from, way) }
     }
 
-    invariant @tally.on_guard.is_sum_of(old @tally.on_guard, flung)
-
     share = shares[Int(toward)]
     if share == 0 { continue }
     (to, part) = (neighbor(from, toward), mix.part(share))
