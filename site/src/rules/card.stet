@@ -2,7 +2,9 @@
 // through these methods, so its rules hold whatever they do.
 import ./flow { Depth, Film, Grain, NeighborCount, Pull, Steps }
 import ./grid { Direction, Place, cell_count, neighbor }
-import ./paint { Mix, Share, Stiffness, pigment_count, whole }
+import ./paint { Mix, PigmentNumber, Share, Stiffness, pigment_count, whole }
+
+part proofs/card
 
 // Where the paint of each color has got to.
 pub data Tally {
@@ -182,9 +184,25 @@ spec fn Card.runoff(
   toward: Direction,
   pull: Pull,
   steps: Steps,
-  k: paint.PigmentNumber,
+  k: PigmentNumber,
 ) -> Int {
   @wet[from].specks[k] * @outflows(from, pull, steps)[Int(toward)] / whole
+}
+
+// How many of them run off the card, in any of these directions.
+spec fn Card.runoff_over_rim(
+  self,
+  from: Place,
+  ways: [Direction],
+  pull: Pull,
+  steps: Steps,
+  k: PigmentNumber,
+) -> Int {
+  ways.sum(toward => if grid.is_on_card(neighbor(from, toward)) {
+    0
+  } else {
+    @runoff(from, toward, pull, steps, k)
+  })
 }
 
 // Lets the wet paint in one cell run to its neighbors for this many steps. Returns what flew off
@@ -221,13 +239,7 @@ pub fn Card.run(edit self, from: Place, pull: Pull, steps: Steps = 1) -> Mix {
   }
 
   claim every k in 0..pigment_count {
-    result.specks[k] == Direction.all.sum(toward => {
-      if grid.is_on_card(neighbor(from, toward)) {
-        0
-      } else {
-        (old self).runoff(from, toward, pull, steps, k)
-      }
-    })
+    result.specks[k] == (old self).runoff_over_rim(from, Direction.all, pull, steps, k)
   }
 
   // Paint carries its stiffness with it, and blends with what it meets.
@@ -269,51 +281,10 @@ pub fn Card.run(edit self, from: Place, pull: Pull, steps: Steps = 1) -> Mix {
   var flung = Mix {}
   proof grid.neighbors_differ(from)
   for done, toward in Direction.all {
-    invariant every way: Direction {
-      next = neighbor(from, way)
-      if Int(way) < done and grid.is_on_card(next) {
-        every k in 0..pigment_count {
-          @wet[next].specks[k]
-            == (old @wet)[next].specks[k] + mix.specks[k] * shares[Int(way)] / whole
-        }
-      } else {
-        @wet[next] == (old @wet)[next]
-      }
-    }
-
-    invariant every other in 0..cell_count {
-      other == from
-        or @wet[other] == (old @wet)[other]
-        or any way: Direction { other == neighbor(from, way) }
-    }
-
+    invariant @has_passed_paint(old self, from, shares, done)
+    invariant @has_passed_stiffness(old self, from, done)
     invariant every k in 0..pigment_count {
-      flung.specks[k] == Direction.all[..done].sum(way => {
-        if grid.is_on_card(neighbor(from, way)) {
-          0
-        } else {
-          (old self).runoff(from, way, pull, steps, k)
-        }
-      })
-    }
-
-    invariant every way: Direction {
-      next = neighbor(from, way)
-      if Int(way) < done {
-        is_blend(
-          @stiffnesses[next],
-          (old self).film(next),
-          @depths[next] - (old @depths)[next],
-          (old @stiffnesses)[from],
-        )
-      } else {
-        @stiffnesses[next] == (old @stiffnesses)[next]
-      }
-    }
-
-    invariant every other in 0..cell_count {
-      @stiffnesses[other] == (old @stiffnesses)[other]
-        or any way: Direction { other == neighbor(from, way) }
+      flung.specks[k] == (old self).runoff_over_rim(from, Direction.all[..done], pull, steps, k)
     }
 
     share = shares[Int(toward)]
