@@ -97,6 +97,9 @@ export fn Painting.step(edit self, spin: Spin) -> List<Spill> {
   // What's added to the picture's dried paint is just what has dried, in the cell where it did.
   claim before Surface.add_dried(_, place, dried) { last Card.dry(_, place, _) returned dried }
 
+  // The beads on the rim are made of just the paint that the guard has counted.
+  claim before Rim.gather(_, _, flung) { last Card.run(_, _, _, _) returned flung }
+
   // Running and drying make no new paint.
   claim @card.tally.poured == old @card.tally.poured
 
