@@ -21,22 +21,38 @@ A film is *creeping* if its push is less than about four times its stiffness. It
 
 ### Proved
 
-These hold for any pouring, any pull and any order of cells. The claims are in [card.stet](site/src/rules/card.stet), and no other module can write a card's fields.
+**On the card.** These hold for any pouring, any pull and any order of cells. The claims are in [card.stet](site/src/rules/card.stet), and no other module can write a card's fields.
 
-1. **Each color is counted exactly.** Every speck that has been poured is wet on the card, dry on the card or on the guard. The tally's wet and dry counts are the sums over all the cells.
-2. **Paint runs only to a neighboring cell, and only when its push exceeds its own stiffness.**
-3. **It advances onto a dry cell only when its push exceeds the edge's grip as well.** A dry cell always has some grip, and a wet one has none, so wet ground is always easier.
+1. **Each color is counted exactly.** Every speck that has been poured is wet on the card, dry on the card or on the guard. The tally's wet and dry counts are the sums over all the cells, and no cell beyond the rim holds any paint. A pour there lands on the guard, and nothing comes back from the guard.
+2. **Paint runs only to a neighboring cell or over the rim, and only when its push exceeds its own stiffness.** All that runs toward a cell of the card gets there, so it can only run onto the guard from a cell on the rim. Wet paint leaves a cell in no other way, unless it dries.
+3. **It advances onto a dry cell only when its push exceeds the edge's grip as well.** A dry cell always has some grip, and a wet one has none, so wet ground is always easier. The air beyond the rim has none either.
 4. **Dried paint never moves again.** No cell ever loses a dried speck.
 5. **Paint doesn't heap itself up.** It runs to a cell that's at least as deep only if it's pulled that way.
+6. **Thick paint stays thick.** Paint that's poured or runs onto a dry cell keeps its stiffness. On a wet one the two are averaged by their specks, to the nearest whole number. Drying never thins it.
 
-The proofs are about calls that return. A cell that got 16 million specks deep would stop the world, and a test finds that a stream left on one spot for 15 seconds stays under 100,000.
+**In a painting,** which works the card and keeps its picture. The claims are in [painting.stet](site/src/painting.stet), [surface.stet](site/src/surface.stet) and [gallery.stet](site/src/gallery.stet).
+
+7. **A cell runs and dries by the pull and the breeze at that cell,** for the spin that the step was given, wherever the spindle is. The pull is turned if the film is creeping, and only then. A drop pours only its own color, at its own stiffness, and a step makes no new paint.
+8. **Dried paint never moves in the picture either.** The picture has each cell's dried depth as the card has it, up to 65,535 specks. Its dried color only changes when more paint dries in that cell, and a cell with no wet paint shows that color and nothing else.
+9. **The picture of a finished card never changes** while it's kept.
+
+### Where the proofs stop
+
+- They say when paint may move, and not that it does.
+- They take these formulas as the code gives them: the push, the size of the grip, how much runs, the pull, the breeze, which films are creeping, how their pull is turned, and how colors blend and cover.
+- Rules 8 and 9 are about the picture that's handed to the GPU, and not about the shaders that draw it.
+- They don't cover the way from the controls and the bottle to the painting, or from the tally to the table.
+- They're about calls that return. A cell that got 16 million specks deep would stop the world, which is checked at run time. A test finds that a stream left on one spot for 15 seconds stays under 100,000.
 
 ### Only tested
 
-- That paint does run when it may, and the formulas for the push, the grip and the turntable's pull.
-- How paintings behave: a drop stays round on a still card, rays bend against the turn, a puddle splits into rays, thin paint outruns thick, a later drop follows a wet track, and paint dries faster farther out.
-- The bottle, the attendant, the controls, and that the table shows the tally.
-- The picture. Tests open the page with a GPU, and look for the card, the bowl, wet and dry paint, the bottle, falling paint, flying droplets, stains and finished cards. The gloss and the shadows have only been looked at.
+- That paint does run when it may, and how much. A cell's run is compared with a plain model, in the middle of the card and on its rim.
+- The formulas above, including that a creeping film's pull is turned by less than 24 degrees, and as much one way as the other.
+- How paintings behave: a drop stays round on a still card, rays bend against the turn, a puddle splits into rays, thin paint outruns thick, a later drop follows a wet track, and a later ray covers a dried one. On a shifted card paint runs away from the spindle. Every wet cell dries, and faster the farther it is from the spindle.
+- That the card gets all that leaves the bottle, where it was aimed, and feels the speed and the shift that were set. At a steady speed, the steady view, slow motion and the frame rate don't change the painting.
+- The attendant, the controls, and that the table shows the tally.
+- That wet paint gets into the picture. A cell is redrawn when it takes its turn, so its wet paint can be up to eight steps out of date.
+- What's drawn. Tests open the page with a GPU, and look for the card, the bowl, wet and dry paint, the bottle, falling paint, flying droplets, stains and finished cards. One sees that a dried ray stays put while the card is reversed. The gloss and the shadows have only been looked at.
 
 The droplets and stains illustrate the guard's count, and aren't part of it. A speck is counted there as soon as it crosses the rim, and only the newest 3,000 stains are drawn.
 
