@@ -87,6 +87,22 @@ test "no wet cell goes 16 steps without drying a little" {
   for place, dried in painting.card.dried { expect (dried.total() > 0) == grid.is_on_card(place) }
 }
 
+// By hand: the film is pulled with about 1,024 to the east and 93 to the north, so it pushes north
+// with 580 * (93 + 36) / 64 = 1,169. A dry cell that's wet all around grips with 256 * 5 = 1,280.
+test "a shallow film never advances onto a dry cell that grips harder than it pushes" {
+  var card = Card(List.filled(cell_count, 256))
+  from = grid.place_at(126, 0) else panic("that's on the card")
+  hole = grid.neighbor(from, :north)
+  for toward in grid.Direction.all {
+    place = grid.neighbor(hole, toward)
+    card.pour(place, Mix.only(:red, if place == from { 580 } else { 1 }), Body.thick.stiffness)
+  }
+
+  var painting = Painting { card, surface: Surface(), steps: each(0..8) * 4 + 2 }
+  painting.step_cell(from, Spin { speed: 1, surge: -0.3 })
+  expect painting.card.depths[from] < 500 and painting.card.depths[hole] == 0
+}
+
 fn as_vector(pull: Pull) -> Vec2 { vec2(F32(pull.x), F32(pull.y)) }
 
 // Rounding to whole numbers can move a pull by up to 1.5.
