@@ -25,6 +25,10 @@ pub unique type Painting { card: Card, surface: Surface, rim: Rim = Rim(), steps
           or identical(@surface.dried_coats[place], (old @surface.dried_coats)[place]))
     }
   }
+  // A method that's added later can't move wet paint by some other pull.
+  claim every pub method except [step] {
+    every place in 0..cell_count { @card.wet[place].has_all((old @card.wet)[place]) }
+  }
 
 // A round heap of paint that's `depth` specks deep in the middle. Its place and its radius are in
 // card radii.
@@ -81,12 +85,10 @@ const specks_dried: F32 = 2.8
 
 // Moves the paint on by a sixtieth of a second, and returns the beads that leave the rim.
 export fn Painting.step(edit self, spin: Spin) -> List<Spill> {
-  // A cell's paint is pulled by this spin, as it's felt at that cell by paint of that stiffness.
-  // The pull is turned if the film is creeping, and only then.
+  // The card judges all paint by the turntable's own pull, as it's felt at that cell by paint of
+  // that stiffness.
   claim before Card.run(card, place, pull, steps) {
-    own = spin.pull_at(place, card.stiffnesses[place])
-    steps == card.film(place).stride(own)
-      and pull == if steps >= 4 { waver(own, chance_at(place, old @steps + 1)) } else { own }
+    pull == spin.pull_at(place, card.stiffnesses[place]) and steps == card.film(place).stride(pull)
   }
 
   // It dries by the breeze at that cell.
