@@ -17,8 +17,6 @@ The Keys button lists the shortcuts. If your device asks for less motion, the pa
 
 The card is a grid of about 200,000 cells, and paint is counted in whole specks. The turntable pulls on all of a cell's wet paint, and a heap also slumps toward shallower cells. Together those make its *push* toward each of eight neighbors. A cell is *dry* if it has no wet paint, whether it's bare or has dried paint on it.
 
-A film is *creeping* if its push is less than about four times its stiffness. Its pull is turned by chance, by up to 24 degrees either way, or its tracks would all follow the grid's eight directions. **The rules below judge a creeping film by that turned pull,** so it may take a step that the turntable's own pull would not have allowed, or miss one. All other paint is judged by the turntable's own.
-
 ### Proved
 
 **On the card.** These hold for any pouring, any pull and any order of cells. The claims are in [card.stet](site/src/rules/card.stet), and no other module can write a card's fields.
@@ -32,14 +30,14 @@ A film is *creeping* if its push is less than about four times its stiffness. It
 
 **In a painting,** which works the card and keeps its picture. The claims are in [painting.stet](site/src/painting.stet), [surface.stet](site/src/surface.stet) and [gallery.stet](site/src/gallery.stet).
 
-7. **A cell runs and dries by the pull and the breeze at that cell,** for the spin that the step was given, wherever the spindle is. The pull is turned if the film is creeping, and only then. A drop pours only its own color, at its own stiffness, and a step makes no new paint.
+7. **A cell runs and dries by the pull and the breeze at that cell,** for the spin that the step was given, wherever the spindle is. So the rules above hold for the turntable's own pull. A drop pours only its own color, at its own stiffness, and a step makes no new paint.
 8. **Dried paint never moves in the picture either.** The picture has each cell's dried depth as the card has it, up to 65,535 specks. Its dried color only changes when more paint dries in that cell, and a cell with no wet paint shows that color and nothing else.
 9. **The picture of a finished card never changes** while it's kept.
 
 ### Where the proofs stop
 
 - They say when paint may move, and not that it does.
-- They take these formulas as the code gives them: the push, the size of the grip, how much runs, the pull, the breeze, which films are creeping, how their pull is turned, and how colors blend and cover.
+- They take these formulas as the code gives them: the push, the size of the grip, how much runs, the pull, the breeze, how often a slow film takes its turn, and how colors blend and cover.
 - Rules 8 and 9 are about the picture that's handed to the GPU, and not about the shaders that draw it.
 - They don't cover the way from the controls and the bottle to the painting, or from the tally to the table.
 - They're about calls that return. A cell that got 16 million specks deep would stop the world, which is checked at run time. A test finds that a stream left on one spot for 15 seconds stays under 100,000.
@@ -47,7 +45,7 @@ A film is *creeping* if its push is less than about four times its stiffness. It
 ### Only tested
 
 - That paint does run when it may, and how much. A cell's run is compared with a plain model, in the middle of the card and on its rim.
-- The formulas above, including that a creeping film's pull is turned by less than 24 degrees, and as much one way as the other.
+- The formulas above.
 - How paintings behave: a drop stays round on a still card, rays bend against the turn, a puddle splits into rays, thin paint outruns thick, a later drop follows a wet track, and a later ray covers a dried one. On a shifted card paint runs away from the spindle. Every wet cell dries, and faster the farther it is from the spindle.
 - That the card gets all that leaves the bottle, where it was aimed, and feels the speed and the shift that were set. At a steady speed, the steady view, slow motion and the frame rate don't change the painting.
 - The attendant, the controls, and that the table shows the tally.

@@ -3,10 +3,10 @@
 import shading { Vec2, noise, random, vec2 }
 import ./rim { Rim, Spill }
 import ./rules/card { Card, Tally }
-import ./rules/flow { Grain, Pull }
+import ./rules/flow { Grain }
 import ./rules/grid { Place, cell_count, side }
 import ./rules/paint { Body, Mix, Pigment }
-import ./rules/spin { Spin, position_of, whole_pull }
+import ./rules/spin { Spin, position_of }
 import ./surface { Surface, deepest_shown }
 
 pub unique type Painting { card: Card, surface: Surface, rim: Rim = Rim(), steps: Size = 0 }
@@ -130,9 +130,7 @@ fn Painting.step_cell(edit self, place: Place, spin: Spin) {
   stride = film.stride(pull)
   if (turn & (stride - 1)) != 0 { return }
 
-  chance = chance_at(place, @steps)
-  flung =
-    @card.run(place, if stride >= creeping_stride { waver(pull, chance) } else { pull }, stride)
+  flung = @card.run(place, pull, stride)
 
   // No other cell dries out here, so only this one can need its dried coat shown again.
   prove every other in 0..cell_count {
@@ -141,25 +139,14 @@ fn Painting.step_cell(edit self, place: Place, spin: Spin) {
 
   if flung.total() > 0 { @rim.gather(position_of(place), flung) }
   if turn % steps_between_drying == 0 {
-    @surface.add_dried(place, @card.dry(place, specks_to_dry(spin.breeze_at(place), chance)))
+    specks = specks_to_dry(spin.breeze_at(place), chance_at(place, @steps))
+    @surface.add_dried(place, @card.dry(place, specks))
   }
 
   @surface.show_wet(place, @card.wet[place])
 }
 
 fn chance_at(place: Place, step: Size) -> F32 { random(place + step * cell_count) }
-
-// A film is creeping if it takes this many steps at once, which is when its push is less than
-// about four times its stiffness.
-const creeping_stride = 4
-
-// A creeping film can only overcome its stiffness toward the neighbor that's most in line,
-// which would draw the grid's eight directions on the card. So its pull is turned a little, by
-// chance.
-fn waver(pull: Pull, chance: F32) -> Pull {
-  turn = (chance - 0.5) * 0.8
-  whole_pull(vec2(F32(pull.x), F32(pull.y)).rotate(vec2(1 - turn * turn / 2, turn)))
-}
 
 // Rounding at random keeps whole specks from showing as rings.
 fn specks_to_dry(breeze: F32, chance: F32) -> u8 {

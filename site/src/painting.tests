@@ -103,24 +103,6 @@ test "a shallow film never advances onto a dry cell that grips harder than it pu
   expect painting.card.depths[from] < 500 and painting.card.depths[hole] == 0
 }
 
-fn as_vector(pull: Pull) -> Vec2 { vec2(F32(pull.x), F32(pull.y)) }
-
-// Rounding to whole numbers can move a pull by up to 1.5.
-test "a creeping film's pull is turned by less than 24 degrees, as much one way as the other" (
-  x: i16,
-  y: i16,
-  thousandths: u16,
-) {
-  (pull, chance) = (Pull { x: x / 2, y: y / 2 }, F32(thousandths % 1001) / 1000)
-  (own, turned) = (as_vector(pull), as_vector(waver(pull, chance)))
-  along = own.normalize_or_zero()
-  expect turned.length().is_near(own.length(), own.length() * 0.004 + 1.5)
-  expect turned.dot(along) >= own.length() * F32(0.4189).cos() - 1.5
-
-  opposite = as_vector(waver(pull, 1 - chance))
-  expect (turned + opposite).dot(along.perpendicular()).abs() <= 3
-}
-
 test "thin paint runs farther than thick" {
   var thin = painting_with([drop_at(0.3, 0)]), thick = painting_with([drop_at(0.3, 0, :thick)])
   run_for(edit thin, 120, Spin { speed: 0.7 })

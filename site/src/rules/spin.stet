@@ -25,10 +25,9 @@ pub fn Spin.pull_at(self, place: Place, stiffness: Stiffness) -> Pull {
   outward = position_of(place) - @axis
   thrown = outward_pull * @speed * @speed
   lag = thrown * @speed * 560 / F32(800 + stiffness) + @surge * surge_pull
-  whole_pull(outward * thrown - outward.perpendicular() * lag)
+  pull = outward * thrown - outward.perpendicular() * lag
+  Pull { x: to_whole(pull.x), y: to_whole(pull.y) }
 }
-
-pub fn whole_pull(pull: Vec2) -> Pull { Pull { x: to_whole(pull.x), y: to_whole(pull.y) } }
 
 fn to_whole(pull: F32) -> i16 { i16(pull.to_int_clamped(-32_000, 32_000)) }
 
