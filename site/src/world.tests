@@ -192,3 +192,15 @@ test "a finished card keeps its own paper and its picture, even if it's all dry"
   expect world.gallery.cards.size == 1 and world.gallery.cards[0].paper == :white
   expect world.gallery.cards[0].picture == picture and marks(world).is_empty()
 }
+
+test "a card that's lifted just after a pour keeps all of that paint" {
+  var world = squirted_world(Setup { rpm: 0, body: :thick }, Vec2.zero())
+  tally = world.painting.tally()
+  world.change_card(:white)
+  expect specks_in(world.gallery.cards[0].picture) == tally.poured.total()
+}
+
+// The wet and the dried specks that a picture shows.
+fn specks_in(picture: [u32]) -> Int {
+  picture.chunks(2).map(cell => Int(cell[1] & 0xffff) + Int(cell[1] >> 16)).sum()
+}
