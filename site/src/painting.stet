@@ -57,6 +57,9 @@ export fn Painting.tally(self) -> Tally {
 export fn Painting.picture(self) -> List<u32> {
   claim result == @surface.words
 
+  // Every cell shows just the wet paint that the card has there now, over its dried coat.
+  claim @surface.is_picture(result, @card.wet)
+
   @surface.words
 }
 

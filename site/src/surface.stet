@@ -74,6 +74,15 @@ pub spec fn Surface.looks_dry_at(self, place: Place) -> Bool {
   @wet_depth_at(place) == 0 and @coat_at(place) == @dried_coats[place].to_bytes()
 }
 
+// Whether these words show this wet paint in every cell, over the dried paint that's kept here.
+pub spec fn Surface.is_picture(self, words: [u32], wet: [Mix]) -> Bool {
+  words.size == 2 * cell_count and wet.size == cell_count and every place in 0..cell_count {
+    words[2 * place] == cover(@dried_coats[place], wet[place]).to_bytes()
+      and words[2 * place + 1] % 0x1_0000 == min(wet[place].total(), deepest_shown)
+      and words[2 * place + 1] / 0x1_0000 == @dried_depth_at(place)
+  }
+}
+
 spec fn Surface.only_differs_at(self, other: Surface, changed: Place) -> Bool {
   every place in 0..cell_count {
     place == changed
