@@ -31,7 +31,7 @@ The card is a grid of about 200,000 cells, and paint is counted in whole specks.
 **In a painting,** which works the card and keeps its picture. The claims are in [painting.stet](site/src/painting.stet), [surface.stet](site/src/surface.stet) and [gallery.stet](site/src/gallery.stet).
 
 7. **A cell runs and dries by the pull and the breeze at that cell,** for the spin that the step was given, wherever the spindle is. So the rules above hold for the turntable's own pull. A drop pours only its own color, at its own stiffness, and a step makes no new paint.
-8. **Dried paint never moves in the picture either.** The picture has each cell's dried depth as the card has it, up to 65,535 specks. Its dried color only changes when more paint dries in that cell, and a cell with no wet paint shows that color and nothing else.
+8. **The picture has the card's paint, and dried paint never moves in it either.** It has each cell's wet and dried depths as the card has them, up to 65,535 specks each. Its dried color only changes when more paint dries in that cell, and a cell with no wet paint shows that color and nothing else. At full speed the page draws a quicker picture, for which all of this is proved but the depth and color of wet paint.
 9. **The picture of a finished card never changes** while it's kept.
 
 ### Where the proofs stop
@@ -49,7 +49,7 @@ The card is a grid of about 200,000 cells, and paint is counted in whole specks.
 - How paintings behave: a drop stays round on a still card, rays bend against the turn, a puddle splits into rays, thin paint outruns thick, a later drop follows a wet track, and a later ray covers a dried one. On a shifted card paint runs away from the spindle. Every wet cell dries, and faster the farther it is from the spindle.
 - That the card gets all that leaves the bottle, where it was aimed, and feels the speed and the shift that were set. At a steady speed, the steady view, slow motion and the frame rate don't change the painting.
 - The attendant, the controls, and that the table shows the tally.
-- That wet paint gets into the picture. A cell is redrawn when it takes its turn, so its wet paint can be up to eight steps out of date.
+- That wet paint gets into the quicker picture within eight steps, and that a card which is slowed, paused or finished gets the exact one.
 - What's drawn. Tests open the page with a GPU, and look for the card, the bowl, wet and dry paint, the bottle, falling paint, flying droplets, stains and finished cards. One sees that a dried ray stays put while the card is reversed. The gloss and the shadows have only been looked at.
 
 The droplets and stains illustrate the guard's count, and aren't part of it. A speck is counted there as soon as it crosses the rim, and only the newest 3,000 stains are drawn.

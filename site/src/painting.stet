@@ -55,10 +55,27 @@ export fn Painting.tally(self) -> Tally {
 }
 
 export fn Painting.picture(self) -> List<u32> {
-  claim result == @surface.words
-
   // Every cell shows just the wet paint that the card has there now, over its dried coat.
   claim @surface.is_picture(result, @card.wet)
+
+  var shown = copy @surface
+  for place, depth in @card.depths {
+    invariant identical(shown.dried_coats, @surface.dried_coats)
+    invariant every other in 0..cell_count {
+      shown.dried_depth_at(other) == @surface.dried_depth_at(other)
+        and if other < place or @card.depths[other] == 0 { shown.shows(other, @card.wet[other]) }
+    }
+
+    if depth > 0 { shown.show_wet(place, @card.wet[place]) }
+  }
+
+  shown.words
+}
+
+// This has each wet cell as it was at its last turn, which may be eight steps ago. Bringing them
+// all up to date takes most of the time of a step.
+export fn Painting.quick_picture(self) -> List<u32> {
+  claim result == @surface.words
 
   @surface.words
 }

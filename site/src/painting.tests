@@ -225,10 +225,10 @@ test "a later ray covers a dried one, and the rest of the dried picture stays as
   expect covered > 50 and left_alone > 50
 }
 
-test "even paint that isn't moving is all in the picture within eight steps" {
+test "even paint that isn't moving is all in the quick picture within eight steps" {
   var painting = painting_with([Dab { ..drop_at(0.3, 0.2, :thick, :blue), depth: 100 }])
   run_for(edit painting, 8, Spin {})
-  picture = painting.picture()
+  picture = painting.quick_picture()
   for place, depth in painting.card.depths {
     expect (picture[2 * place + 1] & 0xffff) == depth
     if depth > 20 {

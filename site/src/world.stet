@@ -33,6 +33,11 @@ pub fn World.card_pose(self) -> Pose {
   Pose { center: @turntable.to_scene(Vec2.zero()), angle: @turntable.angle }
 }
 
+// At full speed the paint needs the time, and the eye can't tell that some of it is shown late.
+pub fn World.card_picture(self, viewing: Viewing) -> List<u32> {
+  if viewing.pace == :full { @painting.quick_picture() } else { @painting.picture() }
+}
+
 // Puts a clean card on the turntable, and rinses the guard. The old card is kept if it's painted.
 pub fn World.change_card(edit self, paper: Paper) {
   tally = @painting.tally()

@@ -200,6 +200,15 @@ test "a card that's lifted just after a pour keeps all of that paint" {
   expect specks_in(world.gallery.cards[0].picture) == tally.poured.total()
 }
 
+test "a card that's paused or slowed shows all of its paint" {
+  setup = Setup { rpm: 90, body: each(Body.all) }
+  var world = squirted_world(setup, vec2(0.5, 0))
+  run_for(edit world, each(0, 30), setup)
+  tally = world.painting.tally()
+  picture = world.card_picture(Viewing { pace: each(:paused, :slow) })
+  expect specks_in(picture) == tally.wet.total() + tally.dried.total() > 0
+}
+
 // The wet and the dried specks that a picture shows.
 fn specks_in(picture: [u32]) -> Int {
   picture.chunks(2).map(cell => Int(cell[1] & 0xffff) + Int(cell[1] >> 16)).sum()

@@ -31,7 +31,7 @@ pub fn Scene.draw(
   setup: Setup,
   viewing: Viewing,
 ) {
-  @face.load(world.painting.picture(), world.paper, viewing.fades_dry)
+  @face.load(world.card_picture(viewing), world.paper, viewing.fades_dry)
   @load_finished(world.gallery)
 
   graphics.resize_to_display(canvas)
