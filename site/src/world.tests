@@ -213,3 +213,12 @@ test "a card that's paused or slowed shows all of its paint" {
 fn specks_in(picture: [u32]) -> Int {
   picture.chunks(2).map(cell => Int(cell[1] & 0xffff) + Int(cell[1] >> 16)).sum()
 }
+
+// The attendant is drawing a ring that's 76 cells from the middle.
+test "taking over from the attendant's stream draws no line from there to the viewer's hand" {
+  var setup = Setup {}
+  var world = attended_world(edit setup)
+  world.step(1 / 60.0, edit setup, Viewing {}, Hand { at: vec2(-0.8, 0), is_squeezing: true })
+  expect marks(world).any(mark => mark.length() > 190)
+  expect marks(world).count(mark => 110 < mark.length() < 190) == 0
+}
