@@ -1,6 +1,7 @@
 import shading { vec2 }
 import ./rules/grid
 import ./rules/paint { Body, Pigment }
+import ./rules/spin
 import ./setup { Rpm, Spout }
 
 fn attended_world(edit setup: Setup) -> World {
@@ -221,4 +222,32 @@ test "taking over from the attendant's stream draws no line from there to the vi
   world.step(1 / 60.0, edit setup, Viewing {}, Hand { at: vec2(-0.8, 0), is_squeezing: true })
   expect marks(world).any(mark => mark.length() > 190)
   expect marks(world).count(mark => 110 < mark.length() < 190) == 0
+}
+
+type Wait = Int where 0 <= it <= 40
+
+// The last frame is too short for the paint to take a step, so all that changes is what's poured.
+test "the viewer's stream lands only where it's aimed, whatever the attendant was doing" (
+  x: Shift,
+  y: Shift,
+  frames: Wait,
+  is_steady: Bool,
+) {
+  set_time_limit(120s)
+  var setup = Setup { spout: :stream }
+  var world = World(1, setup)
+  world.set_attended(true, setup)
+  viewing = Viewing { is_steady }
+  for _ in 0..frames { world.step(1 / 60.0, edit setup, viewing, none) }
+
+  before = world.painting.picture()
+  hand = Hand { at: vec2(F32(x), F32(y)) / 50, is_squeezing: true }
+  world.step(1 / 240.0, edit setup, viewing, hand)
+  after = world.painting.picture()
+  expect after != before
+  for place in 0..grid.cell_count {
+    if after[2 * place + 1] != before[2 * place + 1] {
+      expect (world.turntable.to_scene(spin.position_of(place)) - hand.at).length() < 0.017
+    }
+  }
 }
