@@ -5,8 +5,9 @@ import ./rules/paint { Body }
 import ./setup { Setup }
 import ./turntable { Turntable }
 
-// Where in the scene someone is aiming the bottle.
-pub data Hand { at: Vec2, is_squeezing: Bool = false }
+// Where in the scene someone is aiming the bottle. One squeeze can end and the next begin between
+// two frames, so the first frame of each is marked.
+pub data Hand { at: Vec2, is_squeezing: Bool = false, is_new_squeeze: Bool = false }
 
 // A drop in the air. Its dab's place is in the scene, and `fallen` runs from 0 to 1.
 pub data Drop { dab: Dab, fallen: F32 = 0 }
@@ -44,8 +45,8 @@ pub fn Bottle.step(
   @until_next_drop -= seconds
   var landed = @let_drops_fall(seconds, turntable)
   stream_start = @stream_end.take()
-  some(Hand { at, is_squeezing: true }) = hand else {
-    @until_next_drop = 0
+  some(Hand { at, is_squeezing: true, is_new_squeeze: _ }) = hand else {
+    @let_go()
     return landed
   }
 
@@ -59,6 +60,9 @@ pub fn Bottle.step(
 
   landed
 }
+
+// Ends a squeeze, so that the next one drips at once and its stream isn't joined to the last.
+pub fn Bottle.let_go(edit self) { (@stream_end, @until_next_drop) = (none, 0) }
 
 // No two drops are quite the same size, or land in quite the same place.
 fn Bottle.release_drop(edit self, at: Vec2, setup: Setup) {

@@ -57,7 +57,9 @@ pub fn World.set_attended(edit self, is_attended: Bool, setup: Setup) {
 
 // The attendant leaves as soon as the viewer squeezes the bottle or changes the setup.
 pub fn World.step(edit self, seconds: F32, edit setup: Setup, viewing: Viewing, hand: Hand?) {
-  if hand?.is_squeezing == true or @attendant?.setup != setup { @attendant = none }
+  is_taking_over = @attendant is not none and hand?.is_squeezing == true
+  if is_taking_over or hand?.is_new_squeeze == true { @bottle.let_go() }
+  if is_taking_over or @attendant?.setup != setup { @attendant = none }
   attendants_hand = @let_attendant_work(seconds, edit setup, viewing)
   @move(seconds, setup, viewing, if @attendant is none { hand } else { attendants_hand })
 }

@@ -251,3 +251,12 @@ test "the viewer's stream lands only where it's aimed, whatever the attendant wa
     }
   }
 }
+
+test "a stream joins the places of one squeeze, but not those of two in a row" {
+  is_new_squeeze = each(false, true)
+  var setup = Setup { rpm: 0, spout: :stream }
+  var world = squirted_world(setup, vec2(-0.5, 0))
+  hand = Hand { at: vec2(0.5, 0), is_squeezing: true, is_new_squeeze }
+  world.step(1 / 60.0, edit setup, Viewing {}, hand)
+  expect marks(world).has(Vec2.zero()) == not is_new_squeeze
+}

@@ -14,7 +14,7 @@ var unseen_press: Hand? = none
 
 // The hand that the next frame should use.
 pub fn take_hand() -> Hand? {
-  if @unseen_press.take() is some(press) { press } else { @hand }
+  if @unseen_press.take() is some(press) { Hand { ..press, is_new_squeeze: true } } else { @hand }
 }
 
 fn follow(event: PointerEvent, is_squeezing: Bool) {
@@ -41,7 +41,7 @@ fn press_key(event: KeyEvent) {
     moved.at = within(moved.at + arrow * 0.04, reach)
   } else if event.key == " " {
     moved.is_squeezing = true
-    @unseen_press = moved
+    if not event.repeat { @unseen_press = moved }
   } else {
     return
   }
