@@ -3,6 +3,7 @@ import ./rules/grid
 import ./rules/paint { Body, Pigment }
 import ./rules/spin
 import ./setup { Rpm, Spout }
+import ./viewing { Pace }
 
 fn attended_world(edit setup: Setup) -> World {
   var world = World(1, setup)
@@ -259,4 +260,17 @@ test "a stream joins the places of one squeeze, but not those of two in a row" {
   hand = Hand { at: vec2(0.5, 0), is_squeezing: true, is_new_squeeze }
   world.step(1 / 60.0, edit setup, Viewing {}, hand)
   expect marks(world).has(Vec2.zero()) == not is_new_squeeze
+}
+
+test "pausing leaves no gap in the ring that a stream is drawing" {
+  var setup = Setup { rpm: 90, spout: :stream, body: :thick }
+  var world = World(1, setup)
+  hand = Hand { at: vec2(0.6, 0), is_squeezing: true }
+  for pace in [Pace.full, :full, :paused, :full] {
+    world.step(1 / 60.0, edit setup, Viewing { pace }, hand)
+  }
+
+  // The card turns by 0.157 in a frame, so this is halfway through the third frame's arc.
+  middle = shading.direction(-0.393) * (0.6 * 252)
+  expect marks(world).any(mark => (mark - middle).length() < 1)
 }
