@@ -156,6 +156,15 @@ data Gesture {
   shift: Shift,
 }
 
+fn Gesture.setup(self) -> Setup {
+  Gesture { pigment, body, spout, rpm, is_reversed, shift, .. } = self
+  Setup { pigment, body, spout, rpm, is_reversed, shift: vec2(F32(shift) / 100, 0) }
+}
+
+fn Gesture.hand(self) -> Hand {
+  Hand { at: vec2(F32(@x), F32(@y)) / 100, is_squeezing: true }
+}
+
 // The model works a turntable, a bottle and a painting by hand, one step to a frame.
 test "the card gets all that leaves the bottle, once, and feels the motor as it really turns" (
   gestures: [Gesture; 3],
@@ -167,9 +176,8 @@ test "the card gets all that leaves the bottle, once, and feels the motor as it 
   var bottle = Bottle()
   var painting = Painting(1)
   for gesture in gestures {
-    Gesture { pigment, body, spout, rpm, is_reversed, shift, x, y } = gesture
-    chosen = Setup { pigment, body, spout, rpm, is_reversed, shift: vec2(F32(shift) / 100, 0) }
-    hand = Hand { at: vec2(F32(x), F32(y)) / 100, is_squeezing: true }
+    chosen = gesture.setup()
+    hand = gesture.hand()
     for _ in 0..5 {
       world.step(1 / 60.0, edit chosen, Viewing {}, hand)
       turntable.step(1 / 60.0, chosen)
@@ -273,4 +281,33 @@ test "pausing leaves no gap in the ring that a stream is drawing" {
   // The card turns by 0.157 in a frame, so this is halfway through the third frame's arc.
   middle = shading.direction(-0.393) * (0.6 * 252)
   expect marks(world).any(mark => (mark - middle).length() < 1)
+}
+
+// With no gesture the attendant paints, and it starts its first stream after about 28 frames.
+fn painted_with_pauses(gesture: Gesture?, pauses: [Bool]) -> World {
+  var setup = gesture.map(chosen => chosen.setup()) else Setup {}
+  var world = World(1, setup)
+  hand = gesture.map(chosen => chosen.hand())
+  if gesture is none {
+    world.set_attended(true, setup)
+    for _ in 0..25 { world.step(1 / 60.0, edit setup, Viewing {}, none) }
+  }
+
+  for is_paused in pauses {
+    world.step(1 / 60.0, edit setup, Viewing {}, hand)
+    if is_paused {
+      world.step(1 / 60.0, edit setup, Viewing { pace: :paused }, hand)
+    }
+  }
+
+  world
+}
+
+test "a painting comes out the same, wherever it's paused" (gesture: Gesture?, pauses: [Bool; 12]) {
+  set_time_limit(120s)
+  plain = painted_with_pauses(gesture, [false; 12])
+  paused = painted_with_pauses(gesture, pauses)
+  expect plain.painting.tally().poured.total() > 0
+  expect paused.painting.tally() == plain.painting.tally()
+  expect paused.painting.picture() == plain.painting.picture()
 }
