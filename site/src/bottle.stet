@@ -61,6 +61,12 @@ pub fn Bottle.step(
   landed
 }
 
+// Follows the hand while the world is paused. Nothing comes out, but a squeeze goes on afterward.
+pub fn Bottle.hold(edit self, hand: Hand?) {
+  @hand = hand
+  if hand?.is_squeezing != true { @let_go() }
+}
+
 // Ends a squeeze, so that the next one drips at once and its stream isn't joined to the last.
 pub fn Bottle.let_go(edit self) { (@stream_end, @until_next_drop) = (none, 0) }
 

@@ -78,11 +78,14 @@ fn World.let_attendant_work(edit self, seconds: F32, edit setup: Setup, viewing:
 fn World.move(edit self, real_seconds: F32, setup: Setup, viewing: Viewing, hand: Hand?) {
   @gallery.step(real_seconds)
   @turntable.step(real_seconds, setup, viewing)
+  if viewing.pace == :paused {
+    @bottle.hold(hand)
+    return
+  }
 
   seconds = real_seconds * viewing.pace.rate
   @spray.step(seconds)
-  held = if viewing.pace == :paused { hand.map(seen => Hand { at: seen.at }) } else { hand }
-  for dab in @bottle.step(seconds, held, setup, @turntable) {
+  for dab in @bottle.step(seconds, hand, setup, @turntable) {
     @painting.dab(dab)
     @spray.catch_miss(dab, @turntable)
   }
