@@ -277,3 +277,29 @@ test "a browser with no GPU is told what it needs" {
   tab = test_tabs.open_tab("/")
   expect tab.is_visible("This page needs WebGPU.")
 }
+
+// The canvas is 360 pixels square, and a card radius is 123 of them.
+test "a second finger on the card doesn't take the bottle, or stop the first one's stream" {
+  set_time_limit(120s)
+  tab = open_booth()
+  tab.click("Stream")
+  stop(tab)
+  tab.set_gpu_drawing(false)
+  tab.finger_down(css("canvas"), 120.0, 180.0, finger: 1)
+  tab.finger_down(css("canvas"), 240.0, 180.0, finger: 2)
+  wait(200ms)
+  tab.finger_up(finger: 2)
+  tab.finger_move(css("canvas"), 180.0, 240.0, finger: 1)
+  wait(200ms)
+  tab.finger_up(finger: 1)
+  skip(tab, 200ms)
+  expect is_paper(color(tab, 0.49, 0)) and is_red(color(tab, -0.49, 0))
+  expect is_red(color(tab, 0, 0.49))
+}
+
+test "a right click on the pad doesn't shift the card" {
+  tab = open_booth()
+  tab.point_at(css(".pad"), 70.0, 36.0)
+  tab.right_click(css(".pad"))
+  expect tab.texts(css("#shift")) == ["Drag to shift"]
+}
