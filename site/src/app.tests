@@ -1,7 +1,7 @@
 import test_tabs { becomes_true, css, wait }
 import ./helpers {
-  color, count_around, counts, hold_steady, is_black, is_blue, is_bluish, is_paper, is_red, is_tin,
-  open_booth, point_at, pour, skip, stop,
+  Meddling, meddle, color, count_around, counts, hold_steady, is_black, is_blue, is_bluish,
+  is_paper, is_red, is_tin, open_booth, point_at, pour, skip, stop,
 }
 
 with test_tabs
@@ -302,4 +302,32 @@ test "a right click on the pad doesn't shift the card" {
   tab.point_at(css(".pad"), 70.0, 36.0)
   tab.right_click(css(".pad"))
   expect tab.texts(css("#shift")) == ["Drag to shift"]
+}
+
+test "the bottle follows the finger that squeezed it, whatever another pointer does" {
+  set_time_limit(240s)
+  tab = open_booth()
+  tab.set_gpu_drawing(false)
+  tab.click("Stream")
+  tab.click("Steady view")
+  wait(1s)
+  tab.finger_down(css("canvas"), 150.0, 180.0)
+  meddle(tab, each(Meddling.all), css("canvas"), 240.0, 180.0)
+  tab.finger_move(css("canvas"), 180.0, 210.0)
+  wait(100ms)
+  tab.finger_up()
+  skip(tab, 100ms)
+  expect is_paper(color(tab, 0.49, 0)) and is_red(color(tab, 0, 0.245))
+}
+
+test "the pad follows the finger that's dragging it, whatever another pointer does" {
+  set_time_limit(120s)
+  tab = test_tabs.open_tab("/")
+  middle = tab.bounding_box(css(".pad")).width / 2.0
+  tab.finger_down(css(".pad"), middle * 1.2, middle)
+  meddle(tab, each(Meddling.all), css(".pad"), middle, middle * 1.8)
+  expect tab.texts(css("#shift")) == ["10% off center"]
+
+  tab.finger_move(css(".pad"), middle * 1.4, middle)
+  expect tab.texts(css("#shift")) == ["20% off center"]
 }

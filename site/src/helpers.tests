@@ -83,3 +83,21 @@ pub fn is_tin(seen: TestColor) -> Bool { 60 < seen.r < seen.b < seen.r + 30 < 22
 pub fn is_blue(seen: TestColor) -> Bool { seen.b > seen.r + 130 and seen.b > seen.g + 60 }
 pub fn is_bluish(seen: TestColor) -> Bool { seen.b > seen.r + 60 }
 pub fn is_black(seen: TestColor) -> Bool { max(seen.r, max(seen.g, seen.b)) < 55 }
+
+// What another pointer might do while a finger is dragging.
+pub type Meddling = tap | slide | hover | click
+
+pub fn meddle(tab: BrowserTab, meddling: Meddling, target: Str, x: F64, y: F64) {
+  if meddling is :tap | :slide {
+    tab.finger_down(target, x, y, finger: 2)
+    if meddling == :slide { tab.finger_move(target, x + 2.0, y, finger: 2) }
+    wait(100ms)
+    tab.finger_up(finger: 2)
+  } else {
+    tab.point_at(target, x, y)
+    if meddling == :click { tab.pointer_down() }
+    wait(100ms)
+    if meddling == :click { tab.pointer_up() }
+    tab.hover(css("h1"))
+  }
+}
