@@ -2,7 +2,7 @@
 import icons { Icon }
 import shading { Vec2, vec2 }
 import ../setup { Setup, most_rpm, most_shift }
-import ./parts
+import ./parts { Drag }
 
 pub view Motor(edit setup: Setup) {
   live way = if @setup.is_reversed { "counterclockwise" } else { "clockwise" }
@@ -42,12 +42,12 @@ const travel: F32 = 0.3
 
 // A small turntable, with a knob for the card.
 view ShiftPad(shift: Vec2, on.move: Vec2) {
-  var is_held = false
+  var drag = Drag()
   live knob = shift * (travel / most_shift * 100) + 50
 
-  fn drag(event: PointerEvent) {
+  fn follow(event: PointerEvent) {
     uv = vec2(F32(event.x / max(event.width, 1.0)), F32(event.y / max(event.height, 1.0)))
-    if @is_held { on.move((uv - 0.5) * (most_shift / travel)) }
+    on.move((uv - 0.5) * (most_shift / travel))
   }
 
   fn nudge(event: KeyEvent) {
@@ -62,13 +62,10 @@ view ShiftPad(shift: Vec2, on.move: Vec2) {
     role="application"
     tabindex="0"
     aria-label="Shift the card, by dragging or with the arrow keys"
-    on.pointerdown={
-      @is_held = true
-      drag(event)
-    }
-    on.pointermove={drag(event)}
-    on.pointerup={@is_held = false}
-    on.pointercancel={@is_held = false}
+    on.pointerdown={if @drag.begin(event) { follow(event) }}
+    on.pointermove={if @drag.pointer == event.id { follow(event) }}
+    on.pointerup={_ = @drag.end(event)}
+    on.pointercancel={_ = @drag.end(event)}
     on.keydown={nudge(event)}
   >
     <span style.left="{@knob.x}%" style.top="{@knob.y}%"></span>

@@ -14,6 +14,29 @@ pub fn arrow_of(event: KeyEvent) -> Vec2? {
   }
 }
 
+// The pointer that's dragging something, if one is. The others are ignored until it lets go.
+pub type Drag { pub readonly pointer: Int? = none }
+
+pub fn Drag.new() -> Drag { Drag {} }
+
+pub fn Drag.ignores(self, event: PointerEvent) -> Bool {
+  @pointer is not none and @pointer != event.id
+}
+
+// Returns whether this press begins a drag, which only the main button can.
+pub fn Drag.begin(edit self, event: PointerEvent) -> Bool {
+  if event.button != 0 or @ignores(event) { return false }
+  @pointer = event.id
+  true
+}
+
+// Returns false if the drag is another pointer's, and goes on.
+pub fn Drag.end(edit self, event: PointerEvent) -> Bool {
+  if @ignores(event) { return false }
+  @pointer = none
+  true
+}
+
 // A row of buttons, of which one is chosen.
 pub view Choice<T: Copy + Equal + Owned>(label: Str, options: List<(T, Text)>, edit chosen: T) {
   <div class="segmented" role="group" aria-label={label}>

@@ -4,10 +4,11 @@ import shading { Vec2, vec2 }
 import ../bottle { Hand }
 import ../drawing/scene
 import ../setup { within }
-import ./parts
+import ./parts { Drag }
 
 pub var screen: HTMLCanvasElement? = none
 var hand: Hand? = none
+var drag = Drag()
 
 // A tap can begin and end between two frames, and it still has to drip.
 var unseen_press: Hand? = none
@@ -29,7 +30,7 @@ fn follow(event: PointerEvent, is_squeezing: Bool) {
 const reach: F32 = 1.33
 
 fn press(event: PointerEvent) {
-  if event.button != 0 { return }
+  if not @drag.begin(event) { return }
   follow(event, true)
   @unseen_press = @hand
 }
@@ -60,10 +61,10 @@ pub view Stage(children: view()) {
       aria-label="A round card on a turntable, inside a splash guard. Press on it to drip paint, or use the arrow keys and Space."
       on.mount={@screen = element}
       on.pointerdown={press(event)}
-      on.pointermove={follow(event, @hand?.is_squeezing == true)}
-      on.pointerup={follow(event, false)}
-      on.pointercancel={@hand = none}
-      on.pointerleave={@hand = none}
+      on.pointermove={if not @drag.ignores(event) { follow(event, @hand?.is_squeezing == true) }}
+      on.pointerup={if @drag.end(event) { follow(event, false) }}
+      on.pointercancel={if @drag.end(event) { @hand = none }}
+      on.pointerleave={if @drag.end(event) { @hand = none }}
       on.keydown={press_key(event)}
       on.keyup={if event.key == " " { let_go() }}
       on.blur={let_go()}
