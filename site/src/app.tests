@@ -331,3 +331,29 @@ test "the pad follows the finger that's dragging it, whatever another pointer do
   tab.finger_move(css(".pad"), middle * 1.4, middle)
   expect tab.texts(css("#shift")) == ["20% off center"]
 }
+
+test "holding Space while the mouse leaves the card doesn't pour on its middle" {
+  set_time_limit(120s)
+  tab = open_booth()
+  tab.set_gpu_drawing(false)
+  point_at(tab, 0.6, 0)
+  tab.focus(css("canvas"))
+  tab.key_down("space")
+  tab.hover(css("h1"))
+  tab.key_repeat("space")
+  wait(100ms)
+  tab.key_up("space")
+  skip(tab, 200ms)
+  expect is_paper(color(tab, -0.01, 0.01))
+}
+
+test "a press while the GPU is away doesn't drip when it comes back" {
+  set_time_limit(120s)
+  tab = open_booth()
+  tab.lose_gpu(missing_for: 3s)
+  wait(2500ms)
+  pour(tab, 0, 0.6)
+  skip(tab, 2s)
+  expect not tab.is_visible("This page needs WebGPU.")
+  expect tab.is_visible("Nothing has been poured on this card.")
+}
