@@ -357,3 +357,48 @@ test "a press while the GPU is away doesn't drip when it comes back" {
   expect not tab.is_visible("This page needs WebGPU.")
   expect tab.is_visible("Nothing has been poured on this card.")
 }
+
+test "once a squeeze by Space is broken off, nothing is poured until it's pressed again" {
+  set_time_limit(120s)
+  tab = open_booth()
+  tab.set_gpu_drawing(false)
+  point_at(tab, 0.6, 0)
+  tab.focus(css("canvas"))
+  tab.key_down("space")
+  if each(true, false) { tab.hover(css("h1")) } else { tab.focus("Speed") }
+  wait(500ms)
+  (_, _, _, poured) = counts(tab, 1)
+
+  tab.focus(css("canvas"))
+  tab.key_repeat("space")
+  wait(500ms)
+  expect counts(tab, 1).3 == poured
+
+  tab.key_up("space")
+  tab.press("space")
+  wait(500ms)
+  expect counts(tab, 1).3 > poured
+}
+
+// The attendant would leave if the press counted.
+test "no kind of press is saved up while there's no GPU, even before the world has begun" {
+  set_time_limit(240s)
+  tab = test_tabs.open_blank_tab()
+  tab.resize(360, 900)
+  tab.set_frame_rate(30)
+  tab.add_gpu()
+  tab.visit("/")
+  tab.set_gpu_drawing(false)
+  wait(100ms)
+  tab.lose_gpu(missing_for: 3s)
+  has_begun = each(false, true)
+  if not has_begun { tab.reload() }
+  wait(2500ms)
+  expect tab.is_visible("This page needs WebGPU.")
+
+  if each(true, false) { pour(tab, 0, 0.6) } else { tab.press_in(css("canvas"), "space") }
+  tab.set_gpu_drawing(false)
+  wait(2s)
+  expect not tab.is_visible("This page needs WebGPU.")
+  expect tab.is_checked("Let the attendant paint")
+}
