@@ -2,6 +2,7 @@
 import browser
 import gpu
 import site
+import ./bottle { Hand }
 import ./drawing/scene { Scene }
 import ./gallery { Paper }
 import ./page/counts { Counts }
@@ -40,6 +41,8 @@ task find_gpu {
   loop {
     @lacks_gpu = not await gpu.start()
     if not @lacks_gpu {
+      // A press on a card that couldn't be seen shouldn't drip now.
+      stage.forget_press()
       @drawing = Scene()
       await gpu.lost()
       @drawing = none
@@ -57,7 +60,7 @@ task play {
 
   var world = World(u16(Random.below(65_536)), @setup)
   if @is_attended {
-    for _ in 0..head_start_frames { advance(edit world, F32(longest_frame)) }
+    for _ in 0..head_start_frames { advance(edit world, F32(longest_frame), none) }
   }
 
   var last_frame = await Window.next_frame(), last_count = last_frame - ms_between_counts
@@ -66,7 +69,7 @@ task play {
     seconds = F32(min((now - last_frame) / 1000.0, longest_frame))
     last_frame = now
     if edit @drawing is some(drawn) {
-      advance(edit world, seconds)
+      advance(edit world, seconds, stage.take_hand())
       drawn.draw(canvas, world, @setup, @viewing)
     }
 
@@ -76,14 +79,14 @@ task play {
   }
 }
 
-fn advance(edit world: World, seconds: F32) {
+fn advance(edit world: World, seconds: F32, hand: Hand?) {
   if @wanted_card.take() is some(paper) {
     world.change_card(paper)
     @is_attended = false
   }
 
   world.set_attended(@is_attended, @setup)
-  world.step(seconds, edit @setup, @viewing, stage.take_hand())
+  world.step(seconds, edit @setup, @viewing, hand)
   @is_attended = world.attendant is not none
   @remark = world.attendant?.saying else ""
 }

@@ -18,6 +18,8 @@ pub fn take_hand() -> Hand? {
   if @unseen_press.take() is some(press) { Hand { ..press, is_new_squeeze: true } } else { @hand }
 }
 
+pub fn forget_press() { @unseen_press = none }
+
 fn follow(event: PointerEvent, is_squeezing: Bool) {
   camera = scene.camera_for(F32(event.width), F32(event.height))
   uv = vec2(F32(event.x / max(event.width, 1.0)), F32(event.y / max(event.height, 1.0)))
@@ -37,18 +39,18 @@ fn press(event: PointerEvent) {
 
 // The arrows move the bottle, and Space squeezes it.
 fn press_key(event: KeyEvent) {
-  var moved = copy @hand else Hand { at: Vec2.zero() }
+  held = @hand else Hand { at: Vec2.zero() }
   if parts.arrow_of(event) is some(arrow) {
-    moved.at = within(moved.at + arrow * 0.04, reach)
+    event.prevent_default()
+    @hand = Hand { ..held, at: within(held.at + arrow * 0.04, reach) }
   } else if event.key == " " {
-    moved.is_squeezing = true
-    if not event.repeat { @unseen_press = moved }
-  } else {
-    return
-  }
+    event.prevent_default()
 
-  event.prevent_default()
-  @hand = moved
+    // The key goes on repeating even after the bottle has been taken away.
+    if event.repeat { return }
+    @hand = Hand { at: held.at, is_squeezing: true }
+    @unseen_press = @hand
+  }
 }
 
 fn let_go() { @hand = @hand.map(held => Hand { at: held.at }) }
