@@ -135,6 +135,13 @@ test "paint that runs off the card leaves in beads of its own color, from where 
   expect on_guard / 2 < spills.sum(spill => spill.specks) <= on_guard
 }
 
+test "once a drop has dried, all that it shed over the rim has flown to the guard" {
+  var painting = painting_with([drop_at(0.85, 0)]), spills = List<Spill>()
+  for _ in 0..600 { spills.append(painting.step(Spin { speed: 1.5 })) }
+  expect painting.tally().wet == Mix {}
+  expect spills.sum(spill => spill.specks) == painting.tally().on_guard.total() > 0
+}
+
 type Deed = drip(x: i8, y: i8, pigment: Pigment, body: Body) | turn(speed: i8, surge: i8, axis: i8)
 
 fn carry_out(edit painting: Painting, deed: Deed) {
