@@ -135,7 +135,7 @@ export fn Painting.step(edit self, spin: Spin) -> List<Spill> {
     if @card.depths[place] > 0 { @step_cell(place, spin) }
   }
 
-  @rim.take_spills()
+  @rim.step()
 }
 
 fn Painting.step_cell(edit self, place: Place, spin: Spin) {

@@ -8,10 +8,10 @@ fn spills_of(edit rim: Rim, trickles: [Trickle], pigment: Pigment) -> List<Spill
   for trickle in trickles {
     at = shading.direction(F32(trickle.quarter % 4) * tau / 4)
     rim.gather(at, Mix.only(pigment, trickle.specks))
-    for _ in 0..trickle.steps % 40 { spills.append(rim.take_spills()) }
+    for _ in 0..trickle.steps % 40 { spills.append(rim.step()) }
   }
 
-  for _ in 0..30 { spills.append(rim.take_spills()) }
+  for _ in 0..30 { spills.append(rim.step()) }
   spills
 }
 
