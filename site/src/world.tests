@@ -311,3 +311,14 @@ test "a painting comes out the same, wherever it's paused" (gesture: Gesture?, p
   expect paused.painting.tally() == plain.painting.tally()
   expect paused.painting.picture() == plain.painting.picture()
 }
+
+test "a stream that's held on one side of the guard doesn't wipe the stains from the other" {
+  setup = Setup { rpm: 90, spout: :stream }
+  var world = squirted_world(setup, vec2(-1.25, 0)), chosen = copy setup
+  run_for(edit world, 1, setup)
+  for _ in 0..150 {
+    world.step(1 / 60.0, edit chosen, Viewing {}, Hand { at: vec2(1.25, 0), is_squeezing: true })
+  }
+
+  expect world.spray.stains.any(stain => stain.at.x < 0)
+}
