@@ -322,3 +322,17 @@ test "a stream that's held on one side of the guard doesn't wipe the stains from
 
   expect world.spray.stains.any(stain => stain.at.x < 0)
 }
+
+// Four drops land in this time, and each may be a little off. The aim is clear of a shifted card.
+test "a bottle that's held still over the guard stains just that spot, and only once over" (
+  gesture: Gesture,
+  angle: u8,
+) {
+  set_time_limit(120s)
+  var setup = gesture.setup()
+  var world = World(1, setup)
+  hand = Hand { at: shading.direction(F32(angle)) * 1.36, is_squeezing: true }
+  for _ in 0..32 { world.step(1 / 60.0, edit setup, Viewing {}, hand) }
+  expect 1 <= world.spray.stains.size <= if setup.spout == :stream { 1 } else { 4 }
+  expect world.spray.stains.all(stain => (stain.at - hand.at).length() < 0.006)
+}
