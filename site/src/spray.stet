@@ -46,8 +46,13 @@ pub fn Spray.catch_miss(edit self, dab: Dab, turntable: Turntable) {
   if dab.at.length() < 1 { return }
   at = turntable.to_room(turntable.to_scene(dab.at))
   color = surface.color_of(dab.pigment)
+
+  // Those that it hides are dropped, or a stream would soon push out the ones that can be seen.
+  @stains.retain(stain => (stain.at - at).length() + stain.reach() > dab.radius * 1.05)
   @stains.push(Stain { at, smear: at * -0.01, radius: dab.radius, color })
 }
+
+fn Stain.reach(self) -> F32 { max(@radius, @smear.length()) }
 
 pub fn Spray.step(edit self, seconds: F32) {
   for edit droplet in @droplets {

@@ -85,10 +85,11 @@ fn World.move(edit self, real_seconds: F32, setup: Setup, viewing: Viewing, hand
 
   seconds = real_seconds * viewing.pace.rate
   @spray.step(seconds)
-  for dab in @bottle.step(seconds, hand, setup, @turntable) {
-    @painting.dab(dab)
-    @spray.catch_miss(dab, @turntable)
-  }
+  landed = @bottle.step(seconds, hand, setup, @turntable)
+  for dab in landed { @painting.dab(dab) }
+
+  // A stream's earlier dabs have been carried on by the card, so only its last is under the bottle.
+  if landed.last() is some(dab) { @spray.catch_miss(dab, @turntable) }
 
   // The paint's steps are all the same length, whatever the screen's frame rate.
   @unspent += seconds
