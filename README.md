@@ -13,6 +13,15 @@ An attendant paints one card after another until you take the bottle. Then you c
 
 The Keys button lists the shortcuts. If your device asks for less motion, the page opens on a clean card with no attendant.
 
+## Open questions
+
+The spec doesn't settle these, so they're left as they were built.
+
+- **Should a viewer's paintings be kept?** A reload loses them all without a warning, and there's no way to save one. The attendant's cards share the counter's eight places, so it covers a viewer's card in about three minutes and pushes it off in about six. The counter could favor the viewer's cards, and a button could download one.
+- **Should the grid show?** A broad sheet of thick paint spreads into an eight-pointed star, which is plain in the attendant's sixth painting. Hiding it would take a new formula for how much paint runs each way.
+- **Should mixed paint dry faster?** Rounding dries up to one more speck of each color each time. In still air that's about 4 specks for one color, and 8 for all six. Evening it out would change how long tracks stay wet.
+- **Should P go back to slow motion?** It always resumes at full speed.
+
 ## The rules
 
 The card is a grid of about 200,000 cells, and paint is counted in whole specks. The turntable pulls on all of a cell's wet paint, and a heap also slumps toward shallower cells. Together those make its *push* toward each of eight neighbors. A cell is *dry* if it has no wet paint, whether it's bare or has dried paint on it.
@@ -25,12 +34,12 @@ The card is a grid of about 200,000 cells, and paint is counted in whole specks.
 2. **Paint runs only to a neighboring cell or over the rim, and only when its push exceeds its own stiffness.** All that runs toward a cell of the card gets there, so it can only run onto the guard from a cell on the rim. Wet paint leaves a cell in no other way, unless it dries.
 3. **It advances onto a dry cell only when its push exceeds the edge's grip as well.** A dry cell always has some grip, and a wet one has none, so wet ground is always easier. The air beyond the rim has none either.
 4. **Dried paint never moves again.** No cell ever loses a dried speck.
-5. **Paint doesn't heap itself up.** It runs to a cell that's at least as deep only if it's pulled that way.
+5. **Paint doesn't run uphill by itself.** It runs to a cell that's at least as deep only if it's pulled that way. This doesn't limit how much runs downhill, and a very deep heap can overshoot, leaving its neighbor deeper than it was itself.
 6. **Thick paint stays thick.** Paint that's poured or runs onto a dry cell keeps its stiffness. On a wet one the two are averaged by their specks, to the nearest whole number. Drying never thins it.
 
 **In a painting,** which works the card and keeps its picture. The claims are in [painting.stet](site/src/painting.stet), [surface.stet](site/src/surface.stet) and [gallery.stet](site/src/gallery.stet).
 
-7. **A cell runs and dries by the pull and the breeze at that cell,** for the spin that the step was given, wherever the spindle is. So the rules above hold for the turntable's own pull. A drop pours only its own color, at its own stiffness, and a step makes no new paint.
+7. **A cell runs and dries by the pull and the breeze at that cell,** for the spin that the step was given, wherever the spindle is. So rules 2, 3 and 5 hold for the turntable's own pull. A drop pours only its own color, at its own stiffness, and a step makes no new paint.
 8. **The picture has the card's paint, and dried paint never moves in it either.** It has each cell's wet and dried depths as the card has them, up to 65,535 specks each. Its dried color only changes when more paint dries in that cell, and a cell with no wet paint shows that color and nothing else. At full speed the page draws a quicker picture, for which all of this is proved but the depth and color of wet paint.
 9. **The picture of a finished card never changes** while it's kept.
 
@@ -39,7 +48,7 @@ The card is a grid of about 200,000 cells, and paint is counted in whole specks.
 - They say when paint may move, and not that it does.
 - They take these formulas as the code gives them: the push, the size of the grip, how much runs, the pull, the breeze, how often a slow film takes its turn, and how colors blend and cover.
 - Rules 8 and 9 are about the picture that's handed to the GPU, and not about the shaders that draw it.
-- They don't cover the way from the controls and the bottle to the painting, or from the tally to the table.
+- They don't cover the way from the controls and the bottle to the painting, from the tally to the table, or from the painting to the finished cards.
 - They're about calls that return. A cell that got 16 million specks deep would stop the world, which is checked at run time. A test finds that a stream left on one spot for 15 seconds stays under 100,000.
 
 ### Only tested
@@ -47,14 +56,14 @@ The card is a grid of about 200,000 cells, and paint is counted in whole specks.
 - That paint does run when it may, and how much. A cell's run is compared with a plain model, in the middle of the card and on its rim.
 - The formulas above.
 - How paintings behave: a drop stays round on a still card, rays bend against the turn, a puddle splits into rays, thin paint outruns thick, a later drop follows a wet track, and a later ray covers a dried one. On a shifted card paint runs away from the spindle. Every wet cell dries, and faster the farther it is from the spindle.
-- That the card gets all that leaves the bottle, where it was aimed, and feels the speed and the shift that were set. At a steady speed, the steady view, slow motion and the frame rate don't change the painting.
-- The attendant, the controls, and that the table shows the tally.
+- That the card gets all that leaves the bottle, where it was aimed, and feels the speed and the shift that were set. A pause doesn't change the painting. At a steady speed, nor do the steady view, slow motion and the frame rate, once the paint is on the card. They do change where it lands, even for the attendant.
+- The attendant, the controls, and that the table shows the tally. Each squeeze starts a stream of its own, and a drag follows only the pointer that began it.
 - That wet paint gets into the quicker picture within eight steps, and that a card which is slowed, paused or finished gets the exact one.
 - What's drawn. Tests open the page with a GPU, and look for the card, the bowl, wet and dry paint, the bottle, falling paint, flying droplets, stains and finished cards. One sees that a dried ray stays put while the card is reversed. The gloss and the shadows have only been looked at.
 
-The droplets and stains illustrate the guard's count, and aren't part of it. A speck is counted there as soon as it crosses the rim, and only the newest 3,000 stains are drawn.
+The droplets and stains illustrate the guard's count, and aren't part of it. A speck is counted there as soon as it crosses the rim. It's then gathered into a bead, which flies when it's heavy or has had no more paint for half a second. Only the newest 3,000 stains are drawn.
 
-The page has only been run on a software GPU, so its frame rate on a real one isn't known. A broad sheet of thick paint spreads into a faint octagon, which is the grid showing through.
+The page has only been run on a software GPU, so its frame rate on a real one isn't known.
 
 ## The code
 

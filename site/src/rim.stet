@@ -9,7 +9,12 @@ import ./surface
 pub data Spill { at: Vec2, specks: Size, color: Rgb }
 
 // `at` is where paint last ran into it, which was `idle_steps` ago.
-type Bead { mix: Mix = Mix {}, most_specks: Int = 3000, at: Vec2 = Vec2.zero(), idle_steps: Int = 0 }
+type Bead {
+  mix: Mix = Mix {},
+  most_specks: Int = 3000,
+  at: Vec2 = Vec2.zero(),
+  idle_steps: Int = 0,
+}
 
 const bead_count = 180
 const most_idle_steps = 30

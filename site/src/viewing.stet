@@ -1,4 +1,4 @@
-// The choices about how to watch, none of which changes what the paint does.
+// The choices about how to watch, none of which changes what the paint does once it has landed.
 
 // `rate` is how many of the world's seconds pass in each real one.
 pub table Pace | label: Str   | rate: F32 {

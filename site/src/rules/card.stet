@@ -259,7 +259,7 @@ pub fn Card.run(edit self, from: Place, pull: Pull, steps: Steps = 1) -> Mix {
     if (old @depths)[to] == 0 and @depths[to] > 0 { @stiffnesses[to] == (old @stiffnesses)[from] }
   }
 
-  // Paint never climbs to a deeper cell unless it's pulled that way, so it can't heap itself up.
+  // Paint never climbs to a deeper cell unless it's pulled that way.
   claim every to in 0..cell_count {
     if to != from and @wet[to] != (old @wet)[to] and (old @depths)[to] >= (old @depths)[from] {
       any toward: Direction { to == neighbor(from, toward) and pull.along(toward) > 0 }
