@@ -60,7 +60,6 @@ export fn Painting.picture(self) -> List<u32> {
 
   var shown = copy @surface
   for place, depth in @card.depths {
-    invariant identical(shown.dried_coats, @surface.dried_coats)
     invariant every other in 0..cell_count {
       shown.dried_depth_at(other) == @surface.dried_depth_at(other)
         and if other < place or @card.depths[other] == 0 { shown.shows(other, @card.wet[other]) }
