@@ -336,3 +336,30 @@ test "a bottle that's held still over the guard stains just that spot, and only 
   expect 1 <= world.spray.stains.size <= if setup.spout == :stream { 1 } else { 4 }
   expect world.spray.stains.all(stain => (stain.at - hand.at).length() < 0.006)
 }
+
+// Holds a stream on the middle of a centered card.
+fn stream_for(edit world: World, seconds: Int, setup: Setup) {
+  var streaming = Setup { ..setup, spout: :stream }
+  hand = Hand { at: Vec2.zero(), is_squeezing: true }
+  for _ in 0..seconds * 60 { world.step(1 / 60.0, edit streaming, Viewing {}, hand) }
+}
+
+// The width, the height and the two diagonals of the paint around the card's middle, in cells.
+fn spans(world: World) -> List<F32> {
+  painted = marks(world)
+  [vec2(1, 0), vec2(0, 1), vec2(1, 1), vec2(1, -1)].map(
+    way => F32(painted.count(mark => mark.x * way.y == mark.y * way.x)) * way.length()
+  )
+}
+
+test "a stream on a stopped card makes a round puddle" {
+  set_time_limit(240s)
+  (body, seconds, least_span) =
+    each((Body.thin, 10, 75), (Body.thin, 40, 125), (Body.thick, 40, 140))
+  setup = Setup { rpm: 0, body }
+  var world = World(1, setup)
+  stream_for(edit world, seconds, setup)
+  run_for(edit world, 120, setup)
+  sorted = spans(world).sorted_by(span => span.to_int_clamped())
+  expect sorted[3] <= sorted[0] * 1.1 and sorted[0] > F32(least_span)
+}
