@@ -1,3 +1,5 @@
+import math
+
 fn drop_at(x: F32, y: F32, body: Body = :thin, pigment: Pigment = :red) -> Dab {
   Dab { at: vec2(x, y), radius: 0.036, depth: 4200, pigment, body }
 }
@@ -267,4 +269,38 @@ test "a stream that's left running on one spot of a still card spreads out, and 
   }
 
   expect (painting.card.depths.max() else 0) < 100_000
+}
+
+// A puddle's place is in cells from the card's middle, and its stream is up to twice the bottle's.
+type Offset = Int where -120 <= it <= 120
+type StreamDepth = Int where 3000 <= it <= 8000
+type Lull = Int where 0 <= it < 16
+
+test "on a still card a puddle is round, wherever and whenever it's poured" (
+  seed: u16,
+  body: Body,
+  x: Offset,
+  y: Offset,
+  depth: StreamDepth,
+  lull: Lull,
+) {
+  set_time_limit(240s)
+  var painting = Painting(seed)
+  run_for(edit painting, lull, Spin {})
+  middle = vec2(F32(x), F32(y)) / 252
+  for _ in 0..300 {
+    painting.dab(Dab { at: middle, radius: 0.02, depth: F32(depth), pigment: :red, body })
+    _ = painting.step(Spin {})
+  }
+
+  // How far the puddle reaches along twelve lines through its middle, from one edge to the other.
+  painted = marks(painting)
+  spans = List
+    .filled_by(12, k => {
+      way = shading.direction(F32(k) * math.pi / 12) * 252
+      along = painted.map(mark => (mark - middle).dot(way).round().to_int_clamped()).sorted()
+      along[along.size - 1] - along[0]
+    })
+    .sorted()
+  expect spans[0] > 60 and spans[11] * 10 <= spans[0] * 11
 }
