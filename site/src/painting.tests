@@ -1,4 +1,7 @@
 import math
+import ./bottle { Bottle, Hand }
+import ./setup { Setup }
+import ./turntable { Turntable }
 
 fn drop_at(x: F32, y: F32, body: Body = :thin, pigment: Pigment = :red) -> Dab {
   Dab { at: vec2(x, y), radius: 0.036, depth: 4200, pigment, body }
@@ -310,4 +313,54 @@ test "on a still card a puddle is round, wherever and whenever it's poured" (
     })
     .sorted()
   expect spans[0] > 50 and spans[11] * 10 <= spans[0] * 11
+}
+
+// Streams thick red and then thick blue on the card's middle at 36 rpm, and speeds it up to 60.
+fn disc_in_a_ring(seed: u16, is_reversed: Bool) -> Painting {
+  red = Setup { body: :thick, spout: :stream, rpm: 36, is_reversed }
+  var painting = Painting(seed), bottle = Bottle(), turntable = Turntable(red)
+  for (setup, seconds, is_squeezing) in [
+    (red, 4, true),
+    (Setup { ..red, pigment: :blue }, 2, true),
+    (Setup { ..red, rpm: 60 }, 12, false),
+  ] {
+    hand = Hand { at: Vec2.zero(), is_squeezing }
+    for _ in 0..seconds * 60 {
+      turntable.step(1 / 60.0, setup)
+      for dab in bottle.step(1 / 60.0, hand, setup, turntable) { painting.dab(dab) }
+      _ = painting.step(turntable.spin())
+    }
+  }
+
+  painting
+}
+
+// The cell that's this many cells from the middle, and this fraction of the way around.
+fn place_around(radius: Int, turns: F32) -> Place {
+  at = shading.direction(turns * math.tau) * F32(radius)
+  grid.place_at(at.x.round().to_int_clamped(), at.y.round().to_int_clamped())
+    else panic("that's off the card")
+}
+
+// How many separate stretches of paint there are around a circle.
+fn rays_at(painting: Painting, radius: Int) -> Int {
+  is_painted = List.filled_by(2001, k => {
+    place = place_around(radius, F32(k) / 2000)
+    painting.card.wet[place].total() + painting.card.dried[place].total() > 0
+  })
+
+  List.filled_by(2000, k => is_painted[k + 1] and not is_painted[k]).count(starts => starts)
+}
+
+test "thick blue on thick red spreads into a round disc, in a ring that breaks into rays" {
+  set_time_limit(240s)
+  painting = disc_in_a_ring(1, each(false, true))
+  edges = List
+    .filled_by(72, line => {
+      wet = List.filled_by(250, radius => painting.card.wet[place_around(radius, F32(line) / 72)])
+      wet.find_where(mix => mix.of(:blue) <= mix.of(:red)) else panic("the blue has no edge")
+    })
+    .sorted()
+  expect edges[71] * 5 <= edges[0] * 6 and edges[0] >= 70
+  expect rays_at(painting, 200) >= 50
 }
