@@ -1,3 +1,5 @@
+import shading { Vec2, direction, vec2 }
+
 fn even_card() -> Card { Card(List.filled(cell_count, 256)) }
 
 fn at(x: Int, y: Int) -> Place { grid.place_at(x, y) else panic("that's off the card") }
@@ -105,6 +107,45 @@ test "the deepest heap and the hardest pull overflow nothing" {
   var card = card_with(at(0, 0), (1 << 24) - 1, each(1, paint.most_stiffness))
   _ = card.run(at(0, 0), Pull { x: 32_767, y: -32_768 })
   expect card.depths[at(0, 0)] >= (1 << 24) * 2 / 5
+}
+
+// Where one cell's paint goes in a level sheet, in specks times cells.
+fn drift_in_sheet(film: Film, pull: Vec2) -> Vec2 {
+  var card = card_with(at(0, 0), film.depth, film.stiffness)
+  for toward in Direction.all {
+    card.pour(neighbor(at(0, 0), toward), Mix.only(:blue, film.depth), film.stiffness)
+  }
+
+  (x, y) = (pull.x.round().to_int_clamped(), pull.y.round().to_int_clamped())
+  _ = card.run(at(0, 0), Pull { x: i16(x), y: i16(y) })
+  var drift = Vec2.zero()
+  for toward in Direction.all {
+    specks = card.wet[neighbor(at(0, 0), toward)].of(:red)
+    drift += vec2(F32(toward.dx), F32(toward.dy)) * F32(specks)
+  }
+
+  drift
+}
+
+// These sheets are deep enough that whole specks don't matter. A push that's under three times the
+// stiffness doesn't reach all the neighbors that lie ahead, so the rules can't let it run true.
+type SheetDepth = Int where 1500 <= it <= 2500
+type TimesStiffness = Int where 3 <= it <= 12
+type Degrees = Int where 0 <= it < 360
+
+test "a sheet runs the way that it's pulled, and as fast whichever way that is" (
+  depth: SheetDepth,
+  stiffness: Thickness,
+  times: TimesStiffness,
+  degrees: Degrees,
+) {
+  set_time_limit(120s)
+  film = Film { depth, stiffness }
+  (strength, way) = (F32(times * stiffness * 64 / depth), direction(F32(degrees) * 0.017453))
+  speed = drift_in_sheet(film, vec2(strength, 0)).length()
+  drift = drift_in_sheet(film, way * strength)
+  expect drift.dot(way.perpendicular()).abs() < speed * 0.025
+  expect drift.dot(way).is_near(speed, speed * 0.04)
 }
 
 // A plain model of one cell's run, which shares no helper or table with the code. It keeps a patch
