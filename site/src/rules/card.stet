@@ -290,6 +290,7 @@ pub fn Card.run(edit self, from: Place, pull: Pull, steps: Steps = 1) -> Mix {
     share = shares[Int(toward)]
     if share == 0 { continue }
     (to, part) = (neighbor(from, toward), mix.part(share))
+    if part.total() == 0 { continue }
     if grid.is_on_card(to) {
       @pass(from, to, part)
     } else {
@@ -311,12 +312,18 @@ fn Card.outflows(self, from: Place, pull: Pull, steps: Steps) -> [Int; 8] {
 
   film = @film(from)
   runniness = film.runniness() * steps
+
+  // Paint at an edge isn't steered. It takes any way that's open, which draws it out into rays.
+  is_in_sheet = Direction.all.all(toward => @depths[neighbor(from, toward)] > 0)
+  strength = pull.strength()
   var shares = [0; 8], total = 0
   for toward in Direction.all {
     to = neighbor(from, toward)
     excess = film.push(pull, toward, @depths[to]) - film.stiffness
     if excess > 0 and excess > @grip_at(to) {
-      shares[Int(toward)] = min(excess, 1 << 24) * runniness * toward.nearness / (1024 * 1024)
+      steering = if is_in_sheet { film.steering(pull, strength, toward) } else { 0 }
+      drive = (excess + steering).clamp(0, 1 << 24)
+      shares[Int(toward)] = drive * runniness * toward.nearness / (1024 * 1024)
       total += shares[Int(toward)]
     }
   }

@@ -156,8 +156,16 @@ type Thickness = Int where 640 <= it <= 4000
 
 data Cell { red: Specks, blue: Specks, stiffness: Thickness, grain: Grain, is_wet: Bool }
 
-// The patch's middle is at x and y, and the pull is on that cell.
-data Patch { cells: [Cell; 25], x: Int, y: Int, pull_x: Int, pull_y: Int, steps: Int }
+// The patch's middle is at x and y, and the pull is on that cell. In a sheet, every cell is wet.
+data Patch {
+  cells: [Cell; 25],
+  is_sheet: Bool,
+  x: Int,
+  y: Int,
+  pull_x: Int,
+  pull_y: Int,
+  steps: Int,
+}
 
 fn Patch.cell(self, dx: Int, dy: Int) -> Cell { @cells[(dy + 2) * 5 + dx + 2] }
 
@@ -167,7 +175,7 @@ fn Patch.is_inside(self, dx: Int, dy: Int) -> Bool {
 
 fn Patch.mix(self, dx: Int, dy: Int) -> Mix {
   cell = @cell(dx, dy)
-  is_wet = @is_inside(dx, dy) and (cell.is_wet or (dx, dy) == (0, 0))
+  is_wet = @is_inside(dx, dy) and (cell.is_wet or @is_sheet or (dx, dy) == (0, 0))
   if is_wet { Mix { specks: [cell.red, 0, 0, cell.blue, 0, 0] } } else { Mix {} }
 }
 
@@ -190,7 +198,18 @@ fn Patch.share(self, dx: Int, dy: Int) -> Int {
   push = depth * (@pull_x * dx + @pull_y * dy + (depth - @depth(dx, dy)) / 16) * nearness / 65_536
   if push <= stiffness + @grip(dx, dy) { return 0 }
   runniness = 65_536 * 28 * min(depth, 2000) / (stiffness * depth)
-  (push - stiffness) * runniness * @steps * nearness / 1_048_576
+  max(push - stiffness + @steering(dx, dy, nearness), 0) * runniness * @steps * nearness / 1_048_576
+}
+
+// With wet paint all around, a share of the whole pull's excess replaces that of the pull this way.
+fn Patch.steering(self, dx: Int, dy: Int, nearness: Int) -> Int {
+  (depth, stiffness) = (@depth(0, 0), Int(@cell(0, 0).stiffness))
+  strength = ((@pull_x.pow(2) + @pull_y.pow(2)) * 1024 * 1024).isqrt()
+  whole_push = depth * strength / 65_536
+  if whole_push <= stiffness or around.any(((x, y)) => @depth(x, y) == 0) { return 0 }
+  pull = max(@pull_x * dx + @pull_y * dy, 0) * nearness
+  share = (pull * 1024 / strength).pow(5) / 1024.pow(4) * 7 / 5
+  (whole_push - stiffness) * share / 1024 - max(depth * pull / 65_536 - stiffness, 0)
 }
 
 // What runs to this neighbor. At most three fifths of the paint leaves.
@@ -224,13 +243,14 @@ table Spot     | x: Int | y: Int {
 
 test "a cell's paint runs just as a plain model's does" (
   cells: [Cell; 25],
+  is_sheet: Bool,
   spot: Spot,
   pull_x: Strength,
   pull_y: Strength,
   steps: Steps,
 ) {
   set_time_limit(120s)
-  patch = Patch { cells, x: spot.x, y: spot.y, pull_x, pull_y, steps }
+  patch = Patch { cells, is_sheet, x: spot.x, y: spot.y, pull_x, pull_y, steps }
   var card = patch.card(), over_the_rim = Mix {}
   flung = card.run(patch.place(0, 0), Pull { x: i16(pull_x), y: i16(pull_y) }, steps)
   for (dx, dy) in around {

@@ -12,6 +12,13 @@ pub data Pull { x: i16 = 0, y: i16 = 0 }
 // How much of the pull is toward this neighbor. It's negative if the pull is away from it.
 pub fn Pull.along(self, toward: Direction) -> Int { Int(@x) * toward.dx + Int(@y) * toward.dy }
 
+// How strong the pull is, whichever way it points, in 1024ths.
+pub fn Pull.strength(self) -> Strength {
+  (F64(Int(@x) * @x + Int(@y) * @y).sqrt() * 1024).to_int_clamped(0, 1 << 26)
+}
+
+pub type Strength = Int where 0 <= it <= 1 << 26
+
 // The wet paint in one cell, as far as forces are concerned.
 pub data Film { depth: Depth, stiffness: Stiffness }
 
@@ -23,6 +30,21 @@ pub fn Film.push(self, pull: Pull, toward: Direction, next_depth: Depth) -> Int 
 
   slump = (@depth - next_depth) / 16
   @depth * (pull.along(toward) + slump) * toward.nearness / 65_536
+}
+
+// Paint runs toward each neighbor by how far that push exceeds its stiffness. That favors the
+// nearest of the eight directions, and would spread a sheet into a star. So inside a sheet, this is
+// added to the excess. It takes the stiffness off the whole pull just once, and shares out the rest
+// by the fifth power of the cosine. No higher power's eight shares add up to the pull's own
+// direction, and a lower one gives more to neighbors that the push is too weak to reach.
+pub fn Film.steering(self, pull: Pull, strength: Strength, toward: Direction) -> Int {
+  whole_excess = @depth * strength / 65_536 - @stiffness
+  if whole_excess <= 0 { return 0 }
+
+  // In 1024ths. Seven fifths keeps a sheet about as fast as its own edge.
+  cosine = (pull.along(toward) * toward.nearness * 1024 / strength).clamp(0, 1024)
+  share = ((cosine * cosine * cosine * cosine * cosine) >> 40) * 7 / 5
+  whole_excess * share / 1024 - max(@push(pull, toward, @depth) - @stiffness, 0)
 }
 
 // How freely the paint runs once it's moving. Deep, thin paint runs fastest.

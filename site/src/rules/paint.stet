@@ -67,7 +67,8 @@ pub fn Mix.remove(edit self, part: Mix) {
 pub fn Mix.part(self, share: Share) -> Mix {
   claim every k in 0..pigment_count { result.specks[k] == @specks[k] * share / whole }
 
+  // A cell's specks fit in a u32, and in Wasm that's much quicker to test than a product is.
   var part = Mix {}
-  for k in 0..pigment_count { part.specks[k] = @specks[k] * share / whole }
+  for k in 0..pigment_count { part.specks[k] = Int(u32(@specks[k])) * share / whole }
   part
 }
