@@ -8,6 +8,7 @@ import ./rules/grid { Place, cell_count, side }
 import ./rules/paint { Body, Mix, Pigment }
 import ./rules/spin { Spin, position_of }
 import ./surface { Surface, deepest_shown }
+import ./sweep
 
 pub unique type Painting { card: Card, surface: Surface, rim: Rim = Rim(), steps: Size = 0 }
   // The picture has dried paint in just the cells where the card has, and as deep.
@@ -102,11 +103,6 @@ export fn Painting.dab(edit self, dab: Dab) {
 const steps_between_drying = 16
 const specks_dried: F32 = 2.8
 
-// Cells are visited a square tile at a time. Going down whole columns would be slow, and would
-// sweep paint so far that a large puddle became a diamond.
-const tile_side = 8
-const tiles_across = side / tile_side
-
 // Moves the paint on by a sixtieth of a second, and returns the beads that leave the rim.
 export fn Painting.step(edit self, spin: Spin) -> List<Spill> {
   // The card judges all paint by the turntable's own pull, as it's felt at that cell by paint of
@@ -130,16 +126,9 @@ export fn Painting.step(edit self, spin: Spin) -> List<Spill> {
   claim @card.tally.poured == old @card.tally.poured
 
   @steps += 1
-
-  // Paint runs faster in the order that the cells are visited. So each step starts from the next of
-  // the four corners, and after four steps that go by rows, four go by columns.
-  corner = [0, cell_count - 1, side - 1, cell_count - side][@steps % 4]
-  (along, across) = if @steps % 8 < 4 { (1, side) } else { (side, 1) }
-  for tile in 0..tiles_across * tiles_across {
-    start = (tile / tiles_across * side + tile % tiles_across) * tile_side
-    if not @is_tile_wet(start ^ corner) { continue }
-    for k in 0..tile_side * tile_side {
-      place = (start + k / tile_side * across + k % tile_side * along) ^ corner
+  for line in sweep.lines(@card.depths, @steps) {
+    for k in 0..sweep.tile_side {
+      place = line.cell(k)
       if @card.depths[place] > 0 { @step_cell(place, spin) }
     }
   }
@@ -147,19 +136,7 @@ export fn Painting.step(edit self, spin: Spin) -> List<Spill> {
   @rim.step()
 }
 
-// Whether there's wet paint anywhere in the tile that has this cell.
-fn Painting.is_tile_wet(self, place: Place) -> Bool {
-  top_left = place - place % tile_side - place / side % tile_side * side
-  var depths = 0
-  for row in 0..tile_side {
-    start = top_left + row * side
-    for depth in @card.depths[start..start + tile_side] { depths |= depth }
-  }
-
-  depths > 0
-}
-
-fn Painting.step_cell(edit self, place: Place, spin: Spin) {
+inline fn Painting.step_cell(edit self, place: Place, spin: Spin) {
   // A cell that takes its turn is shown as it then is, with its wet paint over its dried coat.
   claim identical(self, old self) or @surface.shows(place, @card.wet[place])
 
@@ -182,6 +159,10 @@ fn Painting.step_cell(edit self, place: Place, spin: Spin) {
   if turn % steps_between_drying == 0 {
     specks = specks_to_dry(spin.breeze_at(place), chance_at(place, @steps))
     @surface.add_dried(place, @card.dry(place, specks))
+  }
+
+  prove every other in 0..cell_count {
+    @surface.dried_depth_at(other) == min(@card.dried[other].total(), deepest_shown)
   }
 
   @surface.show_wet(place, @card.wet[place])

@@ -208,7 +208,7 @@ fn Patch.steering(self, dx: Int, dy: Int, nearness: Int) -> Int {
   whole_push = depth * strength / 65_536
   if whole_push <= stiffness or around.any(((x, y)) => @depth(x, y) == 0) { return 0 }
   pull = max(@pull_x * dx + @pull_y * dy, 0) * nearness
-  share = (pull * 1024 / strength).pow(5) / 1024.pow(4) * 7 / 5
+  share = (pull * 1024 / strength).pow(5) / 1024.pow(4) * 4 / 3
   (whole_push - stiffness) * share / 1024 - max(depth * pull / 65_536 - stiffness, 0)
 }
 

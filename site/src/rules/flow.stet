@@ -41,9 +41,9 @@ pub fn Film.steering(self, pull: Pull, strength: Strength, toward: Direction) ->
   whole_excess = @depth * strength / 65_536 - @stiffness
   if whole_excess <= 0 { return 0 }
 
-  // In 1024ths. Seven fifths keeps a sheet about as fast as its own edge.
+  // In 1024ths. Four thirds keeps a sheet about as fast as its own edge.
   cosine = (pull.along(toward) * toward.nearness * 1024 / strength).clamp(0, 1024)
-  share = ((cosine * cosine * cosine * cosine * cosine) >> 40) * 7 / 5
+  share = ((cosine * cosine * cosine * cosine * cosine) >> 40) * 4 / 3
   whole_excess * share / 1024 - max(@push(pull, toward, @depth) - @stiffness, 0)
 }
 
