@@ -9,18 +9,20 @@ An attendant paints one card after another until you take the bottle. Then you c
 - **Drip** six colors, thick or thin, in drops or a stream, by pressing on the card.
 - **Drive the turntable:** change its speed, reverse it, or shift the card off center.
 - **Study the paint.** The steady view shows the card as if it were motionless. You can also slow the world, pause it, or fade the dry paint to see which tracks are wet. A table counts each color.
-- **Start a new card,** white or black. That rinses the guard and starts the count again. The last eight cards lie on the counter until the page is closed.
+- **Start a new card,** white or black. That rinses the guard and starts the count again. The old card is laid on the counter.
 
-The Keys button lists the shortcuts. If your device asks for less motion, the page opens on a clean card with no attendant.
+The Keys button lists the shortcuts. P pauses, and goes back to the pace from before the pause, however it was paused. If your device asks for less motion, the page opens on a clean card with no attendant.
 
-## Open questions
+## Your cards
 
-The spec doesn't settle these, so they're left as they were built.
+- A card is yours once any paint that you poured has landed on it, even if the attendant began it. Any other is the attendant's.
+- The counter holds eight cards, in four piles of two. An attendant's card never lies on top of one of yours. Otherwise the newer is on top.
+- On a full counter, a new card takes the place of the attendant's oldest. If all eight are yours, a new one of yours takes the place of the oldest, and a new one of the attendant's isn't kept.
+- Cards last until the page is closed. While one of yours is on the turntable or the counter, the browser asks before the page is reloaded or left.
 
-- **Should a viewer's paintings be kept?** A reload loses them all without a warning, and there's no way to save one. The attendant's cards share the counter's eight places, so it covers a viewer's card in about three minutes and pushes it off in about six. The counter could favor the viewer's cards, and a button could download one.
-- **Should the grid show?** A broad sheet of thick paint spreads into an eight-pointed star, which is plain in the attendant's sixth painting. Hiding it would take a new formula for how much paint runs each way.
-- **Should mixed paint dry faster?** Rounding dries up to one more speck of each color each time. In still air that's about 4 specks for one color, and 8 for all six. Evening it out would change how long tracks stay wet.
-- **Should P go back to slow motion?** It always resumes at full speed.
+## Known limits
+
+- **Mixed paint dries a little faster than one color.** Rounding dries up to one more speck of each color each time. In still air that's about 4 specks for one color, and 8 for all six.
 
 ## The rules
 
