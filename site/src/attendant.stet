@@ -8,7 +8,7 @@ import ./setup { Setup }
 // `moves` are those that are left, with the next one last. `spent` is the time since that began,
 // when the hand was at `start`. The hand's place is in the room.
 pub type Attendant {
-  pub readonly hand: Hand = Hand { at: vec2(0.2, -0.1) },
+  pub readonly hand: Hand = Hand { at: vec2(0.2, -0.1), owner: :attendant },
   pub readonly saying: Text = "",
   pub readonly setup: Setup,
   pub readonly next_card: Size,

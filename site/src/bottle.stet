@@ -1,5 +1,6 @@
 // The squeeze bottle, and the paint on its way from there to the card.
 import shading { Vec2, random, vec2 }
+import ./owner { Owner }
 import ./painting { Dab }
 import ./rules/paint { Body }
 import ./setup { Setup }
@@ -7,7 +8,12 @@ import ./turntable { Turntable }
 
 // Where in the scene someone is aiming the bottle. One squeeze can end and the next begin between
 // two frames, so the first frame of each is marked.
-pub data Hand { at: Vec2, is_squeezing: Bool = false, is_new_squeeze: Bool = false }
+pub data Hand {
+  at: Vec2,
+  is_squeezing: Bool = false,
+  is_new_squeeze: Bool = false,
+  owner: Owner = :viewer,
+}
 
 // A drop in the air. Its dab's place is in the scene, and `fallen` runs from 0 to 1.
 pub data Drop { dab: Dab, fallen: F32 = 0 }
@@ -45,17 +51,17 @@ pub fn Bottle.step(
   @until_next_drop -= seconds
   var landed = @let_drops_fall(seconds, turntable)
   stream_start = @stream_end.take()
-  some(Hand { at, is_squeezing: true, is_new_squeeze: _ }) = hand else {
+  some(Hand { at, is_squeezing: true, is_new_squeeze: _, owner }) = hand else {
     @let_go()
     return landed
   }
 
   if setup.spout == :stream {
     end = turntable.to_card(at)
-    landed.append(stream(stream_start else end, end, seconds, setup))
+    landed.append(stream(stream_start else end, end, seconds, setup, owner))
     (@stream_end, @until_next_drop) = (end, 0)
   } else if @until_next_drop <= 0 {
-    @release_drop(at, setup)
+    @release_drop(at, setup, owner)
   }
 
   landed
@@ -71,7 +77,7 @@ pub fn Bottle.hold(edit self, hand: Hand?) {
 pub fn Bottle.let_go(edit self) { (@stream_end, @until_next_drop) = (none, 0) }
 
 // No two drops are quite the same size, or land in quite the same place.
-fn Bottle.release_drop(edit self, at: Vec2, setup: Setup) {
+fn Bottle.release_drop(edit self, at: Vec2, setup: Setup, owner: Owner) {
   nozzle = nozzle_for(setup.body)
   @drop_count += 1
   seed = @drop_count * 3
@@ -81,6 +87,7 @@ fn Bottle.release_drop(edit self, at: Vec2, setup: Setup) {
     depth: nozzle.depth,
     pigment: setup.pigment,
     body: setup.body,
+    owner,
   }
 
   @falling.push(Drop { dab })
@@ -98,7 +105,7 @@ fn Bottle.let_drops_fall(edit self, seconds: F32, turntable: Turntable) -> List<
 const stream_rate: F32 = 42
 
 // A line of overlapping dabs, so that the stream is unbroken however fast the card goes by.
-fn stream(from: Vec2, to: Vec2, seconds: F32, setup: Setup) -> List<Dab> {
+fn stream(from: Vec2, to: Vec2, seconds: F32, setup: Setup, owner: Owner) -> List<Dab> {
   nozzle = nozzle_for(setup.body)
   count = ((to - from).length() / nozzle.stream_radius * 2).to_int_clamped(0, 500) + 1
   List.filled_by(count, k => Dab {
@@ -107,5 +114,6 @@ fn stream(from: Vec2, to: Vec2, seconds: F32, setup: Setup) -> List<Dab> {
     depth: nozzle.depth * stream_rate * seconds / F32(count),
     pigment: setup.pigment,
     body: setup.body,
+    owner,
   })
 }

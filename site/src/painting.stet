@@ -1,6 +1,7 @@
 // A painting in progress. This puts drops on a card, and has every wet cell run and dry in turn.
 // It's the heavy part, so the page runs it as Wasm.
 import shading { Vec2, noise, random, vec2 }
+import ./owner { Owner }
 import ./rim { Rim, Spill }
 import ./rules/card { Card, Tally }
 import ./rules/flow { Grain }
@@ -10,7 +11,13 @@ import ./rules/spin { Spin, position_of }
 import ./surface { Surface, deepest_shown }
 import ./sweep
 
-pub unique type Painting { card: Card, surface: Surface, rim: Rim = Rim(), steps: Size = 0 }
+pub unique type Painting {
+  card: Card,
+  surface: Surface,
+  rim: Rim = Rim(),
+  steps: Size = 0,
+  owner: Owner = :attendant,
+}
   // The picture has dried paint in just the cells where the card has, and as deep.
   claim every place in 0..cell_count {
     @surface.dried_depth_at(place) == min(@card.dried[place].total(), deepest_shown)
@@ -30,13 +37,17 @@ pub unique type Painting { card: Card, surface: Surface, rim: Rim = Rim(), steps
   claim every pub method except [step] {
     every place in 0..cell_count { @card.wet[place].has_all((old @card.wet)[place]) }
   }
+  // Only paint can make a card change hands.
+  claim every pub method except [dab] { @owner == old @owner }
 
 // A round heap of paint that's `depth` specks deep in the middle. Its place and its radius are in
 // card radii.
-pub data Dab { at: Vec2, radius: F32, depth: F32, pigment: Pigment, body: Body }
+pub data Dab { at: Vec2, radius: F32, depth: F32, pigment: Pigment, body: Body, owner: Owner }
 
 // Each seed gives a sheet of paper with a different grain, and so different rays.
 export fn Painting.new(seed: u16) -> Painting {
+  claim result.owner == :attendant
+
   Painting {
     card: Card(List.filled_by(cell_count, place => grain_at(place, seed))),
     surface: Surface(),
@@ -54,6 +65,8 @@ export fn Painting.tally(self) -> Tally {
 
   @card.tally
 }
+
+export fn Painting.owner(self) -> Owner { @owner }
 
 export fn Painting.picture(self) -> List<u32> {
   // Every cell shows just the wet paint that the card has there now, over its dried coat.
@@ -86,6 +99,14 @@ export fn Painting.dab(edit self, dab: Dab) {
     mix.total() == mix.of(dab.pigment) and stiffness == dab.body.stiffness
   }
 
+  // A card is the viewer's once any of the viewer's paint has landed on it, and not before.
+  claim if dab.owner == :viewer and @card.tally.wet.total() > old @card.tally.wet.total() {
+    @owner == :viewer
+  } else {
+    @owner == old @owner
+  }
+
+  wet_before = @card.tally.wet.total()
   (center, radius) = (dab.at * F32(grid.card_radius), dab.radius * F32(grid.card_radius))
   (middle_x, middle_y) = (center.x.round().to_int_clamped(), center.y.round().to_int_clamped())
   reach = radius.to_int_clamped(0, side) + 1
@@ -96,6 +117,8 @@ export fn Painting.dab(edit self, dab: Dab) {
       @card.pour(grid.place_at(x, y), Mix.only(dab.pigment, specks), dab.body.stiffness)
     }
   }
+
+  if dab.owner == :viewer and @card.tally.wet.total() > wet_before { @owner = :viewer }
 }
 
 // A cell dries a little once in this many steps, by this many specks in still air. Rounding adds

@@ -4,7 +4,7 @@ import ./setup { Setup }
 import ./turntable { Turntable }
 
 fn drop_at(x: F32, y: F32, body: Body = :thin, pigment: Pigment = :red) -> Dab {
-  Dab { at: vec2(x, y), radius: 0.036, depth: 4200, pigment, body }
+  Dab { at: vec2(x, y), radius: 0.036, depth: 4200, pigment, body, owner: :viewer }
 }
 
 fn painting_with(dabs: [Dab]) -> Painting {
@@ -302,7 +302,15 @@ test "on a still card a puddle is round, wherever and whenever it's poured" (
   run_for(edit painting, lull, Spin {})
   middle = vec2(F32(x), F32(y)) / 252
   for _ in 0..300 {
-    painting.dab(Dab { at: middle, radius: 0.02, depth: F32(depth), pigment: :red, body })
+    painting.dab(Dab {
+      at: middle,
+      radius: 0.02,
+      depth: F32(depth),
+      pigment: :red,
+      body,
+      owner: :viewer,
+    })
+
     _ = painting.step(Spin {})
   }
 

@@ -1,4 +1,5 @@
 import shading { vec2 }
+import ./owner { Owner }
 import ./rules/grid
 import ./rules/paint { Body, Pigment }
 import ./rules/spin
@@ -362,4 +363,37 @@ test "a stream on a stopped card makes a round puddle" {
   run_for(edit world, 120, setup)
   sorted = spans(world).sorted_by(span => span.to_int_clamped())
   expect sorted[3] <= sorted[0] * 1.1 and sorted[0] > F32(least_span)
+}
+
+// One frame of a squeeze, and time for its drop to land.
+fn drip(edit world: World, edit setup: Setup, at: Vec2) {
+  world.step(1 / 60.0, edit setup, Viewing {}, Hand { at, is_squeezing: true })
+  for _ in 0..8 { world.step(1 / 60.0, edit setup, Viewing {}, none) }
+}
+
+// The last aim is just beyond the rim, and only the side of the drop or the stream is on the card.
+test "a card is the viewer's once any of the viewer's paint has landed on it" {
+  (x, owner) =
+    each((F32(1.25), Owner.attendant), (F32(0.5), Owner.viewer), (F32(1.005), Owner.viewer))
+  var setup = Setup {}
+  var world = attended_world(edit setup)
+  expect world.painting.owner() == :attendant
+
+  setup.spout = each(Spout.all)
+  drip(edit world, edit setup, vec2(x, 0))
+  expect world.painting.owner() == owner
+
+  world.change_card(:white)
+  expect world.painting.owner() == :attendant
+}
+
+test "a drop of the attendant's is still the attendant's if it lands after the viewer takes over" {
+  var setup = Setup {}
+  var world = World(1, setup)
+  world.attendants_next_card = 2
+  world.set_attended(true, setup)
+  while world.bottle.falling.is_empty() { world.step(1 / 60.0, edit setup, Viewing {}, none) }
+  drip(edit world, edit setup, vec2(1.25, 0))
+  expect world.attendant is none and world.painting.tally().wet.total() > 0
+  expect world.painting.owner() == :attendant
 }
