@@ -38,11 +38,11 @@ pub fn World.card_picture(self, viewing: Viewing) -> List<u32> {
   if viewing.pace == :full { @painting.quick_picture() } else { @painting.picture() }
 }
 
-// Puts a clean card on the turntable, and rinses the guard. The old card is kept if it's painted.
+// Puts a clean card on the turntable, and rinses the guard. A painted card goes to the counter.
 pub fn World.change_card(edit self, paper: Paper) {
   tally = @painting.tally()
   if tally.wet.total() + tally.dried.total() > 0 {
-    @gallery.add(@painting.picture(), @paper, @card_pose())
+    @gallery.add(@painting.picture(), @paper, @painting.owner(), @card_pose())
   }
 
   @seed = @seed +% 1

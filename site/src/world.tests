@@ -397,3 +397,66 @@ test "a drop of the attendant's is still the attendant's if it lands after the v
   expect world.attendant is none and world.painting.tally().wet.total() > 0
   expect world.painting.owner() == :attendant
 }
+
+// Calls the attendant, and waits until it has finished this many cards. The paint's steps are put
+// off and the frames are long, since whole paintings would take minutes.
+fn let_attendant_finish(edit world: World, edit setup: Setup, cards: Int) {
+  world.set_attended(true, setup)
+  next_but_one = world.attendants_next_card + cards + 1
+  while world.attendants_next_card < next_but_one {
+    world.unspent = -1
+    world.step(0.1, edit setup, Viewing {}, none)
+  }
+}
+
+fn numbers_of(world: World, owner: Owner) -> List<Int> {
+  world.gallery.cards.filter(card => card.owner == owner).map(card => Int(card.number))
+}
+
+fn top_of_pile(world: World, pile: Int) -> Int? {
+  world.gallery.cards.last_where(card => card.pile == pile).map(card => Int(card.number))
+}
+
+test "the viewer's card stays on top of its pile while the attendant paints twelve more" {
+  set_time_limit(120s)
+  var setup = Setup {}
+  var world = World(1, setup)
+  drip(edit world, edit setup, vec2(0.5, 0))
+  picture = world.painting.picture()
+  let_attendant_finish(edit world, edit setup, 12)
+  expect numbers_of(world, :viewer) == [0] and top_of_pile(world, 0) == 0
+  expect numbers_of(world, :attendant) == [6, 7, 8, 9, 10, 11, 12]
+  expect world.gallery.cards.any(card => card.number == 0 and card.picture == picture)
+}
+
+test "one drop on the attendant's card keeps it on top while the attendant paints nine more" {
+  set_time_limit(120s)
+  var setup = Setup {}
+  var world = attended_world(edit setup)
+  setup.spout = :drops
+  drip(edit world, edit setup, vec2(0.7, 0))
+  let_attendant_finish(edit world, edit setup, 9)
+  expect numbers_of(world, :viewer) == [0] and top_of_pile(world, 0) == 0
+  expect numbers_of(world, :attendant) == [3, 4, 5, 6, 7, 8, 9]
+}
+
+test "on a counter that's full of the viewer's cards, only another of the viewer's is kept" {
+  set_time_limit(120s)
+  var setup = Setup {}
+  var world = World(1, setup)
+  for _ in 0..8 {
+    drip(edit world, edit setup, vec2(0.5, 0))
+    world.change_card(:white)
+  }
+
+  let_attendant_finish(edit world, edit setup, 1)
+  for _ in 0..40 { world.step(0.1, edit setup, Viewing {}, none) }
+  expect numbers_of(world, :viewer) == [0, 1, 2, 3, 4, 5, 6, 7]
+  expect world.painting.tally().wet.total() > 0
+
+  world.change_card(:white)
+  world.set_attended(false, setup)
+  drip(edit world, edit setup, vec2(0.5, 0))
+  world.change_card(:white)
+  expect numbers_of(world, :viewer) == [1, 2, 3, 4, 5, 6, 7, 8]
+}
