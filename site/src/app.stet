@@ -1,6 +1,7 @@
 // The page: it passes the viewer's wishes to the world, and draws the world on each frame.
 import browser
 import gpu
+import router
 import site
 import ./bottle { Hand }
 import ./drawing/scene { Scene }
@@ -31,6 +32,7 @@ var setup = Setup {}
 var viewing = Viewing {}
 var wanted_card: Paper? = none
 var tally = Tally {}
+var has_viewers_card = false
 
 // Someone who has asked for less motion starts with a clean card, and no attendant.
 var is_attended = not Window.matches_media("(prefers-reduced-motion: reduce)")
@@ -79,6 +81,12 @@ task play {
   }
 }
 
+task ask_before_losing_cards {
+  run while @has_viewers_card
+
+  await router.ask_before_leaving("Leave, and lose your paintings?")
+}
+
 fn advance(edit world: World, seconds: F32, hand: Hand?) {
   if @wanted_card.take() is some(paper) {
     world.change_card(paper)
@@ -88,6 +96,7 @@ fn advance(edit world: World, seconds: F32, hand: Hand?) {
   world.set_attended(@is_attended, @setup)
   world.step(seconds, edit @setup, @viewing, hand)
   @is_attended = world.attendant is not none
+  @has_viewers_card = world.has_viewers_card()
   @remark = world.attendant?.saying else ""
 }
 

@@ -402,3 +402,31 @@ test "no kind of press is saved up while there's no GPU, even before the world h
   expect not tab.is_visible("This page needs WebGPU.")
   expect tab.is_checked("Let the attendant paint")
 }
+
+test "the browser asks before a reload only once the viewer has painted a card" {
+  set_time_limit(120s)
+  (x, has_new_card, asks) =
+    each((0.3, false, true), (0.3, true, true), (1.25, false, false), (1.25, true, false))
+  tab = open_booth()
+  pour(tab, x, 0)
+  tab.set_gpu_drawing(false)
+  if has_new_card { tab.click("New white card") }
+  wait(100ms)
+  tab.reload()
+  expect tab.browser_messages() == if asks { ["Leave site?"] } else { [] }
+}
+
+test "the browser doesn't ask about the attendant's cards, whether they're finished or not" {
+  set_time_limit(240s)
+  tab = open_booth(is_attended: true)
+  tab.set_gpu_drawing(false)
+  tab.click("Let the attendant paint")
+  wait(100ms)
+
+  // An attendant who's called back lays the last card on the counter, and begins another.
+  tab.click("Let the attendant paint")
+  skip(tab, 2s)
+  expect not is_paper(color(tab, -1.22, -1.16)) and is_paper(color(tab, -1.38, -1.214))
+  tab.reload()
+  expect tab.browser_messages().is_empty()
+}

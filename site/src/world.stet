@@ -33,6 +33,11 @@ pub fn World.card_pose(self) -> Pose {
   Pose { center: @turntable.to_scene(Vec2.zero()), angle: @turntable.angle }
 }
 
+// Whether a card of the viewer's is on the turntable or the counter.
+pub fn World.has_viewers_card(self) -> Bool {
+  @painting.owner() == :viewer or @gallery.cards.any(card => card.owner == :viewer)
+}
+
 // At full speed the paint needs the time, and the eye can't tell that some of it is shown late.
 pub fn World.card_picture(self, viewing: Viewing) -> List<u32> {
   if viewing.pace == :full { @painting.quick_picture() } else { @painting.picture() }
