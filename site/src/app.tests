@@ -3,6 +3,7 @@ import ./helpers {
   Meddling, meddle, color, count_around, counts, hold_steady, is_black, is_blue, is_bluish,
   is_paper, is_red, is_tin, open_booth, point_at, pour, skip, stop,
 }
+import ./viewing { Pace }
 
 with test_tabs
 
@@ -429,4 +430,41 @@ test "the browser doesn't ask about the attendant's cards, whether they're finis
   expect not is_paper(color(tab, -1.22, -1.16)) and is_paper(color(tab, -1.38, -1.214))
   tab.reload()
   expect tab.browser_messages().is_empty()
+}
+
+fn shown_pace(tab: test_tabs.BrowserTab) -> List<Text> {
+  tab.texts(css("[aria-label=Pace] [aria-pressed=true]"))
+}
+
+test "P goes back to the pace before the pause, whether the key or the button paused it" {
+  tab = test_tabs.open_tab("/")
+  tab.click("Slow")
+  for _ in 0..2 { tab.press("p") }
+  expect shown_pace(tab) == ["Slow"]
+
+  tab.click("Paused")
+  tab.press("p")
+  expect shown_pace(tab) == ["Slow"]
+
+  tab.click("Full speed")
+  for _ in 0..2 { tab.press("p") }
+  expect shown_pace(tab) == ["Full speed"]
+}
+
+// A step is a click on that pace, or else a press of P.
+test "P always pauses, or resumes at the last speed that was chosen" (steps: [Pace?; 8]) {
+  tab = test_tabs.open_tab("/")
+  var speed = Pace.full, is_paused = false
+  for step in steps {
+    if step is some(pace) {
+      tab.click(pace.label)
+      is_paused = pace == :paused
+      if not is_paused { speed = pace }
+    } else {
+      tab.press("p")
+      is_paused = not is_paused
+    }
+
+    expect shown_pace(tab) == [if is_paused { "Paused" } else { speed.label }]
+  }
 }

@@ -38,7 +38,7 @@ pub fn press(event: KeyEvent, edit setup: Setup, edit viewing: Viewing) {
     :reverse => setup.is_reversed = not setup.is_reversed
     :steady => viewing.is_steady = not viewing.is_steady
     :fade => viewing.fades_dry = not viewing.fades_dry
-    :pause => viewing.pace = if viewing.pace == :paused { :full } else { :paused }
+    :pause => viewing.pause_or_resume()
   }
 }
 

@@ -62,12 +62,14 @@ view Paints(edit setup: Setup) {
       <Choice
         label="Thickness"
         options={Body.all.map(body => (body, Text(body.label)))}
-        chosen={edit @setup.body}
+        chosen={@setup.body}
+        on.choose={@setup.body = value}
       />
       <Choice
         label="Spout"
         options={Spout.all.map(spout => (spout, Text(spout.label)))}
-        chosen={edit @setup.spout}
+        chosen={@setup.spout}
+        on.choose={@setup.spout = value}
       />
     </div>
   </section>
@@ -83,7 +85,8 @@ view Study(edit viewing: Viewing) {
     <Choice
       label="Pace"
       options={Pace.all.map(pace => (pace, Text(pace.label)))}
-      chosen={edit @viewing.pace}
+      chosen={@viewing.pace}
+      on.choose={@viewing.set_pace(value)}
     />
   </section>
 }

@@ -38,10 +38,15 @@ pub fn Drag.end(edit self, event: PointerEvent) -> Bool {
 }
 
 // A row of buttons, of which one is chosen.
-pub view Choice<T: Copy + Equal + Owned>(label: Str, options: List<(T, Text)>, edit chosen: T) {
+pub view Choice<T: Copy + Equal + Owned>(
+  label: Str,
+  options: List<(T, Text)>,
+  chosen: T,
+  on.choose: T,
+) {
   <div class="segmented" role="group" aria-label={label}>
     for (option, name) in options key name {
-      <button aria-pressed={option == @chosen} on.click={@chosen = option}>{name}</button>
+      <button aria-pressed={option == chosen} on.click={on.choose(option)}>{name}</button>
     }
   </div>
 }
