@@ -468,3 +468,21 @@ test "P always pauses, or resumes at the last speed that was chosen" (steps: [Pa
     expect shown_pace(tab) == [if is_paused { "Paused" } else { speed.label }]
   }
 }
+
+// Each time that the attendant is called back, it lays down the last card and begins another. Its
+// fourth is black, and goes on the first pile, where it only shows around the viewer's.
+test "the viewer's card is drawn on top of an attendant's that's laid on its pile" {
+  set_time_limit(240s)
+  tab = open_booth()
+  pour(tab, 0, 0, 1s)
+  tab.set_gpu_drawing(false)
+  for _ in 0..5 {
+    tab.click("Let the attendant paint")
+    wait(2800ms)
+    tab.click("Let the attendant paint")
+    wait(100ms)
+  }
+
+  skip(tab, 100ms)
+  expect is_red(color(tab, -1.22, -1.214)) and is_paper(color(tab, -1.38, -1.214))
+}
