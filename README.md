@@ -22,6 +22,8 @@ The Keys button lists the shortcuts. P pauses, and goes back to the pace from be
 
 ## Known limits
 
+- **A disc isn't perfectly round.** Stream thick red on the middle for 4 seconds at 36 rpm and thick blue for 2, and run at 60 rpm for 12. The blue's edge is then from about 92 to 102 cells out. On twenty sheets of paper, turning either way, its farthest part was 10% to 12% farther out than its nearest. The red's edge is left as uneven as its rays make it, and still has slight lobes.
+- **Nor is a puddle.** After a stream of 10 or 40 seconds on a stopped card, its width, height and diagonals were within 4% of each other.
 - **Mixed paint dries a little faster than one color.** Rounding dries up to one more speck of each color each time. In still air that's about 4 specks for one color, and 8 for all six.
 
 ## The rules
@@ -44,22 +46,25 @@ The card is a grid of about 200,000 cells, and paint is counted in whole specks.
 7. **A cell runs and dries by the pull and the breeze at that cell,** for the spin that the step was given, wherever the spindle is. So rules 2, 3 and 5 hold for the turntable's own pull. A drop pours only its own color, at its own stiffness, and a step makes no new paint.
 8. **The picture has the card's paint, and dried paint never moves in it either.** It has each cell's wet and dried depths as the card has them, up to 65,535 specks each. Its dried color only changes when more paint dries in that cell, and a cell with no wet paint shows that color and nothing else. At full speed the page draws a quicker picture, for which all of this is proved but the depth and color of wet paint.
 9. **The picture of a finished card never changes** while it's kept.
+10. **A card becomes the viewer's just when paint that's marked as the viewer's lands on it,** and then stays so. Marking the paint is only tested.
+11. **An attendant's card never covers a viewer's, or pushes one off the counter.** In the order that the counter's cards are handed over for drawing, all the attendant's come before the viewer's. No pile has more than two. A card only leaves a full counter, and then it's the attendant's oldest, or the viewer's oldest if all eight and the new one are the viewer's. A new card is always kept, unless it's the attendant's and all eight are the viewer's.
 
 ### Where the proofs stop
 
 - They say when paint may move, and not that it does.
-- They take these formulas as the code gives them: the push, the size of the grip, how much runs, the pull, the breeze, how often a slow film takes its turn, and how colors blend and cover.
-- Rules 8 and 9 are about the picture that's handed to the GPU, and not about the shaders that draw it.
+- They take these formulas as the code gives them: the push, the size of the grip, how much runs, the pull, the breeze, the order of the cells, how often a slow film takes its turn, and how colors blend and cover.
+- Rules 8, 9 and 11 are about what's handed to the GPU, and not about the shaders that draw it.
 - They don't cover the way from the controls and the bottle to the painting, from the tally to the table, or from the painting to the finished cards.
 - They're about calls that return. A cell that got 16 million specks deep would stop the world, which is checked at run time. A test finds that a stream left on one spot for 15 seconds stays under 100,000.
 
 ### Only tested
 
-- That paint does run when it may, and how much. A cell's run is compared with a plain model, in the middle of the card and on its rim.
-- The formulas above.
-- How paintings behave: a drop stays round on a still card, rays bend against the turn, a puddle splits into rays, thin paint outruns thick, a later drop follows a wet track, and a later ray covers a dried one. On a shifted card paint runs away from the spindle. Every wet cell dries, and faster the farther it is from the spindle.
+- That paint does run when it may, and how much. A cell's run is compared with a plain model, in a sheet, at an edge and on the card's rim.
+- The formulas above. A sheet runs the way that it's pulled, and as fast whichever way that is, once its push is three times its stiffness. A step visits each wet cell once.
+- How paintings behave: a drop or a puddle stays round on a still card, thick paint spreads into a disc on a turning one, rays bend against the turn, a puddle splits into rays, thin paint outruns thick, a later drop follows a wet track, and a later ray covers a dried one. On a shifted card paint runs away from the spindle. Every wet cell dries, and faster the farther it is from the spindle.
 - That the card gets all that leaves the bottle, where it was aimed, and feels the speed and the shift that were set. A pause doesn't change the painting. At a steady speed, nor do the steady view, slow motion and the frame rate, once the paint is on the card. They do change where it lands, even for the attendant.
-- The attendant, the controls, and that the table shows the tally. Each squeeze starts a stream of its own, and a drag follows only the pointer that began it.
+- The attendant, the controls, and that the table shows the tally. Each squeeze starts a stream of its own, and a drag follows only the pointer that began it. P goes back to the earlier pace.
+- That each drop is marked with who poured it, that a card goes to the counter as its owner's, and that each pile is drawn in its own corner. The browser asks before a reload just when the viewer has a card.
 - That wet paint gets into the quicker picture within eight steps, and that a card which is slowed, paused or finished gets the exact one.
 - What's drawn. Tests open the page with a GPU, and look for the card, the bowl, wet and dry paint, the bottle, falling paint, flying droplets, stains and finished cards. One sees that a dried ray stays put while the card is reversed. The gloss and the shadows have only been looked at.
 
@@ -74,7 +79,7 @@ It's all in site/src.
 | | |
 |-|-|
 | rules/ | The grid, the paint, the forces, and the card that keeps the rules |
-| painting.stet | Steps every wet cell. It runs as Wasm, with surface.stet for the colors and rim.stet for what flies off |
+| painting.stet | Steps every wet cell. It runs as Wasm, with sweep.stet for their order, surface.stet for the colors and rim.stet for what flies off |
 | world.stet | Moves the turntable, the bottle, the spray, the gallery and the attendant |
 | routines.stet | The attendant's six paintings |
 | drawing/ | The shaders, starting from scene.stet |
