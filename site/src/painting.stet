@@ -66,7 +66,11 @@ export fn Painting.tally(self) -> Tally {
   @card.tally
 }
 
-export fn Painting.owner(self) -> Owner { @owner }
+export fn Painting.owner(self) -> Owner {
+  claim result == @owner
+
+  @owner
+}
 
 export fn Painting.picture(self) -> List<u32> {
   // Every cell shows just the wet paint that the card has there now, over its dried coat.
