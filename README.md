@@ -10,6 +10,7 @@ An attendant paints one card after another until you take the bottle. Then you c
 - **Drive the turntable:** change its speed, reverse it, or shift the card off center.
 - **Study the paint.** The steady view shows the card as if it were motionless. You can also slow the world, pause it, or fade the dry paint to see which tracks are wet. A table counts each color.
 - **Start a new card,** white or black. That rinses the guard and starts the count again. The old card is laid on the counter.
+- **Keep a card** in the album, and try it again another way.
 
 The Keys button lists the shortcuts. P pauses, and goes back to the pace from before the pause, however it was paused. If your device asks for less motion, the page opens on a clean card with no attendant.
 
@@ -18,7 +19,19 @@ The Keys button lists the shortcuts. P pauses, and goes back to the pace from be
 - A card is yours once any paint that you poured has landed on it, even if the attendant began it. Any other is the attendant's.
 - The counter holds eight cards, in four piles of two. An attendant's card never lies on top of one of yours. Otherwise the newer is on top.
 - On a full counter, a new card takes the place of the attendant's oldest. If all eight are yours, a new one of yours takes the place of the oldest, and a new one of the attendant's isn't kept.
-- Cards last until the page is closed. While one of yours is on the turntable or the counter, the browser asks before the page is reloaded or left.
+- The counter's cards last until the page is closed. While one of yours is on the turntable or the counter, the browser asks before the page is reloaded or left.
+
+## The album
+
+Two things must always hold. A kept card never changes, and leaves the album only when you remove it. Put back, it's speck for speck the card that you kept.
+
+- **Keep,** or K, copies the turntable's card just as it is, whoever painted it: its paper and grain, its wet and dried paint, its counts, and the turntable's speed, direction and shift. Falling paint isn't part of it, and a card with no paint on it can't be kept.
+- The album holds twelve cards, and an unreadable one counts until it's removed. It's stored in the browser, and all tabs share it. The page says that a card is kept only once it's stored, and until then the browser asks before leaving. If storing fails, the page says so and the album is as it was.
+- **Album,** or A, lists the kept cards, newest first, and then the counter's, newest first. The world waits while it's open. A kept card can be seen large with its counts, compared with another, saved as a picture, put back, or removed after confirming. One from the counter can only be seen large and saved.
+- **Put on the turntable** gives you a copy, which is still whoever's it was. The card that was there goes to the counter, the guard is rinsed, falling paint is gone, the attendant leaves and the world is paused. The counts, the turntable and its controls are as they were kept. Your color, thickness, spout and view don't change.
+- A card is listed with the speed that was set. If the motor hadn't got there yet, the card comes back at the speed that it really had, and gets there just as the original did.
+- A stored card that's damaged, or whose counts don't add up, is listed as unreadable and can only be removed.
+- **Save picture** downloads a PNG that's 1024 pixels square. The card fills it, upright and unfaded, and the corners are transparent.
 
 ## Known limits
 
