@@ -60,6 +60,18 @@ test "on a shifted card, paint runs away from the spindle and not from the card'
   expect blue.count(far => far >= 0.06) * 20 < blue.size and blue.all(far => far < 0.09)
 }
 
+test "after a second at 60 rpm, all of a drop on a shifted card's spindle is still there" {
+  set_time_limit(120s)
+  away = each(vec2(1, 0), vec2(0, -1))
+  axis = away * -0.3
+  var painting = Painting(u16(each(1..=20)))
+  for dab in [drop_at(0, 0), drop_at(axis.x, axis.y, :thin, :blue)] { painting.dab(dab) }
+  run_for(edit painting, 60, Spin { speed: 1, axis })
+  blue = marks(painting, :blue)
+  expect blue.size > 240 and blue.all(mark => (mark - axis).length() < 0.06)
+  expect painting.tally().on_guard.of(:blue) == 0
+}
+
 // The specks that have dried in each of the 25 cells around a place, on average.
 fn dried_around(painting: Painting, x: Int, y: Int) -> F32 {
   places = List.filled_by(
