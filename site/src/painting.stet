@@ -1,9 +1,10 @@
 // A painting in progress. This puts drops on a card, and has every wet cell run and dry in turn.
 // It's the heavy part, so the page runs it as Wasm.
+import bytes { Bytes }
 import shading { Vec2, noise, random, vec2 }
 import ./owner { Owner }
 import ./rim { Rim, Spill }
-import ./rules/card { Card, Tally }
+import ./rules/card { Card, Contents, Tally }
 import ./rules/flow { Grain }
 import ./rules/grid { Place, cell_count, side }
 import ./rules/paint { Body, Mix, Pigment }
@@ -95,6 +96,43 @@ export fn Painting.quick_picture(self) -> List<u32> {
   claim result == @surface.words
 
   @surface.words
+}
+
+// All that decides how a painting looks and how it goes on. The beads on the rim are left out,
+// since the guard has counted them already.
+data Saved { card: Contents, surface: Surface, steps: Size, owner: Owner }
+Saved is Bytes
+
+fn Painting.saved(self) -> Saved {
+  Saved { card: @card.contents(), surface: @surface, steps: @steps, owner: @owner }
+}
+
+export fn Painting.to_bytes(self) -> List<u8> {
+  claim bytes.spells(result, @saved())
+
+  bytes.encode(@saved())
+}
+
+// Gives none unless the counts add up, and the picture is of that card.
+export fn Painting.from_bytes(written: [u8]) -> Painting? {
+  // Any painting reads back as it was, speck for speck.
+  claim every was: Painting {
+    if bytes.spells(written, was.saved()) {
+      result is some(now)
+        and now.card == was.card
+        and identical(now.surface, was.surface)
+        and now.steps == was.steps
+        and now.owner == was.owner
+    }
+  }
+
+  Saved { card: contents, surface, steps, owner } = try bytes.try_decode<Saved>(written)
+  card = try Card.from_contents(contents)
+  for place in 0..cell_count {
+    if not surface.fits(place, card.dried[place], card.depths[place] > 0) { return none }
+  }
+
+  Painting { card, surface, steps, owner }
 }
 
 export fn Painting.dab(edit self, dab: Dab) {

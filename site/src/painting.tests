@@ -387,3 +387,67 @@ test "thick blue on thick red spreads into a round disc, in a ring that breaks i
   expect edges[71] * 5 <= edges[0] * 6 and edges[0] >= 70
   expect rays_at(painting, 200) >= 50
 }
+
+fn read_back(painting: Painting) -> Painting {
+  Painting.from_bytes(painting.to_bytes()) else panic("it can't be read back")
+}
+
+fn is_same(one: Painting, other: Painting) -> Bool {
+  one.card == other.card and one.owner == other.owner and one.picture() == other.picture()
+}
+
+// The steps are an odd number, since the order of the cells and their turns both go by the step.
+test "a painting that's read back goes on speck for speck as the original does" {
+  set_time_limit(120s)
+  var original = painting_with([drop_at(0.3, 0), drop_at(0, 0.97, :thick, :blue)])
+  spin = Spin { speed: 0.8 }
+  run_for(edit original, 31, spin)
+  var copied = read_back(original)
+  expect is_same(copied, original) and copied.owner == :viewer
+
+  run_for(edit original, 600, spin)
+  run_for(edit copied, 600, spin)
+  expect is_same(copied, original) and copied.quick_picture() == original.quick_picture()
+  expect copied.tally().on_guard.of(:red) > 0
+}
+
+type Flaw =
+  | extra_wet_speck
+  | extra_dried_speck
+  | lost_from_guard
+  | wrong_color
+  | beyond_rim
+  | too_deep
+  | huge_counts
+  | missing_cell
+  | other_picture
+
+fn spoil(edit saved: Saved, flaw: Flaw) {
+  middle = grid.place_at(0, 0) else panic("that's on the card")
+  edit card = saved.card
+  match flaw {
+    :extra_wet_speck => card.wet[middle].specks[0] += 1
+    :extra_dried_speck => card.dried[middle].specks[0] += 1
+    :lost_from_guard => card.tally.on_guard.specks[0] -= 1
+    :wrong_color => card.wet[middle].specks.swap(0, 1)
+    :beyond_rim => card.wet.swap(middle, 0)
+    :too_deep => {
+      heap = Mix.only(:red, 1 << 24)
+      card.wet[middle].add(heap)
+      card.tally.wet.add(heap)
+      card.tally.poured.add(heap)
+    }
+    :huge_counts => card.dried.fill(Mix.only(:red, 1 << 56))
+    :missing_cell => _ = card.grains.pop()
+    :other_picture => saved.surface = Surface()
+  }
+}
+
+test "a painting can't be read back if its counts don't add up, or it breaks another rule" {
+  set_time_limit(120s)
+  var painting = painting_with([drop_at(0, 0), drop_at(1, 0)])
+  run_for(edit painting, 20, Spin {})
+  var saved = painting.saved()
+  spoil(edit saved, each(Flaw.all))
+  expect Painting.from_bytes(bytes.encode(saved)) is none
+}

@@ -1,5 +1,6 @@
 // What the paint on the card looks like from above. The card only counts specks, and this
 // remembers which color dried over which.
+import bytes { Bytes }
 import shading { Rgb, Rgba, exp, ln, srgb }
 import ./rules/grid { Place, cell_count }
 import ./rules/paint { Mix, Pigment, pigment_count }
@@ -55,6 +56,8 @@ fn cover(coat: Rgba, mix: Mix) -> Rgba {
 pub type Surface { pub readonly dried_coats: List<Rgba>, pub readonly words: List<u32> }
   claim @dried_coats.size == cell_count and @words.size == 2 * cell_count
 
+pub Surface is Bytes
+
 // The picture shows no depth that's greater than this.
 pub const deepest_shown = 0xffff
 
@@ -81,6 +84,17 @@ pub spec fn Surface.is_picture(self, words: [u32], wet: [Mix]) -> Bool {
       and words[2 * place + 1] % 0x1_0000 == min(wet[place].total(), deepest_shown)
       and words[2 * place + 1] / 0x1_0000 == @dried_depth_at(place)
   }
+}
+
+// Whether a cell shows this much dried paint, and nothing else unless it's wet.
+pub fn Surface.fits(self, place: Place, dried: Mix, is_wet: Bool) -> Bool {
+  claim result
+    == (@dried_depth_at(place) == min(dried.total(), deepest_shown)
+      and (is_wet or @looks_dry_at(place)))
+
+  (coat, depths) = (@words[2 * place], @words[2 * place + 1])
+  depths / 0x1_0000 == min(dried.total(), deepest_shown)
+    and (is_wet or (depths % 0x1_0000 == 0 and coat == @dried_coats[place].to_bytes()))
 }
 
 spec fn Surface.only_differs_at(self, other: Surface, changed: Place) -> Bool {

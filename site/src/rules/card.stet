@@ -62,6 +62,54 @@ pub fn Card.new(take grains: List<Grain>) -> Card {
   }
 }
 
+// All that makes up a card, in a form that can be stored. It needn't keep any of a card's rules.
+pub data Contents {
+  wet: List<Mix>,
+  dried: List<Mix>,
+  stiffnesses: List<Stiffness>,
+  grains: List<Grain>,
+  tally: Tally,
+}
+
+pub fn Card.contents(self) -> Contents {
+  Contents { wet: @wet, dried: @dried, stiffnesses: @stiffnesses, grains: @grains, tally: @tally }
+}
+
+// Gives none unless these could be a card's contents, with counts that add up.
+pub fn Card.from_contents(take contents: Contents) -> Card? {
+  claim if result is some(card) { card.contents() == old contents }
+  claim every card: Card {
+    if card.contents() == old contents { result == card }
+  }
+
+  Contents { wet, dried, stiffnesses, grains, tally } = take contents
+  if wet.size != cell_count or dried.size != cell_count { return none }
+  if stiffnesses.size != cell_count or grains.size != cell_count { return none }
+  for k in 0..pigment_count {
+    if count_of(wet, k) != tally.wet.specks[k] { return none }
+    if count_of(dried, k) != tally.dried.specks[k] { return none }
+    found = tally.wet.specks[k] + tally.dried.specks[k] + tally.on_guard.specks[k]
+    if found != tally.poured.specks[k] { return none }
+  }
+
+  var depths: List<Depth> = List.filled(cell_count, 0)
+  for place in 0..cell_count {
+    depths[place] = try Depth.of(wet[place].total())
+    if not grid.is_on_card(place) and depths[place] + dried[place].total() > 0 { return none }
+  }
+
+  Card { wet, dried, depths, stiffnesses, grains, tally }
+}
+
+// Damaged cells could add up to more than an Int holds.
+fn count_of(cells: [Mix], k: PigmentNumber) -> i128 {
+  claim result == cells.sum(mix => mix.specks[k])
+
+  var count: i128 = 0
+  for mix in cells { count += mix.specks[k] }
+  count
+}
+
 pub fn Card.film(self, place: Place) -> Film {
   Film { depth: @depths[place], stiffness: @stiffnesses[place] }
 }
