@@ -27,6 +27,7 @@ pub fn Turntable.new(setup: Setup) -> Turntable {
 // The view goes by real time, so that it can be changed while the world is paused.
 pub fn Turntable.step(edit self, real_seconds: F32, setup: Setup, viewing: Viewing = Viewing {}) {
   seconds = real_seconds * viewing.pace.rate
+  if seconds > 0 { @settle(setup) }
   @surge = clamp((setup.speed() - @speed) * 6, -most_surge, most_surge)
   @speed += @surge * seconds
   @shift = @shift.mix(setup.shift, seconds * 6)
@@ -39,6 +40,15 @@ pub fn Turntable.step(edit self, real_seconds: F32, setup: Setup, viewing: Viewi
   @room_speed = if viewing.is_steady { -@speed * viewing.pace.rate } else { 0 }
   @room_angle = (@room_angle + seen - turned).floor_mod(tau)
 }
+
+// Easing alone stalls a rounding error short, by an amount that depends on the frames' lengths.
+// Paint would feel that, and no two runs at a steady speed would be quite alike.
+fn Turntable.settle(edit self, setup: Setup) {
+  if (setup.speed() - @speed).abs() < near_enough { @speed = setup.speed() }
+  if (setup.shift - @shift).length() < near_enough { @shift = setup.shift }
+}
+
+const near_enough: F32 = 0.0001
 
 pub fn Turntable.spin(self) -> Spin { Spin { speed: @speed, surge: @surge, axis: @shift * -1 } }
 

@@ -1,4 +1,5 @@
 import shading { vec2 }
+import ./viewing
 
 fn run_for(edit turntable: Turntable, steps: Int, setup: Setup) {
   for _ in 0..steps { turntable.step(1 / 60.0, setup) }
@@ -36,4 +37,12 @@ test "a steady view holds the card upright, while the paint still feels it spin"
 
   // The card has really made a turn and a quarter, so the guard seems to have gone back that far.
   expect is_at(direction(turntable.room_angle), 0, -1)
+}
+
+test "the turntable settles at just the speed and the shift that were set, at any frame rate" {
+  (frame_rate, pace) = (each(30, 60, 240), each(viewing.Pace.slow, :full))
+  setup = Setup { rpm: each(0, 37, 90), is_reversed: true, shift: vec2(0.1, -0.2) }
+  var turntable = Turntable(Setup {})
+  for _ in 0..frame_rate * 25 { turntable.step(1 / F32(frame_rate), setup, Viewing { pace }) }
+  expect turntable.spin() == Spin { speed: setup.speed(), axis: setup.shift * -1 }
 }
