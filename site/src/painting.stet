@@ -107,8 +107,18 @@ fn Painting.saved(self) -> Saved {
   Saved { card: @card.contents(), surface: @surface, steps: @steps, owner: @owner }
 }
 
+pub spec fn Painting.is_written_as(self, written: [u8]) -> Bool { bytes.spells(written, @saved()) }
+
+// Whether these have the same paper, paint, counts, picture and owner, and are at the same step.
+pub spec fn Painting.is_copy_of(self, other: Painting) -> Bool {
+  @card == other.card
+    and identical(@surface, other.surface)
+    and @steps == other.steps
+    and @owner == other.owner
+}
+
 export fn Painting.to_bytes(self) -> List<u8> {
-  claim bytes.spells(result, @saved())
+  claim @is_written_as(result)
 
   bytes.encode(@saved())
 }
@@ -117,13 +127,7 @@ export fn Painting.to_bytes(self) -> List<u8> {
 export fn Painting.from_bytes(written: [u8]) -> Painting? {
   // Any painting reads back as it was, speck for speck.
   claim every was: Painting {
-    if bytes.spells(written, was.saved()) {
-      result is some(now)
-        and now.card == was.card
-        and identical(now.surface, was.surface)
-        and now.steps == was.steps
-        and now.owner == was.owner
-    }
+    if was.is_written_as(written) { result is some(now) and now.is_copy_of(was) }
   }
 
   Saved { card: contents, surface, steps, owner } = try bytes.try_decode<Saved>(written)

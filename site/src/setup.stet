@@ -30,5 +30,8 @@ pub fn Setup.speed(self) -> F32 {
 
 pub fn Setup.shift_to(edit self, wanted: Vec2) { @shift = within(wanted, most_shift) }
 
+// Whether a card can be shifted like this. It allows for rounding.
+pub fn is_shift(shift: Vec2) -> Bool { shift.length() <= most_shift * 1.01 }
+
 // The nearest place that's no farther than this from the origin.
 pub fn within(at: Vec2, radius: F32) -> Vec2 { at * (radius / max(at.length(), radius)) }

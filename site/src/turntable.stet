@@ -1,9 +1,10 @@
 // The turntable, and the card that's clipped to it. A place in the scene is measured in card radii
 // from the spindle, as the screen shows it, with y running down.
+import bytes { Bytes }
 import math { tau }
 import shading { Vec2, clamp, direction }
 import ./rules/spin { Spin }
-import ./setup { Setup }
+import ./setup { Setup, is_shift, most_rpm }
 import ./viewing { Viewing }
 
 // The motor gains or loses at most this many turns a second in each second.
@@ -18,6 +19,14 @@ pub type Turntable {
   pub readonly room_speed: F32 = 0,
   pub readonly room_angle: F32 = 0,
   shift: Vec2,
+}
+pub Turntable is Bytes
+
+// One that has been stored could hold any numbers at all.
+pub fn Turntable.is_possible(self) -> Bool {
+  @speed.abs() * 60 < most_rpm + 1
+    and is_shift(@shift)
+    and [@surge, @angle, @room_speed, @room_angle].all(number => number.is_finite())
 }
 
 pub fn Turntable.new(setup: Setup) -> Turntable {

@@ -3,6 +3,7 @@ import shading { Vec2 }
 import ./attendant { Attendant }
 import ./bottle { Bottle, Hand }
 import ./gallery { Gallery, Paper, Pose }
+import ./kept { Kept }
 import ./painting { Painting }
 import ./setup { Setup }
 import ./spray { Spray }
@@ -43,15 +44,70 @@ pub fn World.card_picture(self, viewing: Viewing) -> List<u32> {
   if viewing.pace == :full { @painting.quick_picture() } else { @painting.picture() }
 }
 
-// Puts a clean card on the turntable, and rinses the guard. A painted card goes to the counter.
-pub fn World.change_card(edit self, paper: Paper) {
+fn World.is_painted(self) -> Bool {
   tally = @painting.tally()
-  if tally.wet.total() + tally.dried.total() > 0 {
+  tally.wet.total() + tally.dried.total() > 0
+}
+
+// Puts a clean card on the turntable.
+pub fn World.change_card(edit self, paper: Paper) {
+  @seed = @seed +% 1
+  @put_on(Painting(@seed), paper)
+}
+
+// Rinses the guard too. If the card that was there is painted, it goes to the counter.
+fn World.put_on(edit self, take painting: Painting, paper: Paper) {
+  if @is_painted() {
     @gallery.add(@painting.picture(), @paper, @painting.owner(), @card_pose())
   }
 
-  @seed = @seed +% 1
-  (@painting, @paper, @spray, @bottle) = (Painting(@seed), paper, Spray(), Bottle())
+  (@painting, @paper, @spray, @bottle) = (painting, paper, Spray(), Bottle())
+}
+
+// A copy of the turntable's card, or none if there's no paint on it.
+pub fn World.keep(self, setup: Setup, at: Moment) -> Kept? {
+  claim (result is not none) == @is_painted()
+  claim if result is some(kept) {
+    @painting.is_written_as(kept.painting)
+      and kept.paper == @paper
+      and identical(kept.turntable, @turntable)
+      and identical(kept.controls_in(setup), setup)
+  }
+
+  if not @is_painted() { return none }
+  Kept {
+    at,
+    paper: @paper,
+    rpm: setup.rpm,
+    is_reversed: setup.is_reversed,
+    shift: setup.shift,
+    turntable: @turntable,
+    painting: @painting.to_bytes(),
+  }
+}
+
+// Puts a copy of a kept card on the turntable, and pauses. Returns false if it's damaged.
+pub fn World.put_back(edit self, kept: Kept, edit setup: Setup, edit viewing: Viewing) -> Bool {
+  claim every was: Painting {
+    if was.is_written_as(kept.painting) and kept.could_turn() {
+      result and @painting.is_copy_of(was)
+    }
+  }
+
+  claim if result {
+    @paper == kept.paper
+      and identical(@turntable, kept.turntable)
+      and identical(setup, kept.controls_in(old setup))
+      and viewing.pace == :paused
+      and @attendant is none
+      and @bottle.falling.is_empty()
+  }
+
+  painting = kept.open() else return false
+  @put_on(painting, kept.paper)
+  (@turntable, @attendant, setup) = (kept.turntable, none, kept.controls_in(setup))
+  viewing.set_pace(:paused)
+  true
 }
 
 // An attendant who's called back starts on the next routine, and not on the same one again.

@@ -1,3 +1,4 @@
+import bytes
 import shading { vec2 }
 import ./owner { Owner }
 import ./rules/grid
@@ -459,4 +460,150 @@ test "on a counter that's full of the viewer's cards, only another of the viewer
   drip(edit world, edit setup, vec2(0.5, 0))
   world.change_card(:white)
   expect numbers_of(world, :viewer) == [1, 2, 3, 4, 5, 6, 7, 8]
+}
+
+// The card as it comes back from being stored.
+fn kept_from(world: World, setup: Setup) -> Kept {
+  kept = world.keep(setup, Clock.now()) else panic("the card is clean")
+  bytes.try_decode<Kept>(bytes.encode(kept)) else panic("it can't be read back")
+}
+
+fn opened(kept: Kept) -> Painting { kept.open() else panic("it's damaged") }
+
+fn put_back(edit world: World, kept: Kept, edit setup: Setup) {
+  var viewing = Viewing {}
+  expect world.put_back(kept, edit setup, edit viewing)
+}
+
+test "one wet card can be put back twice, and tried at two speeds" {
+  set_time_limit(240s)
+  var setup = Setup { rpm: 0, body: :thick }
+  var world = World(1, setup)
+  stream_for(edit world, 4, setup)
+  stream_for(edit world, 2, Setup { ..setup, pigment: :blue })
+  (stopped, tally, picture) =
+    (kept_from(world, setup), world.painting.tally(), world.painting.picture())
+  for rpm in [Rpm(30), 90] {
+    put_back(edit world, stopped, edit setup)
+    expect setup.rpm == 0 and world.painting.picture() == picture
+    setup.rpm = rpm
+    run_for(edit world, 600, setup)
+    tried = kept_from(world, setup)
+    counts = opened(tried).tally()
+    expect tried.rpm == rpm and counts.poured == tally.poured
+    if rpm == 30 {
+      expect counts.on_guard.total() == 0 and marks(world).all(mark => mark.length() < 252 / 3)
+    } else {
+      expect counts.on_guard.of(:red) > 0 and counts.on_guard.of(:blue) == 0
+    }
+  }
+
+  expect opened(stopped).tally() == tally and opened(stopped).picture() == picture
+}
+
+fn half_a_second_after_a_drop(setup: Setup) -> World {
+  var world = World(1, setup), chosen = copy setup
+  drip(edit world, edit chosen, vec2(0.3, 0))
+  run_for(edit world, 28, setup)
+  world
+}
+
+// A painting's bytes have every cell's specks. The second world has other paper, and other frames.
+test "a card that's put back goes on as the original did, and as if it had never been kept" {
+  set_time_limit(120s)
+  setup = Setup { rpm: 48 }
+  var original = half_a_second_after_a_drop(setup), never_kept = half_a_second_after_a_drop(setup)
+  kept = kept_from(original, setup)
+  expect original.painting.tally().on_guard.total() == 0
+  run_for(edit original, 600, setup)
+  run_for(edit never_kept, 600, setup)
+  expect original.painting.tally().on_guard.of(:red) > 0
+
+  var chosen = Setup { rpm: 5, is_reversed: true, shift: vec2(0, 0.2) }
+  var reloaded = World(2, chosen)
+  put_back(edit reloaded, kept, edit chosen)
+  run_for(edit reloaded, 300, chosen, seconds: 1 / 30.0)
+  for world in [reloaded, never_kept] {
+    expect world.painting.to_bytes() == original.painting.to_bytes()
+    expect world.painting.tally() == original.painting.tally()
+    expect world.painting.picture() == original.painting.picture()
+  }
+}
+
+test "whatever the motor was doing, a card comes back with it and goes on the same" (
+  before: Gesture,
+  after: Gesture,
+  frames: Wait,
+) {
+  set_time_limit(240s)
+  var original = squirted_world(before.setup(), vec2(0.4, 0))
+  run_for(edit original, frames, after.setup())
+  var chosen = before.setup()
+  var other = World(2, chosen)
+  put_back(edit other, kept_from(original, after.setup()), edit chosen)
+  expect (chosen.speed(), chosen.shift) == (after.setup().speed(), after.setup().shift)
+  expect (chosen.pigment, chosen.body, chosen.spout) == (before.pigment, before.body, before.spout)
+  expect other.card_pose() == original.card_pose()
+
+  run_for(edit original, 10, after.setup())
+  run_for(edit other, 10, chosen)
+  expect other.painting.picture() == original.painting.picture()
+}
+
+test "a card that's put back is the attendant's until the viewer's paint lands on it" {
+  set_time_limit(120s)
+  var setup = Setup {}
+  var world = attended_world(edit setup)
+  (kept, tally) = (kept_from(world, setup), world.painting.tally())
+  world.set_attended(false, setup)
+  world.change_card(:black)
+  setup.spout = :drops
+  drip(edit world, edit setup, vec2(0.5, 0))
+  mine = world.painting.picture()
+
+  put_back(edit world, kept, edit setup)
+  expect world.gallery.cards.any(card => card.owner == :viewer and card.picture == mine)
+  expect world.painting.owner() == :attendant and world.paper == :white
+  drip(edit world, edit setup, vec2(0.5, 0))
+  expect world.painting.owner() == :viewer
+  expect opened(kept).owner() == :attendant and opened(kept).tally() == tally
+}
+
+test "putting a card back sends the attendant away, and no falling paint lands on it" {
+  var setup = Setup {}
+  kept = kept_from(squirted_world(setup, vec2(0.5, 0)), setup)
+  var world = World(1, setup)
+  world.attendants_next_card = 2
+  world.set_attended(true, setup)
+  while world.bottle.falling.is_empty() { world.step(1 / 60.0, edit setup, Viewing {}, none) }
+  put_back(edit world, kept, edit setup)
+  run_for(edit world, 20, setup)
+  expect world.attendant is none and world.painting.tally().poured == opened(kept).tally().poured
+}
+
+test "a card can't be kept if it's clean, or its only paint is on the guard or still falling" {
+  var setup = Setup {}
+  var world = World(1, setup)
+  expect world.keep(setup, Clock.now()) is none
+  drip(edit world, edit setup, vec2(1.25, 0))
+  expect world.painting.tally().on_guard.total() > 0 and world.keep(setup, Clock.now()) is none
+  world.step(1 / 60.0, edit setup, Viewing {}, Hand { at: Vec2.zero(), is_squeezing: true })
+  expect world.bottle.falling.size == 1 and world.keep(setup, Clock.now()) is none
+  run_for(edit world, 8, setup)
+  expect world.keep(setup, Clock.now()) is not none
+}
+
+test "a damaged card isn't put back, and leaves the world as it was" {
+  var setup = Setup {}, viewing = Viewing {}
+  var world = squirted_world(setup, vec2(0.5, 0))
+  sound = kept_from(world, setup)
+  damaged = each(
+    Kept { ..sound, painting: sound.painting[..1000] },
+    Kept { ..sound, shift: vec2(0.5, 0) },
+    Kept { ..sound, turntable: Turntable(Setup { shift: vec2(F32.nan(), 0) }) },
+  )
+
+  expect not world.put_back(damaged, edit setup, edit viewing)
+  expect world.gallery.cards.is_empty() and world.painting.to_bytes() == sound.painting
+  expect setup == Setup {} and viewing == Viewing {}
 }
