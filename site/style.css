@@ -22,6 +22,8 @@ body { margin: 0; }
 #remark { min-height: 2lh; font: italic 1.05rem/1.3 var(--font-heading); color: #ffe9b8; }
 
 .pair { display: grid; grid-template-columns: 1fr 1fr; gap: 0.6rem; }
+.card-buttons { display: flex; flex-wrap: wrap; gap: 0.35rem; }
+.card-buttons button { flex: auto; padding-inline: 0.35rem; }
 .segmented { display: flex; width: auto; }
 .segmented button { flex: 1; }
 
@@ -47,6 +49,18 @@ body { margin: 0; }
 .counts .empty { padding: 0.8rem 0; }
 .counts .empty * { font: inherit; color: var(--muted-foreground); }
 .counts .empty svg { display: none; }
+
+/* Notices go over the counter, so that they don't hide the table. */
+.toasts { --toasts-inset: auto auto 1rem 1rem; }
+
+/* A laptop's window has just room for the whole panel, with all six colors in the table. */
+@media (max-height: 54rem) and (min-aspect-ratio: 1) {
+  .panel { gap: 0.6rem; padding-block: 0.6rem; }
+  .panel section { gap: 0.35rem; }
+  .panel .attendant { gap: 0.15rem; padding-block: 0.4rem; }
+  .pots button { width: 2.6rem; }
+  .counts th, .counts td { padding-block: 0.05rem; }
+}
 
 /* A tall window has the turntable on top, where it stays while the controls scroll. */
 @media (max-aspect-ratio: 1) {

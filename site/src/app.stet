@@ -3,10 +3,12 @@ import browser
 import gpu
 import router
 import site
+import widgets/toasts
 import ./bottle { Hand }
 import ./drawing/scene { Scene }
 import ./gallery { Paper }
 import ./page/counts { Counts }
+import ./page/keeping
 import ./page/keys
 import ./page/panel { Panel }
 import ./page/stage { Stage }
@@ -30,9 +32,14 @@ var lacks_gpu = false
 var drawing: Scene? = none
 var setup = Setup {}
 var viewing = Viewing {}
-var wanted_card: Paper? = none
 var tally = Tally {}
 var has_viewers_card = false
+
+// Only the frame loop can reach the world, so what's asked of it waits here until the next frame.
+type Wish = new_card(Paper) | keep(Setup)
+var wishes: List<Wish> = []
+var has_world = false
+live is_keeping = keeping.store.running or @wishes.any(wish => wish is :keep(_))
 
 // Someone who has asked for less motion starts with a clean card, and no attendant.
 var is_attended = not Window.matches_media("(prefers-reduced-motion: reduce)")
@@ -61,6 +68,8 @@ task play {
   while @drawing is none { await sleep(20ms) }
 
   var world = World(u16(Random.below(65_536)), @setup)
+  @has_world = true
+  grant_wishes(edit world)
   if @is_attended {
     for _ in 0..head_start_frames { advance(edit world, F32(longest_frame), none) }
   }
@@ -70,6 +79,7 @@ task play {
     now = await Window.next_frame()
     seconds = F32(min((now - last_frame) / 1000.0, longest_frame))
     last_frame = now
+    grant_wishes(edit world)
     if edit @drawing is some(drawn) {
       advance(edit world, seconds, stage.take_hand())
       drawn.draw(canvas, world, @setup, @viewing)
@@ -82,17 +92,29 @@ task play {
 }
 
 task ask_before_losing_cards {
-  run while @has_viewers_card
+  run while @has_viewers_card or @is_keeping
 
   await router.ask_before_leaving("Leave, and lose your paintings?")
 }
 
-fn advance(edit world: World, seconds: F32, hand: Hand?) {
-  if @wanted_card.take() is some(paper) {
-    world.change_card(paper)
-    @is_attended = false
-  }
+fn keep() {
+  if @has_world { @wishes.push(:keep(@setup)) } else { keeping.store(none) }
+}
 
+fn grant_wishes(edit world: World) {
+  if @wishes.is_empty() { return }
+  for wish in replace(edit @wishes, []) {
+    match wish {
+      :new_card(paper) => {
+        world.change_card(paper)
+        @is_attended = false
+      }
+      :keep(chosen) => keeping.store(world.keep(chosen, Clock.now()))
+    }
+  }
+}
+
+fn advance(edit world: World, seconds: F32, hand: Hand?) {
   world.set_attended(@is_attended, @setup)
   world.step(seconds, edit @setup, @viewing, hand)
   @is_attended = world.attendant is not none
@@ -101,7 +123,10 @@ fn advance(edit world: World, seconds: F32, hand: Hand?) {
 }
 
 view Page() {
-  <main class="booth dark" on.keydown={keys.press(event, edit @setup, edit @viewing)}>
+  <main
+    class="booth dark"
+    on.keydown={if keys.press(event, edit @setup, edit @viewing) == :keep { keep() }}
+  >
     <Stage>
       if @lacks_gpu { <p role="alert">"This page needs WebGPU."</p> }
     </Stage>
@@ -110,9 +135,11 @@ view Page() {
       remark={@remark}
       setup={edit @setup}
       viewing={edit @viewing}
-      on.new_card={@wanted_card = value}
+      on.new_card={@wishes.push(:new_card(value))}
+      on.keep={keep()}
     >
       <Counts tally={@tally}/>
     </Panel>
+    <toasts.ToastList/>
   </main>
 }

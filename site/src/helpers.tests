@@ -101,3 +101,18 @@ pub fn meddle(tab: BrowserTab, meddling: Meddling, target: Str, x: F64, y: F64) 
     tab.hover(css("h1"))
   }
 }
+
+// The newest notice.
+pub fn notice(tab: BrowserTab) -> Text {
+  (tab.texts(css(".toast")).first() else "").replace(" ×", "")
+}
+
+// Presses K, and gives what the page then says.
+pub fn keep(tab: BrowserTab) -> Text {
+  tab.set_gpu_drawing(false)
+  tab.press("k")
+  wait(100ms)
+  notice(tab)
+}
+
+pub const kept_notice = "Kept in the album."

@@ -17,6 +17,7 @@ pub data Kept {
   turntable: Turntable,
   painting: List<u8>,
 }
+
 pub Kept is Bytes
 
 // A new copy of the painting, or none if this card is damaged.

@@ -20,6 +20,7 @@ pub type Turntable {
   pub readonly room_angle: F32 = 0,
   shift: Vec2,
 }
+
 pub Turntable is Bytes
 
 // One that has been stored could hold any numbers at all.

@@ -5,7 +5,20 @@ import ../rules/paint { Pigment }
 import ../setup { Setup, most_rpm }
 import ../viewing { Viewing }
 
-type Action = pick(Pigment) | thickness | spout | faster | slower | reverse | steady | fade | pause
+type Action =
+  | pick(Pigment)
+  | thickness
+  | spout
+  | faster
+  | slower
+  | reverse
+  | steady
+  | fade
+  | pause
+  | ask(Request)
+
+// What a key can ask of the page, apart from working a control.
+pub type Request = keep
 
 var listener = shortcuts.Listener()
 
@@ -20,6 +33,7 @@ fn commands() -> List<Command<Action>> {
     command("s", "Steady view", :steady),
     command("f", "Fade dry paint", :fade),
     command("p", "Pause", :pause),
+    command("k", "Keep this card", :ask(:keep)),
   ]
 }
 
@@ -27,8 +41,8 @@ fn command(keys: shortcuts.Keys, label: Str, id: Action) -> Command<Action> {
   Command { id, label, keys }
 }
 
-pub fn press(event: KeyEvent, edit setup: Setup, edit viewing: Viewing) {
-  chosen = @listener.press(event, commands()) else return
+pub fn press(event: KeyEvent, edit setup: Setup, edit viewing: Viewing) -> Request? {
+  chosen = try @listener.press(event, commands())
   match chosen {
     :pick(pigment) => setup.pigment = pigment
     :thickness => setup.body = if setup.body == :thin { :thick } else { :thin }
@@ -39,7 +53,12 @@ pub fn press(event: KeyEvent, edit setup: Setup, edit viewing: Viewing) {
     :steady => viewing.is_steady = not viewing.is_steady
     :fade => viewing.fades_dry = not viewing.fades_dry
     :pause => viewing.pause_or_resume()
+
+    // A key that's held down would fill the album.
+    :ask(request) => if not event.repeat { return request }
   }
+
+  none
 }
 
 pub view KeysButton() {

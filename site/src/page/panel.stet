@@ -13,6 +13,7 @@ pub view Panel(
   edit setup: Setup,
   edit viewing: Viewing,
   on.new_card: Paper,
+  on.keep,
   children: view(),
 ) {
   <aside class="panel">
@@ -33,10 +34,11 @@ pub view Panel(
     </section>
     <Paints setup={edit @setup}/>
     <Motor setup={edit @setup}/>
-    <div class="pair">
+    <div class="card-buttons">
       for paper in Paper.all {
         <button on.click={on.new_card(paper)}>"New {paper.name} card"</button>
       }
+      <button on.click={on.keep()}>"Keep"</button>
     </div>
     <Study viewing={edit @viewing}/>
     children()

@@ -1,0 +1,52 @@
+// Where the browser stores the album. Each card is a file of its own, which is written once, so a
+// tab never writes over another's cards.
+import browser
+import bytes
+import page
+import ./kept { Kept }
+
+pub const most_cards = 12
+pub const folder = "album/"
+
+pub type Outcome = stored | full | failed
+
+// Without the lock, two tabs could both take the last place. It can't hand back a result.
+pub fn add(card: Kept, report: fn(Outcome)) {
+  {
+    file = await pack(card)
+    _ = await navigator.locks.request("album", _ => report(await add_if_room(file)))
+  } catch _ {
+    report(:failed)
+  }
+}
+
+fn add_if_room(file: File) -> Outcome {
+  files = await Storage.files(folder) else return :failed
+  key = new_key(files.map(((name, _)) => name), page.uuid()) else return :full
+  if await Storage.set_file(key, file) { :stored } else { :failed }
+}
+
+// A key has a number, which puts the cards in order whatever the clock says. A removed card's
+// number may be used again, so it also has an id, or a tab could remove one that it has never seen.
+fn new_key(keys: [Text], id: Str) -> Text? {
+  claim (result is none) == (keys.size >= 12)
+
+  // So a new card is listed first, and never takes another's place.
+  claim if result is some(key) {
+    every other in keys { number_in(other) < number_in(key) }
+  }
+
+  if keys.size >= most_cards { return none }
+  "{folder}{(keys.map(key => number_in(key)).max() else 0) + 1}_{id}"
+}
+
+fn number_in(key: Str) -> Int {
+  (number, _) = (key.strip_prefix(folder) else "").cut('_')
+  number.to_int() else 0
+}
+
+// Gzip makes a card many times smaller, and its checksum shows any damage.
+fn pack(card: Kept) -> File {
+  stream = Blob([Uint8Array(bytes.encode(card))]).stream().pipe_through(CompressionStream(:gzip))
+  File([await Response(stream).array_buffer()], "card")
+}
