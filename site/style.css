@@ -16,7 +16,7 @@ body { margin: 0; }
 .panel header > p { grid-column: span 2; }
 .panel dialog dl { margin: 1rem 0; }
 .panel h1 { margin: 0; font-size: 1.6rem; font-weight: normal; font-style: italic; color: #ffe9b8; }
-.panel h2 { margin: 0; font: 600 0.72rem var(--font-sans); letter-spacing: 0.12em; text-transform: uppercase; color: var(--muted-foreground); }
+.panel h2, .counts h2 { margin: 0; font: 600 0.72rem var(--font-sans); letter-spacing: 0.12em; text-transform: uppercase; color: var(--muted-foreground); }
 .panel p { margin: 0; }
 .panel .attendant { gap: 0.3rem; padding: 0.6rem 0.8rem; border-radius: var(--radius); background: #ffffff0d; }
 #remark { min-height: 2lh; font: italic 1.05rem/1.3 var(--font-heading); color: #ffe9b8; }
@@ -49,6 +49,39 @@ body { margin: 0; }
 .counts .empty { padding: 0.8rem 0; }
 .counts .empty * { font: inherit; color: var(--muted-foreground); }
 .counts .empty svg { display: none; }
+
+/* The album is a book with the bowl's red enamel down its spine, and the counter's blue for pages. */
+dialog.album {
+  width: min(68rem, 100vw - 2rem); max-width: none; height: min(46rem, 100dvh - 2rem); max-height: none; padding: 0; overflow-y: auto;
+  border: 0; border-left: 0.7rem solid #b3242b; border-radius: 0.3rem 0.9rem 0.9rem 0.3rem; scroll-padding-top: 5rem;
+  background: linear-gradient(90deg, #0007, #0000 1.6rem), radial-gradient(circle at 25% 0, #2b5160, #172f3a 75%);
+  --muted-foreground: #b4c6cd;
+}
+.album > * { margin: 0; }
+.album > header { position: sticky; top: 0; z-index: 1; display: flex; flex-wrap: wrap; align-items: center; gap: 0.4rem 0.7rem; padding: 0.8rem 1.5rem; background: #101b22; }
+.album > header h2 { margin: 0; font: italic 1.6rem var(--font-heading); color: #ffe9b8; }
+.album > header > :nth-child(2) { margin: 0 auto 0 0; }
+.album > section { display: grid; gap: 1rem; padding: 1.25rem 1.5rem; }
+.album > section + section { border-top: 1px solid #fff2; }
+.album h3, .album strong { margin: 0; font: italic 1.05rem var(--font-heading); color: #ffe9b8; }
+.album small { color: var(--muted-foreground); }
+.album p { margin: 0; }
+.album canvas { display: block; width: 100%; border-radius: 50%; box-shadow: 0.15rem 0.3rem 0.7rem #000a; }
+
+.tiles { display: grid; grid-template-columns: repeat(auto-fill, minmax(8.5rem, 1fr)); gap: 1.4rem; margin: 0; padding: 0; list-style: none; }
+.tiles li { display: flex; flex-direction: column; align-items: center; gap: 0.2rem; margin: 0; text-align: center; }
+.tiles li > :first-child { width: 100%; aspect-ratio: 1; margin-bottom: 0.4rem; padding: 0; border-radius: 50%; }
+.tiles .blank { display: grid; place-items: center; border: 2px dashed #fff4; color: var(--muted-foreground); }
+
+.album .large { grid-template-columns: minmax(0, min(37rem, 100dvh - 9.5rem)) minmax(21rem, 1fr); align-items: center; gap: 2rem; }
+.album .details { display: grid; gap: 0.8rem; }
+.album .counts { display: grid; gap: 0.3rem; padding: 0.8rem; border-radius: var(--radius); background: #101b22; }
+
+@media (max-width: 46rem) {
+  dialog.album { width: 100vw; height: 100dvh; margin: 0; border-left-width: 0.3rem; border-radius: 0; }
+  .album > header, .album > section { padding-inline: 0.7rem; }
+  .album .large { grid-template-columns: minmax(0, 1fr); gap: 1rem; }
+}
 
 /* Notices go over the counter, so that they don't hide the table. */
 .toasts { --toasts-inset: auto auto 1rem 1rem; }

@@ -7,6 +7,8 @@ import widgets/toasts
 import ./bottle { Hand }
 import ./drawing/scene { Scene }
 import ./gallery { Paper }
+import ./page/album
+import ./page/album_pages { Album }
 import ./page/counts { Counts }
 import ./page/keeping
 import ./page/keys
@@ -36,10 +38,11 @@ var tally = Tally {}
 var has_viewers_card = false
 
 // Only the frame loop can reach the world, so what's asked of it waits here until the next frame.
-type Wish = new_card(Paper) | keep(Setup)
+type Wish = new_card(Paper) | keep(Setup) | show_counter
 var wishes: List<Wish> = []
 var has_world = false
 live is_keeping = keeping.store.running or @wishes.any(wish => wish is :keep(_))
+live has_gpu = @drawing is not none
 
 // Someone who has asked for less motion starts with a clean card, and no attendant.
 var is_attended = not Window.matches_media("(prefers-reduced-motion: reduce)")
@@ -80,6 +83,7 @@ task play {
     seconds = F32(min((now - last_frame) / 1000.0, longest_frame))
     last_frame = now
     grant_wishes(edit world)
+    if album.is_open { continue }
     if edit @drawing is some(drawn) {
       advance(edit world, seconds, stage.take_hand())
       drawn.draw(canvas, world, @setup, @viewing)
@@ -101,6 +105,21 @@ fn keep() {
   if @has_world { @wishes.push(:keep(@setup)) } else { keeping.store(none) }
 }
 
+fn open_album() {
+  stage.put_bottle_down()
+  @wishes.push(:show_counter)
+  album.open()
+}
+
+fn press(event: KeyEvent) {
+  if album.is_open { return }
+  match keys.press(event, edit @setup, edit @viewing) {
+    some(:keep) => keep()
+    some(:album) => open_album()
+    none => {}
+  }
+}
+
 fn grant_wishes(edit world: World) {
   if @wishes.is_empty() { return }
   for wish in replace(edit @wishes, []) {
@@ -110,6 +129,7 @@ fn grant_wishes(edit world: World) {
         @is_attended = false
       }
       :keep(chosen) => keeping.store(world.keep(chosen, Clock.now()))
+      :show_counter => album.show_counter(world.gallery.cards)
     }
   }
 }
@@ -123,10 +143,7 @@ fn advance(edit world: World, seconds: F32, hand: Hand?) {
 }
 
 view Page() {
-  <main
-    class="booth dark"
-    on.keydown={if keys.press(event, edit @setup, edit @viewing) == :keep { keep() }}
-  >
+  <main class="booth dark" on.keydown={press(event)}>
     <Stage>
       if @lacks_gpu { <p role="alert">"This page needs WebGPU."</p> }
     </Stage>
@@ -137,9 +154,11 @@ view Page() {
       viewing={edit @viewing}
       on.new_card={@wishes.push(:new_card(value))}
       on.keep={keep()}
+      on.album={open_album()}
     >
       <Counts tally={@tally}/>
     </Panel>
+    if album.is_open { <Album has_gpu={@has_gpu}/> }
     <toasts.ToastList/>
   </main>
 }

@@ -116,3 +116,17 @@ pub fn keep(tab: BrowserTab) -> Text {
 }
 
 pub const kept_notice = "Kept in the album."
+
+pub fn open_album(tab: BrowserTab) {
+  tab.press("a")
+  wait(70ms)
+}
+
+// The speed of each kept card that's listed, or that it's unreadable.
+pub fn listed(tab: BrowserTab) -> List<Text> { tab.texts(css("#kept strong, #kept .blank")) }
+
+// The color of one of the album's pictures, in card radii from its middle.
+pub fn color_in(tab: BrowserTab, canvas: Str, x: F64, y: F64) -> TestColor {
+  half = tab.bounding_box(css(canvas)).width / 2.0
+  tab.color_at(css(canvas), half + x * half, half + y * half)
+}

@@ -21,9 +21,14 @@ pub fn add(card: Kept, report: fn(Outcome)) {
 }
 
 fn add_if_room(file: File) -> Outcome {
-  files = await Storage.files(folder) else return :failed
-  key = new_key(files.map(((name, _)) => name), page.uuid()) else return :full
+  stored = await files() else return :failed
+  key = new_key(stored.map(((name, _)) => name), page.uuid()) else return :full
   if await Storage.set_file(key, file) { :stored } else { :failed }
+}
+
+// Each card's key and file, newest first. Gives none if the browser won't say.
+pub fn files() -> List<(Text, File)>? {
+  (try await Storage.files(folder)).sorted_by(((key, _)) => number_in(key)).reversed()
 }
 
 // A key has a number, which puts the cards in order whatever the clock says. A removed card's
@@ -49,4 +54,11 @@ fn number_in(key: Str) -> Int {
 fn pack(card: Kept) -> File {
   stream = Blob([Uint8Array(bytes.encode(card))]).stream().pipe_through(CompressionStream(:gzip))
   File([await Response(stream).array_buffer()], "card")
+}
+
+// Reads a file's bytes as a card, or gives none if they're damaged.
+pub fn unpack(packed: [u8]) -> Kept? {
+  stream = Blob([Uint8Array(packed)]).stream().pipe_through(DecompressionStream(:gzip))
+  plain = await Response(stream).array_buffer() catch _ { return none }
+  bytes.try_decode<Kept>(plain.list())
 }

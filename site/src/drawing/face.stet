@@ -2,7 +2,7 @@
 import gpu
 import graphics { Texture }
 import shading { Rgb, Rgba, Vec2, exp, floor, log2, mix, noise, rgba, smoothstep, sqrt, srgb, vec2 }
-import ../gallery { Finished, Paper }
+import ../gallery { Paper }
 import ../rules/grid { card_radius, side }
 import ../surface
 import ./light
@@ -19,11 +19,11 @@ pub fn Face.new(mipmaps: Bool = false) -> Face {
   }
 }
 
-// A finished card is shown small, so it needs mipmaps. It's only loaded once, and a draw that's
-// skipped would leave it blank for good, so this fills it by loops.
-pub fn Face.of_finished(card: Finished) -> Face {
-  (face, words) = (Face(mipmaps: true), gpu.Buffer.of(card.picture))
-  paper_density = surface.density_of(srgb(card.paper.hex))
+// A finished or kept card is shown small, so it needs mipmaps. It's only loaded once, and a draw
+// that's skipped would leave it blank for good, so this fills it by loops.
+pub fn Face.of_finished(picture: List<u32>, paper: Paper) -> Face {
+  (face, words) = (Face(mipmaps: true), gpu.Buffer.of(picture))
+  paper_density = surface.density_of(srgb(paper.hex))
   face.colors.fill((x, y) => flat_color_at(words.items(), x, y, paper_density, false))
   face.relief.fill((x, y) => relief_at(words.items(), x, y))
   face

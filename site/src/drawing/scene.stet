@@ -56,6 +56,8 @@ pub fn Scene.draw(
 fn Scene.load_finished(edit self, gallery: Gallery) {
   @finished.retain((number, _) => gallery.cards.any(card => card.number == number))
   for card in gallery.cards {
-    if not @finished.has(card.number) { @finished[card.number] = Face.of_finished(card) }
+    if not @finished.has(card.number) {
+      @finished[card.number] = Face.of_finished(card.picture, card.paper)
+    }
   }
 }

@@ -18,7 +18,7 @@ type Action =
   | ask(Request)
 
 // What a key can ask of the page, apart from working a control.
-pub type Request = keep
+pub type Request = keep | album
 
 var listener = shortcuts.Listener()
 
@@ -34,6 +34,7 @@ fn commands() -> List<Command<Action>> {
     command("f", "Fade dry paint", :fade),
     command("p", "Pause", :pause),
     command("k", "Keep this card", :ask(:keep)),
+    command("a", "Album", :ask(:album)),
   ]
 }
 

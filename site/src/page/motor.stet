@@ -1,20 +1,22 @@
 // The turntable's controls: its speed, its direction and where the card sits on it.
 import icons { Icon }
 import shading { Vec2, vec2 }
-import ../setup { Setup, most_rpm, most_shift }
+import ../setup { Rpm, Setup, most_rpm, most_shift }
 import ./parts { Drag }
 
+pub fn speed_in_words(rpm: Rpm, is_reversed: Bool) -> Text {
+  way = if is_reversed { "counterclockwise" } else { "clockwise" }
+  if rpm == 0 { "Stopped" } else { "{rpm} rpm, {way}" }
+}
+
 pub view Motor(edit setup: Setup) {
-  live way = if @setup.is_reversed { "counterclockwise" } else { "clockwise" }
   live percent = (@setup.shift.length() * 100).to_fixed(0)
 
   <section>
     <h2>"Turntable"</h2>
     <div class="motor">
       <div class="stack">
-        <p id="speed">
-          if @setup.rpm == 0 { "Stopped" } else { "{@setup.rpm} rpm, {@way}" }
-        </p>
+        <p id="speed">{speed_in_words(@setup.rpm, @setup.is_reversed)}</p>
         <input type="range" aria-label="Speed" min="0" max={most_rpm} value={edit @setup.rpm}/>
         <div class="pair">
           <button on.click={@setup.is_reversed = not @setup.is_reversed}>

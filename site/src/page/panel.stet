@@ -14,6 +14,7 @@ pub view Panel(
   edit viewing: Viewing,
   on.new_card: Paper,
   on.keep,
+  on.album,
   children: view(),
 ) {
   <aside class="panel">
@@ -39,6 +40,7 @@ pub view Panel(
         <button on.click={on.new_card(paper)}>"New {paper.name} card"</button>
       }
       <button on.click={on.keep()}>"Keep"</button>
+      <button on.click={on.album()}>"Album"</button>
     </div>
     <Study viewing={edit @viewing}/>
     children()

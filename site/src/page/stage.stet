@@ -20,6 +20,9 @@ pub fn take_hand() -> Hand? {
 
 pub fn forget_press() { @unseen_press = none }
 
+// A dialog that opens in the middle of a squeeze would hide its end.
+pub fn put_bottle_down() { (@hand, @drag, @unseen_press) = (none, Drag(), none) }
+
 fn follow(event: PointerEvent, is_squeezing: Bool) {
   camera = scene.camera_for(F32(event.width), F32(event.height))
   uv = vec2(F32(event.x / max(event.width, 1.0)), F32(event.y / max(event.height, 1.0)))

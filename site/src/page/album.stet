@@ -1,0 +1,74 @@
+// What's in the album, as this tab last read it.
+import browser
+import storage
+import ../gallery { Finished, Paper }
+import ../kept { Kept }
+import ../rules/card { Tally }
+import ../shelf
+import ./keeping
+import ./motor { speed_in_words }
+
+// What's shown of a kept card. `picture` is laid out as surface.stet says.
+pub data Summary { picture: List<u32>, paper: Paper, tally: Tally, speed: Text, at: Moment }
+
+// `packed` is the card's file, from which it's put back.
+pub type Reading = waiting | unreadable | sound(summary: Summary, packed: List<u8>)
+pub data Entry { key name: Text, reading: Reading }
+
+pub type Listing = waiting | listed | refused
+
+pub var is_open = false
+pub var listing = Listing.waiting
+pub var entries: List<Entry> = []
+pub var counter: List<Finished> = []
+
+var changes = 0
+live other_tabs = storage.watch(shelf.folder, on.outside_change: @changes += 1)
+
+pub fn open() { @is_open = true }
+pub fn close() { (@is_open, @counter) = (false, []) }
+
+pub fn show_counter(cards: [Finished]) {
+  if @is_open { @counter = cards.sorted_by(card => card.number).reversed() }
+}
+
+// Checking a card takes a moment, so they're listed first, and then checked one at a time.
+task read_cards {
+  run while @is_open
+  restart on @changes, keeping.store.running
+
+  files = await shelf.files() else {
+    (@listing, @entries) = (:refused, [])
+    return
+  }
+
+  @entries = files.map(((name, _)) => Entry { name, reading: reading_of(name) })
+  @listing = :listed
+  for (name, file) in files {
+    found = await Files.read_bytes(file)
+    if reading_of(name) is :sound(_, packed) and found == packed { continue }
+    reading = await read(found) else :unreadable
+    for edit entry in @entries {
+      if entry.name == name { entry.reading = copy reading }
+    }
+  }
+}
+
+fn reading_of(name: Str) -> Reading {
+  @entries.first_where(entry => entry.name == name)?.reading else :waiting
+}
+
+fn read(found: List<u8>?) -> Reading? {
+  packed = try found
+  card = try await shelf.unpack(packed)
+  painting = try card.open()
+  summary = Summary {
+    picture: painting.picture(),
+    paper: card.paper,
+    tally: painting.tally(),
+    speed: speed_in_words(card.rpm, card.is_reversed),
+    at: card.at,
+  }
+
+  :sound(summary, packed)
+}

@@ -1,0 +1,145 @@
+// The album: a page that lists the cards, and one that's laid over it to show a card large.
+import locale
+import widgets/dialog
+import ../gallery { Finished }
+import ../shelf { most_cards }
+import ./album { Entry, Summary }
+import ./counts { Counts }
+import ./portrait { Portrait }
+
+// A kept card by its name, or one from the counter by its number.
+type Chosen = kept(Text) | finished(Size)
+
+pub view Album(has_gpu: Bool) {
+  var chosen: Chosen? = none
+
+  <dialog.Dialog class="album" aria-label="Album" on.close={album.close()}>
+    <header>
+      <h2>"Album"</h2>
+      <p class="muted" id="places">
+        if album.listing == :listed { "{album.entries.size} of {most_cards}" }
+      </p>
+      <button on.click={album.close()}>"Close"</button>
+    </header>
+    <section id="kept" aria-label="Kept cards" tabindex="-1">
+      if not has_gpu { <p>"The pictures need WebGPU."</p> }
+      if album.listing == :refused { <p role="alert">"The browser won't open its storage."</p> }
+      if album.listing == :listed and album.entries.is_empty() {
+        <p>"Nothing has been kept yet. Press Keep, or K, while there's paint on the card."</p>
+      }
+      <ul class="tiles">
+        for k, entry in album.entries {
+          <KeptTile
+            entry={entry}
+            nth={k + 1}
+            has_gpu={has_gpu}
+            on.see={@chosen = :kept(entry.name)}
+          />
+        }
+      </ul>
+    </section>
+    if not album.counter.is_empty() {
+      <section id="counter">
+        <h3>"On the counter, until the page is closed"</h3>
+        <ul class="tiles">
+          for k, card in album.counter key card.number {
+            <li>
+              <button
+                class="plain"
+                aria-label="See counter card {k + 1}"
+                on.click={@chosen = :finished(card.number)}
+              >
+                <Portrait
+                  picture={card.picture}
+                  paper={card.paper}
+                  side={portrait.small}
+                  has_gpu={has_gpu}
+                />
+              </button>
+              <small>{whose(card)}</small>
+            </li>
+          }
+        </ul>
+      </section>
+    }
+  </dialog.Dialog>
+
+  // Another tab may remove a card while it's shown here.
+  for entry in album.entries {
+    if @chosen == :kept(entry.name) and entry.reading is :sound(summary, _) {
+      <KeptPage summary={summary} has_gpu={has_gpu} on.close={@chosen = none}/>
+    }
+  }
+  for card in album.counter key card.number {
+    if @chosen == :finished(card.number) {
+      <FinishedPage card={card} has_gpu={has_gpu} on.close={@chosen = none}/>
+    }
+  }
+}
+
+fn whose(card: Finished) -> Str {
+  if card.owner == :viewer { "Yours" } else { "The attendant's" }
+}
+
+view KeptTile(entry: Entry, nth: Int, has_gpu: Bool, on.see) {
+  <li>
+    match entry.reading {
+      :waiting => <div class="blank" aria-busy="true">"Opening…"</div>
+      :unreadable => <div class="blank">"Unreadable"</div>
+      :sound(summary, _) => {
+        <button class="plain" aria-label="See card {nth}" on.click={on.see()}>
+          <Portrait
+            picture={summary.picture}
+            paper={summary.paper}
+            side={portrait.small}
+            has_gpu={has_gpu}
+          />
+        </button>
+        <Caption summary={summary}/>
+      }
+    }
+  </li>
+}
+
+view Caption(summary: Summary) {
+  <strong>{summary.speed}</strong>
+  <small>{locale.date_time(summary.at)}</small>
+}
+
+view Overleaf(title: Str, note: Str, on.close, children: view()) {
+  <dialog.Dialog class="album overleaf" aria-label={title} on.close={on.close()}>
+    <header>
+      <h2>{title}</h2>
+      <p class="muted">{note}</p>
+      <button on.click={on.close()}>"Back"</button>
+    </header>
+    children()
+  </dialog.Dialog>
+}
+
+view KeptPage(summary: Summary, has_gpu: Bool, on.close) {
+  <Overleaf title={summary.speed} note="Kept {locale.date_time(summary.at)}" on.close={on.close()}>
+    <section class="large">
+      <Portrait
+        picture={summary.picture}
+        paper={summary.paper}
+        side={portrait.large}
+        has_gpu={has_gpu}
+      />
+      <div class="details">
+        <Counts tally={summary.tally}/>
+      </div>
+    </section>
+  </Overleaf>
+}
+
+view FinishedPage(card: Finished, has_gpu: Bool, on.close) {
+  <Overleaf title="On the counter" note={whose(card)} on.close={on.close()}>
+    <section class="large">
+      <Portrait picture={card.picture} paper={card.paper} side={portrait.large} has_gpu={has_gpu}/>
+      <div class="details">
+        <p>"Only the picture of a finished card is left, and only until the page is closed."</p>
+      </div>
+    </section>
+  </Overleaf>
+}

@@ -1,0 +1,28 @@
+// A card by itself, upright.
+import browser
+import graphics { Extent }
+import ../drawing/cards
+import ../gallery { Paper }
+
+pub const small: Extent = 320
+pub const large: Extent = 1024
+
+// Once it's drawn, it outlasts losing the GPU. Give it a key if its card may change.
+pub view Portrait(picture: List<u32>, paper: Paper, side: Extent, has_gpu: Bool) {
+  var canvas: HTMLCanvasElement? = none
+
+  task paint {
+    run while has_gpu and @canvas is some(canvas)
+
+    pixels = await cards.portrait(picture, paper, side)
+    if canvas.get_context("2d") is some(pen) { pen.put_image_data(pixels, 0, 0) }
+  }
+
+  <canvas
+    width={side}
+    height={side}
+    role="img"
+    aria-label="A painted {paper.name} card"
+    on.mount={@canvas = element}
+  ></canvas>
+}
