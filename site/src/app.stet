@@ -7,6 +7,7 @@ import widgets/toasts
 import ./bottle { Hand }
 import ./drawing/scene { Scene }
 import ./gallery { Paper }
+import ./kept { Kept }
 import ./page/album
 import ./page/album_pages { Album }
 import ./page/counts { Counts }
@@ -38,7 +39,7 @@ var tally = Tally {}
 var has_viewers_card = false
 
 // Only the frame loop can reach the world, so what's asked of it waits here until the next frame.
-type Wish = new_card(Paper) | keep(Setup) | show_counter
+type Wish = new_card(Paper) | keep(Setup) | show_counter | put_back(Kept)
 var wishes: List<Wish> = []
 var has_world = false
 live is_keeping = keeping.store.running or @wishes.any(wish => wish is :keep(_))
@@ -130,6 +131,11 @@ fn grant_wishes(edit world: World) {
       }
       :keep(chosen) => keeping.store(world.keep(chosen, Clock.now()))
       :show_counter => album.show_counter(world.gallery.cards)
+      :put_back(card) => {
+        if not world.put_back(card, edit @setup, edit @viewing) { panic("the album has checked it") }
+        (@is_attended, @tally) = (false, world.painting.tally())
+        album.close()
+      }
     }
   }
 }
@@ -158,7 +164,7 @@ view Page() {
     >
       <Counts tally={@tally}/>
     </Panel>
-    if album.is_open { <Album has_gpu={@has_gpu}/> }
+    if album.is_open { <Album has_gpu={@has_gpu} on.put_back={@wishes.push(:put_back(value))}/> }
     <toasts.ToastList/>
   </main>
 }

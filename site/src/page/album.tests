@@ -1,7 +1,7 @@
 import test_tabs { BrowserTab, css, wait }
 import ../helpers {
-  color_in, counts, hold_steady, is_black, is_blue, is_paper, is_red, keep, kept_notice, listed,
-  open_album, open_booth, point_at, pour, skip, stop,
+  color, color_in, count_around, counts, hold_steady, is_black, is_blue, is_paper, is_red, keep,
+  kept_notice, listed, open_album, open_booth, point_at, pour, skip, stop,
 }
 
 with test_tabs
@@ -110,4 +110,92 @@ test "the album's pictures are drawn once the GPU is back" {
   wait(5s)
   expect is_red(color_in(tab, "#kept canvas", 0, 0))
   expect not tab.is_visible("The pictures need WebGPU.")
+}
+
+// Waits for the card that was there to be out of the way.
+fn put_back(tab: BrowserTab, nth: Int) {
+  open_album(tab)
+  tab.click("See card {nth}")
+  tab.click("Put on the turntable")
+  skip(tab, 1200ms)
+}
+
+fn pressed(tab: BrowserTab) -> List<Text> { tab.texts(css(".segmented [aria-pressed=true]")) }
+
+test "after a reload a card comes back with its paper, layers, counts and turntable" {
+  set_time_limit(300s)
+  tab = open_booth()
+  tab.click("New black card")
+  tab.click("Reverse")
+  tab.type("Speed", "60")
+  for _ in 0..2 { tab.press_in(css(".pad"), "right") }
+  tab.click("Steady view")
+  skip(tab, 4s)
+  pour(tab, 0.6, 0)
+  skip(tab, 12s)
+  expect counts(tab, 1).0 == 0
+
+  // The card's middle is now at 0.1, so these cross the red drop and its ray.
+  across = List.filled_by(24, k => (0.6 + F64(k / 8) * 0.08, F64(k % 8 - 1) * 0.02))
+  red = across.filter(((x, y)) => is_red(color(tab, x, y)))
+  tab.click("Blue")
+  tab.click("Thick")
+  pour(tab, 0.6, 0)
+  tab.click("Green")
+  pour(tab, 0, -1.25)
+  pause(tab)
+  (seen, kept_rows) = (red.map(((x, y)) => color(tab, x, y)), rows(tab))
+  expect seen.any(is_blue) and seen.any(is_red)
+  expect keep(tab) == kept_notice
+
+  tab.reload()
+  skip(tab, 100ms)
+  for choice in ["Thick", "Yellow", "Slow", "Steady view"] { tab.click(choice) }
+  put_back(tab, 1)
+  expect not tab.is_visible(css(".album")) and is_black(color(tab, -0.4, 0))
+  expect red.map(((x, y)) => color(tab, x, y)) == seen
+  (_, _, _, green) = counts(tab, 2)
+  expect rows(tab) == kept_rows and counts(tab, 2) == (0, 0, green, green)
+  expect tab.texts(css("#speed, #shift")) == ["60 rpm, counterclockwise", "10% off center"]
+  expect pressed(tab) == ["Thick", "Drops", "Paused"] and tab.is_checked("Steady view")
+  expect tab.attribute("Yellow", "aria-pressed") == "true"
+
+  tab.press("p")
+  expect pressed(tab) == ["Thick", "Drops", "Slow"]
+}
+
+// The browser only asks before leaving if one of the cards is the viewer's.
+test "the attendant's card comes back as the attendant's, until the viewer drips on it" {
+  set_time_limit(300s)
+  tab = open_booth(is_attended: true)
+  expect keep(tab) == kept_notice
+  put_back(tab, 1)
+  kept_rows = rows(tab)
+  expect not tab.is_checked("Let the attendant paint") and count_around(tab, 0.24, is_paper) == 0
+
+  drips = each(false, true)
+  tab.click("Full speed")
+  if drips { pour(tab, 0.8, 0) }
+  skip(tab, 300ms)
+  expect rows(tab) != kept_rows
+  tab.reload()
+  expect tab.browser_messages() == if drips { ["Leave site?"] } else { [] }
+  open_album(tab)
+  tab.click("See card 1")
+  expect rows(tab, ".overleaf") == kept_rows
+}
+
+test "the card that was on the turntable goes to the counter" {
+  set_time_limit(240s)
+  tab = open_booth()
+  pour(tab, 0, 0)
+  expect keep(tab) == kept_notice
+  tab.click("New white card")
+  tab.click("Blue")
+  pour(tab, 0, 0, 1s)
+  put_back(tab, 1)
+  expect is_red(color(tab, 0, 0))
+  open_album(tab)
+  expect tab.texts(css("#counter small")) == ["Yours", "Yours"]
+  expect is_blue(color_in(tab, "#counter li:first-child canvas", 0, 0))
 }

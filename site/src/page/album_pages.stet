@@ -1,7 +1,9 @@
 // The album: a page that lists the cards, and one that's laid over it to show a card large.
 import locale
 import widgets/dialog
+import widgets/toasts
 import ../gallery { Finished }
+import ../kept { Kept }
 import ../shelf { most_cards }
 import ./album { Entry, Summary }
 import ./counts { Counts }
@@ -10,8 +12,16 @@ import ./portrait { Portrait }
 // A kept card by its name, or one from the counter by its number.
 type Chosen = kept(Text) | finished(Size)
 
-pub view Album(has_gpu: Bool) {
+pub view Album(has_gpu: Bool, on.put_back: Kept) {
   var chosen: Chosen? = none
+
+  fn put_back(packed: [u8]) {
+    if await shelf.unpack(packed) is some(card) {
+      await on.put_back(card)
+    } else {
+      toasts.show("The browser couldn't open this card.", kind: :error)
+    }
+  }
 
   <dialog.Dialog class="album" aria-label="Album" on.close={album.close()}>
     <header>
@@ -66,8 +76,12 @@ pub view Album(has_gpu: Bool) {
 
   // Another tab may remove a card while it's shown here.
   for entry in album.entries {
-    if @chosen == :kept(entry.name) and entry.reading is :sound(summary, _) {
-      <KeptPage summary={summary} has_gpu={has_gpu} on.close={@chosen = none}/>
+    if @chosen == :kept(entry.name) and entry.reading is :sound(summary, packed) {
+      <KeptPage summary={summary} has_gpu={has_gpu} on.close={@chosen = none}>
+        <button class="primary" disabled={not has_gpu} on.click={await put_back(packed)}>
+          "Put on the turntable"
+        </button>
+      </KeptPage>
     }
   }
   for card in album.counter key card.number {
@@ -117,7 +131,7 @@ view Overleaf(title: Str, note: Str, on.close, children: view()) {
   </dialog.Dialog>
 }
 
-view KeptPage(summary: Summary, has_gpu: Bool, on.close) {
+view KeptPage(summary: Summary, has_gpu: Bool, on.close, children: view()) {
   <Overleaf title={summary.speed} note="Kept {locale.date_time(summary.at)}" on.close={on.close()}>
     <section class="large">
       <Portrait
@@ -128,6 +142,7 @@ view KeptPage(summary: Summary, has_gpu: Bool, on.close) {
       />
       <div class="details">
         <Counts tally={summary.tally}/>
+        <div class="row">children()</div>
       </div>
     </section>
   </Overleaf>
