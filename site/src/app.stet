@@ -3,6 +3,7 @@ import browser
 import gpu
 import router
 import site
+import widgets/dialog
 import widgets/toasts
 import ./bottle { Hand }
 import ./drawing/scene { Scene }
@@ -17,10 +18,15 @@ import ./page/panel { Panel }
 import ./page/stage { Stage }
 import ./rules/card { Tally }
 import ./setup { Setup }
+import ./shelf
 import ./viewing { Viewing }
 import ./world { World }
 
 const config = site.Config { wasm: ["site/src/painting"] }
+
+// Nothing writes to the album but keeping a card and removing one, and that needs a yes.
+claim never uses Storage.set except [shelf.add, shelf.protect, shelf.remove]
+claim never uses shelf.remove except [album.ask_to_remove]
 
 // A slow machine or a hidden tab slows the world down, and doesn't make it jump.
 const longest_frame = 0.034
@@ -132,7 +138,10 @@ fn grant_wishes(edit world: World) {
       :keep(chosen) => keeping.store(world.keep(chosen, Clock.now()))
       :show_counter => album.show_counter(world.gallery.cards)
       :put_back(card) => {
-        if not world.put_back(card, edit @setup, edit @viewing) { panic("the album has checked it") }
+        if not world.put_back(card, edit @setup, edit @viewing) {
+          panic("the album has checked it")
+        }
+
         (@is_attended, @tally) = (false, world.painting.tally())
         album.close()
       }
@@ -164,7 +173,10 @@ view Page() {
     >
       <Counts tally={@tally}/>
     </Panel>
-    if album.is_open { <Album has_gpu={@has_gpu} on.put_back={@wishes.push(:put_back(value))}/> }
+    if album.is_open {
+      <Album has_gpu={@has_gpu} on.put_back={@wishes.push(:put_back(value))}/>
+    }
+    <dialog.ConfirmDialog/>
     <toasts.ToastList/>
   </main>
 }

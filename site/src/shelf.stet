@@ -21,10 +21,27 @@ pub fn add(card: Kept, report: fn(Outcome)) {
 }
 
 fn add_if_room(file: File) -> Outcome {
+  // The file goes under a key that's new, and the card only counts as stored once it's there.
+  claim before Storage.set_file(key, contents) {
+    contents is not none and last new_key(_, _) returned some(key)
+  }
+
+  claim if result == :stored { Storage.set_file returned true }
+
   stored = await files() else return :failed
   key = new_key(stored.map(((name, _)) => name), page.uuid()) else return :full
   if await Storage.set_file(key, file) { :stored } else { :failed }
 }
+
+// A browser that's short of room may clear a site's storage, unless it has agreed not to.
+pub action protect() {
+  skip if running
+
+  _ = await navigator.storage.persist() catch _ {}
+}
+
+// Returns false if the card is still there.
+pub fn remove(key: Str) -> Bool { await Storage.set_file(key, none) }
 
 // Each card's key and file, newest first. Gives none if the browser won't say.
 pub fn files() -> List<(Text, File)>? {

@@ -1,6 +1,8 @@
 // What's in the album, as this tab last read it.
 import browser
 import storage
+import widgets/dialog
+import widgets/toasts
 import ../gallery { Finished, Paper }
 import ../kept { Kept }
 import ../rules/card { Tally }
@@ -30,6 +32,25 @@ pub fn close() { (@is_open, @counter) = (false, []) }
 
 pub fn show_counter(cards: [Finished]) {
   if @is_open { @counter = cards.sorted_by(card => card.number).reversed() }
+}
+
+pub action ask_to_remove(name: Text) {
+  overlap if running
+
+  claim before shelf.remove(key) { key == name and last dialog.confirm returned true }
+
+  is_sure = await dialog.confirm(
+    "Remove this card from the album?",
+    detail: "It can't be brought back.",
+    accept: "Remove it",
+    is_destructive: true,
+  )
+  if not is_sure { return }
+  if await shelf.remove(name) {
+    @changes += 1
+  } else {
+    toasts.show("The browser couldn't remove this card.", kind: :error)
+  }
 }
 
 // Checking a card takes a moment, so they're listed first, and then checked one at a time.

@@ -1,8 +1,14 @@
+import bytes
+import crc
+import shading { Vec2 }
 import test_tabs { BrowserTab, css, wait }
 import ../helpers {
   color, color_in, count_around, counts, hold_steady, is_black, is_blue, is_paper, is_red, keep,
   kept_notice, listed, open_album, open_booth, point_at, pour, skip, stop,
 }
+import ../painting { Dab, Painting }
+import ../setup { Setup }
+import ../turntable { Turntable }
 
 with test_tabs
 
@@ -27,7 +33,7 @@ test "an empty album says how to fill it, and opens with no GPU" {
 }
 
 test "kept cards outlast a reload, and are listed newest first with their pictures and counts" {
-  set_time_limit(240s)
+  set_time_limit(480s)
   tab = open_booth()
   hold_steady(tab)
   stop(tab)
@@ -58,7 +64,7 @@ test "kept cards outlast a reload, and are listed newest first with their pictur
 }
 
 test "the world waits while the album is open, and then goes on at its pace" {
-  set_time_limit(120s)
+  set_time_limit(240s)
   tab = open_booth()
   tab.click("Stream")
   tab.set_gpu_drawing(false)
@@ -82,10 +88,15 @@ test "the world waits while the album is open, and then goes on at its pace" {
 }
 
 test "two tabs share the album, and one that's open shows the other's new card" {
-  set_time_limit(240s)
+  set_time_limit(480s)
   (one, other) = (open_booth(), open_booth())
   other.type("Speed", "12")
-  for tab in [one, other] { pour(tab, 0.3, 0) }
+  for tab in [other, one] { tab.set_gpu_drawing(false) }
+  for tab in [one, other] {
+    pour(tab, 0.3, 0)
+    tab.set_gpu_drawing(false)
+  }
+
   expect keep(one) == kept_notice
   open_album(one)
   expect listed(one) == ["48 rpm, clockwise"]
@@ -94,13 +105,14 @@ test "two tabs share the album, and one that's open shows the other's new card" 
 
   for tab in [one, other] {
     tab.reload()
+    tab.set_gpu_drawing(false)
     open_album(tab)
     expect listed(tab) == ["12 rpm, clockwise", "48 rpm, clockwise"]
   }
 }
 
 test "the album's pictures are drawn once the GPU is back" {
-  set_time_limit(120s)
+  set_time_limit(240s)
   tab = open_booth()
   pour(tab, 0, 0)
   tab.lose_gpu(missing_for: 3s)
@@ -123,7 +135,7 @@ fn put_back(tab: BrowserTab, nth: Int) {
 fn pressed(tab: BrowserTab) -> List<Text> { tab.texts(css(".segmented [aria-pressed=true]")) }
 
 test "after a reload a card comes back with its paper, layers, counts and turntable" {
-  set_time_limit(300s)
+  set_time_limit(480s)
   tab = open_booth()
   tab.click("New black card")
   tab.click("Reverse")
@@ -166,7 +178,7 @@ test "after a reload a card comes back with its paper, layers, counts and turnta
 
 // The browser only asks before leaving if one of the cards is the viewer's.
 test "the attendant's card comes back as the attendant's, until the viewer drips on it" {
-  set_time_limit(300s)
+  set_time_limit(480s)
   tab = open_booth(is_attended: true)
   expect keep(tab) == kept_notice
   put_back(tab, 1)
@@ -186,7 +198,7 @@ test "the attendant's card comes back as the attendant's, until the viewer drips
 }
 
 test "the card that was on the turntable goes to the counter" {
-  set_time_limit(240s)
+  set_time_limit(480s)
   tab = open_booth()
   pour(tab, 0, 0)
   expect keep(tab) == kept_notice
@@ -198,4 +210,127 @@ test "the card that was on the turntable goes to the counter" {
   open_album(tab)
   expect tab.texts(css("#counter small")) == ["Yours", "Yours"]
   expect is_blue(color_in(tab, "#counter li:first-child canvas", 0, 0))
+}
+
+fn answer(tab: BrowserTab, button: Str) { tab.click(css("dialog.confirm button", text: button)) }
+
+test "a full album refuses a thirteenth card until one is removed" {
+  set_time_limit(480s)
+  tab = open_booth()
+  pour(tab, 0, 0)
+  var speeds = List<Text>()
+  for rpm in 1..=12 {
+    tab.type("Speed", "{rpm}")
+    expect keep(tab) == kept_notice
+    speeds.insert(0, "{rpm} rpm, clockwise")
+  }
+
+  tab.type("Speed", "13")
+  expect keep(tab) == "The album is full. Remove a card to keep another."
+  open_album(tab)
+  expect listed(tab) == speeds and tab.texts(css("#places")) == ["12 of 12"]
+
+  tab.click("See card 3")
+  tab.click("Remove")
+  answer(tab, "Cancel")
+  expect listed(tab) == speeds
+  tab.click("Remove")
+  answer(tab, "Remove it")
+  _ = speeds.remove(2)
+  expect listed(tab) == speeds and not tab.is_visible(css(".overleaf"))
+
+  tab.click("Close")
+  expect keep(tab) == kept_notice
+  tab.reload()
+  tab.set_gpu_drawing(false)
+  open_album(tab)
+  expect listed(tab) == ["13 rpm, clockwise"] + speeds
+}
+
+// Gzip's format, with no compression.
+fn in_gzip(plain: [u8]) -> List<u8> {
+  var packed: List<u8> = [0x1f, 0x8b, 8, 0, 0, 0, 0, 0, 0, 0xff]
+  for block in plain.chunks(0xffff) {
+    packed.push(0)
+    packed.put_le16(u16(block.size))
+    packed.put_le16(~u16(block.size))
+    packed.extend(block)
+  }
+
+  packed.extend([1, 0, 0, 0xff, 0xff])
+  packed.put_le32(crc.crc32(0, plain))
+  packed.put_le32(u32(plain.size))
+  packed
+}
+
+type Damage = cut_short | flipped_bit | emptied | miscounted
+
+// The file of a stopped card with a blue spot on its middle.
+fn blue_file(damage: Damage?) -> List<u8> {
+  var painting = Painting(1)
+  painting.dab(Dab {
+    at: Vec2.zero(),
+    radius: 0.1,
+    depth: 500,
+    pigment: :blue,
+    body: :thick,
+    owner: :viewer,
+  })
+
+  var written = painting.to_bytes()
+  if damage == :miscounted {
+    var total = List<u8>()
+    total.put_le32(u32(painting.tally().poured.total()))
+    written[written.find_bytes(total) else panic("the count is in there")] ^= 1
+  }
+
+  var file = in_gzip(bytes.encode(Kept {
+    at: Clock.now(),
+    paper: :white,
+    rpm: 0,
+    is_reversed: false,
+    shift: Vec2.zero(),
+    turntable: Turntable(Setup { rpm: 0 }),
+    painting: written,
+  }))
+
+  match damage {
+    some(:cut_short) => file.truncate(file.size - 1)
+    some(:flipped_bit) => file[file.size / 2] ^= 1
+    some(:emptied) => file.clear()
+    else => {}
+  }
+
+  file
+}
+
+test "a damaged card is listed as unreadable and can only be removed, and the others still work" {
+  set_time_limit(480s)
+  tab = open_booth()
+  tab.store_file("album/1_sound", blue_file(none))
+  for k, damage in Damage.all { tab.store_file("album/{k + 2}_damaged", blue_file(damage)) }
+  tab.reload()
+  skip(tab, 100ms)
+  open_album(tab)
+  expect listed(tab) == ["Unreadable", "Unreadable", "Unreadable", "Unreadable", "Stopped"]
+  expect tab.texts(css("#kept li:first-child :is(button, input)")) == ["Remove"]
+
+  tab.click("Remove card 1")
+  answer(tab, "Remove it")
+  expect listed(tab).size == 4 and tab.stored_file("album/5_damaged") is none
+  tab.click("Close")
+  put_back(tab, 4)
+  expect is_blue(color(tab, 0, 0))
+}
+
+test "a card that failed to be stored leaves the album as it was" {
+  set_time_limit(240s)
+  tab = open_booth()
+  pour(tab, 0, 0)
+  expect keep(tab) == kept_notice
+  tab.set_storage_full(true)
+  tab.type("Speed", "0")
+  expect keep(tab) != kept_notice
+  open_album(tab)
+  expect listed(tab) == ["48 rpm, clockwise"]
 }

@@ -81,6 +81,7 @@ pub view Album(has_gpu: Bool, on.put_back: Kept) {
         <button class="primary" disabled={not has_gpu} on.click={await put_back(packed)}>
           "Put on the turntable"
         </button>
+        <button class="ghost" on.click={album.ask_to_remove(entry.name)}>"Remove"</button>
       </KeptPage>
     }
   }
@@ -99,7 +100,12 @@ view KeptTile(entry: Entry, nth: Int, has_gpu: Bool, on.see) {
   <li>
     match entry.reading {
       :waiting => <div class="blank" aria-busy="true">"Opening…"</div>
-      :unreadable => <div class="blank">"Unreadable"</div>
+      :unreadable => {
+        <div class="blank">"Unreadable"</div>
+        <button aria-label="Remove card {nth}" on.click={album.ask_to_remove(entry.name)}>
+          "Remove"
+        </button>
+      }
       :sound(summary, _) => {
         <button class="plain" aria-label="See card {nth}" on.click={on.see()}>
           <Portrait

@@ -18,7 +18,10 @@ pub action store(card: Kept?) {
 
 fn announce(outcome: Outcome) {
   match outcome {
-    :stored => toasts.show("Kept in the album.", kind: :success)
+    :stored => {
+      toasts.show("Kept in the album.", kind: :success)
+      shelf.protect()
+    }
     :full => toasts.show("The album is full. Remove a card to keep another.", kind: :warning)
     :failed => toasts.show("Keeping failed: the browser couldn't store this card.", kind: :error)
   }
