@@ -7,7 +7,7 @@ import ../kept { Kept }
 import ../shelf { most_cards }
 import ./album { Entry, Summary }
 import ./counts { Counts }
-import ./portrait { Portrait }
+import ./portrait { Portrait, SaveButton }
 
 // A kept card by its name, or one from the counter by its number.
 type Chosen = kept(Text) | finished(Size)
@@ -81,6 +81,7 @@ pub view Album(has_gpu: Bool, on.put_back: Kept) {
         <button class="primary" disabled={not has_gpu} on.click={await put_back(packed)}>
           "Put on the turntable"
         </button>
+        <SaveButton picture={summary.picture} paper={summary.paper} has_gpu={has_gpu}/>
         <button class="ghost" on.click={album.ask_to_remove(entry.name)}>"Remove"</button>
       </KeptPage>
     }
@@ -160,6 +161,9 @@ view FinishedPage(card: Finished, has_gpu: Bool, on.close) {
       <Portrait picture={card.picture} paper={card.paper} side={portrait.large} has_gpu={has_gpu}/>
       <div class="details">
         <p>"Only the picture of a finished card is left, and only until the page is closed."</p>
+        <div class="row">
+          <SaveButton picture={card.picture} paper={card.paper} has_gpu={has_gpu}/>
+        </div>
       </div>
     </section>
   </Overleaf>

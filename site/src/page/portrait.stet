@@ -1,4 +1,4 @@
-// A card by itself, upright.
+// A card by itself, upright, to see or to save.
 import browser
 import graphics { Extent }
 import ../drawing/cards
@@ -25,4 +25,16 @@ pub view Portrait(picture: List<u32>, paper: Paper, side: Extent, has_gpu: Bool)
     aria-label="A painted {paper.name} card"
     on.mount={@canvas = element}
   ></canvas>
+}
+
+pub view SaveButton(picture: List<u32>, paper: Paper, has_gpu: Bool) {
+  <button disabled={not has_gpu} on.click={await save(picture, paper)}>"Save picture"</button>
+}
+
+fn save(picture: List<u32>, paper: Paper) {
+  sheet = OffscreenCanvas(large, large)
+  pen = sheet.get_context("2d") else panic("a new canvas has a 2D context")
+  pen.put_image_data(await cards.portrait(picture, paper, large), 0, 0)
+  png = await sheet.convert_to_blob(type: "image/png")
+  Files.download(File([png], "spin-painting.png", type: "image/png"))
 }
