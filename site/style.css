@@ -71,9 +71,13 @@ dialog.album {
 .tiles { display: grid; grid-template-columns: repeat(auto-fill, minmax(8.5rem, 1fr)); gap: 1.4rem; margin: 0; padding: 0; list-style: none; }
 .tiles li { display: flex; flex-direction: column; align-items: center; gap: 0.2rem; margin: 0; text-align: center; }
 .tiles li > :first-child { width: 100%; aspect-ratio: 1; margin-bottom: 0.4rem; padding: 0; border-radius: 50%; }
+.tiles label { margin-top: auto; }
 .tiles .blank { display: grid; place-items: center; border: 2px dashed #fff4; color: var(--muted-foreground); }
 
 .album .large { grid-template-columns: minmax(0, min(37rem, 100dvh - 9.5rem)) minmax(21rem, 1fr); align-items: center; gap: 2rem; }
+.album .both { grid-template-columns: repeat(2, minmax(0, 1fr)); align-items: start; gap: 0.8rem 2rem; }
+.album figure { justify-self: center; width: min(100%, max(100dvh - 25rem, 12rem)); margin: 0; }
+.album figcaption { display: flex; flex-wrap: wrap; justify-content: center; align-items: baseline; gap: 0 0.7rem; margin-top: 0.5rem; text-align: center; }
 .album .details { display: grid; gap: 0.8rem; }
 .album .counts { display: grid; gap: 0.3rem; padding: 0.8rem; border-radius: var(--radius); background: #101b22; }
 
@@ -81,6 +85,8 @@ dialog.album {
   dialog.album { width: 100vw; height: 100dvh; margin: 0; border-left-width: 0.3rem; border-radius: 0; }
   .album > header, .album > section { padding-inline: 0.7rem; }
   .album .large { grid-template-columns: minmax(0, 1fr); gap: 1rem; }
+  .album .both { column-gap: 0.6rem; }
+  .album .both .counts { grid-column: span 2; }
 }
 
 /* Notices go over the counter, so that they don't hide the table. */

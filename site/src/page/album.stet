@@ -79,6 +79,10 @@ fn reading_of(name: Str) -> Reading {
   @entries.first_where(entry => entry.name == name)?.reading else :waiting
 }
 
+pub fn summary_of(name: Str) -> Summary? {
+  if reading_of(name) is :sound(summary, _) { summary } else { none }
+}
+
 fn read(found: List<u8>?) -> Reading? {
   packed = try found
   card = try await shelf.unpack(packed)

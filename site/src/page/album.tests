@@ -334,3 +334,107 @@ test "a card that failed to be stored leaves the album as it was" {
   open_album(tab)
   expect listed(tab) == ["48 rpm, clockwise"]
 }
+
+// The wet, dry, guard and poured counts in each row of one side's table.
+fn side_counts(tab: BrowserTab, side: Int) -> List<List<Int>> {
+  rows(tab, ".both > section:nth-of-type({side})")
+    .map(row => row.replace(",", "").split(' ').list().filter_map(word => word.to_int()))
+}
+
+test "one card is tried at two speeds, and the two are seen together, even on a phone" {
+  set_time_limit(480s)
+  tab = open_booth()
+  stop(tab)
+  for choice in ["Thick", "Stream"] { tab.click(choice) }
+  pour(tab, 0, 0, 4s)
+  tab.click("Blue")
+  pour(tab, 0, 0, 2s)
+  pause(tab)
+  (stopped_rows, poured) = (rows(tab), [counts(tab, 1).3, counts(tab, 2).3])
+  expect keep(tab) == kept_notice
+  for k, rpm in ["30", "90"] {
+    put_back(tab, k + 1)
+    tab.type("Speed", rpm)
+    tab.click("Full speed")
+    skip(tab, 10s)
+    expect keep(tab) == kept_notice
+  }
+
+  tab.resize(390, 844)
+  open_album(tab)
+  expect listed(tab) == ["90 rpm, clockwise", "30 rpm, clockwise", "Stopped"]
+  expect tab.is_disabled("Tick two to compare")
+  for nth in [3, 2, 1] { tab.click("Compare card {nth}") }
+  expect not tab.is_checked("Compare card 3")
+  tab.click("Compare these two")
+  expect tab.texts(css(".both strong")) == ["30 rpm, clockwise", "90 rpm, clockwise"]
+  (slow, fast) = (side_counts(tab, 1), side_counts(tab, 2))
+  expect slow.map(row => row[3]) == poured and fast.map(row => row[3]) == poured
+  expect slow.map(row => row[2]) == [0, 0] and fast[0][2] > 0 and fast[1][2] == 0
+  expect is_paper(color_in(tab, "figure:nth-child(1) canvas", 0.4, 0))
+  expect is_blue(color_in(tab, "figure:nth-child(2) canvas", 0.4, 0))
+
+  for part in ["html", ".album", ".both", ".both .counts *:has(> table)"] {
+    expect not tab.overflows_horizontally(css(part))
+  }
+
+  for box in tab.bounding_boxes(css(".both canvas, .both table")) {
+    expect box.x >= 0 and box.x + box.width <= 390 and box.y + box.height <= 844 and box.width > 150
+  }
+
+  tab.click("Back")
+  tab.click("See card 3")
+  expect rows(tab, ".overleaf") == stopped_rows
+}
+
+test "at 1280 by 720 the album's buttons and all six rows of the table are in view" {
+  set_time_limit(240s)
+  tab = open_booth()
+  for pigment in ["Red", "Yellow", "Green", "Blue", "White", "Black"] {
+    tab.click(pigment)
+    pour(tab, 0.3, 0)
+  }
+
+  tab.set_gpu_drawing(false)
+  wait(200ms)
+  tab.resize(1280, 720)
+  tab.scroll_by(css(".panel"), 0.0, -1000.0)
+  expect rows(tab).size == 6
+  for target in [css("h1"), "Keep", "Album", css(".panel tbody tr")] {
+    for box in tab.bounding_boxes(target) {
+      expect box.y >= 0 and box.y + box.height <= 720 and box.x + box.width <= 1280
+    }
+  }
+}
+
+test "the keyboard alone can keep a card, put it back and remove it" {
+  set_time_limit(240s)
+  tab = open_booth()
+  tab.set_gpu_drawing(false)
+  tab.press_in(css("canvas"), "space")
+  wait(200ms)
+  expect keep(tab) == kept_notice
+  wait(6s)
+
+  // The booth's own keys do nothing while the album is open.
+  open_album(tab)
+  for key in ["k", "r", "tab"] { tab.press(key) }
+  expect tab.is_focused("See card 1")
+
+  // The table of counts is a stop on the way.
+  for key in ["enter", "tab", "tab"] { tab.press(key) }
+  expect tab.is_focused("Put on the turntable")
+  tab.press("enter")
+  wait(100ms)
+  expect pressed(tab).has("Paused") and tab.texts(css("#speed")) == ["48 rpm, clockwise"]
+  expect tab.is_focused(css(".stage canvas"))
+
+  open_album(tab)
+  expect listed(tab).size == 1
+  for key in ["tab", "enter", "tab", "tab", "tab", "tab"] { tab.press(key) }
+  expect tab.is_focused("Remove")
+  for key in ["enter", "tab", "enter"] { tab.press(key) }
+  expect listed(tab).is_empty() and tab.count(css(".album:focus-within")) == 1
+  tab.press("escape")
+  expect not tab.is_visible(css(".album"))
+}

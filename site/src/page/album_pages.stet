@@ -1,4 +1,4 @@
-// The album: a page that lists the cards, and one that's laid over it to show a card large.
+// The album: a page that lists the cards, and those that are laid over it to show one or two large.
 import locale
 import widgets/dialog
 import widgets/toasts
@@ -9,11 +9,21 @@ import ./album { Entry, Summary }
 import ./counts { Counts }
 import ./portrait { Portrait, SaveButton }
 
-// A kept card by its name, or one from the counter by its number.
-type Chosen = kept(Text) | finished(Size)
+// A kept card by its name, one from the counter by its number, or the two that are ticked.
+type Chosen = kept(Text) | finished(Size) | both
 
 pub view Album(has_gpu: Bool, on.put_back: Kept) {
   var chosen: Chosen? = none
+  var ticked: List<Text> = []
+  live pair = @ticked.filter_map(name => album.summary_of(name))
+
+  // A third tick takes the place of the first.
+  fn tick(name: Str, is_ticked: Bool) {
+    @chosen = none
+    @ticked.retain(other => other != name and album.summary_of(other) is not none)
+    if is_ticked { @ticked.push(name) }
+    if @ticked.size > 2 { _ = @ticked.remove(0) }
+  }
 
   fn put_back(packed: [u8]) {
     if await shelf.unpack(packed) is some(card) {
@@ -29,7 +39,12 @@ pub view Album(has_gpu: Bool, on.put_back: Kept) {
       <p class="muted" id="places">
         if album.listing == :listed { "{album.entries.size} of {most_cards}" }
       </p>
-      <button on.click={album.close()}>"Close"</button>
+      if album.entries.size >= 2 {
+        <button class="primary" disabled={@pair.size < 2} on.click={@chosen = :both}>
+          if @pair.size < 2 { "Tick two to compare" } else { "Compare these two" }
+        </button>
+      }
+      <button autofocus on.click={album.close()}>"Close"</button>
     </header>
     <section id="kept" aria-label="Kept cards" tabindex="-1">
       if not has_gpu { <p>"The pictures need WebGPU."</p> }
@@ -43,7 +58,9 @@ pub view Album(has_gpu: Bool, on.put_back: Kept) {
             entry={entry}
             nth={k + 1}
             has_gpu={has_gpu}
+            is_ticked={@ticked.has(entry.name)}
             on.see={@chosen = :kept(entry.name)}
+            on.tick={tick(entry.name, value)}
           />
         }
       </ul>
@@ -86,6 +103,9 @@ pub view Album(has_gpu: Bool, on.put_back: Kept) {
       </KeptPage>
     }
   }
+  if @chosen == :both and @pair is [left, right] {
+    <PairPage left={left} right={right} has_gpu={has_gpu} on.close={@chosen = none}/>
+  }
   for card in album.counter key card.number {
     if @chosen == :finished(card.number) {
       <FinishedPage card={card} has_gpu={has_gpu} on.close={@chosen = none}/>
@@ -97,7 +117,7 @@ fn whose(card: Finished) -> Str {
   if card.owner == :viewer { "Yours" } else { "The attendant's" }
 }
 
-view KeptTile(entry: Entry, nth: Int, has_gpu: Bool, on.see) {
+view KeptTile(entry: Entry, nth: Int, has_gpu: Bool, is_ticked: Bool, on.see, on.tick: Bool) {
   <li>
     match entry.reading {
       :waiting => <div class="blank" aria-busy="true">"Opening…"</div>
@@ -117,6 +137,15 @@ view KeptTile(entry: Entry, nth: Int, has_gpu: Bool, on.see) {
           />
         </button>
         <Caption summary={summary}/>
+        <label>
+          <input
+            type="checkbox"
+            aria-label="Compare card {nth}"
+            checked={is_ticked}
+            on.change={on.tick(checked)}
+          />
+          "Compare"
+        </label>
       }
     }
   </li>
@@ -153,6 +182,29 @@ view KeptPage(summary: Summary, has_gpu: Bool, on.close, children: view()) {
       </div>
     </section>
   </Overleaf>
+}
+
+view PairPage(left: Summary, right: Summary, has_gpu: Bool, on.close) {
+  <Overleaf title="Side by side" note="" on.close={on.close()}>
+    <section class="both">
+      <Figure summary={left} has_gpu={has_gpu}/>
+      <Figure summary={right} has_gpu={has_gpu}/>
+      <Counts title="On the left" tally={left.tally}/>
+      <Counts title="On the right" tally={right.tally}/>
+    </section>
+  </Overleaf>
+}
+
+view Figure(summary: Summary, has_gpu: Bool) {
+  <figure>
+    <Portrait
+      picture={summary.picture}
+      paper={summary.paper}
+      side={portrait.large}
+      has_gpu={has_gpu}
+    />
+    <figcaption><Caption summary={summary}/></figcaption>
+  </figure>
 }
 
 view FinishedPage(card: Finished, has_gpu: Bool, on.close) {

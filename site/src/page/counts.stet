@@ -23,7 +23,7 @@ fn number_column(field: Str, label: Str) -> data_table.Column {
   data_table.column(field, label, sortable: false, numeric: true)
 }
 
-pub view Counts(tally: Tally) {
+pub view Counts(tally: Tally, title: Str = "Every speck, counted") {
   live columns = [
     data_table.column("pigment", "Color", sortable: false),
     number_column("wet", "Wet"),
@@ -34,7 +34,7 @@ pub view Counts(tally: Tally) {
   live table = data_table.table(counts_in(tally), count => Text(count.pigment.name), @columns)
 
   <section class="counts">
-    <h2>"Every speck, counted"</h2>
+    <h2>{title}</h2>
     <data_table.Table
       table={@table}
       label="Specks of paint"
