@@ -24,7 +24,7 @@ import ./world { World }
 
 const config = site.Config { wasm: ["site/src/painting"] }
 
-// Nothing writes to the album but keeping a card and removing one, and that needs a yes.
+// Nothing writes to the album but keeping a card, and the one action that asks before removing one.
 claim never uses Storage.set except [shelf.add, shelf.protect, shelf.remove]
 claim never uses shelf.remove except [album.ask_to_remove]
 

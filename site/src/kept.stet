@@ -3,7 +3,7 @@ import bytes { Bytes }
 import shading { Vec2 }
 import ./gallery { Paper }
 import ./painting { Painting }
-import ./setup { Rpm, Setup }
+import ./setup { Rpm }
 import ./turntable { Turntable }
 
 // `rpm`, `is_reversed` and `shift` are the turntable's controls, which it may not have caught up
@@ -32,8 +32,3 @@ pub fn Kept.open(self) -> Painting? {
 }
 
 pub fn Kept.could_turn(self) -> Bool { setup.is_shift(@shift) and @turntable.is_possible() }
-
-// This setup, with the turntable's controls as they were kept.
-pub fn Kept.controls_in(self, chosen: Setup) -> Setup {
-  Setup { ..chosen, rpm: @rpm, is_reversed: @is_reversed, shift: @shift }
-}

@@ -71,7 +71,10 @@ pub fn World.keep(self, setup: Setup, at: Moment) -> Kept? {
     @painting.is_written_as(kept.painting)
       and kept.paper == @paper
       and identical(kept.turntable, @turntable)
-      and identical(kept.controls_in(setup), setup)
+      and identical(
+        (kept.rpm, kept.is_reversed, kept.shift),
+        (setup.rpm, setup.is_reversed, setup.shift),
+      )
   }
 
   if not @is_painted() { return none }
@@ -97,7 +100,11 @@ pub fn World.put_back(edit self, kept: Kept, edit setup: Setup, edit viewing: Vi
   claim if result {
     @paper == kept.paper
       and identical(@turntable, kept.turntable)
-      and identical(setup, kept.controls_in(old setup))
+      and identical(
+        (setup.rpm, setup.is_reversed, setup.shift),
+        (kept.rpm, kept.is_reversed, kept.shift),
+      )
+      and (setup.pigment, setup.body, setup.spout) == old (setup.pigment, setup.body, setup.spout)
       and viewing.pace == :paused
       and @attendant is none
       and @bottle.falling.is_empty()
@@ -105,7 +112,8 @@ pub fn World.put_back(edit self, kept: Kept, edit setup: Setup, edit viewing: Vi
 
   painting = kept.open() else return false
   @put_on(painting, kept.paper)
-  (@turntable, @attendant, setup) = (kept.turntable, none, kept.controls_in(setup))
+  (@turntable, @attendant) = (kept.turntable, none)
+  setup = Setup { ..setup, rpm: kept.rpm, is_reversed: kept.is_reversed, shift: kept.shift }
   viewing.set_pace(:paused)
   true
 }

@@ -37,8 +37,6 @@ pub fn show_counter(cards: [Finished]) {
 pub action ask_to_remove(name: Text) {
   overlap if running
 
-  claim before shelf.remove(key) { key == name and last dialog.confirm returned true }
-
   is_sure = await dialog.confirm(
     "Remove this card from the album?",
     detail: "It can't be brought back.",
