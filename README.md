@@ -38,6 +38,8 @@ Two things must always hold. A kept card never changes, and leaves the album onl
 - **A disc isn't perfectly round.** Stream thick red on the middle for 4 seconds at 36 rpm and thick blue for 2, and run at 60 rpm for 12. The blue's edge is then from about 92 to 102 cells out. On twenty sheets of paper, turning either way, its farthest part was 10% to 12% farther out than its nearest. The red's edge is left as uneven as its rays make it, and still has slight lobes.
 - **Nor is a puddle.** After a stream of 10 or 40 seconds on a stopped card, its width, height and diagonals were within 4% of each other.
 - **Mixed paint dries a little faster than one color.** Rounding dries up to one more speck of each color each time. In still air that's about 4 specks for one color, and 8 for all six.
+- **The album is only as safe as the browser's storage.** The page asks the browser not to clear it when room is short, but it may refuse, and clearing the site's data removes the cards. Each takes from 0.3 to about 5 MB.
+- **Keeping and opening take a moment.** For a card that's covered in all six colors, Keep took about 50 ms in each of two frames, and checking twelve such cards took 2.5 seconds when the album was first opened.
 
 ## The rules
 
@@ -62,22 +64,31 @@ The card is a grid of about 200,000 cells, and paint is counted in whole specks.
 10. **A card becomes the viewer's just when paint that's marked as the viewer's lands on it,** and then stays so. Marking the paint is only tested.
 11. **An attendant's card never covers a viewer's, or pushes one off the counter.** In the order that the counter's cards are handed over for drawing, all the attendant's come before the viewer's. No pile has more than two. A card only leaves a full counter, and then it's the attendant's oldest, or the viewer's oldest if all eight and the new one are the viewer's. A new card is always kept, unless it's the attendant's and all eight are the viewer's.
 
+**In the album.** The claims are in those files, [world.stet](site/src/world.stet) and [shelf.stet](site/src/shelf.stet).
+
+12. **A card that's put back is the card that was kept,** if its copy comes back from storage unchanged and its speed and shift are ones that a turntable can have. It has the same specks, stiffness and grain in every cell, and the same counts, picture, owner and paper. It's at the same step, and the turntable and its controls are as they were. The world is then paused, with no attendant and no falling paint, and the color, thickness and spout are unchanged. A card can be copied just when it has paint on it.
+13. **Rules 1 to 11 hold for a card that has been put back,** whatever was stored. Its cells and counts are checked each time that it's read, and it's refused unless they keep rules 1 and 8. Every real card passes that check.
+14. **A new card never takes a stored one's place, or makes a thirteenth,** among the cards that the browser has just listed. It only counts as stored once the browser says that it is. Nothing else writes to the album but the action that asks before removing a card.
+
 ### Where the proofs stop
 
 - They say when paint may move, and not that it does.
 - They take these formulas as the code gives them: the push, the size of the grip, how much runs, the pull, the breeze, the order of the cells, how often a slow film takes its turn, and how colors blend and cover.
 - Rules 8, 9 and 11 are about what's handed to the GPU, and not about the shaders that draw it.
 - They don't cover the way from the controls and the bottle to the painting, from the tally to the table, or from the painting to the finished cards.
+- They don't cover a kept card's way through gzip and the browser's storage, or the lock that has tabs store their cards in turn.
 - They're about calls that return. A cell that got 16 million specks deep would stop the world, which is checked at run time. A test finds that a stream left on one spot for 15 seconds stays under 100,000.
 
 ### Only tested
 
 - That paint does run when it may, and how much. A cell's run is compared with a plain model, in a sheet, at an edge and on the card's rim.
 - The formulas above. A sheet runs the way that it's pulled, and as fast whichever way that is, once its push is three times its stiffness. A step visits each wet cell once.
-- How paintings behave: a drop or a puddle stays round on a still card, thick paint spreads into a disc on a turning one, rays bend against the turn, a puddle splits into rays, thin paint outruns thick, a later drop follows a wet track, and a later ray covers a dried one. On a shifted card paint runs away from the spindle. Every wet cell dries, and faster the farther it is from the spindle.
+- How paintings behave: a drop or a puddle stays round on a still card, thick paint spreads into a disc on a turning one, rays bend against the turn, a puddle splits into rays, thin paint outruns thick, a later drop follows a wet track, and a later ray covers a dried one. On a shifted card paint runs away from the spindle, and a drop on the spindle is all within 0.06 radii of it after a second at 60 rpm, on each of twenty sheets. Every wet cell dries, and faster the farther it is from the spindle.
 - That the card gets all that leaves the bottle, where it was aimed, and feels the speed and the shift that were set. A pause doesn't change the painting. At a steady speed, nor do the steady view, slow motion and the frame rate, once the paint is on the card. They do change where it lands, even for the attendant.
 - The attendant, the controls, and that the table shows the tally. Each squeeze starts a stream of its own, and a drag follows only the pointer that began it. P goes back to the earlier pace.
 - That each drop is marked with who poured it, that a card goes to the counter as its owner's, and that each pile is drawn in its own corner. The browser asks before a reload just when the viewer has a card.
+- That a card which is put back goes on speck for speck as the original did, and that the speed and the shift of a real turntable are always accepted. The turntable settles at just what was set, at any frame rate.
+- The album's pages: their order, pictures and counts, comparing, saving a PNG, and use on a phone and by keyboard. A card is only removed after a yes. Cards outlast a reload, two tabs share them, a full or failing store keeps nothing, and a damaged card is listed as unreadable. The world waits while the album is open, and the browser asks before leaving until a card is stored. No test closes the whole browser.
 - That wet paint gets into the quicker picture within eight steps, and that a card which is slowed, paused or finished gets the exact one.
 - What's drawn. Tests open the page with a GPU, and look for the card, the bowl, wet and dry paint, the bottle, falling paint, flying droplets, stains and finished cards. One sees that a dried ray stays put while the card is reversed. The gloss and the shadows have only been looked at.
 
@@ -94,8 +105,9 @@ It's all in site/src.
 | rules/ | The grid, the paint, the forces, and the card that keeps the rules |
 | painting.stet | Steps every wet cell. It runs as Wasm, with sweep.stet for their order, surface.stet for the colors and rim.stet for what flies off |
 | world.stet | Moves the turntable, the bottle, the spray, the gallery and the attendant |
+| kept.stet, shelf.stet | A kept card, and where the browser stores it |
 | routines.stet | The attendant's six paintings |
 | drawing/ | The shaders, starting from scene.stet |
-| app.stet, page/ | The frame loop and the controls |
+| app.stet, page/ | The frame loop, the controls and the album's pages |
 
-The page uses Stet's look, icons, data table, dialog and shortcuts. It leaves out extra/zoomable, since a drag on the card has to pour paint and not pan, and tooltips, since all the controls but the pots of color have their words on them.
+The page uses Stet's look, icons, data table, dialog, toasts and shortcuts. It leaves out extra/zoomable, since a drag on the card has to pour paint and not pan, and a card has no finer detail than the album's large picture shows on a laptop. It leaves out extra/panes, since two cards are best compared at one size, and relative_time, since a kept card shows its date and time. Nor has it tooltips, since all the controls but the pots of color and the album's pictures have their words on them.
