@@ -66,9 +66,9 @@ The card is a grid of about 200,000 cells, and paint is counted in whole specks.
 
 **In the album.** The claims are in those files, [world.stet](site/src/world.stet) and [shelf.stet](site/src/shelf.stet).
 
-12. **A card that's put back is the card that was kept,** if its copy comes back from storage unchanged and its speed and shift are ones that a turntable can have. It has the same specks, stiffness and grain in every cell, and the same counts, picture, owner and paper. It's at the same step, and the turntable and its controls are as they were. The world is then paused, with no attendant and no falling paint, and the color, thickness and spout are unchanged. A card can be copied just when it has paint on it.
+12. **A card that's put back is the card that was kept,** if its copy comes back from storage unchanged and its speed and shift are ones that a turntable can have. It has the same specks, stiffness and grain in every cell, and the same counts, picture, owner and paper. It's at the same step, and the turntable and its controls are as they were. The world is then paused, with no attendant and no falling paint, and the color, thickness and spout are unchanged.
 13. **Rules 1 to 11 hold for a card that has been put back,** whatever was stored. Its cells and counts are checked each time that it's read, and it's refused unless they keep rules 1 and 8. Every real card passes that check.
-14. **A new card never takes a stored one's place, or makes a thirteenth,** among the cards that the browser has just listed. It only counts as stored once the browser says that it is. Nothing else writes to the album but the action that asks before removing a card.
+14. **A new card never takes the place of one that was found in the album,** and isn't stored if twelve were found. Finding them is only tested. A card only counts as stored once the browser says that it is. The page writes to its storage only to keep a card, and in the one action that asks before removing one.
 
 ### Where the proofs stop
 
@@ -88,7 +88,7 @@ The card is a grid of about 200,000 cells, and paint is counted in whole specks.
 - The attendant, the controls, and that the table shows the tally. Each squeeze starts a stream of its own, and a drag follows only the pointer that began it. P goes back to the earlier pace.
 - That each drop is marked with who poured it, that a card goes to the counter as its owner's, and that each pile is drawn in its own corner. The browser asks before a reload just when the viewer has a card.
 - That a card which is put back goes on speck for speck as the original did, and that the speed and the shift of a real turntable are always accepted. The turntable settles at just what was set, at any frame rate.
-- The album's pages: their order, pictures and counts, comparing, saving a PNG, and use on a phone and by keyboard. A card is only removed after a yes. Cards outlast a reload, two tabs share them, a full or failing store keeps nothing, and a damaged card is listed as unreadable. The world waits while the album is open, and the browser asks before leaving until a card is stored. No test closes the whole browser.
+- The album's pages: their order, pictures and counts, comparing, saving a PNG, and use on a phone and by keyboard. A card with no paint on it isn't kept, and one is only removed after a yes. Cards outlast a reload, two tabs share them, a full or failing store keeps nothing, and a damaged card is listed as unreadable. The world waits while the album is open, and the browser asks before leaving until a card is stored. No test closes the whole browser.
 - That wet paint gets into the quicker picture within eight steps, and that a card which is slowed, paused or finished gets the exact one.
 - What's drawn. Tests open the page with a GPU, and look for the card, the bowl, wet and dry paint, the bottle, falling paint, flying droplets, stains and finished cards. One sees that a dried ray stays put while the card is reversed. The gloss and the shadows have only been looked at.
 
