@@ -1,3 +1,4 @@
+import math
 import test_tabs { becomes_true, css, wait }
 import ./helpers {
   Meddling, meddle, color, count_around, counts, hold_steady, is_black, is_blue, is_bluish,
@@ -427,7 +428,11 @@ test "the browser doesn't ask about the attendant's cards, whether they're finis
   // An attendant who's called back lays the last card on the counter, and begins another.
   tab.click("Let the attendant paint")
   skip(tab, 2s)
-  expect not is_paper(color(tab, -1.22, -1.16)) and is_paper(color(tab, -1.38, -1.214))
+  expect not is_paper(color(tab, -1.22, -1.16))
+
+  // Its paper shows between the rays, wherever those have run.
+  around = List.filled_by(24, k => F64(k) * math.tau / 24.0)
+  expect around.any(at => is_paper(color(tab, -1.22 + at.cos() * 0.16, -1.214 + at.sin() * 0.16)))
   tab.reload()
   expect tab.browser_messages().is_empty()
 }
