@@ -94,7 +94,7 @@ dialog.album {
 
 /* A laptop's window has just room for the whole panel, with all six colors in the table. */
 @media (max-height: 54rem) and (min-aspect-ratio: 1) {
-  .panel { gap: 0.6rem; padding-block: 0.6rem; }
+  .panel { gap: 0.5rem; padding-block: 0.6rem; }
   .panel section { gap: 0.35rem; }
   .panel .attendant { gap: 0.15rem; padding-block: 0.4rem; }
   .pots button { width: 2.6rem; }
@@ -104,4 +104,5 @@ dialog.album {
 /* A tall window has the turntable on top, where it stays while the controls scroll. */
 @media (max-aspect-ratio: 1) {
   .booth { grid-template: minmax(0, min(100vw, 62dvh)) minmax(0, 1fr) / minmax(0, 1fr); }
+  .card-buttons button { flex-basis: 40%; }
 }
