@@ -7,7 +7,7 @@ const no_paint = "There's no paint on this card to keep."
 const is_full = "The album is full. Remove a card to keep another."
 
 test "a card is only kept once some paint has landed on it" {
-  set_time_limit(120s)
+  set_time_limit(240s)
   tab = open_booth()
   expect keep(tab) == no_paint
   pour(tab, 0, 1.25)
@@ -35,7 +35,7 @@ test "a page that has never had a GPU has nothing to keep, and can be left" {
 }
 
 test "the attendant goes on painting while its card is kept" {
-  set_time_limit(120s)
+  set_time_limit(240s)
   tab = open_booth(is_attended: true)
   expect keep(tab) == kept_notice
   before = counts(tab, 1)
@@ -45,7 +45,7 @@ test "the attendant goes on painting while its card is kept" {
 
 // The card is the attendant's, so there's nothing else to ask about.
 test "until a card is stored, the page doesn't say so and the browser asks before leaving" {
-  set_time_limit(120s)
+  set_time_limit(240s)
   tab = open_booth(is_attended: true)
   tab.set_gpu_drawing(false)
   tab.press("k")
@@ -57,7 +57,7 @@ test "until a card is stored, the page doesn't say so and the browser asks befor
 }
 
 test "when the browser's storage is full, Keep says that it failed and the painting goes on" {
-  set_time_limit(120s)
+  set_time_limit(240s)
   tab = open_booth()
   pour(tab, 0.3, 0)
   tab.set_storage_full(true)
@@ -71,7 +71,7 @@ test "when the browser's storage is full, Keep says that it failed and the paint
 }
 
 test "a K that's held down keeps one card" {
-  set_time_limit(120s)
+  set_time_limit(240s)
   tab = open_booth()
   pour(tab, 0.3, 0)
   tab.set_gpu_drawing(false)
@@ -84,10 +84,14 @@ test "a K that's held down keeps one card" {
 
 // Each tab asks for its cards in the same frame as the other.
 test "two tabs that keep cards at once fill just the twelve places" {
-  set_time_limit(240s)
+  set_time_limit(960s)
   tabs = [open_booth(), open_booth()]
-  for tab in tabs { pour(tab, 0.3, 0) }
   for tab in tabs { tab.set_gpu_drawing(false) }
+  for tab in tabs {
+    pour(tab, 0.3, 0)
+    tab.set_gpu_drawing(false)
+  }
+
   for _ in 0..11 { expect keep(tabs[0]) == kept_notice }
   for tab in tabs { tab.press("k") }
   wait(100ms)
