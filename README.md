@@ -23,15 +23,24 @@ The Keys button lists the shortcuts. P pauses, and goes back to the pace from be
 
 ## The album
 
-Two things must always hold. A kept card never changes, and leaves the album only when you remove it. Put back, it's speck for speck the card that you kept.
+Three things must always hold. A kept card never changes, and leaves the album only when you remove it. Put back, it's speck for speck the card that you kept. A name stays with the card that you gave it to until you change it, and never turns up on another.
 
 - **Keep,** or K, copies the turntable's card just as it is, whoever painted it: its paper and grain, its wet and dried paint, its counts, and the turntable's speed, direction and shift. Falling paint isn't part of it, and a card with no paint on it can't be kept.
 - The album holds twelve cards, and an unreadable one counts until it's removed. It's stored in the browser, and all tabs share it. The page says that a card is kept only once it's stored, and until then the browser asks before leaving. If storing fails, the page says so and the album is as it was.
-- **Album,** or A, lists the kept cards, newest first, and then the counter's, newest first. The world waits while it's open. A kept card can be seen large with its counts, compared with another, saved as a picture, put back, or removed after confirming. One from the counter can only be seen large and saved.
+- **Album,** or A, lists the kept cards, newest first, and then the counter's, newest first. The world waits while it's open. A kept card can be seen large with its counts, named, compared with another, saved as a picture, put back, or removed after confirming. One from the counter can only be seen large and saved.
 - **Put on the turntable** gives you a copy, which is still whoever's it was. The card that was there goes to the counter, the guard is rinsed, falling paint is gone, the attendant leaves and the world is paused. The counts, the turntable and its controls are as they were kept. Your color, thickness, spout and view don't change.
 - A card is listed with the speed that was set. If the motor hadn't got there yet, the card comes back at the speed that it really had, and gets there just as the original did.
-- A stored card that's damaged, or whose counts don't add up, is listed as unreadable and can only be removed.
-- **Save picture** downloads a PNG that's 1024 pixels square. The card fills it, upright and unfaded, and the corners are transparent.
+- A stored card that's damaged, or whose counts don't add up, is listed as unreadable, with its name if it has one, and can only be removed.
+- **Save picture** downloads a PNG that's 1024 pixels square. The card fills it, upright and unfaded, and the corners are transparent. A named card's file is its name and ".png", with a hyphen for each of `/ \ : * ? " < > |`. Any other is spin-painting.png.
+
+### Names
+
+- While a kept card is seen large, you can type its name. Enter or **Save name** stores it. Escape drops what you've typed and stays on the card, wherever the focus is. With nothing typed it goes back to the list.
+- Spaces of any kind are dropped from both ends. What's left may have up to 40 characters, and is shown just as it was typed. Characters are counted as they're seen, so an emoji or a letter with its accents is one. A longer name is refused with a message, and an empty one takes the name away. Two cards may have the same name.
+- The name is shown with the card's speed and date: in the list, seen large and side by side. It doesn't change the album's order.
+- A name is stored in the browser, and all tabs show it. It's only shown once it's stored. If that fails, the page says so and the old name stays. A name that was refused or failed is left in the field, to try again.
+- If two tabs name one card, the later save wins. Another tab's name doesn't replace what you're typing.
+- The name belongs to the card in the album, and is removed with it. A newly kept card has none, even if it's a copy of a named one. The counter's cards can't be named.
 
 ## Known limits
 
