@@ -15,7 +15,7 @@ pub data Summary { picture: List<u32>, paper: Paper, tally: Tally, speed: Text, 
 
 // `packed` is the card's file, from which it's put back.
 pub type Reading = waiting | unreadable | sound(summary: Summary, packed: List<u8>)
-pub data Entry { key name: Text, reading: Reading }
+pub data Entry { key key: Text, reading: Reading }
 
 pub type Listing = waiting | listed | refused
 
@@ -34,7 +34,7 @@ pub fn show_counter(cards: [Finished]) {
   if @is_open { @counter = cards.sorted_by(card => card.number).reversed() }
 }
 
-pub action ask_to_remove(name: Text) {
+pub action ask_to_remove(key: Text) {
   overlap if running
 
   is_sure = await dialog.confirm(
@@ -44,7 +44,7 @@ pub action ask_to_remove(name: Text) {
     is_destructive: true,
   )
   if not is_sure { return }
-  if await shelf.remove(name) {
+  if await shelf.remove(key) {
     @changes += 1
   } else {
     toasts.show("The browser couldn't remove this card.", kind: :error)
@@ -61,24 +61,24 @@ task read_cards {
     return
   }
 
-  @entries = files.map(((name, _)) => Entry { name, reading: reading_of(name) })
+  @entries = files.map(((key, _)) => Entry { key, reading: reading_of(key) })
   @listing = :listed
-  for (name, file) in files {
+  for (key, file) in files {
     found = await Files.read_bytes(file)
-    if reading_of(name) is :sound(_, packed) and found == packed { continue }
+    if reading_of(key) is :sound(_, packed) and found == packed { continue }
     reading = await read(found) else :unreadable
     for edit entry in @entries {
-      if entry.name == name { entry.reading = copy reading }
+      if entry.key == key { entry.reading = copy reading }
     }
   }
 }
 
-fn reading_of(name: Str) -> Reading {
-  @entries.first_where(entry => entry.name == name)?.reading else :waiting
+fn reading_of(key: Str) -> Reading {
+  @entries.first_where(entry => entry.key == key)?.reading else :waiting
 }
 
-pub fn summary_of(name: Str) -> Summary? {
-  if reading_of(name) is :sound(summary, _) { summary } else { none }
+pub fn summary_of(key: Str) -> Summary? {
+  if reading_of(key) is :sound(summary, _) { summary } else { none }
 }
 
 fn read(found: List<u8>?) -> Reading? {

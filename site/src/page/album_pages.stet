@@ -9,19 +9,19 @@ import ./album { Entry, Summary }
 import ./counts { Counts }
 import ./portrait { Portrait, SaveButton }
 
-// A kept card by its name, one from the counter by its number, or the two that are ticked.
+// A kept card by its key, one from the counter by its number, or the two that are ticked.
 type Chosen = kept(Text) | finished(Size) | both
 
 pub view Album(has_gpu: Bool, on.put_back: Kept) {
   var chosen: Chosen? = none
   var ticked: List<Text> = []
-  live pair = @ticked.filter_map(name => album.summary_of(name))
+  live pair = @ticked.filter_map(key => album.summary_of(key))
 
   // A third tick takes the place of the first.
-  fn tick(name: Str, is_ticked: Bool) {
+  fn tick(key: Str, is_ticked: Bool) {
     @chosen = none
-    @ticked.retain(other => other != name and album.summary_of(other) is not none)
-    if is_ticked { @ticked.push(name) }
+    @ticked.retain(other => other != key and album.summary_of(other) is not none)
+    if is_ticked { @ticked.push(key) }
     if @ticked.size > 2 { _ = @ticked.remove(0) }
   }
 
@@ -58,9 +58,9 @@ pub view Album(has_gpu: Bool, on.put_back: Kept) {
             entry={entry}
             nth={k + 1}
             has_gpu={has_gpu}
-            is_ticked={@ticked.has(entry.name)}
-            on.see={@chosen = :kept(entry.name)}
-            on.tick={tick(entry.name, value)}
+            is_ticked={@ticked.has(entry.key)}
+            on.see={@chosen = :kept(entry.key)}
+            on.tick={tick(entry.key, value)}
           />
         }
       </ul>
@@ -93,13 +93,13 @@ pub view Album(has_gpu: Bool, on.put_back: Kept) {
 
   // Another tab may remove a card while it's shown here.
   for entry in album.entries {
-    if @chosen == :kept(entry.name) and entry.reading is :sound(summary, packed) {
+    if @chosen == :kept(entry.key) and entry.reading is :sound(summary, packed) {
       <KeptPage summary={summary} has_gpu={has_gpu} on.close={@chosen = none}>
         <button class="primary" disabled={not has_gpu} on.click={await put_back(packed)}>
           "Put on the turntable"
         </button>
         <SaveButton picture={summary.picture} paper={summary.paper} has_gpu={has_gpu}/>
-        <button class="ghost" on.click={album.ask_to_remove(entry.name)}>"Remove"</button>
+        <button class="ghost" on.click={album.ask_to_remove(entry.key)}>"Remove"</button>
       </KeptPage>
     }
   }
@@ -123,7 +123,7 @@ view KeptTile(entry: Entry, nth: Int, has_gpu: Bool, is_ticked: Bool, on.see, on
       :waiting => <div class="blank" aria-busy="true">"Opening…"</div>
       :unreadable => {
         <div class="blank">"Unreadable"</div>
-        <button aria-label="Remove card {nth}" on.click={album.ask_to_remove(entry.name)}>
+        <button aria-label="Remove card {nth}" on.click={album.ask_to_remove(entry.key)}>
           "Remove"
         </button>
       }
