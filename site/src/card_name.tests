@@ -1,0 +1,17 @@
+test "spaces are dropped from the ends of a name, and nothing else changes" {
+  expect from_typed("  Fast & <b>wet</b>  ") == "Fast & <b>wet</b>"
+  expect from_typed("\u{a0}\tTwo  spaces\u{3000}") == "Two  spaces"
+  expect from_typed(each("", "   ", "\u{a0}")) is none
+}
+
+test "a name may have forty characters, however many bytes each takes" {
+  character = each("W", "é", "e\u{301}", "紅", "🎨", "🇳🇿", "👩\u{200d}🎨")
+  forty = character.repeat(40)
+  expect from_typed("  {forty}  ") == forty
+  expect from_typed(forty + character) fails TooLong {}
+}
+
+// A stored name is read by the same rule.
+test "a name that was accepted is accepted again as it is" (typed: Text) {
+  if (from_typed(typed) catch _ { none }) is some(name) { expect from_typed(name) == name }
+}
