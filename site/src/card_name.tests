@@ -11,7 +11,6 @@ test "a name may have forty characters, however many bytes each takes" {
   expect from_typed(forty + character) fails TooLong {}
 }
 
-// A stored name is read by the same rule.
 test "a name that was accepted is accepted again as it is" (typed: Text) {
   if (from_typed(typed) catch _ { none }) is some(name) { expect from_typed(name) == name }
 }

@@ -130,3 +130,16 @@ pub fn color_in(tab: BrowserTab, canvas: Str, x: F64, y: F64) -> TestColor {
   half = tab.bounding_box(css(canvas)).width / 2.0
   tab.color_at(css(canvas), half + x * half, half + y * half)
 }
+
+// Names the card that's seen large.
+pub fn save_name(tab: BrowserTab, name: Str) {
+  tab.type("Name", name)
+  tab.press("enter")
+}
+
+// Names one of the listed cards, and goes back to the list.
+pub fn name_card(tab: BrowserTab, nth: Int, name: Str) {
+  tab.click("See card {nth}")
+  save_name(tab, name)
+  tab.click("Back")
+}

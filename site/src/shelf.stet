@@ -1,12 +1,15 @@
 // Where the browser stores the album. Each card is a file of its own, which is written once, so a
-// tab never writes over another's cards.
+// tab never writes over another's cards. A card's name is another file, which goes by the card's
+// key.
 import browser
 import bytes
 import page
+import ./card_name { Name }
 import ./kept { Kept }
 
 pub const most_cards = 12
 pub const folder = "album/"
+pub const names_folder = "names/"
 
 pub type Outcome = stored | full | failed
 
@@ -41,7 +44,32 @@ pub action protect() {
 }
 
 // Returns false if the card is still there.
-pub fn remove(key: Str) -> Bool { await Storage.set_file(key, none) }
+pub fn remove(key: Str) -> Bool {
+  if not await Storage.set_file(key, none) { return false }
+
+  // A name that's left behind is never shown, since no other card gets this key.
+  _ = await set_name(key, none)
+  true
+}
+
+// Returns false if the card still has its old name.
+pub fn set_name(key: Str, name: Name?) -> Bool {
+  await Storage.set_file(name_key(key), name.map(text => File([text], "name")))
+}
+
+// The name of each card that has one, by the card's key. Gives none if the browser won't say.
+pub fn names() -> Map<Text, Name>? {
+  var found = Map<Text, Name>()
+  for (stored_key, file) in try await Storage.files(names_folder) {
+    key = stored_key.strip_prefix(names_folder) else continue
+    text = await Files.read_text(file) else continue
+    if Name.of(text) is some(name) { found[key] = name }
+  }
+
+  found
+}
+
+fn name_key(key: Str) -> Text { "{names_folder}{key}" }
 
 // Each card's key and file, newest first. Gives none if the browser won't say.
 pub fn files() -> List<(Text, File)>? {
@@ -49,7 +77,8 @@ pub fn files() -> List<(Text, File)>? {
 }
 
 // A key has a number, which puts the cards in order whatever the clock says. A removed card's
-// number may be used again, so it also has an id, or a tab could remove one that it has never seen.
+// number may be used again, so it also has an id. Without that, a tab could remove or name a card
+// that it has never seen.
 fn new_key(keys: [Text], id: Str) -> Text? {
   claim (result is none) == (keys.size >= 12)
 

@@ -3,6 +3,7 @@ import browser
 import storage
 import widgets/dialog
 import widgets/toasts
+import ../card_name { Name }
 import ../gallery { Finished, Paper }
 import ../kept { Kept }
 import ../rules/card { Tally }
@@ -15,7 +16,7 @@ pub data Summary { picture: List<u32>, paper: Paper, tally: Tally, speed: Text, 
 
 // `packed` is the card's file, from which it's put back.
 pub type Reading = waiting | unreadable | sound(summary: Summary, packed: List<u8>)
-pub data Entry { key key: Text, reading: Reading }
+pub data Entry { key key: Text, name: Name?, reading: Reading }
 
 pub type Listing = waiting | listed | refused
 
@@ -26,6 +27,7 @@ pub var counter: List<Finished> = []
 
 var changes = 0
 live other_tabs = storage.watch(shelf.folder, on.outside_change: @changes += 1)
+live other_tabs_names = storage.watch(shelf.names_folder, on.outside_change: @changes += 1)
 
 pub fn open() { @is_open = true }
 pub fn close() { (@is_open, @counter) = (false, []) }
@@ -51,17 +53,37 @@ pub action ask_to_remove(key: Text) {
   }
 }
 
+// Returns whether the name was stored.
+pub fn rename(key: Str, name: Name?) -> Bool {
+  if not await shelf.set_name(key, name) {
+    toasts.show("Naming failed: the browser couldn't store this name.", kind: :error)
+    return false
+  }
+
+  show_name(key, name)
+
+  // A reading that's under way may have the old name, so it starts again.
+  @changes += 1
+  true
+}
+
+fn show_name(key: Str, name: Name?) {
+  for edit entry in @entries {
+    if entry.key == key { entry.name = name }
+  }
+}
+
 // Checking a card takes a moment, so they're listed first, and then checked one at a time.
 task read_cards {
   run while @is_open
   restart on @changes, keeping.store.running
 
-  files = await shelf.files() else {
+  (some(files), some(names)) = (await shelf.files(), await shelf.names()) else {
     (@listing, @entries) = (:refused, [])
     return
   }
 
-  @entries = files.map(((key, _)) => Entry { key, reading: reading_of(key) })
+  @entries = files.map(((key, _)) => Entry { key, name: names.get(key), reading: reading_of(key) })
   @listing = :listed
   for (key, file) in files {
     found = await Files.read_bytes(file)
@@ -76,6 +98,8 @@ task read_cards {
 fn reading_of(key: Str) -> Reading {
   @entries.first_where(entry => entry.key == key)?.reading else :waiting
 }
+
+pub fn name_of(key: Str) -> Name? { @entries.first_where(entry => entry.key == key)?.name }
 
 pub fn summary_of(key: Str) -> Summary? {
   if reading_of(key) is :sound(summary, _) { summary } else { none }

@@ -2,20 +2,27 @@
 import locale
 import widgets/dialog
 import widgets/toasts
+import ../card_name { Name }
 import ../gallery { Finished }
 import ../kept { Kept }
 import ../shelf { most_cards }
 import ./album { Entry, Summary }
 import ./counts { Counts }
+import ./naming { NameForm }
 import ./portrait { Portrait, SaveButton }
 
 // A kept card by its key, one from the counter by its number, or the two that are ticked.
 type Chosen = kept(Text) | finished(Size) | both
 
+data Compared { name: Name?, summary: Summary }
+
 pub view Album(has_gpu: Bool, on.put_back: Kept) {
   var chosen: Chosen? = none
   var ticked: List<Text> = []
-  live pair = @ticked.filter_map(key => album.summary_of(key))
+  live pair = @ticked.filter_map(key => Compared {
+    name: album.name_of(key),
+    summary: try album.summary_of(key),
+  })
 
   // A third tick takes the place of the first.
   fn tick(key: Str, is_ticked: Bool) {
@@ -94,7 +101,13 @@ pub view Album(has_gpu: Bool, on.put_back: Kept) {
   // Another tab may remove a card while it's shown here.
   for entry in album.entries {
     if @chosen == :kept(entry.key) and entry.reading is :sound(summary, packed) {
-      <KeptPage summary={summary} has_gpu={has_gpu} on.close={@chosen = none}>
+      <KeptPage
+        card={entry.key}
+        name={entry.name}
+        summary={summary}
+        has_gpu={has_gpu}
+        on.close={@chosen = none}
+      >
         <button class="primary" disabled={not has_gpu} on.click={await put_back(packed)}>
           "Put on the turntable"
         </button>
@@ -123,6 +136,7 @@ view KeptTile(entry: Entry, nth: Int, has_gpu: Bool, is_ticked: Bool, on.see, on
       :waiting => <div class="blank" aria-busy="true">"Opening…"</div>
       :unreadable => {
         <div class="blank">"Unreadable"</div>
+        <CardName name={entry.name}/>
         <button aria-label="Remove card {nth}" on.click={album.ask_to_remove(entry.key)}>
           "Remove"
         </button>
@@ -136,7 +150,7 @@ view KeptTile(entry: Entry, nth: Int, has_gpu: Bool, is_ticked: Bool, on.see, on
             has_gpu={has_gpu}
           />
         </button>
-        <Caption summary={summary}/>
+        <Caption name={entry.name} summary={summary}/>
         <label>
           <input
             type="checkbox"
@@ -151,24 +165,35 @@ view KeptTile(entry: Entry, nth: Int, has_gpu: Bool, is_ticked: Bool, on.see, on
   </li>
 }
 
-view Caption(summary: Summary) {
+view CardName(name: Name?) {
+  if name is some(text) { <bdi class="name">{text}</bdi> }
+}
+
+view Caption(name: Name?, summary: Summary) {
+  <CardName name={name}/>
   <strong>{summary.speed}</strong>
   <small>{locale.date_time(summary.at)}</small>
 }
 
-view Overleaf(title: Str, note: Str, on.close, children: view()) {
-  <dialog.Dialog class="album overleaf" aria-label={title} on.close={on.close()}>
+view Overleaf(title: Str, note: Str, name: Name? = none, on.close, children: view()) {
+  <dialog.Dialog class="album overleaf" aria-label={name else title} on.close={on.close()}>
     <header>
       <h2>{title}</h2>
       <p class="muted">{note}</p>
       <button on.click={on.close()}>"Back"</button>
+      <CardName name={name}/>
     </header>
     children()
   </dialog.Dialog>
 }
 
-view KeptPage(summary: Summary, has_gpu: Bool, on.close, children: view()) {
-  <Overleaf title={summary.speed} note="Kept {locale.date_time(summary.at)}" on.close={on.close()}>
+view KeptPage(card: Str, name: Name?, summary: Summary, has_gpu: Bool, on.close, children: view()) {
+  <Overleaf
+    name={name}
+    title={summary.speed}
+    note="Kept {locale.date_time(summary.at)}"
+    on.close={on.close()}
+  >
     <section class="large">
       <Portrait
         picture={summary.picture}
@@ -179,23 +204,24 @@ view KeptPage(summary: Summary, has_gpu: Bool, on.close, children: view()) {
       <div class="details">
         <Counts tally={summary.tally}/>
         <div class="row">children()</div>
+        <NameForm card={card} name={name}/>
       </div>
     </section>
   </Overleaf>
 }
 
-view PairPage(left: Summary, right: Summary, has_gpu: Bool, on.close) {
+view PairPage(left: Compared, right: Compared, has_gpu: Bool, on.close) {
   <Overleaf title="Side by side" note="" on.close={on.close()}>
     <section class="both">
-      <Figure summary={left} has_gpu={has_gpu}/>
-      <Figure summary={right} has_gpu={has_gpu}/>
-      <Counts title="On the left" tally={left.tally}/>
-      <Counts title="On the right" tally={right.tally}/>
+      <Figure name={left.name} summary={left.summary} has_gpu={has_gpu}/>
+      <Figure name={right.name} summary={right.summary} has_gpu={has_gpu}/>
+      <Counts title="On the left" tally={left.summary.tally}/>
+      <Counts title="On the right" tally={right.summary.tally}/>
     </section>
   </Overleaf>
 }
 
-view Figure(summary: Summary, has_gpu: Bool) {
+view Figure(name: Name?, summary: Summary, has_gpu: Bool) {
   <figure>
     <Portrait
       picture={summary.picture}
@@ -203,7 +229,7 @@ view Figure(summary: Summary, has_gpu: Bool) {
       side={portrait.large}
       has_gpu={has_gpu}
     />
-    <figcaption><Caption summary={summary}/></figcaption>
+    <figcaption><Caption name={name} summary={summary}/></figcaption>
   </figure>
 }
 

@@ -1,0 +1,96 @@
+import test_tabs { BrowserTab, css, wait }
+import ../helpers {
+  color_in, is_blue, is_red, keep, kept_notice, listed, name_card, notice, open_album, open_booth,
+  pour, save_name, skip,
+}
+
+with test_tabs
+
+const caption = "48 rpm, clockwise Mar 1, 2027, 9:00 AM"
+
+// The name of each kept card that's listed, or "" if it has none.
+fn names(tab: BrowserTab) -> List<Text> {
+  List.filled_by(tab.count(css("#kept li")), k => {
+    tab.texts(css("#kept li:nth-child({k + 1}) .name")).join("")
+  })
+}
+
+fn large_name(tab: BrowserTab) -> List<Text> { tab.texts(css(".overleaf .name")) }
+
+// A tab whose album is open, with this many copies of a card.
+fn album_of(cards: Int) -> BrowserTab {
+  tab = open_booth()
+  pour(tab, 0, 0)
+  for _ in 0..cards { expect keep(tab) == kept_notice }
+  open_album(tab)
+  tab
+}
+
+fn reopen(tab: BrowserTab) {
+  tab.reload()
+  skip(tab, 100ms)
+  open_album(tab)
+}
+
+test "a name is shown with its own card, in the list, large and compared, and after a reload" {
+  set_time_limit(480s)
+  tab = open_booth()
+  pour(tab, 0, 0)
+  expect keep(tab) == kept_notice
+  tab.click("New white card")
+  tab.click("Blue")
+  pour(tab, 0, 0)
+  expect keep(tab) == kept_notice
+  open_album(tab)
+  name_card(tab, 2, "First try")
+
+  tiles = ["{caption} Compare", "First try {caption} Compare"]
+  expect tab.texts(css("#kept li")) == tiles
+  reopen(tab)
+  expect tab.texts(css("#kept li")) == tiles
+  expect is_red(color_in(tab, "#kept li:has(.name) canvas", 0, 0))
+
+  tab.click("See card 2")
+  expect tab.texts(css(".overleaf > header > :not(button)")).sorted()
+    == ["48 rpm, clockwise", "First try", "Kept Mar 1, 2027, 9:00 AM"]
+  expect tab.value("Name") == "First try"
+  tab.click("Back")
+  for nth in [1, 2] { tab.click("Compare card {nth}") }
+  tab.click("Compare these two")
+  expect tab.texts(css("figcaption")) == [caption, "First try {caption}"]
+  expect is_blue(color_in(tab, "figure:nth-child(1) canvas", 0, 0))
+  expect is_red(color_in(tab, "figure:nth-child(2) canvas", 0, 0))
+}
+
+test "a name can be changed, refused and taken away" {
+  set_time_limit(480s)
+  tab = album_of(1)
+  name_card(tab, 1, "First try")
+  tab.click("See card 1")
+  save_name(tab, "  Fast & <b>wet</b>  ")
+  expect large_name(tab) == ["Fast & <b>wet</b>"] and tab.value("Name") == "Fast & <b>wet</b>"
+
+  save_name(tab, "W".repeat(41))
+  expect tab.texts(css(".naming [role=alert]")) == ["A name can have up to 40 characters."]
+  expect large_name(tab) == ["Fast & <b>wet</b>"] and tab.value("Name") == "W".repeat(41)
+
+  save_name(tab, "   ")
+  expect large_name(tab).is_empty() and not tab.is_visible(css(".naming [role=alert]"))
+  reopen(tab)
+  expect names(tab) == [""]
+}
+
+test "a name that fails to be stored is never shown, and can be tried again" {
+  set_time_limit(480s)
+  tab = album_of(1)
+  tab.click("See card 1")
+  save_name(tab, "Old")
+  tab.set_storage_full(true)
+  save_name(tab, "New")
+  expect notice(tab) == "Naming failed: the browser couldn't store this name."
+  expect large_name(tab) == ["Old"] and names(tab) == ["Old"]
+
+  tab.set_storage_full(false)
+  tab.click("Save name")
+  expect large_name(tab) == ["New"]
+}
