@@ -175,8 +175,8 @@ view Caption(name: Name?, summary: Summary) {
   <small>{locale.date_time(summary.at)}</small>
 }
 
-view Overleaf(title: Str, note: Str, name: Name? = none, on.close, children: view()) {
-  <dialog.Dialog class="album overleaf" aria-label={name else title} on.close={on.close()}>
+view Overleaf(title: Str, note: Str, name: Name? = none, on.close, children: view(), ...dialog) {
+  <dialog.Dialog class="album overleaf" aria-label={name else title} on.close={on.close()} ...>
     <header>
       <h2>{title}</h2>
       <p class="muted">{note}</p>
@@ -188,11 +188,20 @@ view Overleaf(title: Str, note: Str, name: Name? = none, on.close, children: vie
 }
 
 view KeptPage(card: Str, name: Name?, summary: Summary, has_gpu: Bool, on.close, children: view()) {
+  var typed: Text? = none
+
+  // Escape only closes the page if there's nothing to drop.
+  fn drop_typing(event: KeyEvent) {
+    if @typed is not none { event.prevent_default() }
+    @typed = none
+  }
+
   <Overleaf
     name={name}
     title={summary.speed}
     note="Kept {locale.date_time(summary.at)}"
     on.close={on.close()}
+    on.keydown.escape={drop_typing(event)}
   >
     <section class="large">
       <Portrait
@@ -204,7 +213,7 @@ view KeptPage(card: Str, name: Name?, summary: Summary, has_gpu: Bool, on.close,
       <div class="details">
         <Counts tally={summary.tally}/>
         <div class="row">children()</div>
-        <NameForm card={card} name={name}/>
+        <NameForm card={card} name={name} typed={edit @typed}/>
       </div>
     </section>
   </Overleaf>

@@ -2,9 +2,8 @@
 import ../card_name { Name, most_characters }
 import ./album
 
-// `card` is its key. The field follows the stored name until something is typed in it.
-pub view NameForm(card: Str, name: Name?) {
-  var typed: Text? = none
+// `card` is its key. While `typed` is none, the field follows the stored name.
+pub view NameForm(card: Str, name: Name?, edit typed: Text?) {
   var refused: Text? = none
   live is_too_long = @typed is not none and @typed == @refused
 

@@ -94,3 +94,36 @@ test "a name that fails to be stored is never shown, and can be tried again" {
   tab.click("Save name")
   expect large_name(tab) == ["New"]
 }
+
+test "Escape drops what was typed wherever the focus is, and only then leaves the card" {
+  set_time_limit(480s)
+  tab = album_of(1)
+  tab.click("See card 1")
+  save_name(tab, "Fast & <b>wet</b>")
+  for focused in ["Name", "Save name", "Back", css(".overleaf canvas")] {
+    tab.type("Name", "Oops")
+    if focused == css(".overleaf canvas") { tab.click(focused) } else { tab.focus(focused) }
+    tab.press("escape")
+    expect large_name(tab) == ["Fast & <b>wet</b>"] and tab.value("Name") == "Fast & <b>wet</b>"
+  }
+
+  tab.press("escape")
+  expect not tab.is_visible(css(".overleaf")) and names(tab) == ["Fast & <b>wet</b>"]
+}
+
+// Most of this name's characters are shortcuts in the booth.
+test "the keyboard alone can name a card, without working the booth" {
+  set_time_limit(480s)
+  tab = album_of(1)
+  for key in ["tab", "enter"] { tab.press(key) }
+  for _ in 0..5 { tab.press("tab") }
+  expect tab.is_focused("Name")
+  for key in "d a r k space s p o t s space 2 enter escape escape".split(' ') { tab.press(key) }
+  wait(200ms)
+  expect not tab.is_visible(css(".album"))
+  expect tab.texts(css(".segmented [aria-pressed=true]")) == ["Thin", "Drops", "Full speed"]
+  expect tab.attribute("Red", "aria-pressed") == "true" and not tab.is_checked("Steady view")
+  expect tab.texts(css("#speed")) == ["48 rpm, clockwise"]
+  open_album(tab)
+  expect names(tab) == ["dark spots 2"]
+}
