@@ -66,7 +66,7 @@ dialog.album {
 .album h3, .album strong { margin: 0; font: italic 1.05rem var(--font-heading); color: #ffe9b8; }
 .album small { color: var(--muted-foreground); }
 .album p { margin: 0; }
-.album .name { max-width: 100%; font-weight: 600; white-space: pre-wrap; overflow-wrap: anywhere; }
+.album .name { max-width: 100%; font-weight: 600; white-space: pre-wrap; overflow-wrap: anywhere; overflow: clip; }
 .album :is(header, figcaption) .name { flex-basis: 100%; }
 .album canvas { display: block; width: 100%; border-radius: 50%; box-shadow: 0.15rem 0.3rem 0.7rem #000a; }
 
@@ -81,8 +81,8 @@ dialog.album {
 .album figure { justify-self: center; width: min(100%, max(100dvh - 25rem, 12rem)); margin: 0; }
 .album figcaption { display: flex; flex-wrap: wrap; justify-content: center; align-items: baseline; gap: 0 0.7rem; margin-top: 0.5rem; text-align: center; }
 .album .details { display: grid; gap: 0.8rem; }
-.naming { display: grid; grid-template-columns: minmax(0, 1fr) auto; align-items: end; gap: 0.4rem 0.6rem; }
-.naming [role=alert] { grid-column: span 2; }
+.naming { display: grid; grid-template-columns: minmax(0, 1fr) auto; gap: 0.4rem 0.6rem; }
+.naming .row { grid-column: span 2; }
 .album .counts { display: grid; gap: 0.3rem; padding: 0.8rem; border-radius: var(--radius); background: #101b22; }
 
 @media (max-width: 46rem) {

@@ -178,10 +178,10 @@ view Caption(name: Name?, summary: Summary) {
 view Overleaf(title: Str, note: Str, name: Name? = none, on.close, children: view(), ...dialog) {
   <dialog.Dialog class="album overleaf" aria-label={name else title} on.close={on.close()} ...>
     <header>
+      <CardName name={name}/>
       <h2>{title}</h2>
       <p class="muted">{note}</p>
       <button on.click={on.close()}>"Back"</button>
-      <CardName name={name}/>
     </header>
     children()
   </dialog.Dialog>

@@ -18,21 +18,23 @@ pub view NameForm(card: Str, name: Name?, edit typed: Text?) {
     if await album.rename(card, wanted) and @typed == text { @typed = none }
   }
 
+  // The message is above the field, since below it would be off a phone's screen.
   <form class="naming" on.submit={await save()}>
-    <label>
-      "Name"
-      <input
-        dir="auto"
-        autocomplete="off"
-        enterkeyhint="done"
-        aria-invalid={@is_too_long}
-        value={@typed else name else ""}
-        on.input={@typed = value}
-      />
-    </label>
+    <div class="row">
+      <label for="name">"Name"</label>
+      if @is_too_long {
+        <p class="danger" role="alert">"A name can have up to {most_characters} characters."</p>
+      }
+    </div>
+    <input
+      id="name"
+      dir="auto"
+      autocomplete="off"
+      enterkeyhint="done"
+      aria-invalid={@is_too_long}
+      value={@typed else name else ""}
+      on.input={@typed = value}
+    />
     <button>"Save name"</button>
-    if @is_too_long {
-      <p class="danger" role="alert">"A name can have up to {most_characters} characters."</p>
-    }
   </form>
 }

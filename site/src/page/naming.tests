@@ -127,3 +127,43 @@ test "the keyboard alone can name a card, without working the booth" {
   open_album(tab)
   expect names(tab) == ["dark spots 2"]
 }
+
+// Each name lies within its own part of the page, and over none of these pictures and captions.
+fn expect_room(tab: BrowserTab, parts: Str, others: Str) {
+  for scrolled in ["html", ".album", ".name"] {
+    expect not tab.overflows_horizontally(css(scrolled))
+  }
+
+  boxes = tab.bounding_boxes(css(parts))
+  shown = tab.bounding_boxes(css("{parts} .name"))
+  expect shown.size == boxes.size > 0
+  for k, name in shown {
+    expect 0 <= boxes[k].x <= name.x and name.x + name.width <= boxes[k].x + boxes[k].width <= 390
+    expect not tab.bounding_boxes(css(others)).any(other => other.overlaps(name))
+  }
+}
+
+test "on a phone the longest names crowd nothing out, and a refusal is in view" {
+  set_time_limit(480s)
+  forty = "W".repeat(40)
+  tab = album_of(2)
+  tab.resize(390, 844)
+  pictures = tab.bounding_boxes(css("#kept canvas"))
+  for nth in [1, 2] { name_card(tab, nth, forty) }
+  expect names(tab) == [forty, forty] and tab.bounding_boxes(css("#kept canvas")) == pictures
+  expect_room(tab, "#kept li", "#kept :is(canvas, strong, small, label)")
+
+  tab.click("See card 1")
+  save_name(tab, "{forty}W")
+  expect large_name(tab) == [forty]
+  expect_room(tab, ".overleaf > header", ".overleaf :is(canvas, h2, p, button)")
+  for box in tab.bounding_boxes(css(".naming :is([role=alert], input, button)")) {
+    expect box.x + box.width <= 390 and box.y + box.height <= 844
+  }
+
+  tab.click("Back")
+  for nth in [1, 2] { tab.click("Compare card {nth}") }
+  tab.click("Compare these two")
+  expect tab.texts(css("figure .name")) == [forty, forty]
+  expect_room(tab, "figure", ".both :is(canvas, strong, small, table)")
+}
