@@ -20,3 +20,13 @@ pub fn from_typed(typed: Str) -> Name? {
   if trimmed.is_empty() { return none }
   Name.of(trimmed) else fail TooLong {}
 }
+
+// What a card's picture is saved as.
+pub fn picture_file(name: Name?) -> Text {
+  var file = ""
+  for character in (name else "spin-painting").chars {
+    file.push_char(if `/\:*?"<>|`.chars.has(character) { '-' } else { character })
+  }
+
+  "{file}.png"
+}

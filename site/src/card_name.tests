@@ -14,3 +14,9 @@ test "a name may have forty characters, however many bytes each takes" {
 test "a name that was accepted is accepted again as it is" (typed: Text) {
   if (from_typed(typed) catch _ { none }) is some(name) { expect from_typed(name) == name }
 }
+
+test "a picture's file has a hyphen for each of nine marks, and keeps everything else" {
+  expect picture_file(`a/b\c:d*e?f"g<h>i|j//`) == "a-b-c-d-e-f-g-h-i-j--.png"
+  expect picture_file("Été & 紅  🎨 #1.png") == "Été & 紅  🎨 #1.png.png"
+  expect picture_file(none) == "spin-painting.png"
+}

@@ -1,6 +1,7 @@
 // A card by itself, upright, to see or to save.
 import browser
 import graphics { Extent }
+import ../card_name { Name }
 import ../drawing/cards
 import ../gallery { Paper }
 
@@ -27,14 +28,19 @@ pub view Portrait(picture: List<u32>, paper: Paper, side: Extent, has_gpu: Bool)
   ></canvas>
 }
 
-pub view SaveButton(picture: List<u32>, paper: Paper, has_gpu: Bool) {
-  <button disabled={not has_gpu} on.click={await save(picture, paper)}>"Save picture"</button>
+pub view SaveButton(picture: List<u32>, paper: Paper, name: Name? = none, has_gpu: Bool) {
+  <button
+    disabled={not has_gpu}
+    on.click={await save(picture, paper, card_name.picture_file(name))}
+  >
+    "Save picture"
+  </button>
 }
 
-fn save(picture: List<u32>, paper: Paper) {
+fn save(picture: List<u32>, paper: Paper, file_name: Text) {
   sheet = OffscreenCanvas(large, large)
   pen = sheet.get_context("2d") else panic("a new canvas has a 2D context")
   pen.put_image_data(await cards.portrait(picture, paper, large), 0, 0)
   png = await sheet.convert_to_blob(type: "image/png")
-  Files.download(File([png], "spin-painting.png", type: "image/png"))
+  Files.download(File([png], file_name, type: "image/png"))
 }

@@ -2,7 +2,7 @@ import test_tabs { BrowserTab, TestColor, css, wait }
 import cursor/low_bits { Reader }
 import ../helpers {
   color_in, counts, hold_steady, is_blue, is_paper, is_red, keep, kept_notice, listed, open_album,
-  open_booth, pour, skip, stop,
+  open_booth, pour, save_name, skip, stop,
 }
 
 with test_tabs
@@ -59,6 +59,29 @@ test "the counter's cards are listed after the kept ones, and a covered one can 
   expect tab.texts(css(".overleaf button:not(.toast *)")) == ["Back", "Save picture"]
   picture = saved(tab)
   expect is_blue(picture.at(768, 512)) and is_paper(picture.at(256, 512))
+}
+
+test "a named card's picture is saved under its name, and any other as spin-painting.png" {
+  set_time_limit(480s)
+  tab = open_booth()
+  pour(tab, 0, 0)
+  for _ in 0..2 { expect keep(tab) == kept_notice }
+  tab.click("New white card")
+  open_album(tab)
+  tab.click("See card 1")
+  save_name(tab, "Red/blue: 90?")
+  tab.type("Name", "Not saved")
+  expect tab.texts(css(".overleaf .name")) == ["Red/blue: 90?"]
+  for next in ["See card 2", "See counter card 1"] {
+    for step in ["Save picture", "Back", next] { tab.click(step) }
+  }
+
+  expect tab.count(css(".overleaf input")) == 0
+  tab.click("Save picture")
+  wait(100ms)
+  expect tab.downloads().map(file => file.name)
+    == ["Red-blue- 90-.png", "spin-painting.png", "spin-painting.png"]
+  expect tab.texts(css("#kept .name")) == ["Red/blue: 90?"]
 }
 
 // Four bytes for each of 1024 by 1024 pixels.
