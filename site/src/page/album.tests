@@ -3,7 +3,7 @@ import crc
 import shading { Vec2 }
 import test_tabs { BrowserTab, css, wait }
 import ../helpers {
-  color, color_in, count_around, counts, hold_steady, is_black, is_blue, is_paper, is_red, keep,
+  answer, color, color_in, count_around, counts, hold_steady, is_black, is_blue, is_paper, is_red, keep,
   kept_notice, listed, open_album, open_booth, point_at, pour, skip, stop,
 }
 import ../painting { Dab, Painting }
@@ -211,8 +211,6 @@ test "the card that was on the turntable goes to the counter" {
   expect tab.texts(css("#counter small")) == ["Yours", "Yours"]
   expect is_blue(color_in(tab, "#counter li:first-child canvas", 0, 0))
 }
-
-fn answer(tab: BrowserTab, button: Str) { tab.click(css("dialog.confirm button", text: button)) }
 
 test "a full album refuses a thirteenth card until one is removed" {
   set_time_limit(480s)

@@ -1,7 +1,7 @@
-import test_tabs { BrowserTab, css, wait }
+import test_tabs { BrowserTab, becomes_true, css, wait }
 import ../helpers {
-  color_in, is_blue, is_red, keep, kept_notice, listed, name_card, notice, open_album, open_booth,
-  pour, save_name, skip,
+  answer, color_in, is_blue, is_red, keep, kept_notice, listed, name_card, notice, open_album,
+  open_booth, pour, save_name, skip,
 }
 
 with test_tabs
@@ -166,4 +166,91 @@ test "on a phone the longest names crowd nothing out, and a refusal is in view" 
   tab.click("Compare these two")
   expect tab.texts(css("figure .name")) == [forty, forty]
   expect_room(tab, "figure", ".both :is(canvas, strong, small, table)")
+}
+
+test "two tabs that name cards at once both show both names" {
+  set_time_limit(480s)
+  (one, other) = (album_of(2), open_booth())
+  other.set_gpu_drawing(false)
+  open_album(other)
+  for (tab, nth, name) in [(one, 2, "Left"), (other, 1, "Right")] {
+    tab.click("See card {nth}")
+    tab.type("Name", name)
+  }
+
+  for tab in [one, other] { tab.press("enter") }
+  for tab in [one, other] {
+    tab.click("Back")
+    expect names(tab) == ["Right", "Left"]
+  }
+
+  // The field follows the other tab's name, unless something has been typed in it.
+  one.click("See card 1")
+  name_card(other, 1, "Theirs")
+  expect one.value("Name") == "Theirs"
+  one.type("Name", "Mine")
+  name_card(other, 1, "")
+  expect large_name(one).is_empty() and one.value("Name") == "Mine"
+  one.press("enter")
+  expect names(other) == ["Mine", "Left"]
+}
+
+fn remove_card(tab: BrowserTab, nth: Int) {
+  tab.click("See card {nth}")
+  tab.click("Remove")
+  answer(tab, "Remove it")
+}
+
+test "what's typed stays with its card while another tab keeps and removes cards" {
+  set_time_limit(480s)
+  (one, other) = (album_of(1), album_of(1))
+  one.click("See card 1")
+  one.type("Name", "Second")
+  other.click("Close")
+  expect keep(other) == kept_notice
+  one.press("enter")
+  expect names(one) == ["", "Second", ""]
+
+  one.type("Name", "Gone")
+  open_album(other)
+  remove_card(other, 2)
+  expect not one.is_visible(css(".overleaf")) and names(one) == ["", ""]
+  one.click("See card 2")
+  expect one.value("Name") == ""
+}
+
+test "a copy of a named card has no name, and nor has a card that takes its place" {
+  set_time_limit(480s)
+  tab = album_of(1)
+  name_card(tab, 1, "Sunrise")
+  tab.click("See card 1")
+  tab.click("Put on the turntable")
+  wait(100ms)
+  expect keep(tab) == kept_notice
+  open_album(tab)
+  expect names(tab) == ["", "Sunrise"]
+
+  for _ in 0..2 { remove_card(tab, 1) }
+  tab.click("Close")
+  expect keep(tab) == kept_notice
+  open_album(tab)
+  expect names(tab) == [""]
+}
+
+// A tab that's closed partway through a removal leaves the name behind.
+test "a name is removed with its card, and one that's left behind never turns up" {
+  set_time_limit(480s)
+  tab = album_of(0)
+  tab.store_file("names/album/1_removed", "Left behind".bytes)
+  tab.store_file("album/2_damaged", "not a card".bytes)
+  tab.store_file("names/album/2_damaged", "Lost".bytes)
+  expect becomes_true(1s, () => listed(tab) == ["Unreadable"]) and names(tab) == ["Lost"]
+  tab.click("Remove card 1")
+  answer(tab, "Remove it")
+  expect tab.stored_file("names/album/2_damaged") is none
+
+  tab.click("Close")
+  expect keep(tab) == kept_notice
+  open_album(tab)
+  expect names(tab) == [""]
 }
