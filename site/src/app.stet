@@ -27,6 +27,7 @@ const config = site.Config { wasm: ["site/src/painting"] }
 // Nothing writes to the album but keeping a card, naming one, and the one action that asks before
 // removing one.
 claim never uses Storage.set except [shelf.add, shelf.protect, shelf.set_name, shelf.remove]
+claim never uses shelf.set_name except [album.rename, shelf.remove]
 claim never uses shelf.remove except [album.ask_to_remove]
 
 // A slow machine or a hidden tab slows the world down, and doesn't make it jump.

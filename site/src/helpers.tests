@@ -122,7 +122,9 @@ pub fn open_album(tab: BrowserTab) {
   wait(70ms)
 }
 
-pub fn answer(tab: BrowserTab, button: Str) { tab.click(css("dialog.confirm button", text: button)) }
+pub fn answer(tab: BrowserTab, button: Str) {
+  tab.click(css("dialog.confirm button", text: button))
+}
 
 // The speed of each kept card that's listed, or that it's unreadable.
 pub fn listed(tab: BrowserTab) -> List<Text> { tab.texts(css("#kept strong, #kept .blank")) }

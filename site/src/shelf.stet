@@ -45,6 +45,12 @@ pub action protect() {
 
 // Returns false if the card is still there.
 pub fn remove(key: Str) -> Bool {
+  // A card that can't be removed keeps its name, and no other card loses anything.
+  claim before Storage.set_file(written, contents) {
+    contents is none
+      and (written == key or (written == name_key(key) and Storage.set_file(key, _) returned true))
+  }
+
   if not await Storage.set_file(key, none) { return false }
 
   // A name that's left behind is never shown, since no other card gets this key.
@@ -54,11 +60,30 @@ pub fn remove(key: Str) -> Bool {
 
 // Returns false if the card still has its old name.
 pub fn set_name(key: Str, name: Name?) -> Bool {
+  claim before Storage.set_file(written, contents) {
+    written == name_key(key) and (contents is none) == (name is none)
+  }
+
+  // Naming never writes over a card, or adds a file to the album.
+  claim before Storage.set_file(written, _) { not written.starts_with(folder) }
+  claim result == (Storage.set_file returned true)
+
   await Storage.set_file(name_key(key), name.map(text => File([text], "name")))
 }
 
 // The name of each card that has one, by the card's key. Gives none if the browser won't say.
 pub fn names() -> Map<Text, Name>? {
+  // Each is what was read from that card's own name file.
+  claim if result is some(listed) {
+    every key, name in listed {
+      any Storage.files(_) returned some(stored) {
+        any (stored_key, file) in stored {
+          stored_key == name_key(key) and Files.read_text(file) returned some(name)
+        }
+      }
+    }
+  }
+
   var found = Map<Text, Name>()
   for (stored_key, file) in try await Storage.files(names_folder) {
     key = stored_key.strip_prefix(names_folder) else continue
@@ -70,6 +95,10 @@ pub fn names() -> Map<Text, Name>? {
 }
 
 fn name_key(key: Str) -> Text { "{names_folder}{key}" }
+
+pub proof fn no_two_cards_share_a_name_file(one: Str, other: Str) {
+  claim (name_key(one) == name_key(other)) == (one == other)
+}
 
 // Each card's key and file, newest first. Gives none if the browser won't say.
 pub fn files() -> List<(Text, File)>? {

@@ -55,6 +55,8 @@ pub action ask_to_remove(key: Text) {
 
 // Returns whether the name was stored.
 pub fn rename(key: Str, name: Name?) -> Bool {
+  claim before show_name(card, shown) { last shelf.set_name(card, shown) returned true }
+
   if not await shelf.set_name(key, name) {
     toasts.show("Naming failed: the browser couldn't store this name.", kind: :error)
     return false

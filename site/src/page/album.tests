@@ -3,8 +3,8 @@ import crc
 import shading { Vec2 }
 import test_tabs { BrowserTab, css, wait }
 import ../helpers {
-  answer, color, color_in, count_around, counts, hold_steady, is_black, is_blue, is_paper, is_red, keep,
-  kept_notice, listed, open_album, open_booth, point_at, pour, skip, stop,
+  answer, color, color_in, count_around, counts, hold_steady, is_black, is_blue, is_paper, is_red,
+  keep, kept_notice, listed, open_album, open_booth, point_at, pour, skip, stop,
 }
 import ../painting { Dab, Painting }
 import ../setup { Setup }

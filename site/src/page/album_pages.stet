@@ -111,7 +111,12 @@ pub view Album(has_gpu: Bool, on.put_back: Kept) {
         <button class="primary" disabled={not has_gpu} on.click={await put_back(packed)}>
           "Put on the turntable"
         </button>
-        <SaveButton picture={summary.picture} paper={summary.paper} name={entry.name} has_gpu={has_gpu}/>
+        <SaveButton
+          picture={summary.picture}
+          paper={summary.paper}
+          name={entry.name}
+          has_gpu={has_gpu}
+        />
         <button class="ghost" on.click={album.ask_to_remove(entry.key)}>"Remove"</button>
       </KeptPage>
     }
