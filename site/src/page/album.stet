@@ -16,7 +16,7 @@ pub data Summary { picture: List<u32>, paper: Paper, tally: Tally, speed: Text, 
 
 // `packed` is the card's file, from which it's put back.
 pub type Reading = waiting | unreadable | sound(summary: Summary, packed: List<u8>)
-pub data Entry { key key: Text, name: Name?, reading: Reading }
+pub data Entry { key key: Text, reading: Reading }
 
 pub type Listing = waiting | listed | refused
 
@@ -25,9 +25,14 @@ pub var listing = Listing.waiting
 pub var entries: List<Entry> = []
 pub var counter: List<Finished> = []
 
+// By each card's key. They're read apart from the cards, which are far larger.
+var names = Map<Text, Name>()
+pub var are_names_refused = false
+
 var changes = 0
+var name_changes = 0
 live other_tabs = storage.watch(shelf.folder, on.outside_change: @changes += 1)
-live other_tabs_names = storage.watch(shelf.names_folder, on.outside_change: @changes += 1)
+live other_tabs_names = storage.watch(shelf.names_folder, on.outside_change: @name_changes += 1)
 
 pub fn open() { @is_open = true }
 pub fn close() { (@is_open, @counter) = (false, []) }
@@ -65,14 +70,23 @@ pub fn rename(key: Str, name: Name?) -> Bool {
   show_name(key, name)
 
   // A reading that's under way may have the old name, so it starts again.
-  @changes += 1
+  @name_changes += 1
   true
 }
 
 fn show_name(key: Str, name: Name?) {
-  for edit entry in @entries {
-    if entry.key == key { entry.name = name }
-  }
+  if name is some(text) { @names[key] = text } else { _ = @names.swap_remove(key) }
+}
+
+pub fn name_of(key: Str) -> Name? { @names.get(key) }
+
+task read_names {
+  run while @is_open
+  restart on @name_changes
+
+  found = await shelf.names()
+  @are_names_refused = found is none
+  if found is some(stored) { @names = stored }
 }
 
 // Checking a card takes a moment, so they're listed first, and then checked one at a time.
@@ -80,12 +94,14 @@ task read_cards {
   run while @is_open
   restart on @changes, keeping.store.running
 
-  (some(files), some(names)) = (await shelf.files(), await shelf.names()) else {
+  files = await shelf.files() else {
     (@listing, @entries) = (:refused, [])
     return
   }
 
-  @entries = files.map(((key, _)) => Entry { key, name: names.get(key), reading: reading_of(key) })
+  // So that a named card is never listed without its name.
+  await until not read_names.running
+  @entries = files.map(((key, _)) => Entry { key, reading: reading_of(key) })
   @listing = :listed
   for (key, file) in files {
     found = await Files.read_bytes(file)
@@ -100,8 +116,6 @@ task read_cards {
 fn reading_of(key: Str) -> Reading {
   @entries.first_where(entry => entry.key == key)?.reading else :waiting
 }
-
-pub fn name_of(key: Str) -> Name? { @entries.first_where(entry => entry.key == key)?.name }
 
 pub fn summary_of(key: Str) -> Summary? {
   if reading_of(key) is :sound(summary, _) { summary } else { none }

@@ -55,7 +55,9 @@ pub view Album(has_gpu: Bool, on.put_back: Kept) {
     </header>
     <section id="kept" aria-label="Kept cards" tabindex="-1">
       if not has_gpu { <p>"The pictures need WebGPU."</p> }
-      if album.listing == :refused { <p role="alert">"The browser won't open its storage."</p> }
+      if album.listing == :refused or album.are_names_refused {
+        <p role="alert">"The browser won't open its storage."</p>
+      }
       if album.listing == :listed and album.entries.is_empty() {
         <p>"Nothing has been kept yet. Press Keep, or K, while there's paint on the card."</p>
       }
@@ -103,7 +105,7 @@ pub view Album(has_gpu: Bool, on.put_back: Kept) {
     if @chosen == :kept(entry.key) and entry.reading is :sound(summary, packed) {
       <KeptPage
         card={entry.key}
-        name={entry.name}
+        name={album.name_of(entry.key)}
         summary={summary}
         has_gpu={has_gpu}
         on.close={@chosen = none}
@@ -114,7 +116,7 @@ pub view Album(has_gpu: Bool, on.put_back: Kept) {
         <SaveButton
           picture={summary.picture}
           paper={summary.paper}
-          name={entry.name}
+          name={album.name_of(entry.key)}
           has_gpu={has_gpu}
         />
         <button class="ghost" on.click={album.ask_to_remove(entry.key)}>"Remove"</button>
@@ -141,7 +143,7 @@ view KeptTile(entry: Entry, nth: Int, has_gpu: Bool, is_ticked: Bool, on.see, on
       :waiting => <div class="blank" aria-busy="true">"Opening…"</div>
       :unreadable => {
         <div class="blank">"Unreadable"</div>
-        <CardName name={entry.name}/>
+        <CardName name={album.name_of(entry.key)}/>
         <button aria-label="Remove card {nth}" on.click={album.ask_to_remove(entry.key)}>
           "Remove"
         </button>
@@ -155,7 +157,7 @@ view KeptTile(entry: Entry, nth: Int, has_gpu: Bool, is_ticked: Bool, on.see, on
             has_gpu={has_gpu}
           />
         </button>
-        <Caption name={entry.name} summary={summary}/>
+        <Caption name={album.name_of(entry.key)} summary={summary}/>
         <label>
           <input
             type="checkbox"
