@@ -80,6 +80,16 @@ test "a name can be changed, refused and taken away" {
   expect names(tab) == [""]
 }
 
+// A test reads a run of spaces as one, so this goes by their width.
+test "the spaces inside a name are all shown" {
+  set_time_limit(480s)
+  tab = album_of(2)
+  name_card(tab, 1, "a b")
+  name_card(tab, 2, "a     b")
+  boxes = tab.bounding_boxes(css("#kept .name"))
+  expect boxes[1].width > boxes[0].width + 10
+}
+
 test "a name that fails to be stored is never shown, and can be tried again" {
   set_time_limit(480s)
   tab = album_of(1)
@@ -243,8 +253,10 @@ test "a name is removed with its card, and one that's left behind never turns up
   tab = album_of(0)
   tab.store_file("names/album/1_removed", "Left behind".bytes)
   tab.store_file("album/2_damaged", "not a card".bytes)
+  tab.store_file("names/album/2_damaged", [0xff])
+  expect becomes_true(1s, () => listed(tab) == ["Unreadable"]) and names(tab) == [""]
   tab.store_file("names/album/2_damaged", "Lost".bytes)
-  expect becomes_true(1s, () => listed(tab) == ["Unreadable"]) and names(tab) == ["Lost"]
+  expect becomes_true(1s, () => names(tab) == ["Lost"])
   tab.click("Remove card 1")
   answer(tab, "Remove it")
   expect tab.stored_file("names/album/2_damaged") is none
