@@ -38,7 +38,7 @@ Three things must always hold. A kept card never changes, and leaves the album o
 - While a kept card is seen large, you can type its name. Enter or **Save name** stores it. Escape drops what you've typed and stays on the card, wherever the focus is. With nothing typed it goes back to the list.
 - Spaces of any kind are dropped from both ends. What's left may have up to 40 characters, and is shown just as it was typed. Characters are counted as they're seen, so an emoji or a letter with its accents is one. A longer name is refused with a message, and an empty one takes the name away. Two cards may have the same name.
 - The name is shown with the card's speed and date: in the list, seen large and side by side. It doesn't change the album's order.
-- A name is stored in the browser, and all tabs show it. It's only shown once it's stored. If that fails, the page says so and the old name stays. A name that was refused or failed is left in the field, to try again.
+- A name is stored in the browser, and all tabs show it. It's only shown once it's stored. If that fails, the page says so and the old name stays. A name that was refused or failed is left in the field, to try again. If a stored name can't be read, its card is shown without one, and can be named again.
 - If two tabs name one card, the later save wins. Another tab's name doesn't replace what you're typing.
 - The name belongs to the card in the album, and is removed with it. A newly kept card has none, even if it's a copy of a named one. The counter's cards can't be named.
 
@@ -77,7 +77,12 @@ The card is a grid of about 200,000 cells, and paint is counted in whole specks.
 
 12. **A card that's put back is the card that was kept,** if its copy comes back from storage unchanged and its speed and shift are ones that a turntable can have. It has the same specks, stiffness and grain in every cell, and the same counts, picture, owner and paper. It's at the same step, and the turntable and its controls are as they were. The world is then paused, with no attendant and no falling paint, and the color, thickness and spout are unchanged.
 13. **Rules 1 to 11 hold for a card that has been put back,** whatever was stored. Its cells and counts are checked each time that it's read, and it's refused unless they keep rules 1 and 8. Every real card passes that check.
-14. **A new card never takes the place of one that was found in the album,** and isn't stored if twelve were found. Finding them is only tested. A card only counts as stored once the browser says that it is. The page writes to its storage only to keep a card, and in the one action that asks before removing one.
+14. **A new card never takes the place of one that was found in the album,** and isn't stored if twelve were found. Finding them is only tested. A card only counts as stored once the browser says that it is. The page writes to its storage only to keep a card, to name one, and in the one action that asks before removing one.
+
+**Of names.** The claims are in [card_name.stet](site/src/card_name.stet), shelf.stet and [album.stet](site/src/page/album.stet).
+
+15. **What's typed is refused just when it has over 40 characters without the spaces at its ends.** Otherwise the name is exactly what's left, or none if that's empty. Stet's unicode library finds the spaces and counts the characters.
+16. **Each card's key has a name file that no other key shares.** Naming writes only that file, so it never changes a card or another card's name, and a name that's read comes only from that file. Removing a card takes no other card's name, and takes its own only once the card has gone. A name that you save is only put on the page once the browser says that it's stored. That the page passes the right card's key, and that a new card never gets a removed card's key, are only tested.
 
 ### Where the proofs stop
 
@@ -85,7 +90,7 @@ The card is a grid of about 200,000 cells, and paint is counted in whole specks.
 - They take these formulas as the code gives them: the push, the size of the grip, how much runs, the pull, the breeze, the order of the cells, how often a slow film takes its turn, and how colors blend and cover.
 - Rules 8, 9 and 11 are about what's handed to the GPU, and not about the shaders that draw it.
 - They don't cover the way from the controls and the bottle to the painting, from the tally to the table, or from the painting to the finished cards.
-- They don't cover a kept card's way through gzip and the browser's storage, or the lock that has tabs store their cards in turn.
+- They don't cover a kept card's way through gzip and the browser's storage, a name's way through that storage, or the lock that has tabs store their cards in turn.
 - They're about calls that return. A cell that got 16 million specks deep would stop the world, which is checked at run time. A test finds that a stream left on one spot for 15 seconds stays under 100,000.
 
 ### Only tested
@@ -98,6 +103,7 @@ The card is a grid of about 200,000 cells, and paint is counted in whole specks.
 - That each drop is marked with who poured it, that a card goes to the counter as its owner's, and that each pile is drawn in its own corner. The browser asks before a reload just when the viewer has a card.
 - That a card which is put back goes on speck for speck as the original did, and that the speed and the shift of a real turntable are always accepted. The turntable settles at just what was set, at any frame rate.
 - The album's pages: their order, pictures and counts, comparing, saving a PNG, and use on a phone and by keyboard. A card with no paint on it isn't kept, and one is only removed after a yes. Cards outlast a reload, two tabs share them, a full or failing store keeps nothing, and a damaged card is listed as unreadable. The world waits while the album is open, and the browser asks before leaving until a card is stored. No test closes the whole browser.
+- That a name is shown as it was typed and with its own card, outlasts a reload, reaches other tabs, and names the saved picture. It stays with its card while tabs name, keep and remove others. A copy has none, and nor has a card that takes a removed one's place, since each key has a random id. A failed store leaves the old name. Escape drops what's typed, the keyboard alone can name a card, and the longest names fit a phone.
 - That wet paint gets into the quicker picture within eight steps, and that a card which is slowed, paused or finished gets the exact one.
 - What's drawn. Tests open the page with a GPU, and look for the card, the bowl, wet and dry paint, the bottle, falling paint, flying droplets, stains and finished cards. One sees that a dried ray stays put while the card is reversed. The gloss and the shadows have only been looked at.
 
@@ -114,7 +120,7 @@ It's all in site/src.
 | rules/ | The grid, the paint, the forces, and the card that keeps the rules |
 | painting.stet | Steps every wet cell. It runs as Wasm, with sweep.stet for their order, surface.stet for the colors and rim.stet for what flies off |
 | world.stet | Moves the turntable, the bottle, the spray, the gallery and the attendant |
-| kept.stet, shelf.stet | A kept card, and where the browser stores it |
+| kept.stet, card_name.stet, shelf.stet | A kept card, its name, and where the browser stores them |
 | routines.stet | The attendant's six paintings |
 | drawing/ | The shaders, starting from scene.stet |
 | app.stet, page/ | The frame loop, the controls and the album's pages |
