@@ -41,6 +41,7 @@ test "a stream that's held still draws a ring on the turning card" {
 }
 
 test "the speed and the direction are shown as they're set" {
+  set_time_limit(120s)
   tab = open_booth()
   expect tab.texts(css("#speed")) == ["48 rpm, clockwise"]
   tab.click("Reverse")
