@@ -62,27 +62,27 @@ The card is a grid of about 200,000 cells, and paint is counted in whole specks.
 2. **Paint runs only to a neighboring cell or over the rim, and only when its push exceeds its own stiffness.** All that runs toward a cell of the card gets there, so it can only run onto the guard from a cell on the rim. Wet paint leaves a cell in no other way, unless it dries.
 3. **It advances onto a dry cell only when its push exceeds the edge's grip as well.** A dry cell always has some grip, and a wet one has none, so wet ground is always easier. The air beyond the rim has none either.
 4. **Dried paint never moves again.** No cell ever loses a dried speck.
-5. **Paint doesn't run uphill by itself.** It runs to a cell that's at least as deep only if it's pulled that way. This doesn't limit how much runs downhill, and a very deep heap can overshoot, leaving its neighbor deeper than it was itself.
+5. **Paint doesn't run uphill by itself.** It runs to a cell that's at least as deep only if it's pulled that way. This doesn't limit how much runs downhill, so a deep heap can overshoot, leaving a neighbor deeper than it was itself.
 6. **Thick paint stays thick.** Paint that's poured or runs onto a dry cell keeps its stiffness. On a wet one the two are averaged by their specks, to the nearest whole number. Drying never thins it.
 
 **In a painting,** which works the card and keeps its picture. The claims are in [painting.stet](site/src/painting.stet), [surface.stet](site/src/surface.stet) and [gallery.stet](site/src/gallery.stet).
 
-7. **A cell runs and dries by the pull and the breeze at that cell,** for the spin that the step was given, wherever the spindle is. So rules 2, 3 and 5 hold for the turntable's own pull. A drop pours only its own color, at its own stiffness, and a step makes no new paint.
+7. **Paint runs and dries by the pull and the breeze at its own cell,** wherever the spindle is. So rules 2, 3 and 5 hold for the turntable's own pull. A drop pours only its own color, at its own stiffness, and running and drying make no new paint.
 8. **The picture has the card's paint, and dried paint never moves in it either.** It has each cell's wet and dried depths as the card has them, up to 65,535 specks each. Its dried color only changes when more paint dries in that cell, and a cell with no wet paint shows that color and nothing else. At full speed the page draws a quicker picture, for which all of this is proved but the depth and color of wet paint.
-9. **The picture of a finished card never changes** while it's kept.
-10. **A card becomes the viewer's just when paint that's marked as the viewer's lands on it,** and then stays so. Marking the paint is only tested.
-11. **An attendant's card never covers a viewer's, or pushes one off the counter.** In the order that the counter's cards are handed over for drawing, all the attendant's come before the viewer's. No pile has more than two. A card only leaves a full counter, and then it's the attendant's oldest, or the viewer's oldest if all eight and the new one are the viewer's. A new card is always kept, unless it's the attendant's and all eight are the viewer's.
+9. **The picture of a finished card never changes** while it's on the counter.
+10. **A card becomes yours just when your paint lands on it,** and then stays so. Marking each drop with who poured it is only tested.
+11. **An attendant's card never covers one of yours, or pushes one off the counter.** No pile has more than two. A card only leaves when the counter is full, and then it's the attendant's oldest. If all eight are yours, a new one of yours replaces your oldest, and a new one of the attendant's is left off. Otherwise a new card always gets a place.
 
 **In the album.** The claims are in those files, [world.stet](site/src/world.stet) and [shelf.stet](site/src/shelf.stet).
 
-12. **A card that's put back is the card that was kept,** if its copy comes back from storage unchanged and its speed and shift are ones that a turntable can have. It has the same specks, stiffness and grain in every cell, and the same counts, picture, owner and paper. It's at the same step, and the turntable and its controls are as they were. The world is then paused, with no attendant and no falling paint, and the color, thickness and spout are unchanged.
-13. **Rules 1 to 11 hold for a card that has been put back,** whatever was stored. Its cells and counts are checked each time that it's read, and it's refused unless they keep rules 1 and 8. Every real card passes that check.
-14. **A new card never takes the place of one that was found in the album,** and isn't stored if twelve were found. Finding them is only tested. A card only counts as stored once the browser says that it is. The page writes to its storage only to keep a card, to name one, and in the one action that asks before removing one.
+12. **A card that's put back is the card that was kept,** if it comes back from storage unchanged, with a speed and a shift that a turntable can have. It has the same specks, stiffness and grain in every cell, and the same counts, picture, owner and paper. It's at the same step, and the turntable and its controls are as they were. The world is then paused, with no attendant and no falling paint, and your color, thickness and spout are unchanged.
+13. **Rules 1 to 11 hold for a card that has been put back,** whatever was stored. Its cells and counts are checked each time that it's read, and it's refused unless they keep rules 1 and 8. An undamaged card always passes that check.
+14. **A new card never takes the place of one that was found in the album,** and isn't stored if twelve were found. Finding them is only tested. A card only counts as stored once the browser says that it is. The page writes to its storage only to keep, name or remove a card.
 
 **Of names.** The claims are in [card_name.stet](site/src/card_name.stet), shelf.stet and [album.stet](site/src/page/album.stet).
 
-15. **What's typed is refused just when it has over 40 characters without the spaces at its ends.** Otherwise the name is exactly what's left, or none if that's empty. Stet's unicode library finds the spaces and counts the characters.
-16. **Each card's key has a name file that no other key shares.** Naming writes only that file, so it never changes a card or another card's name, and a name that's read comes only from that file. Removing a card takes no other card's name, and takes its own only once the card has gone. A name that you save is only put on the page once the browser says that it's stored. That the page passes the right card's key, and that a new card never gets a removed card's key, are only tested.
+15. **A name is refused just when it has over 40 characters,** once the spaces at its ends are dropped. Otherwise it's exactly what's left, and an empty one means no name. Stet's unicode library finds the spaces and counts the characters.
+16. **Naming a card never changes a card, or another card's name.** Each card is stored under a key, and its name is written to and read from a file that only that key has. Removing a card takes no other card's name, and a card that can't be removed keeps its own. A name that the browser failed to store never counts as saved. It's only tested that the file holds the name that you typed, and that a new card never gets a removed card's key.
 
 ### Where the proofs stop
 
@@ -90,6 +90,7 @@ The card is a grid of about 200,000 cells, and paint is counted in whole specks.
 - They take these formulas as the code gives them: the push, the size of the grip, how much runs, the pull, the breeze, the order of the cells, how often a slow film takes its turn, and how colors blend and cover.
 - Rules 8, 9 and 11 are about what's handed to the GPU, and not about the shaders that draw it.
 - They don't cover the way from the controls and the bottle to the painting, from the tally to the table, or from the painting to the finished cards.
+- They don't cover the album's pages. It's only tested that a button acts on the card that you see, that Remove waits for your yes, that a name is shown with its own card, and that the page shows a card or a name as saved only once it's stored. So each of the album's three promises is partly proved and partly tested.
 - They don't cover a kept card's way through gzip and the browser's storage, a name's way through that storage, or the lock that has tabs store their cards in turn.
 - They're about calls that return. A cell that got 16 million specks deep would stop the world, which is checked at run time. A test finds that a stream left on one spot for 15 seconds stays under 100,000.
 
@@ -102,7 +103,7 @@ The card is a grid of about 200,000 cells, and paint is counted in whole specks.
 - The attendant, the controls, and that the table shows the tally. Each squeeze starts a stream of its own, and a drag follows only the pointer that began it. P goes back to the earlier pace.
 - That each drop is marked with who poured it, that a card goes to the counter as its owner's, and that each pile is drawn in its own corner. The browser asks before a reload just when the viewer has a card.
 - That a card which is put back goes on speck for speck as the original did, and that the speed and the shift of a real turntable are always accepted. The turntable settles at just what was set, at any frame rate.
-- The album's pages: their order, pictures and counts, comparing, saving a PNG, and use on a phone and by keyboard. A card with no paint on it isn't kept, and one is only removed after a yes. Cards outlast a reload, two tabs share them, a full or failing store keeps nothing, and a damaged card is listed as unreadable. The world waits while the album is open, and the browser asks before leaving until a card is stored. No test closes the whole browser.
+- The album's pages: their order, pictures and counts, comparing, saving a PNG, and use on a phone and by keyboard. A card with no paint on it isn't kept. Cards outlast a reload, two tabs share them, a full or failing store keeps nothing, and a damaged card is listed as unreadable. The world waits while the album is open, and the browser asks before leaving until a card is stored. No test closes the whole browser.
 - That a name is shown as it was typed and with its own card, outlasts a reload, reaches other tabs, and names the saved picture. It stays with its card while tabs name, keep and remove others. A copy has none, and nor has a card that takes a removed one's place, since each key has a random id. A failed store leaves the old name. Escape drops what's typed, the keyboard alone can name a card, and the longest names fit a phone.
 - That wet paint gets into the quicker picture within eight steps, and that a card which is slowed, paused or finished gets the exact one.
 - What's drawn. Tests open the page with a GPU, and look for the card, the bowl, wet and dry paint, the bottle, falling paint, flying droplets, stains and finished cards. One sees that a dried ray stays put while the card is reversed. The gloss and the shadows have only been looked at.
