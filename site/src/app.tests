@@ -361,6 +361,26 @@ test "a press while the GPU is away doesn't drip when it comes back" {
   expect tab.is_visible("Nothing has been poured on this card.")
 }
 
+test "a stream that's moved while the GPU is away goes on from where the bottle then is" {
+  set_time_limit(120s)
+  tab = open_booth()
+  tab.click("Stream")
+  stop(tab)
+  tab.set_gpu_drawing(false)
+  point_at(tab, -0.6, 0)
+  tab.pointer_down()
+  wait(500ms)
+  tab.lose_gpu(missing_for: 1s)
+  wait(100ms)
+  point_at(tab, 0.6, 0)
+  wait(2500ms)
+  tab.pointer_up()
+  tab.hover(css("h1"))
+  skip(tab, 100ms)
+  expect is_red(color(tab, -0.6, 0)) and is_red(color(tab, 0.6, 0))
+  expect [-0.29, -0.15, 0.0, 0.15, 0.29].all(x => is_paper(color(tab, x, 0)))
+}
+
 test "once a squeeze by Space is broken off, nothing is poured until it's pressed again" {
   set_time_limit(120s)
   tab = open_booth()

@@ -285,6 +285,61 @@ test "pausing leaves no gap in the ring that a stream is drawing" {
   expect marks(world).any(mark => (mark - middle).length() < 1)
 }
 
+fn squeeze_for(edit world: World, frames: Int, at: Vec2, setup: Setup, viewing: Viewing) {
+  var chosen = copy setup
+  for _ in 0..frames {
+    world.step(1 / 60.0, edit chosen, viewing, Hand { at, is_squeezing: true })
+  }
+}
+
+test "a stream that's moved during a pause leaves two puddles, with nothing between them" {
+  setup = Setup { rpm: 0, spout: :stream }
+  (left, right) = (vec2(-0.6, 0), vec2(0.6, 0))
+  var world = World(1, setup)
+  squeeze_for(edit world, 30, left, setup, Viewing {})
+
+  // The move may come after the pause's last frame.
+  squeeze_for(edit world, 5, each(left, right), setup, Viewing { pace: :paused })
+  squeeze_for(edit world, 30, right, setup, Viewing {})
+  painted = marks(world)
+  expect painted.has(vec2(-151, 0)) and painted.has(vec2(151, 0))
+  expect painted.all(mark => mark.length() > 0.3 * 252)
+}
+
+fn arc_with_a_pause(is_steady: Bool) -> List<Vec2> {
+  setup = Setup { rpm: 18, spout: :stream }
+  var world = World(1, setup)
+  squeeze_for(edit world, 90, vec2(0.7, 0), setup, Viewing {})
+  squeeze_for(edit world, 60, vec2(0.7, 0), setup, Viewing { pace: :paused, is_steady })
+  squeeze_for(edit world, 60, vec2(0.7, 0), setup, Viewing { is_steady })
+  marks(world)
+}
+
+test "turning on the steady view during a pause rules no line across a stream's arc" {
+  expect arc_with_a_pause(true).all(mark => mark.length() > 0.6 * 252)
+
+  // Without it, the arc is unbroken for all of the 270 degrees that the card turns by.
+  arc = arc_with_a_pause(false)
+  for degrees in 3..270 {
+    on_arc = shading.direction(F32(degrees) * -0.017453) * (0.7 * 252)
+    expect arc.any(mark => (mark - on_arc).length() < 1)
+  }
+}
+
+test "a falling drop lands where it was aimed, though the view is turned during a pause" {
+  setup = Setup { rpm: 0 }
+  var world = World(1, Setup { rpm: 60 })
+  run_for(edit world, 240, setup)
+  aim = world.turntable.to_card(vec2(0.6, 0))
+  expect (aim - vec2(0.6, 0)).length() > 0.5
+
+  squeeze_for(edit world, 1, vec2(0.6, 0), setup, Viewing {})
+  run_for(edit world, 60, setup, Viewing { pace: :paused, is_steady: true })
+  run_for(edit world, 10, setup, Viewing { is_steady: true })
+  painted = marks(world)
+  expect painted.size > 100 and painted.all(mark => (mark / 252 - aim).length() < 0.06)
+}
+
 // With no gesture the attendant paints, and it starts its first stream after about 28 frames.
 fn painted_with_pauses(gesture: Gesture?, pauses: [Bool]) -> World {
   var setup = gesture.map(chosen => chosen.setup()) else Setup {}
