@@ -340,30 +340,87 @@ test "a falling drop lands where it was aimed, though the view is turned during 
   expect painted.size > 100 and painted.all(mark => (mark / 252 - aim).length() < 0.06)
 }
 
+// A few frames in which the viewer holds the bottle at one place on the card.
+type Aim = Int where -60 <= it <= 60
+type FewFrames = Int where 1 <= it <= 4
+
+data Spell { x: Aim, y: Aim, frames: FewFrames, pace: Pace, is_steady: Bool, is_squeezing: Bool }
+
+fn distance_to_stroke(at: Vec2, from: Vec2, to: Vec2) -> F32 {
+  along = (at - from).dot(to - from) / max((to - from).length_squared(), 1e-12)
+  (at - from.mix(to, shading.saturate(along))).length()
+}
+
+// Each frame that runs carries the bottle over one stroke of the card. The paint's steps are put
+// off, so it stays where it lands.
+test "a stream lands all along the bottle's way while the world runs, and nowhere else" (
+  rpm: Rpm,
+  shift: Shift,
+  spells: [Spell; 8],
+) {
+  set_time_limit(120s)
+  var setup = Setup { rpm, spout: :stream, shift: vec2(F32(shift) / 100, 0) }
+  var world = World(1, setup), strokes = List<(Vec2, Vec2)>(), running_hand: Hand? = none
+  var is_pouring = false
+  for spell in spells {
+    hand = Hand { at: vec2(F32(spell.x), F32(spell.y)) / 130, is_squeezing: spell.is_squeezing }
+    for _ in 0..spell.frames {
+      before = world.turntable
+      world.unspent = -1
+      world.step(
+        1 / 30.0,
+        edit setup,
+        Viewing { pace: spell.pace, is_steady: spell.is_steady },
+        hand,
+      )
+      if spell.pace != :paused and hand.is_squeezing {
+        end = world.turntable.to_card(hand.at)
+        start = before.to_card((running_hand else hand).at)
+        strokes.push((if is_pouring { start } else { end }, end))
+      }
+
+      is_pouring = hand.is_squeezing and (is_pouring or spell.pace != :paused)
+      running_hand = if spell.pace == :paused { none } else { hand }
+    }
+  }
+
+  painted = marks(world).map(mark => mark / 252)
+  expect painted.all(at => strokes.any(((from, to)) => distance_to_stroke(at, from, to) < 0.017))
+  for (from, to) in strokes {
+    expect painted.any(at => (at - from.mix(to, 0.5)).length() < 0.01)
+  }
+}
+
 // With no gesture the attendant paints, and it starts its first stream after about 28 frames.
-fn painted_with_pauses(gesture: Gesture?, pauses: [Bool]) -> World {
+fn painted_with_pauses(gesture: Gesture?, is_steady: Bool, pauses: [Bool]) -> World {
   var setup = gesture.map(chosen => chosen.setup()) else Setup {}
   var world = World(1, setup)
   hand = gesture.map(chosen => chosen.hand())
   if gesture is none {
     world.set_attended(true, setup)
-    for _ in 0..25 { world.step(1 / 60.0, edit setup, Viewing {}, none) }
+    for _ in 0..25 {
+      world.step(1 / 60.0, edit setup, Viewing { is_steady }, none)
+    }
   }
 
   for is_paused in pauses {
-    world.step(1 / 60.0, edit setup, Viewing {}, hand)
+    world.step(1 / 60.0, edit setup, Viewing { is_steady }, hand)
     if is_paused {
-      world.step(1 / 60.0, edit setup, Viewing { pace: :paused }, hand)
+      world.step(1 / 60.0, edit setup, Viewing { is_steady, pace: :paused }, hand)
     }
   }
 
   world
 }
 
-test "a painting comes out the same, wherever it's paused" (gesture: Gesture?, pauses: [Bool; 12]) {
+test "a painting comes out the same, wherever it's paused" (
+  gesture: Gesture?,
+  is_steady: Bool,
+  pauses: [Bool; 12],
+) {
   set_time_limit(120s)
-  plain = painted_with_pauses(gesture, [false; 12])
-  paused = painted_with_pauses(gesture, pauses)
+  plain = painted_with_pauses(gesture, is_steady, [false; 12])
+  paused = painted_with_pauses(gesture, is_steady, pauses)
   expect plain.painting.tally().poured.total() > 0
   expect paused.painting.tally() == plain.painting.tally()
   expect paused.painting.picture() == plain.painting.picture()
