@@ -96,6 +96,8 @@ task play {
     if edit @drawing is some(drawn) {
       advance(edit world, seconds, stage.take_hand())
       drawn.draw(canvas, world, @setup, @viewing)
+    } else {
+      world.wait()
     }
 
     if now - last_count >= ms_between_counts {

@@ -1,5 +1,5 @@
 // The squeeze bottle, and the paint on its way from there to the card.
-import shading { Vec2, random, vec2 }
+import shading { Vec2, direction, random, vec2 }
 import ./owner { Owner }
 import ./painting { Dab }
 import ./rules/paint { Body }
@@ -19,10 +19,12 @@ pub data Hand {
 pub data Drop { dab: Dab, fallen: F32 = 0 }
 
 // `stream_end` is the place on the card where the stream last landed, if it's running.
+// `has_waited` says that the world has stood still since then.
 pub type Bottle {
   pub readonly hand: Hand? = none,
   pub readonly falling: List<Drop> = [],
   pub readonly stream_end: Vec2? = none,
+  has_waited: Bool = false,
   until_next_drop: F32 = 0,
   drop_count: Size = 0,
 }
@@ -68,9 +70,21 @@ pub fn Bottle.step(
 }
 
 // Follows the hand while the world is paused. Nothing comes out, but a squeeze goes on afterward.
-pub fn Bottle.hold(edit self, hand: Hand?) {
-  @hand = hand
+// If the view has `turned` the card, the falling drops stay over their places on it.
+pub fn Bottle.hold(edit self, hand: Hand?, turned: F32 = 0) {
+  (@hand, @has_waited) = (hand, true)
   if hand?.is_squeezing != true { @let_go() }
+  for edit drop in @falling { drop.dab.at = drop.dab.at.rotate(direction(turned)) }
+}
+
+// After a wait, a stream goes on from where the bottle now is, however it got there. The attendant
+// waits along with the world, so only the viewer can have moved it.
+pub fn Bottle.resume(edit self, hand: Hand?, turntable: Turntable) {
+  if @has_waited and @stream_end is not none and hand is some(held) and held.owner == :viewer {
+    @stream_end = turntable.to_card(held.at)
+  }
+
+  @has_waited = false
 }
 
 // Ends a squeeze, so that the next one drips at once and its stream isn't joined to the last.

@@ -133,6 +133,9 @@ pub fn World.step(edit self, seconds: F32, edit setup: Setup, viewing: Viewing, 
   @move(seconds, setup, viewing, if @attendant is none { hand } else { attendants_hand })
 }
 
+// Takes the place of a step, on a frame in which the world can't be seen.
+pub fn World.wait(edit self) { @bottle.hold(copy @bottle.hand) }
+
 fn World.let_attendant_work(edit self, seconds: F32, edit setup: Setup, viewing: Viewing) -> Hand? {
   var attendant = try @attendant.take()
   if attendant.step(seconds * viewing.pace.rate) is some(paper) { @change_card(paper) }
@@ -146,12 +149,14 @@ fn World.let_attendant_work(edit self, seconds: F32, edit setup: Setup, viewing:
 
 fn World.move(edit self, real_seconds: F32, setup: Setup, viewing: Viewing, hand: Hand?) {
   @gallery.step(real_seconds)
+  before = copy @turntable
   @turntable.step(real_seconds, setup, viewing)
   if viewing.pace == :paused {
-    @bottle.hold(hand)
+    @bottle.hold(hand, turned: @turntable.angle - before.angle)
     return
   }
 
+  @bottle.resume(hand, before)
   seconds = real_seconds * viewing.pace.rate
   @spray.step(seconds)
   landed = @bottle.step(seconds, hand, setup, @turntable)
