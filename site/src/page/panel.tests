@@ -1,14 +1,14 @@
-import test_tabs { BrowserTab, css, wait }
-import ../helpers { color, counts, is_blue, is_paper, is_red, open_booth, point_at, skip, stop }
+import test_tabs { BrowserTab, css, open_tab, wait }
+import ../helpers { color, is_blue, open_booth, point_at, skip, stop }
 
 with test_tabs
 
 // The table is brought up to date five times a second.
-fn is_pouring(tab: BrowserTab, row: Int = 1) -> Bool {
+fn is_pouring(tab: BrowserTab) -> Bool {
   wait(250ms)
-  before = counts(tab, row).3
+  before = tab.texts(css(".counts td:last-child"))
   wait(250ms)
-  counts(tab, row).3 > before
+  tab.texts(css(".counts td:last-child")) != before
 }
 
 test "Shift with an arrow shifts the card, while the bottle pours on where it is" {
@@ -40,6 +40,19 @@ test "Shift with an arrow shifts the card, while the bottle pours on where it is
   expect tab.texts(css("#shift")) == ["30% off center"]
 }
 
+type Arrow = left | right | up | down
+
+test "Shift with any arrows on the card does just what they do on the pad" (arrows: [Arrow; 12]) {
+  (on_card, on_pad) = (open_tab("/"), open_tab("/", browser: "other"))
+  for arrow in arrows {
+    on_card.press_in(css("canvas"), "shift+{arrow.name}")
+    on_pad.press_in(css(".pad"), arrow.name)
+    expect knob(on_card) == knob(on_pad)
+  }
+}
+
+fn knob(tab: BrowserTab) -> Text? { tab.attribute(css(".pad span"), "style") }
+
 fn second_finger_down(tab: BrowserTab, target: Str) {
   box = tab.bounding_box(target)
   tab.finger_down(target, box.width / 2.0, box.height / 2.0, finger: 2)
@@ -65,7 +78,7 @@ test "a second finger can reverse the card and change the color, while the first
   tab = booth_with_a_finger_down()
   wait(100ms)
   for target in ["Reverse", "Blue"] { second_tap(tab, target) }
-  expect tab.texts(css("#speed")) == ["48 rpm, counterclockwise"] and is_pouring(tab, row: 2)
+  expect tab.texts(css("#speed")) == ["48 rpm, counterclockwise"] and is_pouring(tab)
   tab.finger_up()
   skip(tab, 100ms)
   expect is_blue(color(tab, 0, 0))
@@ -82,4 +95,46 @@ test "a second finger that slides off a control changes nothing, even if it lift
   tab.finger_up(finger: 2)
   expect tab.texts(css("#speed")) == ["48 rpm, clockwise"]
   expect tab.attribute("Red", "aria-pressed") == "true" and is_pouring(tab)
+}
+
+// In this order each one changes something.
+const controls: List<Text> = [
+  "Yellow", "Green", "Blue", "White", "Black", "Red", "Thick", "Thin", "Drops", "Stream", "Reverse",
+  "Center", "Steady view", "Fade dry paint", "Slow", "Paused", "Full speed",
+]
+
+fn settings(tab: BrowserTab) -> (List<Text>, Text, Bool, Bool) {
+  (
+    tab.texts(css("#speed, #shift, .segmented [aria-pressed=true]")),
+    tab.name_of(css(".pots [aria-pressed=true]")),
+    tab.is_checked("Steady view"),
+    tab.is_checked("Fade dry paint"),
+  )
+}
+
+// A browser makes its own click of a finger's tap beside a mouse, and none beside another finger.
+test "a tap during a squeeze works each control as one click would, and the paint pours on" {
+  set_time_limit(240s)
+  (clicked, tapped) = (open_tab("/", browser: "other"), open_booth())
+  expect tapped.count(css(".panel section:not(.attendant) :is(button, label)")) == controls.size
+  tapped.set_gpu_drawing(false)
+  for tab in [clicked, tapped] {
+    for key in ["d", "up"] { tab.press_in(css(".pad"), key) }
+  }
+
+  tapped.focus(css("canvas"))
+  if each(true, false) {
+    tapped.finger_down(css("canvas"), 180.0, 330.0)
+  } else {
+    tapped.point_at(css("canvas"), 180.0, 330.0)
+    tapped.pointer_down()
+  }
+
+  for control in controls {
+    before = settings(tapped)
+    clicked.click(control)
+    second_tap(tapped, control)
+    expect settings(tapped) != before and settings(tapped) == settings(clicked)
+    expect is_pouring(tapped) == (control != "Paused")
+  }
 }
