@@ -20,6 +20,7 @@ Paint only lands where the bottle was while the world was running.
 
 - After a pause, or a time with no GPU, a stream goes on from where the bottle then is. If nothing moved meanwhile, it leaves no gap.
 - A drop that's in the air stays over its place on the card, if the steady view turns that during a pause.
+- While the card has the focus, Shift with an arrow shifts it just as that arrow does on the pad. The bottle stays where it is, and goes on pouring.
 
 ## Your cards
 

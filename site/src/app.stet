@@ -163,7 +163,7 @@ fn advance(edit world: World, seconds: F32, hand: Hand?) {
 
 view Page() {
   <main class="booth dark" on.keydown={press(event)}>
-    <Stage>
+    <Stage on.nudge={@setup.nudge(value)}>
       if @lacks_gpu { <p role="alert">"This page needs WebGPU."</p> }
     </Stage>
     <Panel

@@ -274,6 +274,7 @@ test "each shortcut works its control, and the list of them can be opened" {
 
   tab.click("Keys")
   expect tab.is_visible("Drops or stream")
+  expect tab.has_text(css("dialog"), "Shift with an arrow shifts the card.")
 }
 
 test "a browser with no GPU is told what it needs" {

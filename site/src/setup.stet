@@ -30,6 +30,9 @@ pub fn Setup.speed(self) -> F32 {
 
 pub fn Setup.shift_to(edit self, wanted: Vec2) { @shift = within(wanted, most_shift) }
 
+// Shifts the card by one press of an arrow key.
+pub fn Setup.nudge(edit self, arrow: Vec2) { @shift_to(@shift + arrow * 0.05) }
+
 // Whether a card can be shifted like this. It allows for rounding.
 pub fn is_shift(shift: Vec2) -> Bool { shift.length() <= most_shift * 1.01 }
 

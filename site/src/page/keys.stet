@@ -68,7 +68,10 @@ pub view KeysButton() {
   <button class="ghost small" on.click={@is_open = true}>"Keys"</button>
   if @is_open {
     <dialog.Dialog aria-label="Keys" on.close={@is_open = false}>
-      <p>"While the card has the focus, the arrows move the bottle and Space squeezes it."</p>
+      <p>
+        "While the card has the focus, the arrows move the bottle and Space squeezes it. "
+        "Shift with an arrow shifts the card."
+      </p>
       <shortcuts.Sheet commands={commands()}/>
       <button on.click={@is_open = false}>"Close"</button>
     </dialog.Dialog>

@@ -30,7 +30,7 @@ pub view Motor(edit setup: Setup) {
         </div>
       </div>
       <div class="shift">
-        <ShiftPad shift={@setup.shift} on.move={@setup.shift_to(value)}/>
+        <ShiftPad shift={@setup.shift} on.move={@setup.shift_to(value)} on.nudge={@setup.nudge(value)}/>
         <small id="shift">
           if @percent == "0" { "Drag to shift" } else { "{@percent}% off center" }
         </small>
@@ -43,7 +43,7 @@ pub view Motor(edit setup: Setup) {
 const travel: F32 = 0.3
 
 // A small turntable, with a knob for the card.
-view ShiftPad(shift: Vec2, on.move: Vec2) {
+view ShiftPad(shift: Vec2, on.move: Vec2, on.nudge: Vec2) {
   var drag = Drag()
   live knob = shift * (travel / most_shift * 100) + 50
 
@@ -55,7 +55,7 @@ view ShiftPad(shift: Vec2, on.move: Vec2) {
   fn nudge(event: KeyEvent) {
     if parts.arrow_of(event) is some(arrow) {
       event.prevent_default()
-      on.move(shift + arrow * 0.05)
+      on.nudge(arrow)
     }
   }
 

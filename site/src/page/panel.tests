@@ -40,13 +40,13 @@ test "Shift with an arrow shifts the card, while the bottle pours on where it is
   expect tab.texts(css("#shift")) == ["30% off center"]
 }
 
-type Arrow = left | right | up | down
-
-test "Shift with any arrows on the card does just what they do on the pad" (arrows: [Arrow; 12]) {
+// The card goes out to its limit on each side in turn, and slides along it on the way.
+test "Shift with any arrow on the card does just what that arrow does on the pad" {
+  set_time_limit(120s)
   (on_card, on_pad) = (open_tab("/"), open_tab("/", browser: "other"))
-  for arrow in arrows {
-    on_card.press_in(css("canvas"), "shift+{arrow.name}")
-    on_pad.press_in(css(".pad"), arrow.name)
+  for arrow in ["left", "up", "right", "down"].flat_map(way => [way; 9]) {
+    on_card.press_in(css("canvas"), "shift+{arrow}")
+    on_pad.press_in(css(".pad"), arrow)
     expect knob(on_card) == knob(on_pad)
   }
 }

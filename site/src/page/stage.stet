@@ -58,19 +58,29 @@ fn press_key(event: KeyEvent) {
 
 fn let_go() { @hand = @hand.map(held => Hand { at: held.at }) }
 
-pub view Stage(children: view()) {
+pub view Stage(on.nudge: Vec2, children: view()) {
+  // With Shift, an arrow is for the card and not the bottle.
+  fn hear_key(event: KeyEvent) {
+    if event.shift and parts.arrow_of(event) is some(arrow) {
+      event.prevent_default()
+      on.nudge(arrow)
+    } else {
+      press_key(event)
+    }
+  }
+
   <div class="stage">
     <canvas
       role="application"
       tabindex="0"
-      aria-label="A round card on a turntable, inside a splash guard. Press on it to drip paint, or use the arrow keys and Space."
+      aria-label="A round card on a turntable, inside a splash guard. Press on it to drip paint, or use the arrow keys and Space. Shift with an arrow shifts the card."
       on.mount={@screen = element}
       on.pointerdown={press(event)}
       on.pointermove={if not @drag.ignores(event) { follow(event, @hand?.is_squeezing == true) }}
       on.pointerup={if @drag.end(event) { follow(event, false) }}
       on.pointercancel={if @drag.end(event) { @hand = none }}
       on.pointerleave={if @drag.end(event) { @hand = none }}
-      on.keydown={press_key(event)}
+      on.keydown={hear_key(event)}
       on.keyup={if event.key == " " { let_go() }}
       on.blur={let_go()}
     ></canvas>
