@@ -3,6 +3,7 @@ import icons { Icon }
 import shading { Vec2, vec2 }
 import ../setup { Rpm, Setup, most_rpm, most_shift }
 import ./parts { Drag }
+import ./taps { Tappable }
 
 pub fn speed_in_words(rpm: Rpm, is_reversed: Bool) -> Text {
   way = if is_reversed { "counterclockwise" } else { "clockwise" }
@@ -12,7 +13,7 @@ pub fn speed_in_words(rpm: Rpm, is_reversed: Bool) -> Text {
 pub view Motor(edit setup: Setup) {
   live percent = (@setup.shift.length() * 100).to_fixed(0)
 
-  <section>
+  <Tappable>
     <h2>"Turntable"</h2>
     <div class="motor">
       <div class="stack">
@@ -30,13 +31,17 @@ pub view Motor(edit setup: Setup) {
         </div>
       </div>
       <div class="shift">
-        <ShiftPad shift={@setup.shift} on.move={@setup.shift_to(value)} on.nudge={@setup.nudge(value)}/>
+        <ShiftPad
+          shift={@setup.shift}
+          on.move={@setup.shift_to(value)}
+          on.nudge={@setup.nudge(value)}
+        />
         <small id="shift">
           if @percent == "0" { "Drag to shift" } else { "{@percent}% off center" }
         </small>
       </div>
     </div>
-  </section>
+  </Tappable>
 }
 
 // The knob's center can go this share of the pad's width from the middle.

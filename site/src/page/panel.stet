@@ -6,6 +6,7 @@ import ../viewing { Pace, Viewing }
 import ./keys { KeysButton }
 import ./motor { Motor }
 import ./parts { Choice, Dot, Switch }
+import ./taps { Tappable }
 
 pub view Panel(
   edit is_attended: Bool,
@@ -48,7 +49,7 @@ pub view Panel(
 }
 
 view Paints(edit setup: Setup) {
-  <section>
+  <Tappable>
     <h2>"Paint"</h2>
     <div class="pots" role="group" aria-label="Color">
       for pigment in Pigment.all {
@@ -76,11 +77,11 @@ view Paints(edit setup: Setup) {
         on.choose={@setup.spout = value}
       />
     </div>
-  </section>
+  </Tappable>
 }
 
 view Study(edit viewing: Viewing) {
-  <section>
+  <Tappable>
     <h2>"Study"</h2>
     <div class="pair">
       <Switch label="Steady view" is_on={edit @viewing.is_steady}/>
@@ -92,5 +93,5 @@ view Study(edit viewing: Viewing) {
       chosen={@viewing.pace}
       on.choose={@viewing.set_pace(value)}
     />
-  </section>
+  </Tappable>
 }

@@ -9,6 +9,7 @@ import ./parts { Drag }
 pub var screen: HTMLCanvasElement? = none
 var hand: Hand? = none
 var drag = Drag()
+pub live is_squeezing = @hand?.is_squeezing == true
 
 // A tap can begin and end between two frames, and it still has to drip.
 var unseen_press: Hand? = none
@@ -76,7 +77,7 @@ pub view Stage(on.nudge: Vec2, children: view()) {
       aria-label="A round card on a turntable, inside a splash guard. Press on it to drip paint, or use the arrow keys and Space. Shift with an arrow shifts the card."
       on.mount={@screen = element}
       on.pointerdown={press(event)}
-      on.pointermove={if not @drag.ignores(event) { follow(event, @hand?.is_squeezing == true) }}
+      on.pointermove={if not @drag.ignores(event) { follow(event, @is_squeezing) }}
       on.pointerup={if @drag.end(event) { follow(event, false) }}
       on.pointercancel={if @drag.end(event) { @hand = none }}
       on.pointerleave={if @drag.end(event) { @hand = none }}
