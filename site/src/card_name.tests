@@ -20,3 +20,13 @@ test "a picture's file has a hyphen for each of nine marks, and keeps everything
   expect picture_file("Été & 紅  🎨 #1.png") == "Été & 紅  🎨 #1.png.png"
   expect picture_file(none) == "spin-painting.png"
 }
+
+test "a picture's file has as many whole characters of a long name as fit in 200 bytes" {
+  expect picture_file("🇳🇿".repeat(31)) == "🇳🇿".repeat(25) + ".png"
+  expect picture_file("👍🏽".repeat(32)) == "👍🏽".repeat(25) + ".png"
+  expect picture_file("漢".repeat(40)) == "漢".repeat(40) + ".png"
+
+  // The 25th thumb would fit, but not its skin tone, and nothing after it is taken.
+  expect picture_file("a" + "👍🏽".repeat(25) + "b") == "a" + "👍🏽".repeat(24) + ".png"
+  expect picture_file("e" + "\u{301}".repeat(100) + "b") == "spin-painting.png"
+}

@@ -84,6 +84,20 @@ test "a named card's picture is saved under its name, and any other as spin-pain
   expect tab.texts(css("#kept .name")) == ["Red/blue: 90?"]
 }
 
+test "a very long name is cut short in its picture's file, and not in the album" {
+  set_time_limit(240s)
+  tab = open_booth()
+  pour(tab, 0, 0)
+  expect keep(tab) == kept_notice
+  open_album(tab)
+  tab.click("See card 1")
+  save_name(tab, "🇳🇿".repeat(31))
+  tab.click("Save picture")
+  wait(100ms)
+  expect tab.downloads().map(file => file.name) == ["🇳🇿".repeat(25) + ".png"]
+  expect tab.texts(css(".overleaf .name")) == ["🇳🇿".repeat(31)]
+}
+
 // Four bytes for each of 1024 by 1024 pixels.
 data Pixels { bytes: List<u8> }
 
