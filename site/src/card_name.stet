@@ -23,6 +23,9 @@ pub fn from_typed(typed: Str) -> Name? {
 
 // What a card's picture is saved as.
 pub fn picture_file(name: Name?) -> Text {
+  // Most disks allow 255 bytes, and a browser adds a few of its own while it's saving.
+  claim 4 < result.size <= 204 and result.ends_with(".png")
+
   var file = ""
   for character in (name else "spin-painting").chars {
     file.push_char(if `/\:*?"<>|`.chars.has(character) { '-' } else { character })

@@ -30,3 +30,26 @@ test "a picture's file has as many whole characters of a long name as fit in 200
   expect picture_file("a" + "👍🏽".repeat(25) + "b") == "a" + "👍🏽".repeat(24) + ".png"
   expect picture_file("e" + "\u{301}".repeat(100) + "b") == "spin-painting.png"
 }
+
+// Characters of 1 to 25 bytes, and a letter that can have any number of accents.
+type Character = letter | slash | han | flag | thumb | family | accented(u8)
+
+fn Character.text(self) -> Text {
+  match self {
+    :letter => "a"
+    :slash => "/"
+    :han => "漢"
+    :flag => "🇳🇿"
+    :thumb => "👍🏽"
+    :family => "👩\u{200d}👩\u{200d}👧\u{200d}👦"
+    :accented(marks) => "e" + "\u{301}".repeat(marks)
+  }
+}
+
+test "any name's file is the most characters from its start that fit" (
+  characters: [Character; 40],
+) {
+  starts = List.filled_by(40, k => characters[..k + 1].map(it => it.text()).join(""))
+  fitting = starts.last_where(start => start.size <= 200) else "spin-painting"
+  expect picture_file(starts[39]) == fitting.replace("/", "-") + ".png"
+}
