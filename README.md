@@ -40,7 +40,7 @@ Three things must always hold. A kept card never changes, and leaves the album o
 - **Put on the turntable** gives you a copy, which is still whoever's it was. The card that was there goes to the counter, the guard is rinsed, falling paint is gone, the attendant leaves and the world is paused. The counts, the turntable and its controls are as they were kept. Your color, thickness, spout and view don't change.
 - A card is listed with the speed that was set. If the motor hadn't got there yet, the card comes back at the speed that it really had, and gets there just as the original did.
 - A stored card that's damaged, or whose counts don't add up, is listed as unreadable, with its name if it has one, and can only be removed.
-- **Save picture** downloads a PNG that's 1024 pixels square. The card fills it, upright and unfaded, and the corners are transparent. A named card's file is its name and ".png", with a hyphen for each of `/ \ : * ? " < > |`. Any other is spin-painting.png.
+- **Save picture** downloads a PNG that's 1024 pixels square. The card fills it, upright and unfaded, and the corners are transparent. A named card's file is its name and ".png", with a hyphen for each of `/ \ : * ? " < > |`. A name that's over 200 bytes of UTF-8 is cut, in the file alone, to as many whole characters from its start as fit. If none fits, or the card has no name, it's spin-painting.png.
 
 ### Names
 
@@ -92,6 +92,7 @@ The card is a grid of about 200,000 cells, and paint is counted in whole specks.
 
 15. **A name is refused just when it has over 40 characters,** once the spaces at its ends are dropped. Otherwise it's exactly what's left, and an empty one means no name. Stet's unicode library finds the spaces and counts the characters.
 16. **Naming a card never changes a card, or another card's name.** Each card is stored under a key, and its name is written to and read from a file that only that key has. Removing a card takes no other card's name, and a card that can't be removed keeps its own. A name that the browser failed to store never counts as saved. It's only tested that the file holds the name that you typed, and that a new card never gets a removed card's key.
+17. **A picture's file has a name of 1 to 200 bytes, and then ".png".** Which characters it takes from the card's name is only tested.
 
 ### Where the proofs stop
 

@@ -21,15 +21,18 @@ pub fn from_typed(typed: Str) -> Name? {
   Name.of(trimmed) else fail TooLong {}
 }
 
+// Most disks allow a file's name 255 bytes, and a browser adds a few of its own while it's saving.
+const most_file_bytes = 200
+
 // What a card's picture is saved as.
 pub fn picture_file(name: Name?) -> Text {
-  // Most disks allow 255 bytes, and a browser adds a few of its own while it's saving.
   claim 4 < result.size <= 204 and result.ends_with(".png")
 
-  var file = ""
-  for character in (name else "spin-painting").chars {
-    file.push_char(if `/\:*?"<>|`.chars.has(character) { '-' } else { character })
+  var whole = ""
+  for character in (name else "").chars {
+    whole.push_char(if `/\:*?"<>|`.chars.has(character) { '-' } else { character })
   }
 
-  "{file}.png"
+  fitting = whole[..unicode.grapheme_start(whole, most_file_bytes)]
+  if fitting.is_empty() { "spin-painting.png" } else { "{fitting}.png" }
 }
