@@ -40,7 +40,7 @@ Three things must always hold. A kept card never changes, and leaves the album o
 - **Put on the turntable** gives you a copy, which is still whoever's it was. The card that was there goes to the counter, the guard is rinsed, falling paint is gone, the attendant leaves and the world is paused. The counts, the turntable and its controls are as they were kept. Your color, thickness, spout and view don't change.
 - A card is listed with the speed that was set. If the motor hadn't got there yet, the card comes back at the speed that it really had, and gets there just as the original did.
 - A stored card that's damaged, or whose counts don't add up, is listed as unreadable, with its name if it has one, and can only be removed.
-- **Save picture** downloads a PNG that's 1024 pixels square. The card fills it, upright and unfaded, and the corners are transparent. A named card's file is its name and ".png", with a hyphen for each of `/ \ : * ? " < > |`. A name that's over 200 bytes of UTF-8 is cut, in the file alone, to as many whole characters from its start as fit. If none fits, or the card has no name, it's spin-painting.png.
+- **Save picture** downloads a PNG that's 1024 pixels square. The card fills it, upright and unfaded, and the corners are transparent. A named card's file is its name and ".png", with a hyphen for each of `/ \ : * ? " < > |`. A name that's over 200 bytes of UTF-8 is cut, in the file alone, to as many whole characters from its start as fit. If none fits, or the card has no name, it's spin-painting.png. You either get a file, or the page says that saving failed, as when the GPU is lost meanwhile.
 
 ### Names
 
@@ -114,6 +114,7 @@ The card is a grid of about 200,000 cells, and paint is counted in whole specks.
 - That each drop is marked with who poured it, that a card goes to the counter as its owner's, and that each pile is drawn in its own corner. The browser asks before a reload just when the viewer has a card.
 - That a card which is put back goes on speck for speck as the original did, and that the speed and the shift of a real turntable are always accepted. The turntable settles at just what was set, at any frame rate.
 - The album's pages: their order, pictures and counts, comparing, saving a PNG, and use on a phone and by keyboard. A card with no paint on it isn't kept. Cards outlast a reload, two tabs share them, a full or failing store keeps nothing, and a damaged card is listed as unreadable. The world waits while the album is open, and the browser asks before leaving until a card is stored. No test closes the whole browser.
+- That Save picture gives a real file for the longest names, and even if you leave the card meanwhile. If the GPU is lost or the PNG can't be made, the page says so, and the next try works. That's in test/saving.py, which drives the built site in Chromium. A page can't tell whether the browser then writes the file, so a full disk is left to the browser to report.
 - That a name is shown as it was typed and with its own card, outlasts a reload, reaches other tabs, and names the saved picture. It stays with its card while tabs name, keep and remove others. A copy has none, and nor has a card that takes a removed one's place, since each key has a random id. A failed store leaves the old name. Escape drops what's typed, the keyboard alone can name a card, and the longest names fit a phone.
 - That wet paint gets into the quicker picture within eight steps, and that a card which is slowed, paused or finished gets the exact one.
 - What's drawn. Tests open the page with a GPU, and look for the card, the bowl, wet and dry paint, the bottle, falling paint, flying droplets, stains and finished cards. One sees that a dried ray stays put while the card is reversed. The gloss and the shadows have only been looked at.

@@ -15,6 +15,7 @@ before(GPUDevice, "createBuffer", (device) => { window.device = device })
 before(GPUBuffer, "mapAsync", () => { if (meets("the GPU is lost")) device.destroy() })
 before(OffscreenCanvas, "convertToBlob", () => {
   if (meets("no PNG is made")) return Promise.reject(new DOMException("", "EncodingError"))
+  if (meets("it's slow")) return new Promise((give) => { window.finish = () => give(new Blob(["."])) })
 })
 """
 
@@ -25,6 +26,10 @@ def files(booth):
 
 def saved(booth):
     booth.click("Save picture")
+    return next_file(booth)
+
+
+def next_file(booth):
     [name] = until("a file", lambda: files(booth), seconds=60)
     os.remove(os.path.join(booth.downloads, name))
     return name
@@ -53,3 +58,13 @@ with Booth(SKIP_DRAWS + FAULTS) as booth:
     for name, file in [("🇳🇿" * 31, "🇳🇿" * 25), ("👍🏽" * 32, "👍🏽" * 25), ("漢" * 40, "漢" * 40)]:
         rename(booth, name)
         assert saved(booth) == file + ".png"
+
+    # Leaving the card doesn't drop a picture that's on its way.
+    booth.run("""window.fault = "it's slow" """)
+    booth.click("Save picture")
+    until("the PNG to be asked for", lambda: booth.run("'finish' in window"))
+    booth.click("Back")
+    booth.click("Close")
+    until("the album to close", lambda: not booth.boxes(".album"))
+    booth.run("finish()")
+    assert next_file(booth) == "漢" * 40 + ".png"

@@ -1,6 +1,8 @@
 // A card by itself, upright, to see or to save.
 import browser
+import gpu
 import graphics { Extent }
+import widgets/toasts
 import ../card_name { Name }
 import ../drawing/cards
 import ../gallery { Paper }
@@ -38,9 +40,27 @@ pub view SaveButton(picture: List<u32>, paper: Paper, name: Name? = none, has_gp
 }
 
 fn save(picture: List<u32>, paper: Paper, file_name: Text) {
+  claim Files.download called or toasts.show called
+
+  // Work on a GPU that's lost never ends.
+  drawn = await race(
+    () => await png_of(picture, paper),
+    () => {
+      await gpu.lost()
+      none
+    },
+  )
+
+  if drawn is some(png) {
+    Files.download(File([png], file_name, type: "image/png"))
+  } else {
+    toasts.show("Saving failed: the browser couldn't make this picture.", kind: :error)
+  }
+}
+
+fn png_of(picture: List<u32>, paper: Paper) -> Blob? {
   sheet = OffscreenCanvas(large, large)
-  pen = sheet.get_context("2d") else panic("a new canvas has a 2D context")
+  pen = try sheet.get_context("2d")
   pen.put_image_data(await cards.portrait(picture, paper, large), 0, 0)
-  png = await sheet.convert_to_blob(type: "image/png")
-  Files.download(File([png], file_name, type: "image/png"))
+  await sheet.convert_to_blob(type: "image/png") catch _ { none }
 }
