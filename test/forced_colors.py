@@ -45,10 +45,20 @@ def check_dots(booth, selector, background):
         assert has_ring(booth, dot, background), f"{name} can't be made out in {selector}"
 
 
+def blanks(booth, within):
+    """The parts that have no words, and show nothing at all."""
+    return list(filter(None, booth.each(f"{within} *", """{
+      const { x, y, width, height } = it.getBoundingClientRect()
+      if (it.textContent || width < 4 || height < 4 || !it.checkVisibility()) return null
+      const pixels = new Uint32Array(pen.getImageData(x - 1, y - 1, width + 2, height + 2).data.buffer)
+      return pixels.every((pixel) => pixel == pixels[0]) && it.outerHTML
+    }""")))
+
+
 def check_panel(booth, background):
     for chosen in ["White", "Black"]:
         booth.click(chosen)
-        booth.click("Paused")
+        booth.click("Paused")  # This takes the focus's ring off the pot.
         look(booth)
         check_dots(booth, ".pots .dot", background)
         marked = [has_ring(booth, pot, background, [-1]) for pot in booth.boxes(".pots button")]
@@ -61,13 +71,18 @@ def check_panel(booth, background):
 
 
 def check_album(booth, background):
-    look(booth)
     check_dots(booth, ".overleaf .counts .dot", background)
 
 
-def in_each_theme(booth, check):
+def in_each_theme(booth, within, check):
+    booth.set_media({})
+    look(booth)
+    always_blank = blanks(booth, within)
     for scheme, background in BACKGROUNDS.items():
         booth.set_media({"forced-colors": "active", "prefers-color-scheme": scheme})
+        look(booth)
+        lost = [part for part in blanks(booth, within) if part not in always_blank]
+        assert not lost, f"{len(lost)} parts can't be seen in a {scheme} theme: {lost}"
         check(booth, background)
 
 
@@ -77,6 +92,7 @@ with Booth() as booth:
     booth.each(".pad", "it.focus()")
     for _ in range(6):
         booth.call("Input.dispatchKeyEvent", type="keyDown", key="ArrowRight")
-    in_each_theme(booth, check_panel)
+    booth.click("Paused")
+    in_each_theme(booth, ".panel", check_panel)
     booth.keep_and_see()
-    in_each_theme(booth, check_album)
+    in_each_theme(booth, ".overleaf", check_album)
