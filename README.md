@@ -12,7 +12,7 @@ An attendant paints one card after another until you take the bottle. Then you c
 - **Start a new card,** white or black. That rinses the guard and starts the count again. The old card is laid on the counter.
 - **Keep a card** in the album, and try it again another way.
 
-The Keys button lists the shortcuts. P pauses, and goes back to the pace from before the pause, however it was paused. If your device asks for less motion, the page opens on a clean card with no attendant.
+The Keys button lists the shortcuts. P pauses, and goes back to the pace from before the pause, however it was paused. If your device asks for less motion, the page opens on a clean card with no attendant. In a high-contrast theme, the pots and the table's rows keep their paints' colors, and just the chosen pot has a ring.
 
 ## The bottle
 
@@ -116,6 +116,7 @@ The card is a grid of about 200,000 cells, and paint is counted in whole specks.
 - The album's pages: their order, pictures and counts, comparing, saving a PNG, and use on a phone and by keyboard. A card with no paint on it isn't kept. Cards outlast a reload, two tabs share them, a full or failing store keeps nothing, and a damaged card is listed as unreadable. The world waits while the album is open, and the browser asks before leaving until a card is stored. No test closes the whole browser.
 - That Save picture gives a real file for the longest names, and even if you leave the card meanwhile. If the GPU is lost or the PNG can't be made, the page says so, and the next try works. That's in test/saving.py, which drives the built site in Chromium. A page can't tell whether the browser then writes the file, so a full disk is left to the browser to report.
 - That a name is shown as it was typed and with its own card, outlasts a reload, reaches other tabs, and names the saved picture. It stays with its card while tabs name, keep and remove others. A copy has none, and nor has a card that takes a removed one's place, since each key has a random id. A failed store leaves the old name. Escape drops what's typed, the keyboard alone can name a card, and the longest names fit a phone.
+- That the pots, the table's colors and the pad can be seen with forced colors, dark and light. That's in test/forced_colors.py, with Chromium's imitation of such a theme.
 - That wet paint gets into the quicker picture within eight steps, and that a card which is slowed, paused or finished gets the exact one.
 - What's drawn. Tests open the page with a GPU, and look for the card, the bowl, wet and dry paint, the bottle, falling paint, flying droplets, stains and finished cards. One sees that a dried ray stays put while the card is reversed. The gloss and the shadows have only been looked at.
 

@@ -96,6 +96,17 @@ dialog.album {
 /* Notices go over the counter, so that they don't hide the table. */
 .toasts { --toasts-inset: auto auto 1rem 1rem; }
 
+/* A high-contrast theme takes away backgrounds and shadows, which are all that these are drawn by. */
+@media (forced-colors: active) {
+  .dot, .pots button, .pad { forced-color-adjust: none; }
+  .dot { box-shadow: 0 0 0 1px CanvasText; }
+  .pots button { background: none; border: 0; outline-color: CanvasText; }
+  .pots button[aria-pressed=true] { box-shadow: inset 0 0 0 2px Highlight; }
+  .pad { background: none; box-shadow: inset 0 0 0 2px CanvasText; outline-color: CanvasText; }
+  .pad span { background: CanvasText; }
+  dialog.album { background: Canvas; outline: 1px solid; }
+}
+
 /* A laptop's window has just room for the whole panel, with all six colors in the table. */
 @media (max-height: 54rem) and (min-aspect-ratio: 1) {
   .panel { gap: 0.5rem; padding-block: 0.6rem; }

@@ -73,6 +73,10 @@ def check_panel(booth, background):
 def check_album(booth, background):
     check_dots(booth, ".overleaf .counts .dot", background)
 
+    # The album's page hides the booth that's behind it.
+    [details] = booth.boxes(".overleaf .details")
+    assert around(booth, {**details, "y": 100, "height": 0}, 10) == [list(background)] * 8
+
 
 def in_each_theme(booth, within, check):
     booth.set_media({})
