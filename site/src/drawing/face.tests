@@ -1,0 +1,67 @@
+import ../painting { Dab, Painting }
+import ../rules/spin { Spin }
+
+// The bottle's stream of thick paint, on the middle of a stopped card.
+fn stream(edit painting: Painting, steps: Int) {
+  dab = Dab {
+    at: Vec2.zero(),
+    radius: 0.021,
+    depth: 3920,
+    pigment: :red,
+    body: :thick,
+    owner: :viewer,
+  }
+
+  for _ in 0..steps {
+    painting.dab(dab)
+    _ = painting.step(Spin {})
+  }
+}
+
+// The lean that's drawn at each cell, by its place from the middle, where the paint is deep.
+fn leans_in(picture: [u32]) -> Map<(Int, Int), Vec2> {
+  var leans = Map<(Int, Int), Vec2>()
+  for y in -90..=90 {
+    for x in -90..=90 {
+      if (word_at(picture, x + 256, y + 256, 1) & 0xffff) > 9000 {
+        leans[(x, y)] = relief_at(picture, x + 256, y + 256).rg()
+      }
+    }
+  }
+
+  leans
+}
+
+// How far the lean swings to and fro along a line of 17 cells, apart from any smooth curve.
+fn ripple(leans: Map<(Int, Int), Vec2>, x: Int, y: Int, dx: Int, dy: Int) -> F32? {
+  var swing = Vec2.zero()
+  for k, weight in [1, -4, 6, -4, 1] {
+    swing += (try leans.get((x + dx * 4 * (k - 2), y + dy * 4 * (k - 2)))) * F32(weight)
+  }
+
+  swing.length() / 16
+}
+
+// A glint spans leans that are 0.6 apart, so ripples of 0.03 don't break one up.
+test "a deep puddle is drawn as a smooth dome, at full speed and when it's paused or kept" {
+  set_time_limit(240s)
+  var painting = Painting(1)
+
+  // This is to 5, 10, 20 and 40 seconds, and the odd steps catch the sweep at each of its corners.
+  for steps in [301, 301, 601, 1201] {
+    stream(edit painting, steps)
+    for picture in [painting.quick_picture(), painting.picture()] {
+      leans = leans_in(picture)
+      expect leans.size > 1500
+      for (x, y), lean in leans {
+        outward = vec2(F32(x), F32(y))
+        if outward.length() > 5 { expect lean.dot(outward) > 0 }
+        if outward.length() > 24 {
+          for swing in [ripple(leans, x, y, 1, 0), ripple(leans, x, y, 0, 1)] {
+            if swing is some(found) { expect found < 0.03 }
+          }
+        }
+      }
+    }
+  }
+}
