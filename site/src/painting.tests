@@ -301,7 +301,7 @@ type Offset = Int where -120 <= it <= 120
 type StreamDepth = Int where 3000 <= it <= 8000
 type Lull = Int where 0 <= it < 16
 
-test "on a still card a puddle is round, wherever and whenever it's poured" (
+test "on a still card a puddle is a round dome, wherever and whenever it's poured" (
   seed: u16,
   body: Body,
   x: Offset,
@@ -336,6 +336,24 @@ test "on a still card a puddle is round, wherever and whenever it's poured" (
     })
     .sorted()
   expect spans[0] > 50 and spans[11] * 10 <= spans[0] * 11
+
+  // From the stream's edge to near its own, it gets no deeper by any two cells outward.
+  for picture in [painting.picture(), painting.quick_picture()] {
+    for at in painted.map(mark => mark * 252) {
+      outward = at - middle * 252
+      if 6 < outward.length() < F32(spans[0]) * 0.4 {
+        farther = at + outward.normalize_or_zero() * 2
+        expect wet_depth_at(picture, farther) <= wet_depth_at(picture, at)
+      }
+    }
+  }
+}
+
+// `at` is in cells from the card's middle.
+fn wet_depth_at(picture: [u32], at: Vec2) -> Int {
+  place = grid.place_at(at.x.round().to_int_clamped(), at.y.round().to_int_clamped())
+    else panic("that's off the card")
+  picture[2 * place + 1] & 0xffff
 }
 
 // Streams thick red and then thick blue on the card's middle at 36 rpm, and speeds it up to 60.
