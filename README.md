@@ -61,7 +61,7 @@ Three things must always hold. A kept card never changes, and leaves the album o
 
 ## The rules
 
-The card is a grid of about 200,000 cells, and paint is counted in whole specks. The turntable pulls on all of a cell's wet paint, and a heap also slumps toward shallower cells. Together those make its *push* toward each of eight neighbors. A cell is *dry* if it has no wet paint, whether it's bare or has dried paint on it.
+The card is a grid of about 200,000 cells, and paint is counted in whole specks. The turntable pulls on all of a cell's wet paint, and a heap also slumps toward shallower cells. Together those make its *push* toward each of eight neighbors. However deep a heap is, it slumps no faster than it takes to level an even slope. A cell is *dry* if it has no wet paint, whether it's bare or has dried paint on it.
 
 ### Proved
 
@@ -71,7 +71,7 @@ The card is a grid of about 200,000 cells, and paint is counted in whole specks.
 2. **Paint runs only to a neighboring cell or over the rim, and only when its push exceeds its own stiffness.** All that runs toward a cell of the card gets there, so it can only run onto the guard from a cell on the rim. Wet paint leaves a cell in no other way, unless it dries.
 3. **It advances onto a dry cell only when its push exceeds the edge's grip as well.** A dry cell always has some grip, and a wet one has none, so wet ground is always easier. The air beyond the rim has none either.
 4. **Dried paint never moves again.** No cell ever loses a dried speck.
-5. **Paint doesn't run uphill by itself.** It runs to a cell that's at least as deep only if it's pulled that way. This doesn't limit how much runs downhill, so a deep heap can overshoot, leaving a neighbor deeper than it was itself.
+5. **Paint doesn't run uphill by itself.** It runs to a cell that's at least as deep only if it's pulled that way. This doesn't limit how much runs downhill, so a steep heap can overshoot, leaving a neighbor deeper than it was itself.
 6. **Thick paint stays thick.** Paint that's poured or runs onto a dry cell keeps its stiffness. On a wet one the two are averaged by their specks, to the nearest whole number. Drying never thins it.
 
 **In a painting,** which works the card and keeps its picture. The claims are in [painting.stet](site/src/painting.stet), [surface.stet](site/src/surface.stet) and [gallery.stet](site/src/gallery.stet).
@@ -108,7 +108,7 @@ The card is a grid of about 200,000 cells, and paint is counted in whole specks.
 
 - That paint does run when it may, and how much. A cell's run is compared with a plain model, in a sheet, at an edge and on the card's rim.
 - The formulas above. A sheet runs the way that it's pulled, and as fast whichever way that is, once its push is three times its stiffness. A step visits each wet cell once.
-- How paintings behave: a drop or a puddle stays round on a still card, thick paint spreads into a disc on a turning one, rays bend against the turn, a puddle splits into rays, thin paint outruns thick, a later drop follows a wet track, and a later ray covers a dried one. On a shifted card paint runs away from the spindle, and a drop on the spindle is all within 0.06 radii of it after a second at 60 rpm, on each of twenty sheets. Every wet cell dries, and faster the farther it is from the spindle.
+- How paintings behave: a drop or a puddle stays round on a still card, a puddle there is deepest in the middle and has no ridges, thick paint spreads into a disc on a turning one, rays bend against the turn, a puddle splits into rays, thin paint outruns thick, a later drop follows a wet track, and a later ray covers a dried one. On a shifted card paint runs away from the spindle, and a drop on the spindle is all within 0.06 radii of it after a second at 60 rpm, on each of twenty sheets. Every wet cell dries, and faster the farther it is from the spindle.
 - That the card gets all that leaves the bottle, where it was aimed, and feels the speed and the shift that were set. A stream lands all along the bottle's way while the world runs, and nowhere else. A pause in which nothing moves doesn't change the painting. At a steady speed, nor do the steady view, slow motion and the frame rate, once the paint is on the card. They do change where it lands, even for the attendant.
 - The attendant, the controls, and that the table shows the tally. Each squeeze starts a stream of its own, and a drag follows only the pointer that began it. P goes back to the earlier pace. The card can be shifted by keys during a squeeze, and a second finger can work the controls.
 - That each drop is marked with who poured it, that a card goes to the counter as its owner's, and that each pile is drawn in its own corner. The browser asks before a reload just when the viewer has a card.

@@ -370,7 +370,8 @@ fn Card.outflows(self, from: Place, pull: Pull, steps: Steps) -> [Int; 8] {
     excess = film.push(pull, toward, @depths[to]) - film.stiffness
     if excess > 0 and excess > @grip_at(to) {
       steering = if is_in_sheet { film.steering(pull, strength, toward) } else { 0 }
-      drive = (excess + steering).clamp(0, 1 << 24)
+      drive =
+        (min(excess, film.most_excess(pull, toward, @depths[to])) + steering).clamp(0, 1 << 24)
       shares[Int(toward)] = drive * runniness * toward.nearness / (1024 * 1024)
       total += shares[Int(toward)]
     }

@@ -198,7 +198,12 @@ fn Patch.share(self, dx: Int, dy: Int) -> Int {
   push = depth * (@pull_x * dx + @pull_y * dy + (depth - @depth(dx, dy)) / 16) * nearness / 65_536
   if push <= stiffness + @grip(dx, dy) { return 0 }
   runniness = 65_536 * 28 * min(depth, 2000) / (stiffness * depth)
-  max(push - stiffness + @steering(dx, dy, nearness), 0) * runniness * @steps * nearness / 1_048_576
+
+  // However deep the paint is, it slumps no faster than at six times its stiffness.
+  pulled = depth * max(@pull_x * dx + @pull_y * dy, 0)
+  slumped = min(depth, 6 * stiffness) * ((depth - @depth(dx, dy)) / 16)
+  excess = min(push - stiffness, (pulled + slumped) * nearness / 65_536)
+  max(excess + @steering(dx, dy, nearness), 0) * runniness * @steps * nearness / 1_048_576
 }
 
 // With wet paint all around, a share of the whole pull's excess replaces that of the pull this way.

@@ -32,6 +32,15 @@ pub fn Film.push(self, pull: Pull, toward: Direction, next_depth: Depth) -> Int 
   @depth * (pull.along(toward) + slump) * toward.nearness / 65_536
 }
 
+// The most excess that paint runs by. The slump only works on a depth of up to six times the
+// stiffness, which passes on a third of the difference between two cells. That just levels an even
+// slope, and any more would overshoot, so that a deep heap sloshed about in ridges.
+pub fn Film.most_excess(self, pull: Pull, toward: Direction, next_depth: Depth) -> Int {
+  slump = (@depth - next_depth) / 16
+  (@depth * max(pull.along(toward), 0) + min(@depth, @stiffness * 6) * slump) * toward.nearness
+    / 65_536
+}
+
 // Paint runs toward each neighbor by how far that push exceeds its stiffness. That favors the
 // nearest of the eight directions, and would spread a sheet into a star. So inside a sheet, this is
 // added to the excess. It takes the stiffness off the whole pull just once, and shares out the rest
