@@ -55,6 +55,8 @@ Three things must always hold. A kept card never changes, and leaves the album o
 
 - **A disc isn't perfectly round.** Stream thick red on the middle for 4 seconds at 36 rpm and thick blue for 2, and run at 60 rpm for 12. The blue's edge is then from about 92 to 102 cells out. On twenty sheets of paper, turning either way, its farthest part was 10% to 12% farther out than its nearest. The red's edge is left as uneven as its rays make it, and still has slight lobes.
 - **Nor is a puddle.** After a stream of 10 or 40 seconds on a stopped card, its width, height and diagonals were within 4% of each other.
+- **A very deep puddle has a flat top.** The picture shows no depth over 65,535 specks. Under a thick stream on a stopped card, that's a spot that the drawing rounds off for the first 40 seconds, and a fifth of the card's width after five minutes.
+- **A puddle that was kept with ridges still has them,** since a kept card never changes. They're drawn fainter than they were.
 - **Mixed paint dries a little faster than one color.** Rounding dries up to one more speck of each color each time. In still air that's about 4 specks for one color, and 8 for all six.
 - **The album is only as safe as the browser's storage.** The page asks the browser not to clear it when room is short, but it may refuse, and clearing the site's data removes the cards. Each takes from 0.3 to about 5 MB.
 - **Keeping and opening take a moment.** For a card that's covered in all six colors, Keep took about 50 ms in each of two frames, and checking twelve such cards took 2.5 seconds when the album was first opened.
@@ -118,7 +120,7 @@ The card is a grid of about 200,000 cells, and paint is counted in whole specks.
 - That a name is shown as it was typed and with its own card, outlasts a reload, reaches other tabs, and names the saved picture. It stays with its card while tabs name, keep and remove others. A copy has none, and nor has a card that takes a removed one's place, since each key has a random id. A failed store leaves the old name. Escape drops what's typed, the keyboard alone can name a card, and the longest names fit a phone.
 - That the pots, the table's colors and the pad can be seen with forced colors, dark and light. That's in test/forced_colors.py, with Chromium's imitation of such a theme.
 - That wet paint gets into the quicker picture within eight steps, and that a card which is slowed, paused or finished gets the exact one.
-- What's drawn. Tests open the page with a GPU, and look for the card, the bowl, wet and dry paint, the bottle, falling paint, flying droplets, stains and finished cards. One sees that a dried ray stays put while the card is reversed. The gloss and the shadows have only been looked at.
+- What's drawn. Tests open the page with a GPU, and look for the card, the bowl, wet and dry paint, the bottle, falling paint, flying droplets, stains and finished cards. One sees that a dried ray stays put while the card is reversed. The slopes that a deep puddle's gloss is drawn from are tested to make a smooth dome, for up to 40 seconds of a thick stream. The gloss itself and the shadows have only been looked at.
 
 The droplets and stains illustrate the guard's count, and aren't part of it. A speck is counted there as soon as it crosses the rim. It's then gathered into a bead, which flies when it's heavy or has had no more paint for half a second. Only the newest 3,000 stains are drawn.
 

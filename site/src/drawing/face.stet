@@ -5,6 +5,7 @@ import shading { Rgb, Rgba, Vec2, exp, floor, log2, mix, noise, rgba, smoothstep
 import ../gallery { Paper }
 import ../rules/grid { card_radius, side }
 import ../surface
+import ../sweep { tile_side }
 import ./light
 
 // `colors` has the square root of each cell's color, and how much of the paper is hidden. `relief`
@@ -55,21 +56,49 @@ fn word_at(words: [u32], x: Int, y: Int, which: Int) -> u32 {
   words.get((y.clamp(0, side - 1) * side + x.clamp(0, side - 1)) * 2 + which) else 0
 }
 
-// The lean is averaged over the cells around, and paint shrinks as it dries.
+// Paint shrinks as it dries.
+fn height_of(depths: u32) -> F32 { sqrt(F32(depths & 0xffff) + F32(depths >> 16) * 0.4) }
+fn height_at(words: [u32], x: Int, y: Int) -> F32 { height_of(word_at(words, x, y, 1)) }
+
+// The lean is averaged over the cells around, and over more of them in a deep puddle.
 fn relief_at(words: [u32], x: Size, y: Size) -> Rgba {
   var lean = Vec2.zero(), wetness: F32 = 0
   for dy in -2..=2 {
     for dx in -2..=2 {
       depths = word_at(words, x + dx, y + dy, 1)
-      (wet, dried) = (F32(depths & 0xffff), F32(depths >> 16))
       offset = vec2(F32(dx), F32(dy))
       weight = exp(-offset.length_squared() * 0.3) / 9.55
-      lean -= offset * (weight * sqrt(wet + dried * 0.4))
-      wetness += weight * smoothstep(0, 40, wet)
+      lean -= offset * (weight * height_of(depths))
+      wetness += weight * smoothstep(0, 40, F32(depths & 0xffff))
     }
   }
 
+  // Running paint has a faint grid of the sweep's tiles, which spanning a whole one evens out.
+  // Spanning two rounds off a mound that's deeper than the picture shows.
+  wet = F32(word_at(words, x, y, 1) & 0xffff)
+  if wet > 5000 {
+    lean = lean.mix(lean_across(words, x, y, 1), smoothstep(5000, 9000, wet))
+  }
+
+  if wet > 25_000 {
+    lean = lean.mix(lean_across(words, x, y, 2), smoothstep(25_000, 50_000, wet))
+  }
+
   rgba(lean.x * 0.11, lean.y * 0.11, wetness, 0)
+}
+
+// The lean of a square that's this many tiles wide, by how its opposite sides differ. A cell's own
+// lean is 1.26 times the slope, and so is this.
+fn lean_across(words: [u32], x: Size, y: Size, tiles: u8) -> Vec2 {
+  reach = Int(tiles) * tile_side / 2
+  var fall = Vec2.zero()
+  for along in -reach..=reach {
+    near = vec2(height_at(words, x - reach, y + along), height_at(words, x + along, y - reach))
+    far = vec2(height_at(words, x + reach, y + along), height_at(words, x + along, y + reach))
+    fall += (near - far) * if along.abs() == reach { 0.5 } else { 1 }
+  }
+
+  fall * (1.26 / F32(2 * reach).powi(2))
 }
 
 // The color at a place on the card. `turn` is the direction of the card's x axis on the screen.
