@@ -1,5 +1,8 @@
 import test_tabs { BrowserTab, css, open_tab, wait }
-import ../helpers { color, is_blue, open_booth, point_at, skip, stop }
+import ../helpers {
+  color, counts, is_blue, keep, kept_notice, open_album, open_booth, point_at, pour, skip, stop,
+}
+import ../rules/paint { Pigment }
 
 with test_tabs
 
@@ -137,4 +140,37 @@ test "a tap during a squeeze works each control as one click would, and the pain
     expect settings(tapped) != before and settings(tapped) == settings(clicked)
     expect is_pouring(tapped) == (control != "Paused")
   }
+}
+
+const invitation = "The bottle is yours. Try a few drops near the middle."
+const pause_notice = "It's paused. Press P, or choose Slow or Full speed, to go on."
+
+test "after a card is put back, the panel says that it's paused, and a press pours nothing" {
+  set_time_limit(240s)
+  tab = open_booth()
+  for pigment in Pigment.all {
+    tab.click(pigment.label)
+    pour(tab, 0, 0)
+  }
+
+  expect keep(tab) == kept_notice
+  open_album(tab)
+  for step in ["See card 1", "Put on the turntable"] { tab.click(step) }
+  wait(300ms)
+  expect tab.texts(css("#remark")) == [pause_notice]
+
+  black = counts(tab, 6)
+  pour(tab, 0.5, 0, 300ms)
+  expect counts(tab, 6) == black and tab.texts(css("#remark")) == [pause_notice]
+
+  tab.set_gpu_drawing(false)
+  tab.press("p")
+  wait(500ms)
+  expect counts(tab, 6).3 == black.3 and tab.texts(css("#remark")) == [invitation]
+
+  tab.click("Paused")
+  tab.resize(1280, 720)
+  last_row = tab.bounding_box(css(".counts tbody tr:nth-child(6)"))
+  expect tab.texts(css("#remark")) == [pause_notice]
+  expect tab.bounding_box(css("h1")).y >= 0 and last_row.y + last_row.height <= 720
 }
