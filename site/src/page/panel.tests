@@ -3,6 +3,7 @@ import ../helpers {
   color, counts, is_blue, keep, kept_notice, open_album, open_booth, point_at, pour, skip, stop,
 }
 import ../rules/paint { Pigment }
+import ../viewing { Pace }
 
 with test_tabs
 
@@ -173,4 +174,24 @@ test "after a card is put back, the panel says that it's paused, and a press pou
   last_row = tab.bounding_box(css(".counts tbody tr:nth-child(6)"))
   expect tab.texts(css("#remark")) == [pause_notice]
   expect tab.bounding_box(css("h1")).y >= 0 and last_row.y + last_row.height <= 720
+}
+
+type Step = choose(Pace) | press_p | switch_attendant
+
+test "the panel invites drops just when they'd pour, and says so when a pause stops them" (
+  steps: [Step; 8],
+) {
+  tab = open_tab("/")
+  for step in steps {
+    match step {
+      :choose(pace) => tab.click(pace.label)
+      :press_p => tab.press("p")
+      :switch_attendant => tab.click("Let the attendant paint")
+    }
+
+    is_mine = not tab.is_checked("Let the attendant paint")
+    is_paused = tab.attribute("Paused", "aria-pressed") == "true"
+    expect tab.is_visible(invitation) == (is_mine and not is_paused)
+    expect tab.is_visible(pause_notice) == (is_mine and is_paused)
+  }
 }
