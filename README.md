@@ -18,6 +18,7 @@ The Keys button lists the shortcuts. P pauses, and goes back to the pace from be
 
 Paint only lands where the bottle was while the world was running.
 
+- While the bottle is yours and the world is paused, the panel says so, and how to go on. A press then pours nothing, and doesn't end the pause.
 - After a pause, or a time with no GPU, a stream goes on from where the bottle then is. If nothing moved meanwhile, it leaves no gap.
 - A drop that's in the air stays over its place on the card, if the steady view turns that during a pause.
 - While the card has the focus, Shift with an arrow shifts it just as that arrow does on the pad. The bottle stays where it is, and goes on pouring.
@@ -112,7 +113,7 @@ The card is a grid of about 200,000 cells, and paint is counted in whole specks.
 - The formulas above. A sheet runs the way that it's pulled, and as fast whichever way that is, once its push is three times its stiffness. A step visits each wet cell once.
 - How paintings behave: a drop or a puddle stays round on a still card, a puddle there is deepest in the middle and has no ridges, thick paint spreads into a disc on a turning one, rays bend against the turn, a puddle splits into rays, thin paint outruns thick, a later drop follows a wet track, and a later ray covers a dried one. On a shifted card paint runs away from the spindle, and a drop on the spindle is all within 0.06 radii of it after a second at 60 rpm, on each of twenty sheets. Every wet cell dries, and faster the farther it is from the spindle.
 - That the card gets all that leaves the bottle, where it was aimed, and feels the speed and the shift that were set. A stream lands all along the bottle's way while the world runs, and nowhere else. A pause in which nothing moves doesn't change the painting. At a steady speed, nor do the steady view, slow motion and the frame rate, once the paint is on the card. They do change where it lands, even for the attendant.
-- The attendant, the controls, and that the table shows the tally. Each squeeze starts a stream of its own, and a drag follows only the pointer that began it. P goes back to the earlier pace. The card can be shifted by keys during a squeeze, and a second finger can work the controls.
+- The attendant, the controls, and that the table shows the tally. Each squeeze starts a stream of its own, and a drag follows only the pointer that began it. P goes back to the earlier pace. The card can be shifted by keys during a squeeze, and a second finger can work the controls. The panel only invites you to drip while the world is running.
 - That each drop is marked with who poured it, that a card goes to the counter as its owner's, and that each pile is drawn in its own corner. The browser asks before a reload just when the viewer has a card.
 - That a card which is put back goes on speck for speck as the original did, and that the speed and the shift of a real turntable are always accepted. The turntable settles at just what was set, at any frame rate.
 - The album's pages: their order, pictures and counts, comparing, saving a PNG, and use on a phone and by keyboard. A card with no paint on it isn't kept. Cards outlast a reload, two tabs share them, a full or failing store keeps nothing, and a damaged card is listed as unreadable. The world waits while the album is open, and the browser asks before leaving until a card is stored. No test closes the whole browser.

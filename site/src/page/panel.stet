@@ -29,6 +29,8 @@ pub view Panel(
       <p id="remark">
         if @is_attended {
           {remark}
+        } else if @viewing.pace == :paused {
+          "It's paused. Press P, or choose Slow or Full speed, to go on."
         } else {
           "The bottle is yours. Try a few drops near the middle."
         }
