@@ -91,11 +91,12 @@ The card is a grid of about 200,000 cells, and paint is counted in whole specks.
 13. **Rules 1 to 11 hold for a card that has been put back,** whatever was stored. Its cells and counts are checked each time that it's read, and it's refused unless they keep rules 1 and 8. An undamaged card always passes that check.
 14. **A new card never takes the place of one that was found in the album,** and isn't stored if twelve were found. Finding them is only tested. A card only counts as stored once the browser says that it is. The page writes to its storage only to keep, name or remove a card.
 
-**Of names.** The claims are in [card_name.stet](site/src/card_name.stet), shelf.stet and [album.stet](site/src/page/album.stet).
+**Of names and saved pictures.** The claims are in [card_name.stet](site/src/card_name.stet), shelf.stet, [album.stet](site/src/page/album.stet) and [portrait.stet](site/src/page/portrait.stet).
 
 15. **A name is refused just when it has over 40 characters,** once the spaces at its ends are dropped. Otherwise it's exactly what's left, and an empty one means no name. Stet's unicode library finds the spaces and counts the characters.
 16. **Naming a card never changes a card, or another card's name.** Each card is stored under a key, and its name is written to and read from a file that only that key has. Removing a card takes no other card's name, and a card that can't be removed keeps its own. A name that the browser failed to store never counts as saved. It's only tested that the file holds the name that you typed, and that a new card never gets a removed card's key.
 17. **A picture's file has a name of 1 to 200 bytes, and then ".png".** Which characters it takes from the card's name is only tested.
+18. **A Save picture that finishes has handed the browser a file, or shown a notice.** It's only tested that it finishes.
 
 ### Where the proofs stop
 
@@ -129,7 +130,7 @@ The page has only been run on a software GPU, so its frame rate on a real one is
 
 ## The code
 
-It's all in site/src.
+It's all in site/src. The scripts in test/ need Python 3 and Chromium.
 
 | | |
 |-|-|
