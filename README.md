@@ -57,7 +57,7 @@ Three things must always hold. A kept card never changes, and leaves the album o
 - **A disc isn't perfectly round.** Stream thick red on the middle for 4 seconds at 36 rpm and thick blue for 2, and run at 60 rpm for 12. The blue's edge is then from about 92 to 102 cells out. On twenty sheets of paper, turning either way, its farthest part was 10% to 12% farther out than its nearest. The red's edge is left as uneven as its rays make it, and still has slight lobes.
 - **Nor is a puddle.** After a stream of 10 or 40 seconds on a stopped card, its width, height and diagonals were within 4% of each other.
 - **A very deep puddle has a flat top.** The picture shows no depth over 65,535 specks. Under a thick stream on a stopped card, that's a spot that the drawing rounds off for the first 40 seconds, and a fifth of the card's width after five minutes.
-- **A puddle that was kept with ridges still has them,** since a kept card never changes. They're drawn fainter than they were.
+- **A puddle that was kept with ridges still has them in its paint,** since a kept card never changes. The drawing smooths most of them over, but its highlight may be squarish.
 - **Mixed paint dries a little faster than one color.** Rounding dries up to one more speck of each color each time. In still air that's about 4 specks for one color, and 8 for all six.
 - **The album is only as safe as the browser's storage.** The page asks the browser not to clear it when room is short, but it may refuse, and clearing the site's data removes the cards. Each takes from 0.3 to about 5 MB.
 - **Keeping and opening take a moment.** For a card that's covered in all six colors, Keep took about 50 ms in each of two frames, and checking twelve such cards took 2.5 seconds when the album was first opened.
