@@ -1,8 +1,8 @@
 import math
 import test_tabs { becomes_true, css, wait }
-import ./helpers {
-  Meddling, meddle, color, count_around, counts, hold_steady, is_black, is_blue, is_bluish,
-  is_paper, is_red, is_tin, open_booth, point_at, pour, skip, stop,
+import ./helpers/booth {
+  Meddling, color, count_around, counts, hold_steady, is_black, is_blue, is_bluish, is_paper,
+  is_red, is_tin, meddle, open_booth, point_at, pour, skip, stop,
 }
 import ./viewing { Pace }
 

@@ -2,7 +2,7 @@ import bytes
 import crc
 import shading { Vec2 }
 import test_tabs { BrowserTab, css, wait }
-import ../helpers {
+import ../helpers/booth {
   answer, color, color_in, count_around, counts, hold_steady, is_black, is_blue, is_paper, is_red,
   keep, kept_notice, listed, open_album, open_booth, point_at, pour, skip, stop,
 }

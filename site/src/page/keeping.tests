@@ -1,5 +1,5 @@
 import test_tabs { css, wait }
-import ../helpers { counts, keep, kept_notice, notice, open_booth, point_at, pour }
+import ../helpers/booth { counts, keep, kept_notice, notice, open_booth, point_at, pour }
 
 with test_tabs
 

@@ -1,5 +1,5 @@
 import test_tabs { BrowserTab, becomes_true, css, wait }
-import ../helpers {
+import ../helpers/booth {
   answer, color_in, is_blue, is_red, keep, kept_notice, listed, name_card, notice, open_album,
   open_booth, pour, save_name, skip,
 }

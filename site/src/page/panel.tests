@@ -1,5 +1,5 @@
 import test_tabs { BrowserTab, css, open_tab, wait }
-import ../helpers {
+import ../helpers/booth {
   color, counts, is_blue, keep, kept_notice, open_album, open_booth, point_at, pour, skip, stop,
 }
 import ../rules/paint { Pigment }
