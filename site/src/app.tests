@@ -1,8 +1,8 @@
 import math
-import test_tabs { becomes_true, css, wait }
+import test_tabs { css, wait }
 import ./helpers/booth {
-  Meddling, color, count_around, counts, hold_steady, is_black, is_blue, is_bluish, is_paper,
-  is_red, is_tin, meddle, open_booth, point_at, pour, skip, stop,
+  Meddling, color, count_around, counts, draw, draw_until, hold_steady, is_black, is_blue,
+  is_bluish, is_paper, is_red, is_tin, meddle, open_booth, point_at, pour, reload, stop,
 }
 import ./viewing { Pace }
 
@@ -11,6 +11,7 @@ with test_tabs
 test "a clean card lies in a tin bowl with a red lip" {
   set_time_limit(120s)
   tab = open_booth()
+  draw(tab)
   expect is_paper(color(tab, 0, 0)) and is_paper(color(tab, 0.95, 0))
   expect is_tin(color(tab, 0, -1.25)) and is_red(color(tab, 1.4, 0))
 }
@@ -20,10 +21,11 @@ test "the bottle follows the pointer, and a tap drips the chosen color" {
   tab = open_booth()
   tab.click("Blue")
   point_at(tab, 0, 0)
-  wait(70ms)
+  draw(tab)
   expect is_blue(color(tab, 0.24, -0.35))
 
   pour(tab, 0, 0)
+  draw(tab)
   expect is_blue(color(tab, 0, 0)) and is_paper(color(tab, 0.24, -0.35))
 }
 
@@ -33,6 +35,7 @@ test "a stream that's held still draws a ring on the turning card" {
   tab.click("Thick")
   tab.click("Stream")
   pour(tab, 0.2, 0, 1500ms)
+  draw(tab)
   for (x, y) in [(0.205, 0.0), (-0.205, 0.0), (0.0, 0.205), (0.0, -0.205)] {
     expect is_red(color(tab, x, y))
   }
@@ -59,7 +62,7 @@ test "on a stopped card that's off center, paint lands where it's aimed and stay
   expect tab.texts(css("#shift")) == ["10% off center"]
   stop(tab)
   pour(tab, -0.5, 0.3)
-  skip(tab, 1s)
+  draw(tab, after: 1s)
   expect is_red(color(tab, -0.5, 0.3)) and is_paper(color(tab, -0.6, 0.36))
 }
 
@@ -69,9 +72,9 @@ test "in the steady view, paint runs outward from where it was dripped and bends
   tab = open_booth()
   if is_reversed { tab.click("Reverse") }
   hold_steady(tab)
-  skip(tab, 1s)
+  wait(1s)
   pour(tab, 0.3, 0, 1s)
-  skip(tab, 2s)
+  draw(tab, after: 2s)
   expect is_red(color(tab, 0.3, 0)) and is_paper(color(tab, 0.2, 0))
 
   // A card that turns clockwise leaves the ray behind it, which is up the screen.
@@ -86,11 +89,12 @@ test "a shifted card is drawn off center" {
   tab.pointer_down()
   tab.pointer_up()
   hold_steady(tab)
+  draw(tab)
   expect tab.texts(css("#shift")) == ["30% off center"]
   expect is_paper(color(tab, 1.25, 0)) and not is_paper(color(tab, -0.75, 0))
 
   tab.click("Center")
-  skip(tab, 1s)
+  draw(tab, after: 1s)
   expect is_tin(color(tab, 1.25, 0)) and is_paper(color(tab, -0.75, 0))
 }
 
@@ -101,34 +105,41 @@ test "paint is seen on its way down from the bottle, as a drop or as a thread" {
   tab.click("Slow")
   tab.resize(720, 1800)
   point_at(tab, 0, 0.5)
-  wait(70ms)
+  draw(tab)
   expect not is_red(color(tab, 0.02, 0.45))
 
   tab.pointer_down()
-  wait(200ms)
+  draw(tab, after: 130ms)
   expect is_red(color(tab, 0.02, 0.45))
 }
 
 // In the steady view, droplets from one ray all cross the bowl's floor along the same curve.
+// They're small and quick, so whether a frame catches one at these places depends on the test's
+// timing.
+fn shows_droplet(tab: test_tabs.BrowserTab) -> Bool {
+  [-0.2, -0.24, -0.28, -0.32].any(y => is_bluish(color(tab, 1.02, y)))
+}
+
 test "droplets are seen flying from the rim" {
   set_time_limit(120s)
   tab = open_booth()
   tab.click("Blue")
   hold_steady(tab)
+  draw(tab)
+  expect not shows_droplet(tab)
+
   pour(tab, 0.93, 0, 1s)
-  expect becomes_true(
-    1s,
-    () => [-0.2, -0.24, -0.28, -0.32].any(y => is_bluish(color(tab, 1.02, y))),
-  )
+  expect draw_until(tab, () => shows_droplet(tab))
 }
 
 test "paint that flies off the card stains the guard" {
   set_time_limit(120s)
   tab = open_booth()
+  draw(tab)
   expect count_around(tab, 1.22, is_bluish) == 0
   tab.click("Blue")
   pour(tab, 0.85, 0, 2s)
-  skip(tab, 1s)
+  draw(tab, after: 1s)
   expect count_around(tab, 1.22, is_bluish) >= 3
 }
 
@@ -136,6 +147,7 @@ test "a drop that misses the card stains the guard where it falls" {
   set_time_limit(120s)
   tab = open_booth()
   pour(tab, 0, 1.25)
+  draw(tab)
   expect is_red(color(tab, 0, 1.25)) and is_tin(color(tab, 0, -1.25))
 }
 
@@ -145,9 +157,11 @@ test "the steady view turns the guard's stains along with the card" {
   stop(tab)
   pour(tab, 0, 1.25)
   hold_steady(tab)
+  draw(tab)
   expect not is_red(color(tab, 0, 1.25))
 
   pour(tab, -1.25, 0)
+  draw(tab)
   expect is_red(color(tab, -1.25, 0))
 }
 
@@ -158,7 +172,7 @@ test "the table says where each color has got to, and its rows add up" {
   pour(tab, 0, 0)
   tab.click("Blue")
   pour(tab, 0, 1.25)
-  skip(tab, 500ms)
+  wait(500ms)
   expect tab.texts(css(".counts th[scope=col]")) == ["Color", "Wet", "+ Dry", "+ Guard", "= Poured"]
   expect tab.texts(css(".counts tbody tr > :first-child")) == ["Red", "Blue"]
 
@@ -174,11 +188,11 @@ test "a new card is clean, the guard is rinsed, and the old card is laid in the 
   tab = open_booth()
   pour(tab, 0, 1.25)
   pour(tab, 0, 0, 1s)
+  draw(tab)
   expect not is_red(color(tab, -1.2, -1.2))
 
-  tab.set_gpu_drawing(false)
   tab.click("New black card")
-  skip(tab, 1200ms)
+  draw(tab, after: 1200ms)
   expect is_black(color(tab, 0, 0)) and is_tin(color(tab, 0, 1.25))
   expect tab.is_visible("Nothing has been poured on this card.")
 
@@ -193,13 +207,14 @@ test "the painting outlasts losing the GPU" {
   tab.lose_gpu(missing_for: 3s)
   wait(2500ms)
   expect tab.is_visible("This page needs WebGPU.")
-  skip(tab, 2s)
+  draw(tab, after: 2s)
   expect is_red(color(tab, 0, 0)) and not tab.is_visible("This page needs WebGPU.")
 }
 
 test "the page opens on the attendant's painting, and a press takes the bottle over" {
   set_time_limit(120s)
   tab = open_booth(is_attended: true)
+  draw(tab)
   expect tab.is_checked("Let the attendant paint") and count_around(tab, 0.24, is_paper) == 0
   expect tab.texts(css("#remark")) == ["Later paint follows the tracks that are still wet."]
   expect tab.attribute("Yellow", "aria-pressed") == "true"
@@ -220,14 +235,14 @@ test "fading the dry paint leaves only what's wet in color, even while the world
   pour(tab, 0, 0)
   tab.click("Blue")
   tab.type("Speed", "90")
-  skip(tab, 1s)
+  wait(1s)
   pour(tab, 0.6, 0)
-  skip(tab, 4s)
+  draw(tab, after: 4s)
   tab.click("Paused")
   expect is_blue(color(tab, 0.6, 0))
 
   tab.click("Fade dry paint")
-  wait(70ms)
+  draw(tab)
   ghost = color(tab, 0.6, 0)
   expect is_red(color(tab, 0, 0)) and 170 < ghost.b <= ghost.r < 225
 }
@@ -237,9 +252,9 @@ test "dried paint stays where it's seen while the card is reversed" {
   tab = open_booth()
   tab.click("Steady view")
   tab.type("Speed", "90")
-  skip(tab, 1s)
+  wait(1s)
   pour(tab, 0.6, 0)
-  skip(tab, 6s)
+  draw(tab, after: 6s)
   (wet, _, _, _) = counts(tab, 1)
   expect wet == 0
 
@@ -249,7 +264,7 @@ test "dried paint stays where it's seen while the card is reversed" {
   expect before.any(is_red) and before.any(is_paper)
 
   tab.click("Reverse")
-  skip(tab, 3s)
+  draw(tab, after: 3s)
   expect across.map(((x, y)) => color(tab, x, y)) == before
 }
 
@@ -258,10 +273,10 @@ test "the keyboard alone can choose a color, move the bottle and drip" {
   tab = open_booth()
   tab.press("4")
   tab.press("s")
-  skip(tab, 1s)
+  wait(1s)
   for _ in 0..5 { tab.press_in(css("canvas"), "left") }
   tab.press_in(css("canvas"), "space")
-  skip(tab, 200ms)
+  draw(tab, after: 200ms)
   expect is_blue(color(tab, -0.21, 0.01)) and is_paper(color(tab, 0, 0.1))
 }
 
@@ -288,7 +303,6 @@ test "a second finger on the card doesn't take the bottle, or stop the first one
   tab = open_booth()
   tab.click("Stream")
   stop(tab)
-  tab.set_gpu_drawing(false)
   tab.finger_down(css("canvas"), 120.0, 180.0, finger: 1)
   tab.finger_down(css("canvas"), 240.0, 180.0, finger: 2)
   wait(200ms)
@@ -296,7 +310,7 @@ test "a second finger on the card doesn't take the bottle, or stop the first one
   tab.finger_move(css("canvas"), 180.0, 240.0, finger: 1)
   wait(200ms)
   tab.finger_up(finger: 1)
-  skip(tab, 200ms)
+  draw(tab, after: 200ms)
   expect is_paper(color(tab, 0.49, 0)) and is_red(color(tab, -0.49, 0))
   expect is_red(color(tab, 0, 0.49))
 }
@@ -311,7 +325,6 @@ test "a right click on the pad doesn't shift the card" {
 test "the bottle follows the finger that squeezed it, whatever another pointer does" {
   set_time_limit(240s)
   tab = open_booth()
-  tab.set_gpu_drawing(false)
   tab.click("Stream")
   tab.click("Steady view")
   wait(1s)
@@ -320,7 +333,7 @@ test "the bottle follows the finger that squeezed it, whatever another pointer d
   tab.finger_move(css("canvas"), 180.0, 210.0)
   wait(100ms)
   tab.finger_up()
-  skip(tab, 100ms)
+  draw(tab, after: 100ms)
   expect is_paper(color(tab, 0.49, 0)) and is_red(color(tab, 0, 0.245))
 }
 
@@ -339,7 +352,6 @@ test "the pad follows the finger that's dragging it, whatever another pointer do
 test "holding Space while the mouse leaves the card doesn't pour on its middle" {
   set_time_limit(120s)
   tab = open_booth()
-  tab.set_gpu_drawing(false)
   point_at(tab, 0.6, 0)
   tab.focus(css("canvas"))
   tab.key_down("space")
@@ -347,7 +359,7 @@ test "holding Space while the mouse leaves the card doesn't pour on its middle" 
   tab.key_repeat("space")
   wait(100ms)
   tab.key_up("space")
-  skip(tab, 200ms)
+  draw(tab, after: 200ms)
   expect is_paper(color(tab, -0.01, 0.01))
 }
 
@@ -357,7 +369,7 @@ test "a press while the GPU is away doesn't drip when it comes back" {
   tab.lose_gpu(missing_for: 3s)
   wait(2500ms)
   pour(tab, 0, 0.6)
-  skip(tab, 2s)
+  wait(2s)
   expect not tab.is_visible("This page needs WebGPU.")
   expect tab.is_visible("Nothing has been poured on this card.")
 }
@@ -367,7 +379,6 @@ test "a stream that's moved while the GPU is away goes on from where the bottle 
   tab = open_booth()
   tab.click("Stream")
   stop(tab)
-  tab.set_gpu_drawing(false)
   point_at(tab, -0.6, 0)
   tab.pointer_down()
   wait(500ms)
@@ -377,7 +388,7 @@ test "a stream that's moved while the GPU is away goes on from where the bottle 
   wait(2500ms)
   tab.pointer_up()
   tab.hover(css("h1"))
-  skip(tab, 100ms)
+  draw(tab, after: 100ms)
   expect is_red(color(tab, -0.6, 0)) and is_red(color(tab, 0.6, 0))
   expect [-0.29, -0.15, 0.0, 0.15, 0.29].all(x => is_paper(color(tab, x, 0)))
 }
@@ -385,7 +396,6 @@ test "a stream that's moved while the GPU is away goes on from where the bottle 
 test "once a squeeze by Space is broken off, nothing is poured until it's pressed again" {
   set_time_limit(120s)
   tab = open_booth()
-  tab.set_gpu_drawing(false)
   point_at(tab, 0.6, 0)
   tab.focus(css("canvas"))
   tab.key_down("space")
@@ -407,21 +417,14 @@ test "once a squeeze by Space is broken off, nothing is poured until it's presse
 // The attendant would leave if the press counted.
 test "no kind of press is saved up while there's no GPU, even before the world has begun" {
   set_time_limit(240s)
-  tab = test_tabs.open_blank_tab()
-  tab.resize(360, 900)
-  tab.set_frame_rate(30)
-  tab.add_gpu()
-  tab.visit("/")
-  tab.set_gpu_drawing(false)
-  wait(100ms)
+  tab = open_booth(is_attended: true)
   tab.lose_gpu(missing_for: 3s)
   has_begun = each(false, true)
-  if not has_begun { tab.reload() }
+  if not has_begun { reload(tab) }
   wait(2500ms)
   expect tab.is_visible("This page needs WebGPU.")
 
   if each(true, false) { pour(tab, 0, 0.6) } else { tab.press_in(css("canvas"), "space") }
-  tab.set_gpu_drawing(false)
   wait(2s)
   expect not tab.is_visible("This page needs WebGPU.")
   expect tab.is_checked("Let the attendant paint")
@@ -433,7 +436,6 @@ test "the browser asks before a reload only once the viewer has painted a card" 
     each((0.3, false, true), (0.3, true, true), (1.25, false, false), (1.25, true, false))
   tab = open_booth()
   pour(tab, x, 0)
-  tab.set_gpu_drawing(false)
   if has_new_card { tab.click("New white card") }
   wait(100ms)
   tab.reload()
@@ -443,13 +445,12 @@ test "the browser asks before a reload only once the viewer has painted a card" 
 test "the browser doesn't ask about the attendant's cards, whether they're finished or not" {
   set_time_limit(240s)
   tab = open_booth(is_attended: true)
-  tab.set_gpu_drawing(false)
   tab.click("Let the attendant paint")
   wait(100ms)
 
   // An attendant who's called back lays the last card on the counter, and begins another.
   tab.click("Let the attendant paint")
-  skip(tab, 2s)
+  draw(tab, after: 2s)
   expect not is_paper(color(tab, -1.22, -1.16))
 
   // Its paper shows between the rays, wherever those have run.
@@ -502,7 +503,6 @@ test "the viewer's card is drawn on top of an attendant's that's laid on its pil
   set_time_limit(240s)
   tab = open_booth()
   pour(tab, 0, 0, 1s)
-  tab.set_gpu_drawing(false)
   for _ in 0..5 {
     tab.click("Let the attendant paint")
     wait(2800ms)
@@ -510,6 +510,6 @@ test "the viewer's card is drawn on top of an attendant's that's laid on its pil
     wait(100ms)
   }
 
-  skip(tab, 100ms)
+  draw(tab, after: 100ms)
   expect is_red(color(tab, -1.22, -1.214)) and is_paper(color(tab, -1.38, -1.214))
 }

@@ -1,6 +1,9 @@
-// What the page's tests share. Places are in card radii from the spindle.
+// How the page's tests open the booth, pour and look. Places are in card radii from the spindle.
+//
+// The software GPU is slow, so nothing is drawn except by `draw` and `draw_until`. Call one before
+// looking at the canvas, which otherwise still shows the last frame that was drawn.
 import math
-import test_tabs { BrowserTab, TestColor, css, open_blank_tab, wait }
+import test_tabs { BrowserTab, TestColor, becomes_true, css, open_blank_tab, wait }
 
 // A small window and a low frame rate keep the software GPU quick. Asking for less motion is what
 // opens the page on a clean card.
@@ -11,8 +14,33 @@ pub fn open_booth(is_attended: Bool = false) -> BrowserTab {
   tab.resize(360, 900)
   tab.set_frame_rate(30)
   tab.visit("/")
+  tab.set_gpu_drawing(false)
   wait(100ms)
   tab
+}
+
+// Loads the page again, and waits for its world to begin.
+pub fn reload(tab: BrowserTab) {
+  tab.reload()
+  tab.set_gpu_drawing(false)
+  wait(100ms)
+}
+
+// Lets some time pass unseen, and then draws two frames.
+pub fn draw(tab: BrowserTab, after: Duration = 0s) {
+  wait(after)
+  tab.set_gpu_drawing(true)
+  wait(70ms)
+  tab.set_gpu_drawing(false)
+}
+
+// Draws every frame for up to a second, to catch something that flies by. Returns whether it did.
+pub fn draw_until(tab: BrowserTab, is_seen: fn() -> Bool) -> Bool {
+  draw(tab)
+  tab.set_gpu_drawing(true)
+  was_seen = becomes_true(1s, is_seen)
+  tab.set_gpu_drawing(false)
+  was_seen
 }
 
 // Turns card radii from the spindle into the canvas's pixels. The bowl and its margin are 2.93
@@ -33,34 +61,25 @@ pub fn point_at(tab: BrowserTab, x: F64, y: F64) {
   tab.point_at(css("canvas"), left, top)
 }
 
-// Lets time pass without drawing, which is much quicker, and then draws again.
-pub fn skip(tab: BrowserTab, time: Duration) {
-  tab.set_gpu_drawing(false)
-  wait(time)
-  tab.set_gpu_drawing(true)
-  wait(70ms)
-}
-
-// Squeezes the bottle for a while, and then takes it away.
+// Squeezes the bottle for a while, takes it away, and waits for the last drop to land.
 pub fn pour(tab: BrowserTab, x: F64, y: F64, time: Duration = 0s) {
-  tab.set_gpu_drawing(false)
   point_at(tab, x, y)
   tab.pointer_down()
   wait(time)
   tab.pointer_up()
   tab.hover(css("h1"))
-  skip(tab, 200ms)
+  wait(200ms)
 }
 
 pub fn stop(tab: BrowserTab) {
   tab.type("Speed", "0")
-  skip(tab, 2s)
+  wait(2s)
 }
 
 // Turns on the steady view, and waits for the card to come upright.
 pub fn hold_steady(tab: BrowserTab) {
   tab.click("Steady view")
-  skip(tab, 1s)
+  wait(1s)
 }
 
 // How many of some places around a circle have this color.
@@ -109,7 +128,6 @@ pub fn notice(tab: BrowserTab) -> Text {
 
 // Presses K, and gives what the page then says.
 pub fn keep(tab: BrowserTab) -> Text {
-  tab.set_gpu_drawing(false)
   tab.press("k")
   wait(100ms)
   notice(tab)

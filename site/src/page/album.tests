@@ -3,8 +3,8 @@ import crc
 import shading { Vec2 }
 import test_tabs { BrowserTab, css, wait }
 import ../helpers/booth {
-  answer, color, color_in, count_around, counts, hold_steady, is_black, is_blue, is_paper, is_red,
-  keep, kept_notice, listed, open_album, open_booth, point_at, pour, skip, stop,
+  answer, color, color_in, count_around, counts, draw, hold_steady, is_black, is_blue, is_paper,
+  is_red, keep, kept_notice, listed, open_album, open_booth, point_at, pour, reload, stop,
 }
 import ../painting { Dab, Painting }
 import ../setup { Setup }
@@ -20,7 +20,7 @@ fn rows(tab: BrowserTab, part: Str = ".panel") -> List<Text> { tab.texts(css("{p
 // Pauses, and waits for the table to catch up.
 fn pause(tab: BrowserTab) {
   tab.click("Paused")
-  skip(tab, 300ms)
+  wait(300ms)
 }
 
 test "an empty album says how to fill it, and opens with no GPU" {
@@ -50,8 +50,7 @@ test "kept cards outlast a reload, and are listed newest first with their pictur
   pour(tab, 0, 0)
   expect keep(tab) == kept_notice
 
-  tab.reload()
-  skip(tab, 100ms)
+  reload(tab)
   open_album(tab)
   expect listed(tab) == ["30 rpm, counterclockwise", "Stopped"]
   expect tab.texts(css("#kept small")) == ["Mar 1, 2027, 9:00 AM", "Mar 1, 2027, 9:00 AM"]
@@ -67,7 +66,6 @@ test "the world waits while the album is open, and then goes on at its pace" {
   set_time_limit(240s)
   tab = open_booth()
   tab.click("Stream")
-  tab.set_gpu_drawing(false)
   point_at(tab, 0.3, 0)
   tab.pointer_down()
   wait(500ms)
@@ -91,11 +89,7 @@ test "two tabs share the album, and one that's open shows the other's new card" 
   set_time_limit(480s)
   (one, other) = (open_booth(), open_booth())
   other.type("Speed", "12")
-  for tab in [other, one] { tab.set_gpu_drawing(false) }
-  for tab in [one, other] {
-    pour(tab, 0.3, 0)
-    tab.set_gpu_drawing(false)
-  }
+  for tab in [one, other] { pour(tab, 0.3, 0) }
 
   expect keep(one) == kept_notice
   open_album(one)
@@ -104,8 +98,7 @@ test "two tabs share the album, and one that's open shows the other's new card" 
   expect listed(one) == ["12 rpm, clockwise", "48 rpm, clockwise"]
 
   for tab in [one, other] {
-    tab.reload()
-    tab.set_gpu_drawing(false)
+    reload(tab)
     open_album(tab)
     expect listed(tab) == ["12 rpm, clockwise", "48 rpm, clockwise"]
   }
@@ -129,7 +122,7 @@ fn put_back(tab: BrowserTab, nth: Int) {
   open_album(tab)
   tab.click("See card {nth}")
   tab.click("Put on the turntable")
-  skip(tab, 1200ms)
+  wait(1200ms)
 }
 
 fn pressed(tab: BrowserTab) -> List<Text> { tab.texts(css(".segmented [aria-pressed=true]")) }
@@ -142,9 +135,9 @@ test "after a reload a card comes back with its paper, layers, counts and turnta
   tab.type("Speed", "60")
   for _ in 0..2 { tab.press_in(css(".pad"), "right") }
   tab.click("Steady view")
-  skip(tab, 4s)
+  wait(4s)
   pour(tab, 0.6, 0)
-  skip(tab, 12s)
+  draw(tab, after: 12s)
   expect counts(tab, 1).0 == 0
 
   // The card's middle is now at 0.1, so these cross the red drop and its ray.
@@ -156,14 +149,15 @@ test "after a reload a card comes back with its paper, layers, counts and turnta
   tab.click("Green")
   pour(tab, 0, -1.25)
   pause(tab)
+  draw(tab)
   (seen, kept_rows) = (red.map(((x, y)) => color(tab, x, y)), rows(tab))
   expect seen.any(is_blue) and seen.any(is_red)
   expect keep(tab) == kept_notice
 
-  tab.reload()
-  skip(tab, 100ms)
+  reload(tab)
   for choice in ["Thick", "Yellow", "Slow", "Steady view"] { tab.click(choice) }
   put_back(tab, 1)
+  draw(tab)
   expect not tab.is_visible(css(".album")) and is_black(color(tab, -0.4, 0))
   expect red.map(((x, y)) => color(tab, x, y)) == seen
   (_, _, _, green) = counts(tab, 2)
@@ -182,13 +176,14 @@ test "the attendant's card comes back as the attendant's, until the viewer drips
   tab = open_booth(is_attended: true)
   expect keep(tab) == kept_notice
   put_back(tab, 1)
+  draw(tab)
   kept_rows = rows(tab)
   expect not tab.is_checked("Let the attendant paint") and count_around(tab, 0.24, is_paper) == 0
 
   drips = each(false, true)
   tab.click("Full speed")
   if drips { pour(tab, 0.8, 0) }
-  skip(tab, 300ms)
+  wait(300ms)
   expect rows(tab) != kept_rows
   tab.reload()
   expect tab.browser_messages() == if drips { ["Leave site?"] } else { [] }
@@ -206,6 +201,7 @@ test "the card that was on the turntable goes to the counter" {
   tab.click("Blue")
   pour(tab, 0, 0, 1s)
   put_back(tab, 1)
+  draw(tab)
   expect is_red(color(tab, 0, 0))
   open_album(tab)
   expect tab.texts(css("#counter small")) == ["Yours", "Yours"]
@@ -239,8 +235,7 @@ test "a full album refuses a thirteenth card until one is removed" {
 
   tab.click("Close")
   expect keep(tab) == kept_notice
-  tab.reload()
-  tab.set_gpu_drawing(false)
+  reload(tab)
   open_album(tab)
   expect listed(tab) == ["13 rpm, clockwise"] + speeds
 }
@@ -307,8 +302,7 @@ test "a damaged card is listed as unreadable and can only be removed, and the ot
   tab = open_booth()
   tab.store_file("album/1_sound", blue_file(none))
   for k, damage in Damage.all { tab.store_file("album/{k + 2}_damaged", blue_file(damage)) }
-  tab.reload()
-  skip(tab, 100ms)
+  reload(tab)
   open_album(tab)
   expect listed(tab) == ["Unreadable", "Unreadable", "Unreadable", "Unreadable", "Stopped"]
   expect tab.texts(css("#kept li:first-child :is(button, input)")) == ["Remove"]
@@ -318,6 +312,7 @@ test "a damaged card is listed as unreadable and can only be removed, and the ot
   expect listed(tab).size == 4 and tab.stored_file("album/5_damaged") is none
   tab.click("Close")
   put_back(tab, 4)
+  draw(tab)
   expect is_blue(color(tab, 0, 0))
 }
 
@@ -354,7 +349,7 @@ test "one card is tried at two speeds, and the two are seen together, even on a 
     put_back(tab, k + 1)
     tab.type("Speed", rpm)
     tab.click("Full speed")
-    skip(tab, 10s)
+    wait(10s)
     expect keep(tab) == kept_notice
   }
 
@@ -393,7 +388,6 @@ test "at 1280 by 720 the album's buttons and all six rows of the table are in vi
     pour(tab, 0.3, 0)
   }
 
-  tab.set_gpu_drawing(false)
   wait(200ms)
   tab.resize(1280, 720)
   tab.scroll_by(css(".panel"), 0.0, -1000.0)
@@ -408,7 +402,6 @@ test "at 1280 by 720 the album's buttons and all six rows of the table are in vi
 test "the keyboard alone can keep a card, put it back and remove it" {
   set_time_limit(240s)
   tab = open_booth()
-  tab.set_gpu_drawing(false)
   tab.press_in(css("canvas"), "space")
   wait(200ms)
   expect keep(tab) == kept_notice

@@ -47,7 +47,6 @@ test "the attendant goes on painting while its card is kept" {
 test "until a card is stored, the page doesn't say so and the browser asks before leaving" {
   set_time_limit(240s)
   tab = open_booth(is_attended: true)
-  tab.set_gpu_drawing(false)
   tab.press("k")
   is_stored = each(false, true)
   wait(if is_stored { 100ms } else { 10ms })
@@ -74,7 +73,6 @@ test "a K that's held down keeps one card" {
   set_time_limit(240s)
   tab = open_booth()
   pour(tab, 0.3, 0)
-  tab.set_gpu_drawing(false)
   tab.key_down("k")
   for _ in 0..3 { tab.key_repeat("k") }
   tab.key_up("k")
@@ -86,11 +84,7 @@ test "a K that's held down keeps one card" {
 test "two tabs that keep cards at once fill just the twelve places" {
   set_time_limit(960s)
   tabs = [open_booth(), open_booth()]
-  for tab in tabs { tab.set_gpu_drawing(false) }
-  for tab in tabs {
-    pour(tab, 0.3, 0)
-    tab.set_gpu_drawing(false)
-  }
+  for tab in tabs { pour(tab, 0.3, 0) }
 
   for _ in 0..11 { expect keep(tabs[0]) == kept_notice }
   for tab in tabs { tab.press("k") }

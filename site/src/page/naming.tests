@@ -1,7 +1,7 @@
 import test_tabs { BrowserTab, becomes_true, css, wait }
 import ../helpers/booth {
   answer, color_in, is_blue, is_red, keep, kept_notice, listed, name_card, notice, open_album,
-  open_booth, pour, save_name, skip,
+  open_booth, pour, reload, save_name,
 }
 
 with test_tabs
@@ -27,8 +27,7 @@ fn album_of(cards: Int) -> BrowserTab {
 }
 
 fn reopen(tab: BrowserTab) {
-  tab.reload()
-  skip(tab, 100ms)
+  reload(tab)
   open_album(tab)
 }
 
@@ -181,7 +180,6 @@ test "on a phone the longest names crowd nothing out, and a refusal is in view" 
 test "two tabs that name cards at once both show both names" {
   set_time_limit(480s)
   (one, other) = (album_of(2), open_booth())
-  other.set_gpu_drawing(false)
   open_album(other)
   for (tab, nth, name) in [(one, 2, "Left"), (other, 1, "Right")] {
     tab.click("See card {nth}")

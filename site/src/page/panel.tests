@@ -1,6 +1,6 @@
 import test_tabs { BrowserTab, css, open_tab, wait }
 import ../helpers/booth {
-  color, counts, is_blue, keep, kept_notice, open_album, open_booth, point_at, pour, skip, stop,
+  color, counts, draw, is_blue, keep, kept_notice, open_album, open_booth, point_at, pour, stop,
 }
 import ../rules/paint { Pigment }
 import ../viewing { Pace }
@@ -20,7 +20,6 @@ test "Shift with an arrow shifts the card, while the bottle pours on where it is
   tab = open_booth()
   tab.click("Stream")
   stop(tab)
-  tab.set_gpu_drawing(false)
   point_at(tab, 0, 0.5)
   if each(true, false) {
     tab.pointer_down()
@@ -36,10 +35,10 @@ test "Shift with an arrow shifts the card, while the bottle pours on where it is
 
   // The bottle's body is up and to the right of where it's aimed.
   tab.press("4")
-  skip(tab, 0s)
+  draw(tab)
   expect is_blue(color(tab, 0.24, 0.15))
   for _ in 0..10 { tab.press("left") }
-  wait(70ms)
+  draw(tab)
   expect is_blue(color(tab, -0.16, 0.15)) and not is_blue(color(tab, 0.24, 0.15))
   expect tab.texts(css("#shift")) == ["30% off center"]
 }
@@ -70,7 +69,6 @@ fn second_tap(tab: BrowserTab, target: Str) {
 // The canvas is 360 pixels square, so this is a stream on the card's middle.
 fn booth_with_a_finger_down() -> BrowserTab {
   tab = open_booth()
-  tab.set_gpu_drawing(false)
   tab.click("Stream")
   tab.focus(css("canvas"))
   tab.finger_down(css("canvas"), 180.0, 180.0)
@@ -84,7 +82,7 @@ test "a second finger can reverse the card and change the color, while the first
   for target in ["Reverse", "Blue"] { second_tap(tab, target) }
   expect tab.texts(css("#speed")) == ["48 rpm, counterclockwise"] and is_pouring(tab)
   tab.finger_up()
-  skip(tab, 100ms)
+  draw(tab, after: 100ms)
   expect is_blue(color(tab, 0, 0))
 
   tab.tap("Reverse")
@@ -121,7 +119,6 @@ test "a tap during a squeeze works each control as one click would, and the pain
   set_time_limit(240s)
   (clicked, tapped) = (open_tab("/", browser: "other"), open_booth())
   expect tapped.count(css(".panel section:not(.attendant) :is(button, label)")) == controls.size
-  tapped.set_gpu_drawing(false)
   for tab in [clicked, tapped] {
     for key in ["d", "up"] { tab.press_in(css(".pad"), key) }
   }
@@ -164,7 +161,6 @@ test "after a card is put back, the panel says that it's paused, and a press pou
   pour(tab, 0.5, 0, 300ms)
   expect counts(tab, 6) == black and tab.texts(css("#remark")) == [pause_notice]
 
-  tab.set_gpu_drawing(false)
   tab.press("p")
   wait(500ms)
   expect counts(tab, 6).3 == black.3 and tab.texts(css("#remark")) == [invitation]

@@ -1,7 +1,7 @@
 import test_tabs { BrowserTab, css, wait }
 import ../helpers/booth {
   color_in, counts, hold_steady, is_blue, is_paper, is_red, keep, kept_notice, listed, open_album,
-  open_booth, pour, save_name, skip, stop,
+  open_booth, pour, save_name, stop,
 }
 import ../helpers/png { Pixels, read_png }
 
@@ -26,7 +26,7 @@ test "a saved picture is a PNG that the card fills, upright and unfaded, with cl
   pour(tab, 0.5, 0)
   tab.click("Steady view")
   tab.type("Speed", "90")
-  skip(tab, 8s)
+  wait(8s)
   expect counts(tab, 1).0 == 0 and keep(tab) == kept_notice
 
   tab.click("Fade dry paint")
@@ -57,7 +57,6 @@ test "the counter's cards are listed after the kept ones, and a covered one can 
     pour(tab, 0, 0)
   }
 
-  tab.set_gpu_drawing(false)
   tab.click("New white card")
   open_album(tab)
   expect listed(tab) == ["Stopped"] and tab.count(css("#kept ~ #counter li")) == 5
