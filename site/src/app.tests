@@ -1,9 +1,10 @@
 import math
 import test_tabs { css, wait }
 import ./helpers/booth {
-  Meddling, color, count_around, counts, draw, draw_until, hold_steady, is_black, is_blue,
-  is_bluish, is_paper, is_red, is_tin, meddle, open_booth, point_at, pour, reload, stop,
+  Meddling, color, count_around, draw, draw_until, hold_steady, is_black, is_blue, is_bluish,
+  is_paper, is_red, is_tin, meddle, open_booth, point_at, pour, reload, stop,
 }
+import ./helpers/readings { Controls, controls, counts, invitation, remark }
 import ./viewing { Pace }
 
 with test_tabs
@@ -46,12 +47,12 @@ test "a stream that's held still draws a ring on the turning card" {
 test "the speed and the direction are shown as they're set" {
   set_time_limit(120s)
   tab = open_booth()
-  expect tab.texts(css("#speed")) == ["48 rpm, clockwise"]
+  expect controls(tab).speed == "48 rpm, clockwise"
   tab.click("Reverse")
   tab.type("Speed", "75")
-  expect tab.texts(css("#speed")) == ["75 rpm, counterclockwise"]
+  expect controls(tab).speed == "75 rpm, counterclockwise"
   tab.type("Speed", "0")
-  expect tab.texts(css("#speed")) == ["Stopped"]
+  expect controls(tab).speed == "Stopped"
 }
 
 test "on a stopped card that's off center, paint lands where it's aimed and stays there" {
@@ -59,7 +60,7 @@ test "on a stopped card that's off center, paint lands where it's aimed and stay
   tab = open_booth()
   tab.press_in(css(".pad"), "right")
   tab.press_in(css(".pad"), "right")
-  expect tab.texts(css("#shift")) == ["10% off center"]
+  expect controls(tab).shift == "10% off center"
   stop(tab)
   pour(tab, -0.5, 0.3)
   draw(tab, after: 1s)
@@ -90,7 +91,7 @@ test "a shifted card is drawn off center" {
   tab.pointer_up()
   hold_steady(tab)
   draw(tab)
-  expect tab.texts(css("#shift")) == ["30% off center"]
+  expect controls(tab).shift == "30% off center"
   expect is_paper(color(tab, 1.25, 0)) and not is_paper(color(tab, -0.75, 0))
 
   tab.click("Center")
@@ -174,13 +175,13 @@ test "the table says where each color has got to, and its rows add up" {
   pour(tab, 0, 1.25)
   wait(500ms)
   expect tab.texts(css(".counts th[scope=col]")) == ["Color", "Wet", "+ Dry", "+ Guard", "= Poured"]
-  expect tab.texts(css(".counts tbody tr > :first-child")) == ["Red", "Blue"]
+  [red, blue] = counts(tab) else panic("there should be two rows")
+  expect red.color == "Red" and blue.color == "Blue"
 
   // A drop is a dome that's 4,200 specks deep and 7.5 to 9.6 cells in radius.
-  (wet, dry, guard, poured) = counts(tab, 1)
-  expect 370_000 < poured < 610_000 and wet + dry == poured and wet > dry > 0 and guard == 0
-  (_, _, _, missed) = counts(tab, 2)
-  expect counts(tab, 2) == (0, 0, missed, missed) and 370_000 < missed < 610_000
+  expect 370_000 < red.poured < 610_000 and 370_000 < blue.poured < 610_000
+  expect red.wet + red.dry == red.poured and red.wet > red.dry > 0 and red.guard == 0
+  expect (blue.wet, blue.dry, blue.guard) == (0, 0, blue.poured)
 }
 
 test "a new card is clean, the guard is rinsed, and the old card is laid in the corner" {
@@ -216,16 +217,16 @@ test "the page opens on the attendant's painting, and a press takes the bottle o
   tab = open_booth(is_attended: true)
   draw(tab)
   expect tab.is_checked("Let the attendant paint") and count_around(tab, 0.24, is_paper) == 0
-  expect tab.texts(css("#remark")) == ["Later paint follows the tracks that are still wet."]
-  expect tab.attribute("Yellow", "aria-pressed") == "true"
+  expect remark(tab) == "Later paint follows the tracks that are still wet."
+  expect controls(tab).color == "Yellow"
 
   pour(tab, 0.8, 0)
   expect not tab.is_checked("Let the attendant paint")
-  expect tab.texts(css("#remark")) == ["The bottle is yours. Try a few drops near the middle."]
+  expect remark(tab) == invitation
 
   tab.click("Let the attendant paint")
   wait(200ms)
-  expect tab.has_text(css("#remark"), "each reversal crosses the last rays")
+  expect remark(tab).contains("each reversal crosses the last rays")
 }
 
 test "fading the dry paint leaves only what's wet in color, even while the world is paused" {
@@ -255,8 +256,7 @@ test "dried paint stays where it's seen while the card is reversed" {
   wait(1s)
   pour(tab, 0.6, 0)
   draw(tab, after: 6s)
-  (wet, _, _, _) = counts(tab, 1)
-  expect wet == 0
+  expect counts(tab)[0].wet == 0
 
   // These places cross the drop and its rays, and reach the bare paper on both sides.
   across = List.filled_by(24, k => (0.6 + F64(k / 8) * 0.06, F64(k % 8 - 5) * 0.03))
@@ -283,9 +283,13 @@ test "the keyboard alone can choose a color, move the bottle and drip" {
 test "each shortcut works its control, and the list of them can be opened" {
   tab = test_tabs.open_tab("/")
   for key in ["t", "d", "x", "x", "z", "r", "f", "p"] { tab.press(key) }
-  expect tab.texts(css(".segmented [aria-pressed=true]")) == ["Thick", "Stream", "Paused"]
-  expect tab.is_checked("Fade dry paint") and not tab.is_checked("Steady view")
-  expect tab.texts(css("#speed")) == ["54 rpm, counterclockwise"]
+  expect controls(tab) == Controls {
+    thickness: "Thick",
+    spout: "Stream",
+    speed: "54 rpm, counterclockwise",
+    fades_dry: true,
+    pace: "Paused",
+  }
 
   tab.click("Keys")
   expect tab.is_visible("Drops or stream")
@@ -319,7 +323,7 @@ test "a right click on the pad doesn't shift the card" {
   tab = open_booth()
   tab.point_at(css(".pad"), 70.0, 36.0)
   tab.right_click(css(".pad"))
-  expect tab.texts(css("#shift")) == ["Drag to shift"]
+  expect controls(tab).shift == "Drag to shift"
 }
 
 test "the bottle follows the finger that squeezed it, whatever another pointer does" {
@@ -343,10 +347,10 @@ test "the pad follows the finger that's dragging it, whatever another pointer do
   middle = tab.bounding_box(css(".pad")).width / 2.0
   tab.finger_down(css(".pad"), middle * 1.2, middle)
   meddle(tab, each(Meddling.all), css(".pad"), middle, middle * 1.8)
-  expect tab.texts(css("#shift")) == ["10% off center"]
+  expect controls(tab).shift == "10% off center"
 
   tab.finger_move(css(".pad"), middle * 1.4, middle)
-  expect tab.texts(css("#shift")) == ["20% off center"]
+  expect controls(tab).shift == "20% off center"
 }
 
 test "holding Space while the mouse leaves the card doesn't pour on its middle" {
@@ -401,17 +405,17 @@ test "once a squeeze by Space is broken off, nothing is poured until it's presse
   tab.key_down("space")
   if each(true, false) { tab.hover(css("h1")) } else { tab.focus("Speed") }
   wait(500ms)
-  (_, _, _, poured) = counts(tab, 1)
+  poured = counts(tab)[0].poured
 
   tab.focus(css("canvas"))
   tab.key_repeat("space")
   wait(500ms)
-  expect counts(tab, 1).3 == poured
+  expect counts(tab)[0].poured == poured
 
   tab.key_up("space")
   tab.press("space")
   wait(500ms)
-  expect counts(tab, 1).3 > poured
+  expect counts(tab)[0].poured > poured
 }
 
 // The attendant would leave if the press counted.
@@ -460,23 +464,19 @@ test "the browser doesn't ask about the attendant's cards, whether they're finis
   expect tab.browser_messages().is_empty()
 }
 
-fn shown_pace(tab: test_tabs.BrowserTab) -> List<Text> {
-  tab.texts(css("[aria-label=Pace] [aria-pressed=true]"))
-}
-
 test "P goes back to the pace before the pause, whether the key or the button paused it" {
   tab = test_tabs.open_tab("/")
   tab.click("Slow")
   for _ in 0..2 { tab.press("p") }
-  expect shown_pace(tab) == ["Slow"]
+  expect controls(tab).pace == "Slow"
 
   tab.click("Paused")
   tab.press("p")
-  expect shown_pace(tab) == ["Slow"]
+  expect controls(tab).pace == "Slow"
 
   tab.click("Full speed")
   for _ in 0..2 { tab.press("p") }
-  expect shown_pace(tab) == ["Full speed"]
+  expect controls(tab).pace == "Full speed"
 }
 
 // A step is a click on that pace, or else a press of P.
@@ -493,7 +493,7 @@ test "P always pauses, or resumes at the last speed that was chosen" (steps: [Pa
       is_paused = not is_paused
     }
 
-    expect shown_pace(tab) == [if is_paused { "Paused" } else { speed.label }]
+    expect controls(tab).pace == if is_paused { "Paused" } else { speed.label }
   }
 }
 

@@ -88,14 +88,6 @@ pub fn count_around(tab: BrowserTab, radius: F64, has_color: fn(TestColor) -> Bo
   angles.count(angle => has_color(color(tab, angle.cos() * radius, angle.sin() * radius)))
 }
 
-// The wet, dry, guard and poured counts in one row of the table.
-pub fn counts(tab: BrowserTab, row: Int) -> (Int, Int, Int, Int) {
-  cells = tab.texts(css(".counts tbody tr:nth-child({row}) > *"))
-  [wet, dry, guard, poured] = cells[1..].filter_map(cell => cell.replace(",", "").to_int())
-    else panic("that row doesn't have four numbers")
-  (wet, dry, guard, poured)
-}
-
 pub fn is_paper(seen: TestColor) -> Bool { seen.r > 225 and seen.g > 220 and seen.b > 205 }
 pub fn is_red(seen: TestColor) -> Bool { seen.r > seen.g + 110 and seen.r > seen.b + 80 }
 pub fn is_tin(seen: TestColor) -> Bool { 60 < seen.r < seen.b < seen.r + 30 < 220 }
@@ -119,49 +111,4 @@ pub fn meddle(tab: BrowserTab, meddling: Meddling, target: Str, x: F64, y: F64) 
     if meddling == :click { tab.pointer_up() }
     tab.hover(css("h1"))
   }
-}
-
-// The newest notice.
-pub fn notice(tab: BrowserTab) -> Text {
-  (tab.texts(css(".toast")).first() else "").replace(" ×", "")
-}
-
-// Presses K, and gives what the page then says.
-pub fn keep(tab: BrowserTab) -> Text {
-  tab.press("k")
-  wait(100ms)
-  notice(tab)
-}
-
-pub const kept_notice = "Kept in the album."
-
-pub fn open_album(tab: BrowserTab) {
-  tab.press("a")
-  wait(70ms)
-}
-
-pub fn answer(tab: BrowserTab, button: Str) {
-  tab.click(css("dialog.confirm button", text: button))
-}
-
-// The speed of each kept card that's listed, or that it's unreadable.
-pub fn listed(tab: BrowserTab) -> List<Text> { tab.texts(css("#kept strong, #kept .blank")) }
-
-// The color of one of the album's pictures, in card radii from its middle.
-pub fn color_in(tab: BrowserTab, canvas: Str, x: F64, y: F64) -> TestColor {
-  half = tab.bounding_box(css(canvas)).width / 2.0
-  tab.color_at(css(canvas), half + x * half, half + y * half)
-}
-
-// Names the card that's seen large.
-pub fn save_name(tab: BrowserTab, name: Str) {
-  tab.type("Name", name)
-  tab.press("enter")
-}
-
-// Names one of the listed cards, and goes back to the list.
-pub fn name_card(tab: BrowserTab, nth: Int, name: Str) {
-  tab.click("See card {nth}")
-  save_name(tab, name)
-  tab.click("Back")
 }

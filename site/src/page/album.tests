@@ -2,10 +2,14 @@ import bytes
 import crc
 import shading { Vec2 }
 import test_tabs { BrowserTab, css, wait }
-import ../helpers/booth {
-  answer, color, color_in, count_around, counts, draw, hold_steady, is_black, is_blue, is_paper,
-  is_red, keep, kept_notice, listed, open_album, open_booth, point_at, pour, reload, stop,
+import ../helpers/album_steps {
+  answer, color_in, full_notice, keep, kept_notice, listed, open_album, put_back, reload_album,
 }
+import ../helpers/booth {
+  color, count_around, draw, hold_steady, is_black, is_blue, is_paper, is_red, open_booth, point_at,
+  pour, reload, stop,
+}
+import ../helpers/readings { Controls, controls, counts, wait_for_counts }
 import ../painting { Dab, Painting }
 import ../setup { Setup }
 import ../turntable { Turntable }
@@ -14,13 +18,9 @@ with test_tabs
 
 const large = ".overleaf canvas"
 
-// Each row of the counts in the panel, or in some other part of the page.
-fn rows(tab: BrowserTab, part: Str = ".panel") -> List<Text> { tab.texts(css("{part} tbody tr")) }
-
-// Pauses, and waits for the table to catch up.
 fn pause(tab: BrowserTab) {
   tab.click("Paused")
-  wait(300ms)
+  wait_for_counts()
 }
 
 test "an empty album says how to fill it, and opens with no GPU" {
@@ -39,7 +39,7 @@ test "kept cards outlast a reload, and are listed newest first with their pictur
   stop(tab)
   pour(tab, 0.5, 0)
   pause(tab)
-  first_rows = rows(tab)
+  first_rows = counts(tab)
   expect keep(tab) == kept_notice
 
   tab.click("New black card")
@@ -50,8 +50,7 @@ test "kept cards outlast a reload, and are listed newest first with their pictur
   pour(tab, 0, 0)
   expect keep(tab) == kept_notice
 
-  reload(tab)
-  open_album(tab)
+  reload_album(tab)
   expect listed(tab) == ["30 rpm, counterclockwise", "Stopped"]
   expect tab.texts(css("#kept small")) == ["Mar 1, 2027, 9:00 AM", "Mar 1, 2027, 9:00 AM"]
   newest = "#kept li:first-child canvas"
@@ -59,7 +58,7 @@ test "kept cards outlast a reload, and are listed newest first with their pictur
 
   tab.click("See card 2")
   expect is_red(color_in(tab, large, 0.5, 0)) and is_paper(color_in(tab, large, -0.5, 0))
-  expect rows(tab, ".overleaf") == first_rows and first_rows.size == 1
+  expect counts(tab, :large) == first_rows and first_rows.size == 1
 }
 
 test "the world waits while the album is open, and then goes on at its pace" {
@@ -71,18 +70,18 @@ test "the world waits while the album is open, and then goes on at its pace" {
   wait(500ms)
   tab.press("a")
   tab.pointer_up()
-  before = counts(tab, 1)
+  before = counts(tab)[0]
   wait(10s)
-  expect counts(tab, 1) == before
+  expect counts(tab)[0] == before
 
   // Ten more seconds would have dried most of it. The squeeze ended while the album was open.
   tab.click("Close")
   wait(300ms)
-  (wet, dry, _, poured) = counts(tab, 1)
-  expect before.1 < dry < wet / 4
+  after = counts(tab)[0]
+  expect before.dry < after.dry < after.wet / 4
   wait(500ms)
-  expect counts(tab, 1).1 > dry and counts(tab, 1).3 == poured
-  expect tab.texts(css("[aria-label=Pace] [aria-pressed=true]")) == ["Full speed"]
+  expect counts(tab)[0].dry > after.dry and counts(tab)[0].poured == after.poured
+  expect controls(tab).pace == "Full speed"
 }
 
 test "two tabs share the album, and one that's open shows the other's new card" {
@@ -98,8 +97,7 @@ test "two tabs share the album, and one that's open shows the other's new card" 
   expect listed(one) == ["12 rpm, clockwise", "48 rpm, clockwise"]
 
   for tab in [one, other] {
-    reload(tab)
-    open_album(tab)
+    reload_album(tab)
     expect listed(tab) == ["12 rpm, clockwise", "48 rpm, clockwise"]
   }
 }
@@ -117,16 +115,6 @@ test "the album's pictures are drawn once the GPU is back" {
   expect not tab.is_visible("The pictures need WebGPU.")
 }
 
-// Waits for the card that was there to be out of the way.
-fn put_back(tab: BrowserTab, nth: Int) {
-  open_album(tab)
-  tab.click("See card {nth}")
-  tab.click("Put on the turntable")
-  wait(1200ms)
-}
-
-fn pressed(tab: BrowserTab) -> List<Text> { tab.texts(css(".segmented [aria-pressed=true]")) }
-
 test "after a reload a card comes back with its paper, layers, counts and turntable" {
   set_time_limit(480s)
   tab = open_booth()
@@ -138,7 +126,7 @@ test "after a reload a card comes back with its paper, layers, counts and turnta
   wait(4s)
   pour(tab, 0.6, 0)
   draw(tab, after: 12s)
-  expect counts(tab, 1).0 == 0
+  expect counts(tab)[0].wet == 0
 
   // The card's middle is now at 0.1, so these cross the red drop and its ray.
   across = List.filled_by(24, k => (0.6 + F64(k / 8) * 0.08, F64(k % 8 - 1) * 0.02))
@@ -150,24 +138,32 @@ test "after a reload a card comes back with its paper, layers, counts and turnta
   pour(tab, 0, -1.25)
   pause(tab)
   draw(tab)
-  (seen, kept_rows) = (red.map(((x, y)) => color(tab, x, y)), rows(tab))
+  (seen, kept_rows) = (red.map(((x, y)) => color(tab, x, y)), counts(tab))
   expect seen.any(is_blue) and seen.any(is_red)
   expect keep(tab) == kept_notice
 
   reload(tab)
   for choice in ["Thick", "Yellow", "Slow", "Steady view"] { tab.click(choice) }
+  open_album(tab)
   put_back(tab, 1)
   draw(tab)
   expect not tab.is_visible(css(".album")) and is_black(color(tab, -0.4, 0))
   expect red.map(((x, y)) => color(tab, x, y)) == seen
-  (_, _, _, green) = counts(tab, 2)
-  expect rows(tab) == kept_rows and counts(tab, 2) == (0, 0, green, green)
-  expect tab.texts(css("#speed, #shift")) == ["60 rpm, counterclockwise", "10% off center"]
-  expect pressed(tab) == ["Thick", "Drops", "Paused"] and tab.is_checked("Steady view")
-  expect tab.attribute("Yellow", "aria-pressed") == "true"
+  green = counts(tab)[1]
+  expect counts(tab) == kept_rows and (green.wet, green.dry, green.guard) == (0, 0, green.poured)
+  restored = Controls {
+    color: "Yellow",
+    thickness: "Thick",
+    speed: "60 rpm, counterclockwise",
+    shift: "10% off center",
+    is_steady: true,
+    pace: "Paused",
+  }
+
+  expect controls(tab) == restored
 
   tab.press("p")
-  expect pressed(tab) == ["Thick", "Drops", "Slow"]
+  expect controls(tab) == Controls { ..restored, pace: "Slow" }
 }
 
 // The browser only asks before leaving if one of the cards is the viewer's.
@@ -175,21 +171,22 @@ test "the attendant's card comes back as the attendant's, until the viewer drips
   set_time_limit(480s)
   tab = open_booth(is_attended: true)
   expect keep(tab) == kept_notice
+  open_album(tab)
   put_back(tab, 1)
   draw(tab)
-  kept_rows = rows(tab)
+  kept_rows = counts(tab)
   expect not tab.is_checked("Let the attendant paint") and count_around(tab, 0.24, is_paper) == 0
 
   drips = each(false, true)
   tab.click("Full speed")
   if drips { pour(tab, 0.8, 0) }
   wait(300ms)
-  expect rows(tab) != kept_rows
+  expect counts(tab) != kept_rows
   tab.reload()
   expect tab.browser_messages() == if drips { ["Leave site?"] } else { [] }
   open_album(tab)
   tab.click("See card 1")
-  expect rows(tab, ".overleaf") == kept_rows
+  expect counts(tab, :large) == kept_rows
 }
 
 test "the card that was on the turntable goes to the counter" {
@@ -200,6 +197,7 @@ test "the card that was on the turntable goes to the counter" {
   tab.click("New white card")
   tab.click("Blue")
   pour(tab, 0, 0, 1s)
+  open_album(tab)
   put_back(tab, 1)
   draw(tab)
   expect is_red(color(tab, 0, 0))
@@ -220,7 +218,7 @@ test "a full album refuses a thirteenth card until one is removed" {
   }
 
   tab.type("Speed", "13")
-  expect keep(tab) == "The album is full. Remove a card to keep another."
+  expect keep(tab) == full_notice
   open_album(tab)
   expect listed(tab) == speeds and tab.texts(css("#places")) == ["12 of 12"]
 
@@ -235,8 +233,7 @@ test "a full album refuses a thirteenth card until one is removed" {
 
   tab.click("Close")
   expect keep(tab) == kept_notice
-  reload(tab)
-  open_album(tab)
+  reload_album(tab)
   expect listed(tab) == ["13 rpm, clockwise"] + speeds
 }
 
@@ -302,15 +299,13 @@ test "a damaged card is listed as unreadable and can only be removed, and the ot
   tab = open_booth()
   tab.store_file("album/1_sound", blue_file(none))
   for k, damage in Damage.all { tab.store_file("album/{k + 2}_damaged", blue_file(damage)) }
-  reload(tab)
-  open_album(tab)
+  reload_album(tab)
   expect listed(tab) == ["Unreadable", "Unreadable", "Unreadable", "Unreadable", "Stopped"]
   expect tab.texts(css("#kept li:first-child :is(button, input)")) == ["Remove"]
 
   tab.click("Remove card 1")
   answer(tab, "Remove it")
   expect listed(tab).size == 4 and tab.stored_file("album/5_damaged") is none
-  tab.click("Close")
   put_back(tab, 4)
   draw(tab)
   expect is_blue(color(tab, 0, 0))
@@ -328,12 +323,6 @@ test "a card that failed to be stored leaves the album as it was" {
   expect listed(tab) == ["48 rpm, clockwise"]
 }
 
-// The wet, dry, guard and poured counts in each row of one side's table.
-fn side_counts(tab: BrowserTab, side: Int) -> List<List<Int>> {
-  rows(tab, ".both > section:nth-of-type({side})")
-    .map(row => row.replace(",", "").split(' ').list().filter_map(word => word.to_int()))
-}
-
 test "one card is tried at two speeds, and the two are seen together, even on a phone" {
   set_time_limit(480s)
   tab = open_booth()
@@ -343,9 +332,11 @@ test "one card is tried at two speeds, and the two are seen together, even on a 
   tab.click("Blue")
   pour(tab, 0, 0, 2s)
   pause(tab)
-  (stopped_rows, poured) = (rows(tab), [counts(tab, 1).3, counts(tab, 2).3])
+  stopped_rows = counts(tab)
+  poured = [stopped_rows[0].poured, stopped_rows[1].poured]
   expect keep(tab) == kept_notice
   for k, rpm in ["30", "90"] {
+    open_album(tab)
     put_back(tab, k + 1)
     tab.type("Speed", rpm)
     tab.click("Full speed")
@@ -361,9 +352,9 @@ test "one card is tried at two speeds, and the two are seen together, even on a 
   expect not tab.is_checked("Compare card 3")
   tab.click("Compare these two")
   expect tab.texts(css(".both strong")) == ["30 rpm, clockwise", "90 rpm, clockwise"]
-  (slow, fast) = (side_counts(tab, 1), side_counts(tab, 2))
-  expect slow.map(row => row[3]) == poured and fast.map(row => row[3]) == poured
-  expect slow.map(row => row[2]) == [0, 0] and fast[0][2] > 0 and fast[1][2] == 0
+  (slow, fast) = (counts(tab, :left), counts(tab, :right))
+  expect slow.map(row => row.poured) == poured and fast.map(row => row.poured) == poured
+  expect slow.map(row => row.guard) == [0, 0] and fast[0].guard > 0 and fast[1].guard == 0
   expect is_paper(color_in(tab, "figure:nth-child(1) canvas", 0.4, 0))
   expect is_blue(color_in(tab, "figure:nth-child(2) canvas", 0.4, 0))
 
@@ -377,7 +368,7 @@ test "one card is tried at two speeds, and the two are seen together, even on a 
 
   tab.click("Back")
   tab.click("See card 3")
-  expect rows(tab, ".overleaf") == stopped_rows
+  expect counts(tab, :large) == stopped_rows
 }
 
 test "at 1280 by 720 the album's buttons and all six rows of the table are in view" {
@@ -391,7 +382,7 @@ test "at 1280 by 720 the album's buttons and all six rows of the table are in vi
   wait(200ms)
   tab.resize(1280, 720)
   tab.scroll_by(css(".panel"), 0.0, -1000.0)
-  expect rows(tab).size == 6
+  expect counts(tab).size == 6
   for target in [css("h1"), "Keep", "Album", css(".panel tbody tr")] {
     for box in tab.bounding_boxes(target) {
       expect box.y >= 0 and box.y + box.height <= 720 and box.x + box.width <= 1280
@@ -417,7 +408,7 @@ test "the keyboard alone can keep a card, put it back and remove it" {
   expect tab.is_focused("Put on the turntable")
   tab.press("enter")
   wait(100ms)
-  expect pressed(tab).has("Paused") and tab.texts(css("#speed")) == ["48 rpm, clockwise"]
+  expect controls(tab) == Controls { pace: "Paused" }
   expect tab.is_focused(css(".stage canvas"))
 
   open_album(tab)

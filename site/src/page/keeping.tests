@@ -1,24 +1,23 @@
 import test_tabs { css, wait }
-import ../helpers/booth { counts, keep, kept_notice, notice, open_booth, point_at, pour }
+import ../helpers/album_steps { full_notice, keep, kept_notice, no_paint_notice, notice }
+import ../helpers/booth { open_booth, point_at, pour }
+import ../helpers/readings { counts }
 
 with test_tabs
-
-const no_paint = "There's no paint on this card to keep."
-const is_full = "The album is full. Remove a card to keep another."
 
 test "a card is only kept once some paint has landed on it" {
   set_time_limit(240s)
   tab = open_booth()
-  expect keep(tab) == no_paint
+  expect keep(tab) == no_paint_notice
   pour(tab, 0, 1.25)
-  expect keep(tab) == no_paint
+  expect keep(tab) == no_paint_notice
 
   tab.click("Slow")
   point_at(tab, 0, 0)
   tab.pointer_down()
   wait(100ms)
   tab.pointer_up()
-  expect keep(tab) == no_paint
+  expect keep(tab) == no_paint_notice
 
   wait(500ms)
   tab.click("Keep")
@@ -29,7 +28,7 @@ test "a card is only kept once some paint has landed on it" {
 test "a page that has never had a GPU has nothing to keep, and can be left" {
   tab = test_tabs.open_tab("/")
   tab.press("k")
-  expect notice(tab) == no_paint
+  expect notice(tab) == no_paint_notice
   tab.reload()
   expect tab.browser_messages().is_empty()
 }
@@ -38,9 +37,9 @@ test "the attendant goes on painting while its card is kept" {
   set_time_limit(240s)
   tab = open_booth(is_attended: true)
   expect keep(tab) == kept_notice
-  before = counts(tab, 1)
+  before = counts(tab)[0]
   wait(500ms)
-  expect tab.is_checked("Let the attendant paint") and counts(tab, 1) != before
+  expect tab.is_checked("Let the attendant paint") and counts(tab)[0] != before
 }
 
 // The card is the attendant's, so there's nothing else to ask about.
@@ -61,9 +60,9 @@ test "when the browser's storage is full, Keep says that it failed and the paint
   pour(tab, 0.3, 0)
   tab.set_storage_full(true)
   expect keep(tab) == "Keeping failed: the browser couldn't store this card."
-  before = counts(tab, 1)
+  before = counts(tab)[0]
   wait(500ms)
-  expect counts(tab, 1).1 > before.1
+  expect counts(tab)[0].dry > before.dry
 
   tab.set_storage_full(false)
   expect keep(tab) == kept_notice
@@ -89,5 +88,5 @@ test "two tabs that keep cards at once fill just the twelve places" {
   for _ in 0..11 { expect keep(tabs[0]) == kept_notice }
   for tab in tabs { tab.press("k") }
   wait(100ms)
-  expect tabs.map(notice).sorted() == [kept_notice, is_full]
+  expect tabs.map(notice).sorted() == [kept_notice, full_notice]
 }

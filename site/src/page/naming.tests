@@ -1,8 +1,10 @@
 import test_tabs { BrowserTab, becomes_true, css, wait }
-import ../helpers/booth {
-  answer, color_in, is_blue, is_red, keep, kept_notice, listed, name_card, notice, open_album,
-  open_booth, pour, reload, save_name,
+import ../helpers/album_steps {
+  answer, color_in, keep, kept_notice, listed, name_card, notice, open_album, put_back,
+  reload_album, remove_card, save_name,
 }
+import ../helpers/booth { is_blue, is_red, open_booth, pour }
+import ../helpers/readings { Controls, controls }
 
 with test_tabs
 
@@ -26,11 +28,6 @@ fn album_of(cards: Int) -> BrowserTab {
   tab
 }
 
-fn reopen(tab: BrowserTab) {
-  reload(tab)
-  open_album(tab)
-}
-
 test "a name is shown with its own card, in the list, large and compared, and after a reload" {
   set_time_limit(480s)
   tab = open_booth()
@@ -45,7 +42,7 @@ test "a name is shown with its own card, in the list, large and compared, and af
 
   tiles = ["{caption} Compare", "First try {caption} Compare"]
   expect tab.texts(css("#kept li")) == tiles
-  reopen(tab)
+  reload_album(tab)
   expect tab.texts(css("#kept li")) == tiles
   expect is_red(color_in(tab, "#kept li:has(.name) canvas", 0, 0))
 
@@ -75,7 +72,7 @@ test "a name can be changed, refused and taken away" {
 
   save_name(tab, "   ")
   expect large_name(tab).is_empty() and not tab.is_visible(css(".naming [role=alert]"))
-  reopen(tab)
+  reload_album(tab)
   expect names(tab) == [""]
 }
 
@@ -130,9 +127,7 @@ test "the keyboard alone can name a card, without working the booth" {
   for key in "d a r k space s p o t s space 2 enter escape escape".split(' ') { tab.press(key) }
   wait(200ms)
   expect not tab.is_visible(css(".album"))
-  expect tab.texts(css(".segmented [aria-pressed=true]")) == ["Thin", "Drops", "Full speed"]
-  expect tab.attribute("Red", "aria-pressed") == "true" and not tab.is_checked("Steady view")
-  expect tab.texts(css("#speed")) == ["48 rpm, clockwise"]
+  expect controls(tab) == Controls {}
   open_album(tab)
   expect names(tab) == ["dark spots 2"]
 }
@@ -203,12 +198,6 @@ test "two tabs that name cards at once both show both names" {
   expect names(other) == ["Mine", "Left"]
 }
 
-fn remove_card(tab: BrowserTab, nth: Int) {
-  tab.click("See card {nth}")
-  tab.click("Remove")
-  answer(tab, "Remove it")
-}
-
 test "what's typed stays with its card while another tab keeps and removes cards" {
   set_time_limit(480s)
   (one, other) = (album_of(1), album_of(1))
@@ -231,9 +220,7 @@ test "a copy of a named card has no name, and nor has a card that takes its plac
   set_time_limit(480s)
   tab = album_of(1)
   name_card(tab, 1, "Sunrise")
-  tab.click("See card 1")
-  tab.click("Put on the turntable")
-  wait(100ms)
+  put_back(tab, 1)
   expect keep(tab) == kept_notice
   open_album(tab)
   expect names(tab) == ["", "Sunrise"]

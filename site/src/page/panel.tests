@@ -1,19 +1,13 @@
 import test_tabs { BrowserTab, css, open_tab, wait }
-import ../helpers/booth {
-  color, counts, draw, is_blue, keep, kept_notice, open_album, open_booth, point_at, pour, stop,
+import ../helpers/album_steps { keep, kept_notice, open_album, put_back }
+import ../helpers/booth { color, draw, is_blue, open_booth, point_at, pour, stop }
+import ../helpers/readings {
+  Controls, controls, counts, invitation, is_pouring, pause_notice, remark,
 }
 import ../rules/paint { Pigment }
 import ../viewing { Pace }
 
 with test_tabs
-
-// The table is brought up to date five times a second.
-fn is_pouring(tab: BrowserTab) -> Bool {
-  wait(250ms)
-  before = tab.texts(css(".counts td:last-child"))
-  wait(250ms)
-  tab.texts(css(".counts td:last-child")) != before
-}
 
 test "Shift with an arrow shifts the card, while the bottle pours on where it is" {
   set_time_limit(240s)
@@ -29,9 +23,9 @@ test "Shift with an arrow shifts the card, while the bottle pours on where it is
   }
 
   for _ in 0..2 { tab.press("shift+right") }
-  expect tab.texts(css("#shift")) == ["10% off center"] and is_pouring(tab)
+  expect controls(tab).shift == "10% off center" and is_pouring(tab)
   for _ in 0..10 { tab.press("shift+right") }
-  expect tab.texts(css("#shift")) == ["30% off center"] and is_pouring(tab)
+  expect controls(tab).shift == "30% off center" and is_pouring(tab)
 
   // The bottle's body is up and to the right of where it's aimed.
   tab.press("4")
@@ -40,7 +34,7 @@ test "Shift with an arrow shifts the card, while the bottle pours on where it is
   for _ in 0..10 { tab.press("left") }
   draw(tab)
   expect is_blue(color(tab, -0.16, 0.15)) and not is_blue(color(tab, 0.24, 0.15))
-  expect tab.texts(css("#shift")) == ["30% off center"]
+  expect controls(tab).shift == "30% off center"
 }
 
 // The card goes out to its limit on each side in turn, and slides along it on the way.
@@ -80,13 +74,13 @@ test "a second finger can reverse the card and change the color, while the first
   tab = booth_with_a_finger_down()
   wait(100ms)
   for target in ["Reverse", "Blue"] { second_tap(tab, target) }
-  expect tab.texts(css("#speed")) == ["48 rpm, counterclockwise"] and is_pouring(tab)
+  expect controls(tab).speed == "48 rpm, counterclockwise" and is_pouring(tab)
   tab.finger_up()
   draw(tab, after: 100ms)
   expect is_blue(color(tab, 0, 0))
 
   tab.tap("Reverse")
-  expect tab.texts(css("#speed")) == ["48 rpm, clockwise"]
+  expect controls(tab).speed == "48 rpm, clockwise"
 }
 
 test "a second finger that slides off a control changes nothing, even if it lifts on another" {
@@ -95,30 +89,20 @@ test "a second finger that slides off a control changes nothing, even if it lift
   second_finger_down(tab, "Reverse")
   tab.finger_move(each(css("#speed"), Text("Blue")), 10.0, 10.0, finger: 2)
   tab.finger_up(finger: 2)
-  expect tab.texts(css("#speed")) == ["48 rpm, clockwise"]
-  expect tab.attribute("Red", "aria-pressed") == "true" and is_pouring(tab)
+  expect controls(tab) == Controls { spout: "Stream" } and is_pouring(tab)
 }
 
 // In this order each one changes something.
-const controls: List<Text> = [
+const labels: List<Text> = [
   "Yellow", "Green", "Blue", "White", "Black", "Red", "Thick", "Thin", "Drops", "Stream", "Reverse",
   "Center", "Steady view", "Fade dry paint", "Slow", "Paused", "Full speed",
 ]
-
-fn settings(tab: BrowserTab) -> (List<Text>, Text, Bool, Bool) {
-  (
-    tab.texts(css("#speed, #shift, .segmented [aria-pressed=true]")),
-    tab.name_of(css(".pots [aria-pressed=true]")),
-    tab.is_checked("Steady view"),
-    tab.is_checked("Fade dry paint"),
-  )
-}
 
 // A browser makes its own click of a finger's tap beside a mouse, and none beside another finger.
 test "a tap during a squeeze works each control as one click would, and the paint pours on" {
   set_time_limit(240s)
   (clicked, tapped) = (open_tab("/", browser: "other"), open_booth())
-  expect tapped.count(css(".panel section:not(.attendant) :is(button, label)")) == controls.size
+  expect tapped.count(css(".panel section:not(.attendant) :is(button, label)")) == labels.size
   for tab in [clicked, tapped] {
     for key in ["d", "up"] { tab.press_in(css(".pad"), key) }
   }
@@ -131,17 +115,14 @@ test "a tap during a squeeze works each control as one click would, and the pain
     tapped.pointer_down()
   }
 
-  for control in controls {
-    before = settings(tapped)
+  for control in labels {
+    before = controls(tapped)
     clicked.click(control)
     second_tap(tapped, control)
-    expect settings(tapped) != before and settings(tapped) == settings(clicked)
+    expect controls(tapped) != before and controls(tapped) == controls(clicked)
     expect is_pouring(tapped) == (control != "Paused")
   }
 }
-
-const invitation = "The bottle is yours. Try a few drops near the middle."
-const pause_notice = "It's paused. Press P, or choose Slow or Full speed, to go on."
 
 test "after a card is put back, the panel says that it's paused, and a press pours nothing" {
   set_time_limit(240s)
@@ -153,22 +134,21 @@ test "after a card is put back, the panel says that it's paused, and a press pou
 
   expect keep(tab) == kept_notice
   open_album(tab)
-  for step in ["See card 1", "Put on the turntable"] { tab.click(step) }
-  wait(300ms)
-  expect tab.texts(css("#remark")) == [pause_notice]
+  put_back(tab, 1)
+  expect remark(tab) == pause_notice
 
-  black = counts(tab, 6)
+  black = counts(tab)[5]
   pour(tab, 0.5, 0, 300ms)
-  expect counts(tab, 6) == black and tab.texts(css("#remark")) == [pause_notice]
+  expect counts(tab)[5] == black and remark(tab) == pause_notice
 
   tab.press("p")
   wait(500ms)
-  expect counts(tab, 6).3 == black.3 and tab.texts(css("#remark")) == [invitation]
+  expect counts(tab)[5].poured == black.poured and remark(tab) == invitation
 
   tab.click("Paused")
   tab.resize(1280, 720)
   last_row = tab.bounding_box(css(".counts tbody tr:nth-child(6)"))
-  expect tab.texts(css("#remark")) == [pause_notice]
+  expect remark(tab) == pause_notice
   expect tab.bounding_box(css("h1")).y >= 0 and last_row.y + last_row.height <= 720
 }
 
@@ -186,7 +166,7 @@ test "the panel invites drops just when they'd pour, and says so when a pause st
     }
 
     is_mine = not tab.is_checked("Let the attendant paint")
-    is_paused = tab.attribute("Paused", "aria-pressed") == "true"
+    is_paused = controls(tab).pace == "Paused"
     expect tab.is_visible(invitation) == (is_mine and not is_paused)
     expect tab.is_visible(pause_notice) == (is_mine and is_paused)
   }

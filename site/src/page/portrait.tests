@@ -1,9 +1,8 @@
 import test_tabs { BrowserTab, css, wait }
-import ../helpers/booth {
-  color_in, counts, hold_steady, is_blue, is_paper, is_red, keep, kept_notice, listed, open_album,
-  open_booth, pour, save_name, stop,
-}
+import ../helpers/album_steps { color_in, keep, kept_notice, listed, open_album, save_name }
+import ../helpers/booth { hold_steady, is_blue, is_paper, is_red, open_booth, pour, stop }
 import ../helpers/png { Pixels, read_png }
+import ../helpers/readings { counts }
 
 with test_tabs
 
@@ -27,7 +26,7 @@ test "a saved picture is a PNG that the card fills, upright and unfaded, with cl
   tab.click("Steady view")
   tab.type("Speed", "90")
   wait(8s)
-  expect counts(tab, 1).0 == 0 and keep(tab) == kept_notice
+  expect counts(tab)[0].wet == 0 and keep(tab) == kept_notice
 
   tab.click("Fade dry paint")
   open_album(tab)
