@@ -1,8 +1,9 @@
 import math
 import test_tabs { css, wait }
 import ./helpers/booth {
-  Meddling, color, count_around, draw, draw_until, hold_steady, is_black, is_blue, is_bluish,
-  is_paper, is_red, is_tin, meddle, open_booth, point_at, pour, reload, stop,
+  Meddling, color, count_around, draw, draw_until, finger_down, finger_move, hold_steady, is_black,
+  is_blue, is_bluish, is_paper, is_red, is_tin, meddle, open_booth, point_at, point_away, pour,
+  reload, stop,
 }
 import ./helpers/readings { Controls, controls, counts, invitation, remark }
 import ./viewing { Pace }
@@ -86,7 +87,7 @@ test "in the steady view, paint runs outward from where it was dripped and bends
 test "a shifted card is drawn off center" {
   set_time_limit(120s)
   tab = open_booth()
-  tab.point_at(css(".pad"), 70.0, tab.bounding_box(css(".pad")).height / 2.0)
+  point_at(tab, 0.46, 0, :pad)
   tab.pointer_down()
   tab.pointer_up()
   hold_steady(tab)
@@ -301,17 +302,16 @@ test "a browser with no GPU is told what it needs" {
   expect tab.is_visible("This page needs WebGPU.")
 }
 
-// The canvas is 360 pixels square, and a card radius is 123 of them.
 test "a second finger on the card doesn't take the bottle, or stop the first one's stream" {
   set_time_limit(120s)
   tab = open_booth()
   tab.click("Stream")
   stop(tab)
-  tab.finger_down(css("canvas"), 120.0, 180.0, finger: 1)
-  tab.finger_down(css("canvas"), 240.0, 180.0, finger: 2)
+  finger_down(tab, -0.49, 0, finger: 1)
+  finger_down(tab, 0.49, 0, finger: 2)
   wait(200ms)
   tab.finger_up(finger: 2)
-  tab.finger_move(css("canvas"), 180.0, 240.0, finger: 1)
+  finger_move(tab, 0, 0.49, finger: 1)
   wait(200ms)
   tab.finger_up(finger: 1)
   draw(tab, after: 200ms)
@@ -321,7 +321,7 @@ test "a second finger on the card doesn't take the bottle, or stop the first one
 
 test "a right click on the pad doesn't shift the card" {
   tab = open_booth()
-  tab.point_at(css(".pad"), 70.0, 36.0)
+  point_at(tab, 0.46, 0, :pad)
   tab.right_click(css(".pad"))
   expect controls(tab).shift == "Drag to shift"
 }
@@ -332,9 +332,9 @@ test "the bottle follows the finger that squeezed it, whatever another pointer d
   tab.click("Stream")
   tab.click("Steady view")
   wait(1s)
-  tab.finger_down(css("canvas"), 150.0, 180.0)
-  meddle(tab, each(Meddling.all), css("canvas"), 240.0, 180.0)
-  tab.finger_move(css("canvas"), 180.0, 210.0)
+  finger_down(tab, -0.245, 0)
+  meddle(tab, each(Meddling.all), 0.49, 0)
+  finger_move(tab, 0, 0.245)
   wait(100ms)
   tab.finger_up()
   draw(tab, after: 100ms)
@@ -344,12 +344,11 @@ test "the bottle follows the finger that squeezed it, whatever another pointer d
 test "the pad follows the finger that's dragging it, whatever another pointer does" {
   set_time_limit(120s)
   tab = test_tabs.open_tab("/")
-  middle = tab.bounding_box(css(".pad")).width / 2.0
-  tab.finger_down(css(".pad"), middle * 1.2, middle)
-  meddle(tab, each(Meddling.all), css(".pad"), middle, middle * 1.8)
+  finger_down(tab, 0.1, 0, :pad)
+  meddle(tab, each(Meddling.all), 0, 0.4, :pad)
   expect controls(tab).shift == "10% off center"
 
-  tab.finger_move(css(".pad"), middle * 1.4, middle)
+  finger_move(tab, 0.2, 0, :pad)
   expect controls(tab).shift == "20% off center"
 }
 
@@ -359,7 +358,7 @@ test "holding Space while the mouse leaves the card doesn't pour on its middle" 
   point_at(tab, 0.6, 0)
   tab.focus(css("canvas"))
   tab.key_down("space")
-  tab.hover(css("h1"))
+  point_away(tab)
   tab.key_repeat("space")
   wait(100ms)
   tab.key_up("space")
@@ -391,7 +390,7 @@ test "a stream that's moved while the GPU is away goes on from where the bottle 
   point_at(tab, 0.6, 0)
   wait(2500ms)
   tab.pointer_up()
-  tab.hover(css("h1"))
+  point_away(tab)
   draw(tab, after: 100ms)
   expect is_red(color(tab, -0.6, 0)) and is_red(color(tab, 0.6, 0))
   expect [-0.29, -0.15, 0.0, 0.15, 0.29].all(x => is_paper(color(tab, x, 0)))
@@ -403,7 +402,7 @@ test "once a squeeze by Space is broken off, nothing is poured until it's presse
   point_at(tab, 0.6, 0)
   tab.focus(css("canvas"))
   tab.key_down("space")
-  if each(true, false) { tab.hover(css("h1")) } else { tab.focus("Speed") }
+  if each(true, false) { point_away(tab) } else { tab.focus("Speed") }
   wait(500ms)
   poured = counts(tab)[0].poured
 

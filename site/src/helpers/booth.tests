@@ -43,23 +43,41 @@ pub fn draw_until(tab: BrowserTab, is_seen: fn() -> Bool) -> Bool {
   was_seen
 }
 
-// Turns card radii from the spindle into the canvas's pixels. The bowl and its margin are 2.93
-// radii across.
-fn pixel_of(tab: BrowserTab, x: F64, y: F64) -> (F64, F64) {
-  box = tab.bounding_box(css("canvas"))
-  scale = min(box.width, box.height) / 2.93
+// What a pointer can be put on. A place on the pad is the shift that it stands for. `span` is how
+// many card radii fit across it, which on the stage is the bowl and its margin.
+pub table Area | selector: Str   | span: F64 {
+  stage        | ".stage canvas" | 2.93
+  pad          | ".pad"          | 1.0
+}
+
+fn pixel_of(tab: BrowserTab, area: Area, x: F64, y: F64) -> (F64, F64) {
+  box = tab.bounding_box(css(area.selector))
+  scale = min(box.width, box.height) / area.span
   (box.width / 2.0 + x * scale, box.height / 2.0 + y * scale)
 }
 
 pub fn color(tab: BrowserTab, x: F64, y: F64) -> TestColor {
-  (left, top) = pixel_of(tab, x, y)
-  tab.color_at(css("canvas"), left, top)
+  (left, top) = pixel_of(tab, :stage, x, y)
+  tab.color_at(css(Area.stage.selector), left, top)
 }
 
-pub fn point_at(tab: BrowserTab, x: F64, y: F64) {
-  (left, top) = pixel_of(tab, x, y)
-  tab.point_at(css("canvas"), left, top)
+pub fn point_at(tab: BrowserTab, x: F64, y: F64, area: Area = :stage) {
+  (left, top) = pixel_of(tab, area, x, y)
+  tab.point_at(css(area.selector), left, top)
 }
+
+pub fn finger_down(tab: BrowserTab, x: F64, y: F64, area: Area = :stage, finger: Int = 1) {
+  (left, top) = pixel_of(tab, area, x, y)
+  tab.finger_down(css(area.selector), left, top, finger: finger)
+}
+
+pub fn finger_move(tab: BrowserTab, x: F64, y: F64, area: Area = :stage, finger: Int = 1) {
+  (left, top) = pixel_of(tab, area, x, y)
+  tab.finger_move(css(area.selector), left, top, finger: finger)
+}
+
+// Takes the mouse off the stage, and the bottle with it.
+pub fn point_away(tab: BrowserTab) { tab.hover(css("h1")) }
 
 // Squeezes the bottle for a while, takes it away, and waits for the last drop to land.
 pub fn pour(tab: BrowserTab, x: F64, y: F64, time: Duration = 0s) {
@@ -67,7 +85,7 @@ pub fn pour(tab: BrowserTab, x: F64, y: F64, time: Duration = 0s) {
   tab.pointer_down()
   wait(time)
   tab.pointer_up()
-  tab.hover(css("h1"))
+  point_away(tab)
   wait(200ms)
 }
 
@@ -98,17 +116,17 @@ pub fn is_black(seen: TestColor) -> Bool { max(seen.r, max(seen.g, seen.b)) < 55
 // What another pointer might do while a finger is dragging.
 pub type Meddling = tap | slide | hover | click
 
-pub fn meddle(tab: BrowserTab, meddling: Meddling, target: Str, x: F64, y: F64) {
+pub fn meddle(tab: BrowserTab, meddling: Meddling, x: F64, y: F64, area: Area = :stage) {
   if meddling is :tap | :slide {
-    tab.finger_down(target, x, y, finger: 2)
-    if meddling == :slide { tab.finger_move(target, x + 2.0, y, finger: 2) }
+    finger_down(tab, x, y, area, finger: 2)
+    if meddling == :slide { finger_move(tab, x + 0.02, y, area, finger: 2) }
     wait(100ms)
     tab.finger_up(finger: 2)
   } else {
-    tab.point_at(target, x, y)
+    point_at(tab, x, y, area)
     if meddling == :click { tab.pointer_down() }
     wait(100ms)
     if meddling == :click { tab.pointer_up() }
-    tab.hover(css("h1"))
+    point_away(tab)
   }
 }

@@ -1,6 +1,6 @@
 import test_tabs { BrowserTab, css, open_tab, wait }
 import ../helpers/album_steps { keep, kept_notice, open_album, put_back }
-import ../helpers/booth { color, draw, is_blue, open_booth, point_at, pour, stop }
+import ../helpers/booth { color, draw, finger_down, is_blue, open_booth, point_at, pour, stop }
 import ../helpers/readings {
   Controls, controls, counts, invitation, is_pouring, pause_notice, remark,
 }
@@ -60,12 +60,12 @@ fn second_tap(tab: BrowserTab, target: Str) {
   tab.finger_up(finger: 2)
 }
 
-// The canvas is 360 pixels square, so this is a stream on the card's middle.
+// The finger holds a stream on the card's middle.
 fn booth_with_a_finger_down() -> BrowserTab {
   tab = open_booth()
   tab.click("Stream")
   tab.focus(css("canvas"))
-  tab.finger_down(css("canvas"), 180.0, 180.0)
+  finger_down(tab, 0, 0)
   tab
 }
 
@@ -109,9 +109,9 @@ test "a tap during a squeeze works each control as one click would, and the pain
 
   tapped.focus(css("canvas"))
   if each(true, false) {
-    tapped.finger_down(css("canvas"), 180.0, 330.0)
+    finger_down(tapped, 0, 1.22)
   } else {
-    tapped.point_at(css("canvas"), 180.0, 330.0)
+    point_at(tapped, 0, 1.22)
     tapped.pointer_down()
   }
 
