@@ -190,6 +190,18 @@ test "the page opens on the attendant's painting, and a press takes the bottle o
   expect remark(tab).contains("each reversal crosses the last rays")
 }
 
+test "a new card sends the attendant away, and lays the attendant's card on the counter" {
+  set_time_limit(240s)
+  tab = open_booth(is_attended: true)
+  if each(false, true) { tab.press("p") }
+  tab.click("New black card")
+  wait(100ms)
+  expect not tab.is_checked("Let the attendant paint")
+  tab.click("Album")
+  wait(100ms)
+  expect tab.texts(css("#counter small")) == ["The attendant's"]
+}
+
 // Each time that the attendant is called back, it lays down the last card and begins another. Its
 // fourth is black, and goes on the first pile, where it only shows around the viewer's.
 test "the viewer's card is drawn on top of an attendant's that's laid on its pile" {

@@ -3,7 +3,8 @@ import crc
 import shading { Vec2 }
 import test_tabs { BrowserTab, css, wait }
 import ../helpers/album_steps {
-  answer, color_in, full_notice, keep, kept_notice, listed, open_album, put_back, reload_album,
+  answer, color_in, full_notice, keep, kept_notice, listed, no_paint_notice, open_album, put_back,
+  reload_album, remove_card,
 }
 import ../helpers/booth {
   color, count_around, draw, hold_steady, is_black, is_blue, is_paper, is_red, open_booth, point_at,
@@ -82,6 +83,23 @@ test "the world waits while the album is open, and then goes on at its pace" {
   wait(500ms)
   expect counts(tab)[0].dry > after.dry and counts(tab)[0].poured == after.poured
   expect controls(tab).pace == "Full speed"
+}
+
+test "a drop that's in the air stays there while the album is open, and lands afterward" {
+  set_time_limit(240s)
+  tab = open_booth()
+  tab.click("Slow")
+
+  // At this pace a drop takes half a second to fall.
+  pour(tab, 0, 0)
+  open_album(tab)
+  wait(3s)
+  tab.click("Close")
+  expect controls(tab).pace == "Slow" and keep(tab) == no_paint_notice
+
+  wait(900ms)
+  [red] = counts(tab) else panic("there should be one row")
+  expect red.wet + red.dry == red.poured > 0
 }
 
 test "two tabs share the album, and one that's open shows the other's new card" {
@@ -164,6 +182,21 @@ test "after a reload a card comes back with its paper, layers, counts and turnta
 
   tab.press("p")
   expect controls(tab) == Controls { ..restored, pace: "Slow" }
+}
+
+test "a stopped card comes back with the direction that it would have turned in" {
+  set_time_limit(240s)
+  tab = open_booth()
+  tab.click("Reverse")
+  stop(tab)
+  pour(tab, 0.3, 0)
+  expect keep(tab) == kept_notice
+  reload_album(tab)
+  expect listed(tab) == ["Stopped"]
+
+  put_back(tab, 1)
+  tab.press("x")
+  expect controls(tab).speed == "6 rpm, counterclockwise"
 }
 
 // The browser only asks before leaving if one of the cards is the viewer's.
@@ -369,6 +402,29 @@ test "one card is tried at two speeds, and the two are seen together, even on a 
   tab.click("Back")
   tab.click("See card 3")
   expect counts(tab, :large) == stopped_rows
+}
+
+test "removing a ticked card leaves the other ticks, and the card ticked first is on the left" {
+  set_time_limit(480s)
+  tab = open_booth()
+  pour(tab, 0, 0)
+  for rpm in ["10", "20", "30"] {
+    tab.type("Speed", rpm)
+    expect keep(tab) == kept_notice
+  }
+
+  open_album(tab)
+  for nth in [1, 2] { tab.click("Compare card {nth}") }
+  remove_card(tab, 1)
+  expect listed(tab) == ["20 rpm, clockwise", "10 rpm, clockwise"]
+  expect tab.is_checked("Compare card 1") and not tab.is_checked("Compare card 2")
+  expect tab.is_disabled("Tick two to compare")
+
+  tab.click("Compare card 2")
+  tab.click("Compare these two")
+  expect tab.texts(css(".both strong")) == ["20 rpm, clockwise", "10 rpm, clockwise"]
+  boxes = tab.bounding_boxes(css(".both strong"))
+  expect boxes[0].x < boxes[1].x
 }
 
 test "at 1280 by 720 the album's buttons and all six rows of the table are in view" {

@@ -20,6 +20,24 @@ test "each shortcut works its control, and the list of them can be opened" {
   expect tab.has_text(css("dialog"), "Shift with an arrow shifts the card.")
 }
 
+test "X and Z stop at the motor's limits, and a stopped card can still be reversed" {
+  tab = open_tab("/")
+  tab.type("Speed", "87")
+  for (key, speed) in [("x", 90), ("x", 90), ("z", 84)] {
+    tab.press(key)
+    expect controls(tab).speed == "{speed} rpm, clockwise"
+  }
+
+  tab.type("Speed", "4")
+  for _ in 0..2 {
+    tab.press("z")
+    expect controls(tab).speed == "Stopped"
+  }
+
+  for key in ["r", "x"] { tab.press(key) }
+  expect controls(tab).speed == "6 rpm, counterclockwise"
+}
+
 test "P goes back to the pace before the pause, whether the key or the button paused it" {
   tab = open_tab("/")
   tab.click("Slow")

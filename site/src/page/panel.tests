@@ -1,7 +1,7 @@
 import test_tabs { css, open_tab, wait }
 import ../helpers/album_steps { keep, kept_notice, open_album, put_back }
 import ../helpers/booth { open_booth, pour }
-import ../helpers/readings { controls, counts, invitation, pause_notice, remark }
+import ../helpers/readings { controls, counts, invitation, pause_notice, remark, wait_for_counts }
 import ../rules/paint { Pigment }
 import ../viewing { Pace }
 
@@ -33,6 +33,21 @@ test "after a card is put back, the panel says that it's paused, and a press pou
   last_row = tab.bounding_box(css(".counts tbody tr:nth-child(6)"))
   expect remark(tab) == pause_notice
   expect tab.bounding_box(css("h1")).y >= 0 and last_row.y + last_row.height <= 720
+}
+
+test "a pause leaves the attendant's remark, and a press then only sends the attendant away" {
+  set_time_limit(240s)
+  tab = open_booth(is_attended: true)
+  said = remark(tab)
+  tab.press("p")
+  wait_for_counts()
+  before = counts(tab)
+  expect remark(tab) == said and tab.is_checked("Let the attendant paint") and not before.is_empty()
+
+  pour(tab, 0.5, 0, 300ms)
+  wait_for_counts()
+  expect remark(tab) == pause_notice and not tab.is_checked("Let the attendant paint")
+  expect counts(tab) == before
 }
 
 type Step = choose(Pace) | press_p | switch_attendant

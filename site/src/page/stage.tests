@@ -1,9 +1,10 @@
 import test_tabs { css, wait }
+import ../helpers/album_steps { keep, no_paint_notice }
 import ../helpers/booth {
-  Meddling, color, draw, finger_down, finger_move, is_blue, is_paper, is_red, meddle, open_booth,
-  point_at, point_away, pour, stop,
+  Meddling, color, count_around, draw, finger_down, finger_move, is_blue, is_paper, is_red, meddle,
+  open_booth, point_at, point_away, pour, stop,
 }
-import ../helpers/readings { counts }
+import ../helpers/readings { counts, wait_for_counts }
 
 with test_tabs
 
@@ -18,6 +19,42 @@ test "the bottle follows the pointer, and a tap drips the chosen color" {
   pour(tab, 0, 0)
   draw(tab)
   expect is_blue(color(tab, 0, 0)) and is_paper(color(tab, 0.24, -0.35))
+}
+
+test "a tap on the counter drips on the guard, since the bottle stays over the bowl" {
+  set_time_limit(120s)
+  tab = open_booth()
+  draw(tab)
+  bare_counter = color(tab, -1.4, -1.4)
+  pour(tab, -1.4, -1.4)
+  wait_for_counts()
+  draw(tab)
+  expect is_red(color(tab, -0.94, -0.94)) and color(tab, -1.4, -1.4) == bare_counter
+
+  [red] = counts(tab) else panic("there should be one row")
+  expect (red.wet, red.dry, red.guard) == (0, 0, red.poured) and red.poured > 0
+  expect keep(tab) == no_paint_notice
+}
+
+test "a stream that's changed to drops and back in one squeeze isn't joined up" {
+  set_time_limit(120s)
+  tab = open_booth()
+  tab.click("Stream")
+  stop(tab)
+  point_at(tab, -0.6, 0)
+  tab.pointer_down()
+  wait(500ms)
+  tab.press("d")
+  wait(100ms)
+  point_at(tab, 0.6, 0)
+  wait(300ms)
+  tab.press("d")
+  wait(500ms)
+  tab.pointer_up()
+  point_away(tab)
+  draw(tab)
+  expect is_red(color(tab, -0.6, 0)) and is_red(color(tab, 0.6, 0))
+  for radius in [0.0, 0.1, 0.2, 0.3] { expect count_around(tab, radius, is_paper) == 24 }
 }
 
 test "a second finger on the card doesn't take the bottle, or stop the first one's stream" {
