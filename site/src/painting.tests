@@ -1,7 +1,8 @@
 import math
-import ./bottle { Bottle, Hand }
+import ./bottle { Bottle }
 import ./setup { Setup }
 import ./turntable { Turntable }
+import ./world { Rig, squeezing }
 
 fn drop_at(x: F32, y: F32, body: Body = :thin, pigment: Pigment = :red) -> Dab {
   Dab { at: vec2(x, y), radius: 0.036, depth: 4200, pigment, body, owner: :viewer }
@@ -17,7 +18,24 @@ fn run_for(edit painting: Painting, steps: Int, spin: Spin) {
   for _ in 0..steps { _ = painting.step(spin) }
 }
 
-// Where there's any of this color, wet or dry.
+// What the bottle's stream of thick red leaves on the middle of a stopped card, in one step.
+pub fn thick_stream() -> Dab {
+  setup = Setup { rpm: 0, body: :thick, spout: :stream }
+  var bottle = Bottle()
+  [dab] = bottle.step(1 / 60.0, squeezing(Vec2.zero()), setup, Turntable(setup))
+    else panic("a stream that's held still is one dab")
+  dab
+}
+
+// Pours a dab on a stopped card before each step.
+pub fn stream_for(edit painting: Painting, steps: Int, dab: Dab) {
+  for _ in 0..steps {
+    painting.dab(dab)
+    _ = painting.step(Spin {})
+  }
+}
+
+// Where there's any of this color, wet or dry, in card radii from the card's middle.
 fn marks(painting: Painting, pigment: Pigment = :red) -> List<Vec2> {
   var found = List<Vec2>()
   for place in 0..cell_count {
@@ -32,6 +50,14 @@ fn marks(painting: Painting, pigment: Pigment = :red) -> List<Vec2> {
 fn farthest(painting: Painting) -> Vec2 {
   marks(painting).max_by(mark => mark.length()) else panic("the card is clean")
 }
+
+// The cell that's nearest to a place, which is in cells from the card's middle.
+fn cell_at(at: Vec2) -> Place {
+  grid.place_at(at.x.round().to_int_clamped(), at.y.round().to_int_clamped())
+    else panic("that's off the card")
+}
+
+// How a drop runs.
 
 test "on a still card, a drop stays a round spot" {
   var painting = painting_with([drop_at(0.4, 0)])
@@ -72,6 +98,162 @@ test "after a second at 60 rpm, all of a drop on a shifted card's spindle is sti
   expect painting.tally().on_guard.of(:blue) == 0
 }
 
+test "thin paint runs farther than thick" {
+  var thin = painting_with([drop_at(0.3, 0)]), thick = painting_with([drop_at(0.3, 0, :thick)])
+  run_for(edit thin, 120, Spin { speed: 0.7 })
+  run_for(edit thick, 120, Spin { speed: 0.7 })
+  expect farthest(thin).x > farthest(thick).x + 0.03
+}
+
+test "thick paint is still thick wherever it has run to" {
+  var painting = painting_with([drop_at(0.5, 0, :thick)])
+  run_for(edit painting, 120, Spin { speed: 1.2 })
+  expect farthest(painting).x > 0.65
+  for place, depth in painting.card.depths {
+    if depth > 0 { expect painting.card.stiffnesses[place] >= 2600 }
+  }
+}
+
+// By hand: the film is pulled with about 1,024 to the east and 93 to the north, so it pushes north
+// with 580 * (93 + 36) / 64 = 1,169. A dry cell that's wet all around grips with 256 * 5 = 1,280.
+test "a shallow film never advances onto a dry cell that grips harder than it pushes" {
+  var card = Card(List.filled(cell_count, 256))
+  from = grid.place_at(126, 0) else panic("that's on the card")
+  hole = grid.neighbor(from, :north)
+  for toward in grid.Direction.all {
+    place = grid.neighbor(hole, toward)
+    card.pour(place, Mix.only(:red, if place == from { 580 } else { 1 }), Body.thick.stiffness)
+  }
+
+  var painting = Painting { card, surface: Surface(), steps: each(0..8) * 4 + 2 }
+  painting.step_cell(from, Spin { speed: 1, surge: -0.3 })
+  expect painting.card.depths[from] < 500 and painting.card.depths[hole] == 0
+}
+
+// The card is reversed for the second drop, so by itself that would bend the other way.
+// Some of it breaks out and does, and how much depends on the paper, so this tries twelve sheets.
+test "a later drop follows a wet track, and only while it's wet" {
+  set_time_limit(120s)
+  is_wet = each(true, false)
+  var on_the_old_side = 0
+  for seed in 1..=12 {
+    var painting = Painting(u16(seed))
+    painting.dab(drop_at(0.3, 0))
+    run_for(edit painting, if is_wet { 150 } else { 1500 }, Spin { speed: 0.8 })
+    painting.dab(Dab { ..drop_at(0.3, 0, :thin, :blue), depth: 1500 })
+    run_for(edit painting, 200, Spin { speed: -0.8 })
+
+    beyond = marks(painting, :blue).filter(mark => mark.x > 0.45)
+    expect beyond.size > 200
+    on_the_old_side += beyond.count(mark => mark.y < 0)
+  }
+
+  expect if is_wet { on_the_old_side > 12 * 50 } else { on_the_old_side == 0 }
+}
+
+// Puddles, discs and rays.
+
+test "a stream that's left running on one spot of a still card spreads out, and doesn't pile up" {
+  set_time_limit(120s)
+  var painting = Painting(1)
+  stream_for(edit painting, 16 * 60, thick_stream())
+  expect (painting.card.depths.max() else 0) < 100_000
+}
+
+// A puddle's place is in cells from the card's middle, and its stream is up to twice the bottle's.
+type Offset = Int where -120 <= it <= 120
+type StreamDepth = Int where 2700 <= it <= 8000
+type Lull = Int where 0 <= it < 16
+
+test "on a still card a puddle is a round dome, wherever and whenever it's poured" (
+  seed: u16,
+  body: Body,
+  x: Offset,
+  y: Offset,
+  depth: StreamDepth,
+  lull: Lull,
+) {
+  set_time_limit(240s)
+  var painting = Painting(seed)
+  run_for(edit painting, lull, Spin {})
+  middle = vec2(F32(x), F32(y)) / 252
+  stream_for(edit painting, 300, Dab { ..thick_stream(), at: middle, depth: F32(depth), body })
+
+  // How far the puddle reaches along twelve lines through its middle, from one edge to the other.
+  painted = marks(painting)
+  spans = List
+    .filled_by(12, k => {
+      way = shading.direction(F32(k) * math.pi / 12) * 252
+      along = painted.map(mark => (mark - middle).dot(way).round().to_int_clamped()).sorted()
+      along[along.size - 1] - along[0]
+    })
+    .sorted()
+  expect spans[0] > 50 and spans[11] * 10 <= spans[0] * 11
+
+  // From the stream's edge to near its own, it gets no deeper by any two cells outward.
+  for picture in [painting.picture(), painting.quick_picture()] {
+    for at in painted.map(mark => mark * 252) {
+      outward = at - middle * 252
+      if 6 < outward.length() < F32(spans[0]) * 0.4 {
+        farther = at + outward.normalize_or_zero() * 2
+        expect wet_depth_at(picture, farther) <= wet_depth_at(picture, at)
+      }
+    }
+  }
+}
+
+// `at` is in cells from the card's middle.
+fn wet_depth_at(picture: [u32], at: Vec2) -> Int { picture[2 * cell_at(at) + 1] & 0xffff }
+
+// The cell that's this many cells from the middle, and this fraction of the way around.
+fn place_around(radius: Int, turns: F32) -> Place {
+  cell_at(shading.direction(turns * math.tau) * F32(radius))
+}
+
+// Whether there's paint at each of 2,000 places around a circle of this many cells' radius.
+fn paint_around(painting: Painting, radius: Int) -> List<Bool> {
+  List.filled_by(2000, k => {
+    place = place_around(radius, F32(k) / 2000)
+    painting.card.wet[place].total() + painting.card.dried[place].total() > 0
+  })
+}
+
+// How many separate stretches of paint there are around a circle.
+fn rays_in(circle: [Bool]) -> Int {
+  List
+    .filled_by(circle.size, k => circle[(k + 1) % circle.size] and not circle[k])
+    .count(starts => starts)
+}
+
+test "a puddle breaks into separate rays" {
+  var painting = painting_with([Dab { ..drop_at(0, 0), radius: 0.14 }])
+  run_for(edit painting, 400, Spin { speed: 1 })
+  circle = paint_around(painting, 130)
+  expect rays_in(circle) >= 12 and circle.count(is_painted => is_painted) * 2 < circle.size
+}
+
+test "thick blue on thick red spreads into a round disc, in a ring that breaks into rays" {
+  set_time_limit(240s)
+  var rig = Rig(Setup { body: :thick, spout: :stream, rpm: 36, is_reversed: each(false, true) })
+  rig.run(4 * 60, squeezing(Vec2.zero()))
+  rig.setup.pigment = :blue
+  rig.run(2 * 60, squeezing(Vec2.zero()))
+  rig.setup.rpm = 60
+  rig.run(12 * 60)
+
+  painting = rig.world.painting
+  edges = List
+    .filled_by(72, line => {
+      wet = List.filled_by(250, radius => painting.card.wet[place_around(radius, F32(line) / 72)])
+      wet.find_where(mix => mix.of(:blue) <= mix.of(:red)) else panic("the blue has no edge")
+    })
+    .sorted()
+  expect edges[71] * 5 <= edges[0] * 6 and edges[0] >= 70
+  expect rays_in(paint_around(painting, 200)) >= 50
+}
+
+// Drying.
+
 // The specks that have dried in each of the 25 cells around a place, on average.
 fn dried_around(painting: Painting, x: Int, y: Int) -> F32 {
   places = List.filled_by(
@@ -107,37 +289,7 @@ test "no wet cell goes 16 steps without drying a little" {
   for place, dried in painting.card.dried { expect (dried.total() > 0) == grid.is_on_card(place) }
 }
 
-// By hand: the film is pulled with about 1,024 to the east and 93 to the north, so it pushes north
-// with 580 * (93 + 36) / 64 = 1,169. A dry cell that's wet all around grips with 256 * 5 = 1,280.
-test "a shallow film never advances onto a dry cell that grips harder than it pushes" {
-  var card = Card(List.filled(cell_count, 256))
-  from = grid.place_at(126, 0) else panic("that's on the card")
-  hole = grid.neighbor(from, :north)
-  for toward in grid.Direction.all {
-    place = grid.neighbor(hole, toward)
-    card.pour(place, Mix.only(:red, if place == from { 580 } else { 1 }), Body.thick.stiffness)
-  }
-
-  var painting = Painting { card, surface: Surface(), steps: each(0..8) * 4 + 2 }
-  painting.step_cell(from, Spin { speed: 1, surge: -0.3 })
-  expect painting.card.depths[from] < 500 and painting.card.depths[hole] == 0
-}
-
-test "thin paint runs farther than thick" {
-  var thin = painting_with([drop_at(0.3, 0)]), thick = painting_with([drop_at(0.3, 0, :thick)])
-  run_for(edit thin, 120, Spin { speed: 0.7 })
-  run_for(edit thick, 120, Spin { speed: 0.7 })
-  expect farthest(thin).x > farthest(thick).x + 0.03
-}
-
-test "thick paint is still thick wherever it has run to" {
-  var painting = painting_with([drop_at(0.5, 0, :thick)])
-  run_for(edit painting, 120, Spin { speed: 1.2 })
-  expect farthest(painting).x > 0.65
-  for place, depth in painting.card.depths {
-    if depth > 0 { expect painting.card.stiffnesses[place] >= 2600 }
-  }
-}
+// Counting, and what goes over the rim.
 
 test "a drop's specks are all counted, even if it hangs over the rim" {
   whole_drop = painting_with([drop_at(0, 0)]).tally()
@@ -203,26 +355,7 @@ test "whatever is done to a painting, no speck is lost and no dried speck moves"
   expect found == painting.tally().poured
 }
 
-// The card is reversed for the second drop, so by itself that would bend the other way.
-// Some of it breaks out and does, and how much depends on the paper, so this tries twelve sheets.
-test "a later drop follows a wet track, and only while it's wet" {
-  set_time_limit(120s)
-  is_wet = each(true, false)
-  var on_the_old_side = 0
-  for seed in 1..=12 {
-    var painting = Painting(u16(seed))
-    painting.dab(drop_at(0.3, 0))
-    run_for(edit painting, if is_wet { 150 } else { 1500 }, Spin { speed: 0.8 })
-    painting.dab(Dab { ..drop_at(0.3, 0, :thin, :blue), depth: 1500 })
-    run_for(edit painting, 200, Spin { speed: -0.8 })
-
-    beyond = marks(painting, :blue).filter(mark => mark.x > 0.45)
-    expect beyond.size > 200
-    on_the_old_side += beyond.count(mark => mark.y < 0)
-  }
-
-  expect if is_wet { on_the_old_side > 12 * 50 } else { on_the_old_side == 0 }
-}
+// The picture.
 
 // The light that a cell of the picture gives back, as if its paint hid all of the paper.
 fn seen_at(picture: [u32], place: Place) -> shading.Rgb {
@@ -271,140 +404,7 @@ test "even paint that isn't moving is all in the quick picture within eight step
   }
 }
 
-test "a puddle breaks into separate rays" {
-  var painting = painting_with([Dab { ..drop_at(0, 0), radius: 0.14 }])
-  run_for(edit painting, 400, Spin { speed: 1 })
-  is_painted = List.filled_by(1000, k => {
-    at = shading.direction(F32(k) * 0.006283) * 130
-    place =
-      grid.place_at(at.x.to_int_clamped(), at.y.to_int_clamped()) else panic("that's on the card")
-    painting.card.wet[place].total() + painting.card.dried[place].total() > 0
-  })
-
-  rays = List.filled_by(999, k => is_painted[k + 1] and not is_painted[k]).count(starts => starts)
-  expect rays >= 12 and is_painted.count(painted => painted) < 500
-}
-
-test "a stream that's left running on one spot of a still card spreads out, and doesn't pile up" {
-  set_time_limit(120s)
-  var painting = Painting(1)
-  for _ in 0..900 {
-    painting.dab(Dab { ..drop_at(0, 0, :thick), radius: 0.021, depth: 4000 })
-    _ = painting.step(Spin {})
-  }
-
-  expect (painting.card.depths.max() else 0) < 100_000
-}
-
-// A puddle's place is in cells from the card's middle, and its stream is up to twice the bottle's.
-type Offset = Int where -120 <= it <= 120
-type StreamDepth = Int where 3000 <= it <= 8000
-type Lull = Int where 0 <= it < 16
-
-test "on a still card a puddle is a round dome, wherever and whenever it's poured" (
-  seed: u16,
-  body: Body,
-  x: Offset,
-  y: Offset,
-  depth: StreamDepth,
-  lull: Lull,
-) {
-  set_time_limit(240s)
-  var painting = Painting(seed)
-  run_for(edit painting, lull, Spin {})
-  middle = vec2(F32(x), F32(y)) / 252
-  for _ in 0..300 {
-    painting.dab(Dab {
-      at: middle,
-      radius: 0.02,
-      depth: F32(depth),
-      pigment: :red,
-      body,
-      owner: :viewer,
-    })
-
-    _ = painting.step(Spin {})
-  }
-
-  // How far the puddle reaches along twelve lines through its middle, from one edge to the other.
-  painted = marks(painting)
-  spans = List
-    .filled_by(12, k => {
-      way = shading.direction(F32(k) * math.pi / 12) * 252
-      along = painted.map(mark => (mark - middle).dot(way).round().to_int_clamped()).sorted()
-      along[along.size - 1] - along[0]
-    })
-    .sorted()
-  expect spans[0] > 50 and spans[11] * 10 <= spans[0] * 11
-
-  // From the stream's edge to near its own, it gets no deeper by any two cells outward.
-  for picture in [painting.picture(), painting.quick_picture()] {
-    for at in painted.map(mark => mark * 252) {
-      outward = at - middle * 252
-      if 6 < outward.length() < F32(spans[0]) * 0.4 {
-        farther = at + outward.normalize_or_zero() * 2
-        expect wet_depth_at(picture, farther) <= wet_depth_at(picture, at)
-      }
-    }
-  }
-}
-
-// `at` is in cells from the card's middle.
-fn wet_depth_at(picture: [u32], at: Vec2) -> Int {
-  place = grid.place_at(at.x.round().to_int_clamped(), at.y.round().to_int_clamped())
-    else panic("that's off the card")
-  picture[2 * place + 1] & 0xffff
-}
-
-// Streams thick red and then thick blue on the card's middle at 36 rpm, and speeds it up to 60.
-fn disc_in_a_ring(seed: u16, is_reversed: Bool) -> Painting {
-  red = Setup { body: :thick, spout: :stream, rpm: 36, is_reversed }
-  var painting = Painting(seed), bottle = Bottle(), turntable = Turntable(red)
-  for (setup, seconds, is_squeezing) in [
-    (red, 4, true),
-    (Setup { ..red, pigment: :blue }, 2, true),
-    (Setup { ..red, rpm: 60 }, 12, false),
-  ] {
-    hand = Hand { at: Vec2.zero(), is_squeezing }
-    for _ in 0..seconds * 60 {
-      turntable.step(1 / 60.0, setup)
-      for dab in bottle.step(1 / 60.0, hand, setup, turntable) { painting.dab(dab) }
-      _ = painting.step(turntable.spin())
-    }
-  }
-
-  painting
-}
-
-// The cell that's this many cells from the middle, and this fraction of the way around.
-fn place_around(radius: Int, turns: F32) -> Place {
-  at = shading.direction(turns * math.tau) * F32(radius)
-  grid.place_at(at.x.round().to_int_clamped(), at.y.round().to_int_clamped())
-    else panic("that's off the card")
-}
-
-// How many separate stretches of paint there are around a circle.
-fn rays_at(painting: Painting, radius: Int) -> Int {
-  is_painted = List.filled_by(2001, k => {
-    place = place_around(radius, F32(k) / 2000)
-    painting.card.wet[place].total() + painting.card.dried[place].total() > 0
-  })
-
-  List.filled_by(2000, k => is_painted[k + 1] and not is_painted[k]).count(starts => starts)
-}
-
-test "thick blue on thick red spreads into a round disc, in a ring that breaks into rays" {
-  set_time_limit(240s)
-  painting = disc_in_a_ring(1, each(false, true))
-  edges = List
-    .filled_by(72, line => {
-      wet = List.filled_by(250, radius => painting.card.wet[place_around(radius, F32(line) / 72)])
-      wet.find_where(mix => mix.of(:blue) <= mix.of(:red)) else panic("the blue has no edge")
-    })
-    .sorted()
-  expect edges[71] * 5 <= edges[0] * 6 and edges[0] >= 70
-  expect rays_at(painting, 200) >= 50
-}
+// Writing a painting and reading it back.
 
 fn read_back(painting: Painting) -> Painting {
   Painting.from_bytes(painting.to_bytes()) else panic("it can't be read back")

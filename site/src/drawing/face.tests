@@ -1,22 +1,4 @@
-import ../painting { Dab, Painting }
-import ../rules/spin { Spin }
-
-// The bottle's stream of thick paint, on the middle of a stopped card.
-fn stream(edit painting: Painting, steps: Int) {
-  dab = Dab {
-    at: Vec2.zero(),
-    radius: 0.021,
-    depth: 3920,
-    pigment: :red,
-    body: :thick,
-    owner: :viewer,
-  }
-
-  for _ in 0..steps {
-    painting.dab(dab)
-    _ = painting.step(Spin {})
-  }
-}
+import ../painting { Painting, stream_for, thick_stream }
 
 // The lean that's drawn at each cell, by its place from the middle, where the paint is deep.
 fn leans_in(picture: [u32]) -> Map<(Int, Int), Vec2> {
@@ -49,7 +31,7 @@ test "a deep puddle is drawn as a smooth dome, at full speed and when it's pause
 
   // This is to 5, 10, 20 and 40 seconds, and the odd steps catch the sweep at each of its corners.
   for steps in [301, 301, 601, 1201] {
-    stream(edit painting, steps)
+    stream_for(edit painting, steps, thick_stream())
     for picture in [painting.quick_picture(), painting.picture()] {
       leans = leans_in(picture)
       expect leans.size > 1500
