@@ -62,7 +62,6 @@ task find_gpu {
   loop {
     @lacks_gpu = not await gpu.start()
     if not @lacks_gpu {
-      // A press on a card that couldn't be seen shouldn't drip now.
       stage.forget_press()
       @drawing = Scene()
       await gpu.lost()
@@ -73,7 +72,8 @@ task find_gpu {
   }
 }
 
-// The world waits while there's no GPU, so the painting is still there when one comes back.
+// The world waits while the album hides it, and while there's no GPU, so that the painting is still
+// there when one comes back. World.wait says how those differ from a pause.
 task play {
   run while stage.screen is some(canvas)
 
@@ -92,15 +92,15 @@ task play {
     seconds = F32(min((now - last_frame) / 1000.0, longest_frame))
     last_frame = now
     grant_wishes(edit world)
-    if album.is_open { continue }
-    if edit @drawing is some(drawn) {
+    if not album.is_open and edit @drawing is some(drawn) {
       advance(edit world, seconds, stage.take_hand())
       drawn.draw(canvas, world, @setup, @viewing)
     } else {
       world.wait()
     }
 
-    if now - last_count >= ms_between_counts {
+    // The panel is left just as it was behind the album.
+    if not album.is_open and now - last_count >= ms_between_counts {
       (@tally, last_count) = (world.painting.tally(), now)
     }
   }

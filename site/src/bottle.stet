@@ -69,10 +69,14 @@ pub fn Bottle.step(
   landed
 }
 
-// Follows the hand while the world is paused. Nothing comes out, but a squeeze goes on afterward.
-// If the view has `turned` the card, the falling drops stay over their places on it.
-pub fn Bottle.hold(edit self, hand: Hand?, turned: F32 = 0) {
-  (@hand, @has_waited) = (hand, true)
+// Takes the place of a step while the world stands still, for whatever reason. The bottle may be
+// moved meanwhile, so its stream has to `resume`.
+pub fn Bottle.wait(edit self) { @has_waited = true }
+
+// Keeps up with the hand and the view, without pouring. If the view has `turned` the card, the
+// falling drops stay over their places on it.
+pub fn Bottle.follow(edit self, hand: Hand?, turned: F32) {
+  @hand = hand
   if hand?.is_squeezing != true { @let_go() }
   for edit drop in @falling { drop.dab.at = drop.dab.at.rotate(direction(turned)) }
 }

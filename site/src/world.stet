@@ -130,11 +130,30 @@ pub fn World.step(edit self, seconds: F32, edit setup: Setup, viewing: Viewing, 
   if is_taking_over or hand?.is_new_squeeze == true { @bottle.let_go() }
   if is_taking_over or @attendant?.setup != setup { @attendant = none }
   attendants_hand = @let_attendant_work(seconds, edit setup, viewing)
-  @move(seconds, setup, viewing, if @attendant is none { hand } else { attendants_hand })
+  holding = if @attendant is none { hand } else { attendants_hand }
+  @gallery.step(seconds)
+  if viewing.pace == :paused {
+    @wait()
+    @follow_viewer(seconds, setup, viewing, holding)
+  } else {
+    @run(seconds, setup, viewing, holding)
+  }
 }
 
-// Takes the place of a step, on a frame in which the world can't be seen.
-pub fn World.wait(edit self) { @bottle.hold(copy @bottle.hand) }
+// This is called on each frame in which the paint stands still. There are three reasons for that:
+// - It's paused. The viewer can still see the world and reach into it, so the page goes on calling
+//   `step`, which calls this, and lets the view turn and the bottle follow the hand.
+// - There's no GPU. Nothing can be seen, so the page calls this in place of `step`. A squeeze goes
+//   on afterward if it's still held, but a tap in the meantime is forgotten.
+// - The album is open. That's the same, except that opening it has ended any squeeze.
+pub fn World.wait(edit self) { @bottle.wait() }
+
+// All that a pause leaves moving on the turntable. A steady view still eases the card upright.
+fn World.follow_viewer(edit self, real_seconds: F32, setup: Setup, viewing: Viewing, hand: Hand?) {
+  angle_before = @turntable.angle
+  @turntable.step(real_seconds, setup, viewing)
+  @bottle.follow(hand, turned: @turntable.angle - angle_before)
+}
 
 fn World.let_attendant_work(edit self, seconds: F32, edit setup: Setup, viewing: Viewing) -> Hand? {
   var attendant = try @attendant.take()
@@ -147,16 +166,11 @@ fn World.let_attendant_work(edit self, seconds: F32, edit setup: Setup, viewing:
   if viewing.is_steady and hand.at.length() > 1 { none } else { hand }
 }
 
-fn World.move(edit self, real_seconds: F32, setup: Setup, viewing: Viewing, hand: Hand?) {
-  @gallery.step(real_seconds)
-  before = copy @turntable
+fn World.run(edit self, real_seconds: F32, setup: Setup, viewing: Viewing, hand: Hand?) {
+  // A stream resumes before the card turns, so that it covers this frame's turn and leaves no gap.
+  @bottle.resume(hand, @turntable)
   @turntable.step(real_seconds, setup, viewing)
-  if viewing.pace == :paused {
-    @bottle.hold(hand, turned: @turntable.angle - before.angle)
-    return
-  }
 
-  @bottle.resume(hand, before)
   seconds = real_seconds * viewing.pace.rate
   @spray.step(seconds)
   landed = @bottle.step(seconds, hand, setup, @turntable)

@@ -19,54 +19,43 @@ pub fn take_hand() -> Hand? {
   if @unseen_press.take() is some(press) { Hand { ..press, is_new_squeeze: true } } else { @hand }
 }
 
+// For when the GPU is back. A tap on a card that couldn't be seen shouldn't drip now, though a
+// squeeze that's still held goes on.
 pub fn forget_press() { @unseen_press = none }
 
-// A dialog that opens in the middle of a squeeze would hide its end.
+// For when the album opens. It would hide the end of a squeeze, so the squeeze ends now.
 pub fn put_bottle_down() { (@hand, @drag, @unseen_press) = (none, Drag(), none) }
 
-fn follow(event: PointerEvent, is_squeezing: Bool) {
-  camera = scene.camera_for(F32(event.width), F32(event.height))
-  uv = vec2(F32(event.x / max(event.width, 1.0)), F32(event.y / max(event.height, 1.0)))
-  at = camera.top_left + uv * camera.size
-
-  // The bottle stays over the bowl, where it can't make a mess of the counter.
-  @hand = Hand { at: within(at, reach), is_squeezing }
-}
-
+// The bottle stays over the bowl, where it can't make a mess of the counter.
 const reach: F32 = 1.33
 
-fn press(event: PointerEvent) {
-  if not @drag.begin(event) { return }
-  follow(event, true)
-  @unseen_press = @hand
+fn aim_of(event: PointerEvent) -> Vec2 {
+  camera = scene.camera_for(F32(event.width), F32(event.height))
+  uv = vec2(F32(event.x / max(event.width, 1.0)), F32(event.y / max(event.height, 1.0)))
+  within(camera.top_left + uv * camera.size, reach)
 }
 
-// The arrows move the bottle, and Space squeezes it.
-fn press_key(event: KeyEvent) {
-  held = @hand else Hand { at: Vec2.zero() }
-  if parts.arrow_of(event) is some(arrow) {
-    event.prevent_default()
-    @hand = Hand { ..held, at: within(held.at + arrow * 0.04, reach) }
-  } else if event.key == " " {
-    event.prevent_default()
+fn move_to(at: Vec2) { @hand = Hand { at, is_squeezing: @is_squeezing } }
 
-    // The key goes on repeating even after the bottle has been taken away.
-    if event.repeat { return }
-    @hand = Hand { at: held.at, is_squeezing: true }
-    @unseen_press = @hand
-  }
+fn squeeze_at(at: Vec2) {
+  @hand = Hand { at, is_squeezing: true }
+  @unseen_press = @hand
 }
 
 fn let_go() { @hand = @hand.map(held => Hand { at: held.at }) }
 
 pub view Stage(on.nudge: Vec2, children: view()) {
-  // With Shift, an arrow is for the card and not the bottle.
-  fn hear_key(event: KeyEvent) {
-    if event.shift and parts.arrow_of(event) is some(arrow) {
+  // An arrow moves the bottle, or with Shift the card. Space squeezes the bottle.
+  fn press_key(event: KeyEvent) {
+    at = @hand?.at else Vec2.zero()
+    if parts.arrow_of(event) is some(arrow) {
       event.prevent_default()
-      on.nudge(arrow)
-    } else {
-      press_key(event)
+      if event.shift { on.nudge(arrow) } else { move_to(within(at + arrow * 0.04, reach)) }
+    } else if event.key == " " {
+      event.prevent_default()
+
+      // The key goes on repeating even after the bottle has been taken away.
+      if not event.repeat { squeeze_at(at) }
     }
   }
 
@@ -76,12 +65,12 @@ pub view Stage(on.nudge: Vec2, children: view()) {
       tabindex="0"
       aria-label="A round card on a turntable, inside a splash guard. Press on it to drip paint, or use the arrow keys and Space. Shift with an arrow shifts the card."
       on.mount={@screen = element}
-      on.pointerdown={press(event)}
-      on.pointermove={if not @drag.ignores(event) { follow(event, @is_squeezing) }}
-      on.pointerup={if @drag.end(event) { follow(event, false) }}
+      on.pointerdown={if @drag.begin(event) { squeeze_at(aim_of(event)) }}
+      on.pointermove={if not @drag.ignores(event) { move_to(aim_of(event)) }}
+      on.pointerup={if @drag.end(event) { @hand = Hand { at: aim_of(event) } }}
       on.pointercancel={if @drag.end(event) { @hand = none }}
       on.pointerleave={if @drag.end(event) { @hand = none }}
-      on.keydown={hear_key(event)}
+      on.keydown={press_key(event)}
       on.keyup={if event.key == " " { let_go() }}
       on.blur={let_go()}
     ></canvas>
