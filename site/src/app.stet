@@ -7,7 +7,6 @@ import widgets/dialog
 import widgets/toasts
 import ./bottle { Hand }
 import ./drawing/scene { Scene }
-import ./gallery { Paper }
 import ./kept { Kept }
 import ./page/album
 import ./page/album_pages { Album }
@@ -16,6 +15,7 @@ import ./page/keeping
 import ./page/keys
 import ./page/panel { Panel }
 import ./page/stage { Stage }
+import ./picture { Paper }
 import ./rules/card { Tally }
 import ./setup { Setup }
 import ./shelf

@@ -1,7 +1,7 @@
 // The attendant, who paints one card after another with the same controls as the viewer.
 import shading { Vec2, saturate, smoothstep, vec2 }
 import ./bottle { Hand }
-import ./gallery { Paper }
+import ./picture { Paper }
 import ./routines { Move }
 import ./setup { Setup }
 

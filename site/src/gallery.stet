@@ -1,11 +1,7 @@
 // Finished cards, which are laid in piles on the counter at the four corners.
 import shading { Vec2, mix, random, smoothstep, sqrt, vec2 }
 import ./owner { Owner }
-
-pub table Paper | hex: u32 {
-  white         | 0xf6f1e6
-  black         | 0x222028
-}
+import ./picture { Picture }
 
 // Where a card lies in the scene.
 pub data Pose { center: Vec2, radius: F32 = 1, angle: F32 }
@@ -14,12 +10,11 @@ const pile_count = 4
 const most_cards = 2 * pile_count
 pub type Pile = Int where 0 <= it < pile_count
 
-// A later card has a higher `number`. `picture` is laid out as surface.stet says. `lifted_from` is
-// where the card was on the turntable, and `age` is the seconds since then.
+// A later card has a higher `number`. `lifted_from` is where the card was on the turntable, and
+// `age` is the seconds since then.
 pub data Finished {
   number: Size,
-  picture: List<u32>,
-  paper: Paper,
+  picture: Picture,
   owner: Owner,
   pile: Pile,
   lifted_from: Pose,
@@ -54,20 +49,13 @@ pub type Gallery { pub readonly cards: List<Finished> = [], next_number: Size = 
 spec fn Finished.looks_like(self, other: Finished) -> Bool {
   @number == other.number
     and @picture == other.picture
-    and @paper == other.paper
     and @owner == other.owner
     and @pile == other.pile
 }
 
 pub fn Gallery.new() -> Gallery { Gallery {} }
 
-pub fn Gallery.add(
-  edit self,
-  take picture: List<u32>,
-  paper: Paper,
-  owner: Owner,
-  lifted_from: Pose,
-) {
+pub fn Gallery.add(edit self, take picture: Picture, owner: Owner, lifted_from: Pose) {
   spec is_full = (old @cards).size == most_cards
   spec has_no_room = is_full
     and owner == :attendant
@@ -81,7 +69,6 @@ pub fn Gallery.add(
     any card in @cards {
       card.number == old @next_number
         and card.picture == old picture
-        and card.paper == paper
         and card.owner == owner
         and if is_full { card.pile == (old @cards)[0].pile }
     }
@@ -106,7 +93,7 @@ pub fn Gallery.add(
   }
 
   first_above = @cards.find_where(card => owner == :attendant and card.owner == :viewer)
-  card = Finished { number: @next_number, picture, paper, owner, pile, lifted_from }
+  card = Finished { number: @next_number, picture, owner, pile, lifted_from }
   @cards.insert(first_above else @cards.size, card)
   @next_number += 1
 }

@@ -1,7 +1,10 @@
 fn gallery_of(count: Int) -> Gallery {
   var gallery = Gallery()
   for _ in 0..count {
-    gallery.add([], :white, :viewer, Pose { center: Vec2.zero(), angle: 0 })
+    gallery.add(Picture { paper: :white, words: [] }, :viewer, Pose {
+      center: Vec2.zero(),
+      angle: 0,
+    })
   }
 
   gallery
@@ -44,13 +47,18 @@ fn lay(edit piles: [List<Laid>], card: Laid) {
 test "the cards lie in the four corners just as a plain model's do" (owners: [Owner; 24]) {
   var gallery = Gallery(), piles = List.filled(4, List<Laid>())
   for number, owner in owners {
-    gallery.add([u32(number)], :white, owner, Pose { center: Vec2.zero(), angle: 0 })
+    gallery.add(Picture { paper: :white, words: [u32(number)] }, owner, Pose {
+      center: Vec2.zero(),
+      angle: 0,
+    })
+
     gallery.step(2)
     lay(edit piles, Laid { number, owner })
     for k, corner in [vec2(-1.6, -1.2), vec2(1.6, -1.2), vec2(1.6, 1.2), vec2(-1.6, 1.2)] {
       there =
         gallery.cards.filter(card => (card.pose(vec2(2, 1.5), 1.43).center - corner).length() < 0.5)
-      expect there.map(card => Laid { number: card.picture[0], owner: card.owner }) == piles[k]
+      expect there.map(card => Laid { number: card.picture.words[0], owner: card.owner })
+        == piles[k]
     }
   }
 }

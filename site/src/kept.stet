@@ -1,8 +1,8 @@
 // A card as it's kept in the album.
 import bytes { Bytes }
 import shading { Vec2 }
-import ./gallery { Paper }
 import ./painting { Painting }
+import ./picture { Paper }
 import ./setup { Rpm }
 import ./turntable { Turntable }
 

@@ -3,13 +3,14 @@
 import bytes { Bytes }
 import shading { Vec2, noise, random, vec2 }
 import ./owner { Owner }
+import ./picture { Paper, Picture, deepest_shown }
 import ./rim { Rim, Spill }
 import ./rules/card { Card, Contents, Tally }
 import ./rules/flow { Grain }
 import ./rules/grid { Place, cell_count, side }
 import ./rules/paint { Body, Mix, Pigment }
 import ./rules/spin { Spin, position_of }
-import ./surface { Surface, deepest_shown }
+import ./surface { Surface }
 import ./sweep
 
 pub unique type Painting {
@@ -73,9 +74,10 @@ export fn Painting.owner(self) -> Owner {
   @owner
 }
 
-export fn Painting.picture(self) -> List<u32> {
+// How it looks on this paper.
+export fn Painting.picture(self, paper: Paper) -> Picture {
   // Every cell shows just the wet paint that the card has there now, over its dried coat.
-  claim @surface.is_picture(result, @card.wet)
+  claim @surface.is_picture(result.words, @card.wet) and result.paper == paper
 
   var shown = copy @surface
   for place, depth in @card.depths {
@@ -87,15 +89,15 @@ export fn Painting.picture(self) -> List<u32> {
     if depth > 0 { shown.show_wet(place, @card.wet[place]) }
   }
 
-  shown.words
+  Picture { paper, words: shown.words }
 }
 
 // This has each wet cell as it was at its last turn, which may be eight steps ago. Bringing them
 // all up to date takes most of the time of a step.
-export fn Painting.quick_picture(self) -> List<u32> {
-  claim result == @surface.words
+export fn Painting.quick_picture(self, paper: Paper) -> Picture {
+  claim result.words == @surface.words and result.paper == paper
 
-  @surface.words
+  Picture { paper, words: @surface.words }
 }
 
 // All that decides how a painting looks and how it goes on. The beads on the rim are left out,

@@ -1,5 +1,6 @@
 import math
 import ./bottle { Bottle }
+import ./picture { cell_in }
 import ./setup { Setup }
 import ./turntable { Turntable }
 import ./world { Rig, squeezing }
@@ -52,7 +53,7 @@ fn farthest(painting: Painting) -> Vec2 {
 }
 
 // The cell that's nearest to a place, which is in cells from the card's middle.
-fn cell_at(at: Vec2) -> Place {
+fn place_near(at: Vec2) -> Place {
   grid.place_at(at.x.round().to_int_clamped(), at.y.round().to_int_clamped())
     else panic("that's off the card")
 }
@@ -191,7 +192,7 @@ test "on a still card a puddle is a round dome, wherever and whenever it's poure
   expect spans[0] > 50 and spans[11] * 10 <= spans[0] * 11
 
   // From the stream's edge to near its own, it gets no deeper by any two cells outward.
-  for picture in [painting.picture(), painting.quick_picture()] {
+  for picture in [painting.picture(:white), painting.quick_picture(:white)] {
     for at in painted.map(mark => mark * 252) {
       outward = at - middle * 252
       if 6 < outward.length() < F32(spans[0]) * 0.4 {
@@ -203,11 +204,13 @@ test "on a still card a puddle is a round dome, wherever and whenever it's poure
 }
 
 // `at` is in cells from the card's middle.
-fn wet_depth_at(picture: [u32], at: Vec2) -> Int { picture[2 * cell_at(at) + 1] & 0xffff }
+fn wet_depth_at(picture: Picture, at: Vec2) -> Int {
+  cell_in(picture.words, place_near(at)).wet_depth
+}
 
 // The cell that's this many cells from the middle, and this fraction of the way around.
 fn place_around(radius: Int, turns: F32) -> Place {
-  cell_at(shading.direction(turns * math.tau) * F32(radius))
+  place_near(shading.direction(turns * math.tau) * F32(radius))
 }
 
 // Whether there's paint at each of 2,000 places around a circle of this many cells' radius.
@@ -358,8 +361,8 @@ test "whatever is done to a painting, no speck is lost and no dried speck moves"
 // The picture.
 
 // The light that a cell of the picture gives back, as if its paint hid all of the paper.
-fn seen_at(picture: [u32], place: Place) -> shading.Rgb {
-  coat = shading.Rgba.from_bytes(picture[2 * place])
+fn seen_at(picture: Picture, place: Place) -> shading.Rgb {
+  coat = shading.Rgba.from_bytes(cell_in(picture.words, place).coat)
   coat.rgb().map(density => (-density / coat.a * surface.darkest).exp())
 }
 
@@ -368,17 +371,17 @@ test "a later ray covers a dried one, and the rest of the dried picture stays as
   var painting = painting_with([drop_at(0.5, 0)])
   run_for(edit painting, 600, Spin { speed: 1.5 })
   expect painting.tally().wet == Mix {}
-  before = painting.picture()
+  before = painting.picture(:white)
 
   painting.dab(drop_at(0.5, 0, :thick, :blue))
   run_for(edit painting, 600, Spin { speed: -1.5 })
   expect painting.tally().wet == Mix {}
-  after = painting.picture()
+  after = painting.picture(:white)
 
   var covered = 0, left_alone = 0
   for place, dried in painting.card.dried {
     if dried.of(:blue) == 0 {
-      expect after[2 * place..2 * place + 2] == before[2 * place..2 * place + 2]
+      expect cell_in(after.words, place) == cell_in(before.words, place)
       if dried.of(:red) > 20 {
         expect seen_at(after, place).r > 0.7 and seen_at(after, place).b < 0.15
         left_alone += 1
@@ -395,9 +398,9 @@ test "a later ray covers a dried one, and the rest of the dried picture stays as
 test "even paint that isn't moving is all in the quick picture within eight steps" {
   var painting = painting_with([Dab { ..drop_at(0.3, 0.2, :thick, :blue), depth: 100 }])
   run_for(edit painting, 8, Spin {})
-  picture = painting.quick_picture()
+  picture = painting.quick_picture(:white)
   for place, depth in painting.card.depths {
-    expect (picture[2 * place + 1] & 0xffff) == depth
+    expect cell_in(picture.words, place).wet_depth == depth
     if depth > 20 {
       expect seen_at(picture, place).b > 0.6 and seen_at(picture, place).r < 0.05
     }
@@ -411,7 +414,9 @@ fn read_back(painting: Painting) -> Painting {
 }
 
 fn is_same(one: Painting, other: Painting) -> Bool {
-  one.card == other.card and one.owner == other.owner and one.picture() == other.picture()
+  one.card == other.card
+    and one.owner == other.owner
+    and one.picture(:white) == other.picture(:white)
 }
 
 // The steps are an odd number, since the order of the cells and their turns both go by the step.
@@ -425,7 +430,8 @@ test "a painting that's read back goes on speck for speck as the original does" 
 
   run_for(edit original, 600, spin)
   run_for(edit copied, 600, spin)
-  expect is_same(copied, original) and copied.quick_picture() == original.quick_picture()
+  expect is_same(copied, original)
+    and copied.quick_picture(:white) == original.quick_picture(:white)
   expect copied.tally().on_guard.of(:red) > 0
 }
 

@@ -2,7 +2,7 @@
 // behaves.
 import math { tau }
 import shading { Vec2, direction, vec2 }
-import ./gallery { Paper }
+import ./picture { Paper }
 import ./rules/paint { Body, Pigment }
 import ./setup { Rpm, Spout }
 

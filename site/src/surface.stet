@@ -2,6 +2,7 @@
 // remembers which color dried over which.
 import bytes { Bytes }
 import shading { Rgb, Rgba, exp, ln, srgb }
+import ./picture { Cell, coat_in, deepest_shown, dried_depth_in, shown_depth, wet_depth_in }
 import ./rules/grid { Place, cell_count }
 import ./rules/paint { Mix, Pigment, pigment_count }
 
@@ -50,21 +51,16 @@ fn cover(coat: Rgba, mix: Mix) -> Rgba {
   coat.mix(blend(mix).opaque(), 1 - 1 / (1 + depth + depth * depth / 2))
 }
 
-// `words` is the picture for the GPU, with two for each cell. The first has the bytes of the coat,
-// with the wet paint over it. The second has the wet depth in its low half, and the dried depth in
-// its high one.
+// `words` are those of the card's Picture. Each cell's coat there has the wet paint over the dried.
 pub type Surface { pub readonly dried_coats: List<Rgba>, pub readonly words: List<u32> }
   claim @dried_coats.size == cell_count and @words.size == 2 * cell_count
 
 pub Surface is Bytes
 
-// The picture shows no depth that's greater than this.
-pub const deepest_shown = 0xffff
-
 // What the picture has for one cell.
-pub spec fn Surface.coat_at(self, place: Place) -> u32 { @words[2 * place] }
-pub spec fn Surface.wet_depth_at(self, place: Place) -> Int { @words[2 * place + 1] % 0x1_0000 }
-pub spec fn Surface.dried_depth_at(self, place: Place) -> Int { @words[2 * place + 1] / 0x1_0000 }
+pub spec fn Surface.coat_at(self, place: Place) -> u32 { coat_in(@words, place) }
+pub spec fn Surface.wet_depth_at(self, place: Place) -> Int { wet_depth_in(@words, place) }
+pub spec fn Surface.dried_depth_at(self, place: Place) -> Int { dried_depth_in(@words, place) }
 
 // Whether a cell shows this wet paint over its dried coat.
 pub spec fn Surface.shows(self, place: Place, wet: Mix) -> Bool {
@@ -80,9 +76,9 @@ pub spec fn Surface.looks_dry_at(self, place: Place) -> Bool {
 // Whether these words show this wet paint in every cell, over the dried paint that's kept here.
 pub spec fn Surface.is_picture(self, words: [u32], wet: [Mix]) -> Bool {
   words.size == 2 * cell_count and wet.size == cell_count and every place in 0..cell_count {
-    words[2 * place] == cover(@dried_coats[place], wet[place]).to_bytes()
-      and words[2 * place + 1] % 0x1_0000 == min(wet[place].total(), deepest_shown)
-      and words[2 * place + 1] / 0x1_0000 == @dried_depth_at(place)
+    coat_in(words, place) == cover(@dried_coats[place], wet[place]).to_bytes()
+      and wet_depth_in(words, place) == min(wet[place].total(), deepest_shown)
+      and dried_depth_in(words, place) == @dried_depth_at(place)
   }
 }
 
@@ -92,17 +88,14 @@ pub fn Surface.fits(self, place: Place, dried: Mix, is_wet: Bool) -> Bool {
     == (@dried_depth_at(place) == min(dried.total(), deepest_shown)
       and (is_wet or @looks_dry_at(place)))
 
-  (coat, depths) = (@words[2 * place], @words[2 * place + 1])
-  depths / 0x1_0000 == min(dried.total(), deepest_shown)
-    and (is_wet or (depths % 0x1_0000 == 0 and coat == @dried_coats[place].to_bytes()))
+  cell = picture.cell_in(@words, place)
+  cell.dried_depth == shown_depth(dried.total())
+    and (is_wet or (cell.wet_depth == 0 and cell.coat == @dried_coats[place].to_bytes()))
 }
 
 spec fn Surface.only_differs_at(self, other: Surface, changed: Place) -> Bool {
-  every place in 0..cell_count {
-    place == changed
-      or (identical(@dried_coats[place], other.dried_coats[place])
-        and @words[2 * place] == other.words[2 * place]
-        and @words[2 * place + 1] == other.words[2 * place + 1])
+  picture.only_differ_at(@words, other.words, changed) and every place in 0..cell_count {
+    place == changed or identical(@dried_coats[place], other.dried_coats[place])
   }
 }
 
@@ -113,7 +106,7 @@ pub fn Surface.new() -> Surface {
 
   Surface {
     dried_coats: List.filled(cell_count, shading.transparent),
-    words: List.filled(2 * cell_count, u32(0)),
+    words: picture.blank_words(),
   }
 }
 
@@ -124,8 +117,9 @@ pub fn Surface.add_dried(edit self, place: Place, dried: Mix) {
     == min((old self).dried_depth_at(place) + dried.total(), deepest_shown)
 
   @dried_coats[place] = cover(@dried_coats[place], dried)
-  edit depths = @words[2 * place + 1]
-  depths = (u32(min((depths >> 16) + dried.total(), deepest_shown)) << 16) | (depths & 0xffff)
+  was = picture.cell_in(@words, place)
+  dried_depth = shown_depth(was.dried_depth + dried.total())
+  picture.set_cell(edit @words, place, Cell { ..was, dried_depth })
 }
 
 pub fn Surface.show_wet(edit self, place: Place, wet: Mix) {
@@ -134,7 +128,7 @@ pub fn Surface.show_wet(edit self, place: Place, wet: Mix) {
   claim if wet.total() == 0 { @looks_dry_at(place) }
   claim @dried_depth_at(place) == (old self).dried_depth_at(place)
 
-  @words[2 * place] = cover(@dried_coats[place], wet).to_bytes()
-  edit depths = @words[2 * place + 1]
-  depths = (depths & 0xffff_0000) | u32(min(wet.total(), deepest_shown))
+  coat = cover(@dried_coats[place], wet).to_bytes()
+  was = picture.cell_in(@words, place)
+  picture.set_cell(edit @words, place, Cell { ..was, coat, wet_depth: shown_depth(wet.total()) })
 }

@@ -2,9 +2,10 @@
 import shading { Vec2 }
 import ./attendant { Attendant }
 import ./bottle { Bottle, Hand }
-import ./gallery { Gallery, Paper, Pose }
+import ./gallery { Gallery, Pose }
 import ./kept { Kept }
 import ./painting { Painting }
+import ./picture { Paper, Picture }
 import ./setup { Setup }
 import ./spray { Spray }
 import ./turntable { Turntable }
@@ -40,8 +41,8 @@ pub fn World.has_viewers_card(self) -> Bool {
 }
 
 // At full speed the paint needs the time, and the eye can't tell that some of it is shown late.
-pub fn World.card_picture(self, viewing: Viewing) -> List<u32> {
-  if viewing.pace == :full { @painting.quick_picture() } else { @painting.picture() }
+pub fn World.card_picture(self, viewing: Viewing) -> Picture {
+  if viewing.pace == :full { @painting.quick_picture(@paper) } else { @painting.picture(@paper) }
 }
 
 fn World.is_painted(self) -> Bool {
@@ -58,7 +59,7 @@ pub fn World.change_card(edit self, paper: Paper) {
 // Rinses the guard too. If the card that was there is painted, it goes to the counter.
 fn World.put_on(edit self, take painting: Painting, paper: Paper) {
   if @is_painted() {
-    @gallery.add(@painting.picture(), @paper, @painting.owner(), @card_pose())
+    @gallery.add(@painting.picture(@paper), @painting.owner(), @card_pose())
   }
 
   (@painting, @paper, @spray, @bottle) = (painting, paper, Spray(), Bottle())

@@ -1,6 +1,7 @@
 // This has the rig that the world's tests share, and the tests of time and the motor. The rest are
 // in world/, by subject.
 import shading { vec2 }
+import ./picture { specks_at, specks_in }
 import ./rules/card { Tally }
 import ./rules/grid
 import ./rules/paint { Body, Pigment }
@@ -70,14 +71,14 @@ pub fn Rig.let_attendant_finish(edit self, cards: Int) {
 }
 
 pub fn Rig.tally(self) -> Tally { @world.painting.tally() }
-pub fn Rig.picture(self) -> List<u32> { @world.painting.picture() }
+pub fn Rig.picture(self) -> Picture { @world.painting.picture(@world.paper) }
 
 // Where the picture has any paint, in card radii from the card's middle.
 pub fn Rig.marks(self) -> List<Vec2> {
   picture = @picture()
   var found = List<Vec2>()
   for place in 0..grid.cell_count {
-    if picture[2 * place + 1] > 0 { found.push(spin.position_of(place)) }
+    if specks_at(picture, place) > 0 { found.push(spin.position_of(place)) }
   }
 
   found
@@ -133,7 +134,7 @@ test "the card gets all that leaves the bottle, once, and feels the motor as it 
   }
 
   expect painting.tally().poured.total() > 0 and rig.tally() == painting.tally()
-  expect rig.picture() == painting.picture()
+  expect rig.picture() == painting.picture(:white)
 }
 
 test "paint at the card's middle stays there until the card is shifted, and then runs that way" {
@@ -178,9 +179,4 @@ test "a card that's paused or slowed shows all of its paint" {
   rig.run(each(0, 30))
   picture = rig.world.card_picture(Viewing { pace: each(:paused, :slow) })
   expect specks_in(picture) == rig.tally().wet.total() + rig.tally().dried.total() > 0
-}
-
-// The wet and the dried specks that a picture shows.
-pub fn specks_in(picture: [u32]) -> Int {
-  picture.chunks(2).map(cell => Int(cell[1] & 0xffff) + Int(cell[1] >> 16)).sum()
 }

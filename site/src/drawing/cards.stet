@@ -3,7 +3,8 @@ import browser
 import gpu
 import graphics { RenderPass }
 import shading { Quad, Rgb, Rgba, Vec2, black, direction, smoothstep, vec2 }
-import ../gallery { Paper, Pose }
+import ../gallery { Pose }
+import ../picture { Picture }
 import ./face { Face }
 import ./light
 
@@ -35,10 +36,9 @@ fn with_edge(color: Rgb, from_center: Vec2) -> Rgb {
   color.mix(shading.white, smoothstep(0.986, trim, from_center.length()) * 0.12)
 }
 
-// A square that an upright card fills, with clear corners. `picture` is laid out as surface.stet
-// says.
-pub fn portrait(picture: List<u32>, paper: Paper, side: graphics.Extent) -> ImageData {
-  (face, pixel_size) = (Face.of_finished(picture, paper), 2 * trim / F32(side))
+// A square that an upright card fills, with clear corners.
+pub fn portrait(picture: Picture, side: graphics.Extent) -> ImageData {
+  (face, pixel_size) = (Face.still(picture), 2 * trim / F32(side))
   square = graphics.create_writable_texture(side, side)
   square.fill((x, y) => {
     at = (vec2(F32(x), F32(y)) + 0.5) * pixel_size - trim

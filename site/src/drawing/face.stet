@@ -2,7 +2,7 @@
 import gpu
 import graphics { Texture }
 import shading { Rgb, Rgba, Vec2, exp, floor, log2, mix, noise, rgba, smoothstep, sqrt, srgb, vec2 }
-import ../gallery { Paper }
+import ../picture { Cell, Picture, cell_near }
 import ../rules/grid { card_radius, side }
 import ../surface
 import ../sweep { tile_side }
@@ -20,20 +20,20 @@ pub fn Face.new(mipmaps: Bool = false) -> Face {
   }
 }
 
-// A finished or kept card is shown small, so it needs mipmaps. It's only loaded once, and a draw
-// that's skipped would leave it blank for good, so this fills it by loops.
-pub fn Face.of_finished(picture: List<u32>, paper: Paper) -> Face {
-  (face, words) = (Face(mipmaps: true), gpu.Buffer.of(picture))
-  paper_density = surface.density_of(srgb(paper.hex))
+// The face of a card that won't change, on the counter or in the album. It may be shown small, so
+// it needs mipmaps. A draw that's skipped would leave it blank for good, so this fills it by loops.
+pub fn Face.still(picture: Picture) -> Face {
+  (face, words) = (Face(mipmaps: true), gpu.Buffer.of(picture.words))
+  paper_density = surface.density_of(srgb(picture.paper.hex))
   face.colors.fill((x, y) => flat_color_at(words.items(), x, y, paper_density, false))
   face.relief.fill((x, y) => relief_at(words.items(), x, y))
   face
 }
 
-// Takes in a picture that's laid out as surface.stet says.
-pub fn Face.load(self, picture: List<u32>, paper: Paper, fades_dry: Bool) {
-  words = gpu.Buffer.of(picture)
-  paper_density = surface.density_of(srgb(paper.hex))
+// Takes in this frame's picture of the card on the turntable.
+pub fn Face.load(self, picture: Picture, fades_dry: Bool) {
+  words = gpu.Buffer.of(picture.words)
+  paper_density = surface.density_of(srgb(picture.paper.hex))
   graphics.redraw_textures([@colors, @relief], none, (edit pass) => {
     pass.fill_with_output(:replace, pixel => graphics.Output {
       color: flat_color_at(words.items(), pixel.column(), pixel.row(), paper_density, fades_dry),
@@ -46,36 +46,33 @@ pub fn Face.load(self, picture: List<u32>, paper: Paper, fades_dry: Bool) {
 const ghost: Rgba = rgba(0.27, 0.27, 0.27, 1)
 
 fn flat_color_at(words: [u32], x: Size, y: Size, paper: Rgb, fades_dry: Bool) -> Rgba {
-  var coat = Rgba.from_bytes(word_at(words, x, y, 0))
-  if fades_dry and (word_at(words, x, y, 1) & 0xffff) == 0 { coat = ghost * (coat.a * 0.3) }
+  cell = cell_near(words, x, y)
+  var coat = Rgba.from_bytes(cell.coat)
+  if fades_dry and cell.wet_depth == 0 { coat = ghost * (coat.a * 0.3) }
   density = coat.rgb() + paper * (1 - coat.a)
   density.map(amount => exp(-amount * surface.darkest / 2)).with_alpha(coat.a)
 }
 
-fn word_at(words: [u32], x: Int, y: Int, which: Int) -> u32 {
-  words.get((y.clamp(0, side - 1) * side + x.clamp(0, side - 1)) * 2 + which) else 0
-}
-
 // Paint shrinks as it dries.
-fn height_of(depths: u32) -> F32 { sqrt(F32(depths & 0xffff) + F32(depths >> 16) * 0.4) }
-fn height_at(words: [u32], x: Int, y: Int) -> F32 { height_of(word_at(words, x, y, 1)) }
+fn height_of(cell: Cell) -> F32 { sqrt(F32(cell.wet_depth) + F32(cell.dried_depth) * 0.4) }
+fn height_at(words: [u32], x: Int, y: Int) -> F32 { height_of(cell_near(words, x, y)) }
 
 // The lean is averaged over the cells around, and over more of them in a deep puddle.
 fn relief_at(words: [u32], x: Size, y: Size) -> Rgba {
   var lean = Vec2.zero(), wetness: F32 = 0
   for dy in -2..=2 {
     for dx in -2..=2 {
-      depths = word_at(words, x + dx, y + dy, 1)
+      cell = cell_near(words, x + dx, y + dy)
       offset = vec2(F32(dx), F32(dy))
       weight = exp(-offset.length_squared() * 0.3) / 9.55
-      lean -= offset * (weight * height_of(depths))
-      wetness += weight * smoothstep(0, 40, F32(depths & 0xffff))
+      lean -= offset * (weight * height_of(cell))
+      wetness += weight * smoothstep(0, 40, F32(cell.wet_depth))
     }
   }
 
   // Running paint has a faint grid of the sweep's tiles, which spanning a whole one evens out.
   // Spanning two rounds off a mound that's deeper than the picture shows.
-  wet = F32(word_at(words, x, y, 1) & 0xffff)
+  wet = F32(cell_near(words, x, y).wet_depth)
   if wet > 5000 {
     lean = lean.mix(lean_across(words, x, y, 1), smoothstep(5000, 9000, wet))
   }

@@ -1,12 +1,12 @@
 import ../painting { Painting, stream_for, thick_stream }
 
 // The lean that's drawn at each cell, by its place from the middle, where the paint is deep.
-fn leans_in(picture: [u32]) -> Map<(Int, Int), Vec2> {
+fn leans_in(picture: Picture) -> Map<(Int, Int), Vec2> {
   var leans = Map<(Int, Int), Vec2>()
   for y in -90..=90 {
     for x in -90..=90 {
-      if (word_at(picture, x + 256, y + 256, 1) & 0xffff) > 9000 {
-        leans[(x, y)] = relief_at(picture, x + 256, y + 256).rg()
+      if cell_near(picture.words, x + 256, y + 256).wet_depth > 9000 {
+        leans[(x, y)] = relief_at(picture.words, x + 256, y + 256).rg()
       }
     }
   }
@@ -32,7 +32,7 @@ test "a deep puddle is drawn as a smooth dome, at full speed and when it's pause
   // This is to 5, 10, 20 and 40 seconds, and the odd steps catch the sweep at each of its corners.
   for steps in [301, 301, 601, 1201] {
     stream_for(edit painting, steps, thick_stream())
-    for picture in [painting.quick_picture(), painting.picture()] {
+    for picture in [painting.quick_picture(:white), painting.picture(:white)] {
       leans = leans_in(picture)
       expect leans.size > 1500
       for (x, y), lean in leans {

@@ -31,7 +31,7 @@ pub fn Scene.draw(
   setup: Setup,
   viewing: Viewing,
 ) {
-  @face.load(world.card_picture(viewing), world.paper, viewing.fades_dry)
+  @face.load(world.card_picture(viewing), viewing.fades_dry)
   @load_finished(world.gallery)
 
   graphics.resize_to_display(canvas)
@@ -56,8 +56,6 @@ pub fn Scene.draw(
 fn Scene.load_finished(edit self, gallery: Gallery) {
   @finished.retain((number, _) => gallery.cards.any(card => card.number == number))
   for card in gallery.cards {
-    if not @finished.has(card.number) {
-      @finished[card.number] = Face.of_finished(card.picture, card.paper)
-    }
+    if not @finished.has(card.number) { @finished[card.number] = Face.still(card.picture) }
   }
 }

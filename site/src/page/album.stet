@@ -4,15 +4,16 @@ import storage
 import widgets/dialog
 import widgets/toasts
 import ../card_name { Name }
-import ../gallery { Finished, Paper }
+import ../gallery { Finished }
 import ../kept { Kept }
+import ../picture { Picture }
 import ../rules/card { Tally }
 import ../shelf
 import ./keeping
 import ./motor { speed_in_words }
 
-// What's shown of a kept card. `picture` is laid out as surface.stet says.
-pub data Summary { picture: List<u32>, paper: Paper, tally: Tally, speed: Text, at: Moment }
+// What's shown of a kept card.
+pub data Summary { picture: Picture, tally: Tally, speed: Text, at: Moment }
 
 // `packed` is the card's file, from which it's put back.
 pub type Reading = waiting | unreadable | sound(summary: Summary, packed: List<u8>)
@@ -126,8 +127,7 @@ fn read(found: List<u8>?) -> Reading? {
   card = try await shelf.unpack(packed)
   painting = try card.open()
   summary = Summary {
-    picture: painting.picture(),
-    paper: card.paper,
+    picture: painting.picture(card.paper),
     tally: painting.tally(),
     speed: speed_in_words(card.rpm, card.is_reversed),
     at: card.at,

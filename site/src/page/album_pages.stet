@@ -85,12 +85,7 @@ pub view Album(has_gpu: Bool, on.put_back: Kept) {
                 aria-label="See counter card {k + 1}"
                 on.click={@chosen = :finished(card.number)}
               >
-                <Portrait
-                  picture={card.picture}
-                  paper={card.paper}
-                  side={portrait.small}
-                  has_gpu={has_gpu}
-                />
+                <Portrait picture={card.picture} side={portrait.small} has_gpu={has_gpu}/>
               </button>
               <small>{whose(card)}</small>
             </li>
@@ -113,12 +108,7 @@ pub view Album(has_gpu: Bool, on.put_back: Kept) {
         <button class="primary" disabled={not has_gpu} on.click={await put_back(packed)}>
           "Put on the turntable"
         </button>
-        <SaveButton
-          picture={summary.picture}
-          paper={summary.paper}
-          name={album.name_of(entry.key)}
-          has_gpu={has_gpu}
-        />
+        <SaveButton picture={summary.picture} name={album.name_of(entry.key)} has_gpu={has_gpu}/>
         <button class="ghost" on.click={album.ask_to_remove(entry.key)}>"Remove"</button>
       </KeptPage>
     }
@@ -150,12 +140,7 @@ view KeptTile(entry: Entry, nth: Int, has_gpu: Bool, is_ticked: Bool, on.see, on
       }
       :sound(summary, _) => {
         <button class="plain" aria-label="See card {nth}" on.click={on.see()}>
-          <Portrait
-            picture={summary.picture}
-            paper={summary.paper}
-            side={portrait.small}
-            has_gpu={has_gpu}
-          />
+          <Portrait picture={summary.picture} side={portrait.small} has_gpu={has_gpu}/>
         </button>
         <Caption name={album.name_of(entry.key)} summary={summary}/>
         <label>
@@ -211,12 +196,7 @@ view KeptPage(card: Str, name: Name?, summary: Summary, has_gpu: Bool, on.close,
     on.keydown.escape={drop_typing(event)}
   >
     <section class="large">
-      <Portrait
-        picture={summary.picture}
-        paper={summary.paper}
-        side={portrait.large}
-        has_gpu={has_gpu}
-      />
+      <Portrait picture={summary.picture} side={portrait.large} has_gpu={has_gpu}/>
       <div class="details">
         <Counts tally={summary.tally}/>
         <div class="row">children()</div>
@@ -239,12 +219,7 @@ view PairPage(left: Compared, right: Compared, has_gpu: Bool, on.close) {
 
 view Figure(name: Name?, summary: Summary, has_gpu: Bool) {
   <figure>
-    <Portrait
-      picture={summary.picture}
-      paper={summary.paper}
-      side={portrait.large}
-      has_gpu={has_gpu}
-    />
+    <Portrait picture={summary.picture} side={portrait.large} has_gpu={has_gpu}/>
     <figcaption><Caption name={name} summary={summary}/></figcaption>
   </figure>
 }
@@ -252,11 +227,11 @@ view Figure(name: Name?, summary: Summary, has_gpu: Bool) {
 view FinishedPage(card: Finished, has_gpu: Bool, on.close) {
   <Overleaf title="On the counter" note={whose(card)} on.close={on.close()}>
     <section class="large">
-      <Portrait picture={card.picture} paper={card.paper} side={portrait.large} has_gpu={has_gpu}/>
+      <Portrait picture={card.picture} side={portrait.large} has_gpu={has_gpu}/>
       <div class="details">
         <p>"Only the picture of a finished card is left, and only until the page is closed."</p>
         <div class="row">
-          <SaveButton picture={card.picture} paper={card.paper} has_gpu={has_gpu}/>
+          <SaveButton picture={card.picture} has_gpu={has_gpu}/>
         </div>
       </div>
     </section>

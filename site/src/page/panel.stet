@@ -1,5 +1,5 @@
 // The controls beside the turntable.
-import ../gallery { Paper }
+import ../picture { Paper }
 import ../rules/paint { Body, Pigment }
 import ../setup { Setup, Spout }
 import ../viewing { Pace, Viewing }

@@ -5,19 +5,19 @@ import graphics { Extent }
 import widgets/toasts
 import ../card_name { Name }
 import ../drawing/cards
-import ../gallery { Paper }
+import ../picture { Picture }
 
 pub const small: Extent = 320
 pub const large: Extent = 1024
 
 // Once it's drawn, it outlasts losing the GPU. Give it a key if its card may change.
-pub view Portrait(picture: List<u32>, paper: Paper, side: Extent, has_gpu: Bool) {
+pub view Portrait(picture: Picture, side: Extent, has_gpu: Bool) {
   var canvas: HTMLCanvasElement? = none
 
   task paint {
     run while has_gpu and @canvas is some(canvas)
 
-    pixels = await cards.portrait(picture, paper, side)
+    pixels = await cards.portrait(picture, side)
     if canvas.get_context("2d") is some(pen) { pen.put_image_data(pixels, 0, 0) }
   }
 
@@ -25,26 +25,23 @@ pub view Portrait(picture: List<u32>, paper: Paper, side: Extent, has_gpu: Bool)
     width={side}
     height={side}
     role="img"
-    aria-label="A painted {paper.name} card"
+    aria-label="A painted {picture.paper.name} card"
     on.mount={@canvas = element}
   ></canvas>
 }
 
-pub view SaveButton(picture: List<u32>, paper: Paper, name: Name? = none, has_gpu: Bool) {
-  <button
-    disabled={not has_gpu}
-    on.click={await save(picture, paper, card_name.picture_file(name))}
-  >
+pub view SaveButton(picture: Picture, name: Name? = none, has_gpu: Bool) {
+  <button disabled={not has_gpu} on.click={await save(picture, card_name.picture_file(name))}>
     "Save picture"
   </button>
 }
 
-fn save(picture: List<u32>, paper: Paper, file_name: Text) {
+fn save(picture: Picture, file_name: Text) {
   claim Files.download called or toasts.show called
 
   // Work on a GPU that's lost never ends.
   drawn = await race(
-    () => await png_of(picture, paper),
+    () => await png_of(picture),
     () => {
       await gpu.lost()
       none
@@ -58,9 +55,9 @@ fn save(picture: List<u32>, paper: Paper, file_name: Text) {
   }
 }
 
-fn png_of(picture: List<u32>, paper: Paper) -> Blob? {
+fn png_of(picture: Picture) -> Blob? {
   sheet = OffscreenCanvas(large, large)
   pen = try sheet.get_context("2d")
-  pen.put_image_data(await cards.portrait(picture, paper, large), 0, 0)
+  pen.put_image_data(await cards.portrait(picture, large), 0, 0)
   await sheet.convert_to_blob(type: "image/png") catch _ { none }
 }

@@ -1,8 +1,9 @@
 // Which cards go to the counter, and what they look like there.
 import shading { Vec2, vec2 }
 import ../owner { Owner }
+import ../picture { specks_in }
 import ../setup { Setup }
-import ../world { Rig, attended, specks_in, squirted }
+import ../world { Rig, attended, squirted }
 
 test "a card with no paint on it isn't kept" {
   var rig = Rig()
@@ -19,7 +20,7 @@ test "a finished card keeps its own paper and its picture, even if it's all dry"
   rig.world.change_card(:black)
   rig.run(90)
   [card] = rig.world.gallery.cards else panic("there should be one card")
-  expect card.paper == :white and card.picture == picture and rig.marks().is_empty()
+  expect card.picture.paper == :white and card.picture == picture and rig.marks().is_empty()
 }
 
 test "a card that's lifted just after a pour keeps all of that paint" {

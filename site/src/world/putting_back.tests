@@ -57,7 +57,7 @@ test "one wet card can be put back twice, and tried at two speeds" {
     }
   }
 
-  expect opened(stopped).tally() == tally and opened(stopped).picture() == picture
+  expect opened(stopped).tally() == tally and opened(stopped).picture(stopped.paper) == picture
 }
 
 fn half_a_second_after_a_drop() -> Rig {

@@ -2,6 +2,7 @@
 import shading { vec2 }
 import ../bottle { Hand }
 import ../owner { Owner }
+import ../picture { cell_in }
 import ../rules/grid
 import ../rules/spin
 import ../setup { Setup, Spout }
@@ -48,7 +49,8 @@ test "the viewer's stream lands only where it's aimed, whatever the attendant wa
   after = rig.picture()
   expect after != before
   for place in 0..grid.cell_count {
-    if after[2 * place + 1] != before[2 * place + 1] {
+    (was, now) = (cell_in(before.words, place), cell_in(after.words, place))
+    if (now.wet_depth, now.dried_depth) != (was.wet_depth, was.dried_depth) {
       expect (rig.world.turntable.to_scene(spin.position_of(place)) - aim).length() < 0.017
     }
   }
