@@ -1,16 +1,15 @@
 // The page: it passes the viewer's wishes to the world, and draws the world on each frame.
 import browser
-import gpu
 import router
 import site
 import widgets/dialog
 import widgets/toasts
 import ./bottle { Hand }
-import ./drawing/scene { Scene }
 import ./kept { Kept }
 import ./page/album
 import ./page/album_pages { Album }
 import ./page/counts { Counts }
+import ./page/display
 import ./page/keeping
 import ./page/keys
 import ./page/panel { Panel }
@@ -39,8 +38,6 @@ const ms_between_counts = 200.0
 // The attendant has already begun when the page opens, so that there's something to see.
 const head_start_frames = 215
 
-var lacks_gpu = false
-var drawing: Scene? = none
 var setup = Setup {}
 var viewing = Viewing {}
 var tally = Tally {}
@@ -51,33 +48,17 @@ type Wish = new_card(Paper) | keep(Setup) | show_counter | put_back(Kept)
 var wishes: List<Wish> = []
 var has_world = false
 live is_keeping = keeping.store.running or @wishes.any(wish => wish is :keep(_))
-live has_gpu = @drawing is not none
 
 // Someone who has asked for less motion starts with a clean card, and no attendant.
 var is_attended = not Window.matches_media("(prefers-reduced-motion: reduce)")
 var remark = ""
-
-// A browser may take its GPU away, as after a long sleep, and then have none for a while.
-task find_gpu {
-  loop {
-    @lacks_gpu = not await gpu.start()
-    if not @lacks_gpu {
-      stage.forget_press()
-      @drawing = Scene()
-      await gpu.lost()
-      @drawing = none
-    }
-
-    await sleep(2s)
-  }
-}
 
 // The world waits while the album hides it, and while there's no GPU, so that the painting is still
 // there when one comes back. World.wait says how those differ from a pause.
 task play {
   run while stage.screen is some(canvas)
 
-  while @drawing is none { await sleep(20ms) }
+  while not display.has_gpu { await sleep(20ms) }
 
   var world = World(u16(Random.below(65_536)), @setup)
   @has_world = true
@@ -92,9 +73,9 @@ task play {
     seconds = F32(min((now - last_frame) / 1000.0, longest_frame))
     last_frame = now
     grant_wishes(edit world)
-    if not album.is_open and edit @drawing is some(drawn) {
+    if display.has_gpu and not album.is_open {
       advance(edit world, seconds, stage.take_hand())
-      drawn.draw(canvas, world, @setup, @viewing)
+      display.draw(canvas, world, @setup, @viewing)
     } else {
       world.wait()
     }
@@ -164,7 +145,7 @@ fn advance(edit world: World, seconds: F32, hand: Hand?) {
 view Page() {
   <main class="booth dark" on.keydown={press(event)}>
     <Stage on.nudge={@setup.nudge(value)}>
-      if @lacks_gpu { <p role="alert">"This page needs WebGPU."</p> }
+      if display.lacks_gpu { <p role="alert">"This page needs WebGPU."</p> }
     </Stage>
     <Panel
       is_attended={edit @is_attended}
@@ -178,7 +159,7 @@ view Page() {
       <Counts tally={@tally}/>
     </Panel>
     if album.is_open {
-      <Album has_gpu={@has_gpu} on.put_back={@wishes.push(:put_back(value))}/>
+      <Album on.put_back={@wishes.push(:put_back(value))}/>
     }
     <dialog.ConfirmDialog/>
     <toasts.ToastList/>

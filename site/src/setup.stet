@@ -10,6 +10,11 @@ pub table Spout | label: Str {
 pub const most_rpm = 90
 pub type Rpm = Int where 0 <= it <= most_rpm
 
+pub fn speed_in_words(rpm: Rpm, is_reversed: Bool) -> Text {
+  way = if is_reversed { "counterclockwise" } else { "clockwise" }
+  if rpm == 0 { "Stopped" } else { "{rpm} rpm, {way}" }
+}
+
 // Shifted any farther, in card radii, the card would scrape the guard.
 pub const most_shift: F32 = 0.3
 

@@ -8,9 +8,9 @@ import ../gallery { Finished }
 import ../kept { Kept }
 import ../picture { Picture }
 import ../rules/card { Tally }
+import ../setup { speed_in_words }
 import ../shelf
 import ./keeping
-import ./motor { speed_in_words }
 
 // What's shown of a kept card.
 pub data Summary { picture: Picture, tally: Tally, speed: Text, at: Moment }

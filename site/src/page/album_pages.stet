@@ -8,6 +8,7 @@ import ../kept { Kept }
 import ../shelf { most_cards }
 import ./album { Entry, Summary }
 import ./counts { Counts }
+import ./display
 import ./naming { NameForm }
 import ./portrait { Portrait, SaveButton }
 
@@ -16,7 +17,7 @@ type Chosen = kept(Text) | finished(Size) | both
 
 data Compared { name: Name?, summary: Summary }
 
-pub view Album(has_gpu: Bool, on.put_back: Kept) {
+pub view Album(on.put_back: Kept) {
   var chosen: Chosen? = none
   var ticked: List<Text> = []
   live pair = @ticked.filter_map(key => Compared {
@@ -54,7 +55,7 @@ pub view Album(has_gpu: Bool, on.put_back: Kept) {
       <button autofocus on.click={album.close()}>"Close"</button>
     </header>
     <section id="kept" aria-label="Kept cards" tabindex="-1">
-      if not has_gpu { <p>"The pictures need WebGPU."</p> }
+      if not display.has_gpu { <p>"The pictures need WebGPU."</p> }
       if album.listing == :refused or album.are_names_refused {
         <p role="alert">"The browser won't open its storage."</p>
       }
@@ -66,7 +67,6 @@ pub view Album(has_gpu: Bool, on.put_back: Kept) {
           <KeptTile
             entry={entry}
             nth={k + 1}
-            has_gpu={has_gpu}
             is_ticked={@ticked.has(entry.key)}
             on.see={@chosen = :kept(entry.key)}
             on.tick={tick(entry.key, value)}
@@ -85,7 +85,7 @@ pub view Album(has_gpu: Bool, on.put_back: Kept) {
                 aria-label="See counter card {k + 1}"
                 on.click={@chosen = :finished(card.number)}
               >
-                <Portrait picture={card.picture} side={portrait.small} has_gpu={has_gpu}/>
+                <Portrait picture={card.picture} side={portrait.small}/>
               </button>
               <small>{whose(card)}</small>
             </li>
@@ -102,23 +102,22 @@ pub view Album(has_gpu: Bool, on.put_back: Kept) {
         card={entry.key}
         name={album.name_of(entry.key)}
         summary={summary}
-        has_gpu={has_gpu}
         on.close={@chosen = none}
       >
-        <button class="primary" disabled={not has_gpu} on.click={await put_back(packed)}>
+        <button class="primary" disabled={not display.has_gpu} on.click={await put_back(packed)}>
           "Put on the turntable"
         </button>
-        <SaveButton picture={summary.picture} name={album.name_of(entry.key)} has_gpu={has_gpu}/>
+        <SaveButton picture={summary.picture} name={album.name_of(entry.key)}/>
         <button class="ghost" on.click={album.ask_to_remove(entry.key)}>"Remove"</button>
       </KeptPage>
     }
   }
   if @chosen == :both and @pair is [left, right] {
-    <PairPage left={left} right={right} has_gpu={has_gpu} on.close={@chosen = none}/>
+    <PairPage left={left} right={right} on.close={@chosen = none}/>
   }
   for card in album.counter key card.number {
     if @chosen == :finished(card.number) {
-      <FinishedPage card={card} has_gpu={has_gpu} on.close={@chosen = none}/>
+      <FinishedPage card={card} on.close={@chosen = none}/>
     }
   }
 }
@@ -127,7 +126,7 @@ fn whose(card: Finished) -> Str {
   if card.owner == :viewer { "Yours" } else { "The attendant's" }
 }
 
-view KeptTile(entry: Entry, nth: Int, has_gpu: Bool, is_ticked: Bool, on.see, on.tick: Bool) {
+view KeptTile(entry: Entry, nth: Int, is_ticked: Bool, on.see, on.tick: Bool) {
   <li>
     match entry.reading {
       :waiting => <div class="blank" aria-busy="true">"Opening…"</div>
@@ -140,7 +139,7 @@ view KeptTile(entry: Entry, nth: Int, has_gpu: Bool, is_ticked: Bool, on.see, on
       }
       :sound(summary, _) => {
         <button class="plain" aria-label="See card {nth}" on.click={on.see()}>
-          <Portrait picture={summary.picture} side={portrait.small} has_gpu={has_gpu}/>
+          <Portrait picture={summary.picture} side={portrait.small}/>
         </button>
         <Caption name={album.name_of(entry.key)} summary={summary}/>
         <label>
@@ -179,7 +178,7 @@ view Overleaf(title: Str, note: Str, name: Name? = none, on.close, children: vie
   </dialog.Dialog>
 }
 
-view KeptPage(card: Str, name: Name?, summary: Summary, has_gpu: Bool, on.close, children: view()) {
+view KeptPage(card: Str, name: Name?, summary: Summary, on.close, children: view()) {
   var typed: Text? = none
 
   // Escape only closes the page if there's nothing to drop.
@@ -196,7 +195,7 @@ view KeptPage(card: Str, name: Name?, summary: Summary, has_gpu: Bool, on.close,
     on.keydown.escape={drop_typing(event)}
   >
     <section class="large">
-      <Portrait picture={summary.picture} side={portrait.large} has_gpu={has_gpu}/>
+      <Portrait picture={summary.picture} side={portrait.large}/>
       <div class="details">
         <Counts tally={summary.tally}/>
         <div class="row">children()</div>
@@ -206,32 +205,32 @@ view KeptPage(card: Str, name: Name?, summary: Summary, has_gpu: Bool, on.close,
   </Overleaf>
 }
 
-view PairPage(left: Compared, right: Compared, has_gpu: Bool, on.close) {
+view PairPage(left: Compared, right: Compared, on.close) {
   <Overleaf title="Side by side" note="" on.close={on.close()}>
     <section class="both">
-      <Figure name={left.name} summary={left.summary} has_gpu={has_gpu}/>
-      <Figure name={right.name} summary={right.summary} has_gpu={has_gpu}/>
+      <Figure name={left.name} summary={left.summary}/>
+      <Figure name={right.name} summary={right.summary}/>
       <Counts title="On the left" tally={left.summary.tally}/>
       <Counts title="On the right" tally={right.summary.tally}/>
     </section>
   </Overleaf>
 }
 
-view Figure(name: Name?, summary: Summary, has_gpu: Bool) {
+view Figure(name: Name?, summary: Summary) {
   <figure>
-    <Portrait picture={summary.picture} side={portrait.large} has_gpu={has_gpu}/>
+    <Portrait picture={summary.picture} side={portrait.large}/>
     <figcaption><Caption name={name} summary={summary}/></figcaption>
   </figure>
 }
 
-view FinishedPage(card: Finished, has_gpu: Bool, on.close) {
+view FinishedPage(card: Finished, on.close) {
   <Overleaf title="On the counter" note={whose(card)} on.close={on.close()}>
     <section class="large">
-      <Portrait picture={card.picture} side={portrait.large} has_gpu={has_gpu}/>
+      <Portrait picture={card.picture} side={portrait.large}/>
       <div class="details">
         <p>"Only the picture of a finished card is left, and only until the page is closed."</p>
         <div class="row">
-          <SaveButton picture={card.picture} has_gpu={has_gpu}/>
+          <SaveButton picture={card.picture}/>
         </div>
       </div>
     </section>

@@ -1,14 +1,9 @@
 // The turntable's controls: its speed, its direction and where the card sits on it.
 import icons { Icon }
 import shading { Vec2, vec2 }
-import ../setup { Rpm, Setup, most_rpm, most_shift }
+import ../setup { Setup, most_rpm, most_shift, speed_in_words }
 import ./parts { Drag }
 import ./taps { Tappable }
-
-pub fn speed_in_words(rpm: Rpm, is_reversed: Bool) -> Text {
-  way = if is_reversed { "counterclockwise" } else { "clockwise" }
-  if rpm == 0 { "Stopped" } else { "{rpm} rpm, {way}" }
-}
 
 pub view Motor(edit setup: Setup) {
   live percent = (@setup.shift.length() * 100).to_fixed(0)

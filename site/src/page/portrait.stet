@@ -6,16 +6,17 @@ import widgets/toasts
 import ../card_name { Name }
 import ../drawing/cards
 import ../picture { Picture }
+import ./display
 
 pub const small: Extent = 320
 pub const large: Extent = 1024
 
 // Once it's drawn, it outlasts losing the GPU. Give it a key if its card may change.
-pub view Portrait(picture: Picture, side: Extent, has_gpu: Bool) {
+pub view Portrait(picture: Picture, side: Extent) {
   var canvas: HTMLCanvasElement? = none
 
   task paint {
-    run while has_gpu and @canvas is some(canvas)
+    run while display.has_gpu and @canvas is some(canvas)
 
     pixels = await cards.portrait(picture, side)
     if canvas.get_context("2d") is some(pen) { pen.put_image_data(pixels, 0, 0) }
@@ -30,8 +31,11 @@ pub view Portrait(picture: Picture, side: Extent, has_gpu: Bool) {
   ></canvas>
 }
 
-pub view SaveButton(picture: Picture, name: Name? = none, has_gpu: Bool) {
-  <button disabled={not has_gpu} on.click={await save(picture, card_name.picture_file(name))}>
+pub view SaveButton(picture: Picture, name: Name? = none) {
+  <button
+    disabled={not display.has_gpu}
+    on.click={await save(picture, card_name.picture_file(name))}
+  >
     "Save picture"
   </button>
 }
