@@ -12,23 +12,33 @@ import ../setup { speed_in_words }
 import ../shelf
 import ./keeping
 
-// What's shown of a kept card.
-pub data Summary { picture: Picture, tally: Tally, speed: Text, at: Moment }
+// What's found in a sound card's file. `packed` is the file itself, from which it's put back.
+pub data Summary { picture: Picture, tally: Tally, speed: Text, at: Moment, packed: List<u8> }
+pub type Reading = waiting | unreadable | sound(Summary)
 
-// `packed` is the card's file, from which it's put back.
-pub type Reading = waiting | unreadable | sound(summary: Summary, packed: List<u8>)
-pub data Entry { key key: Text, reading: Reading }
+// One of the album's places. `key` is what its card is stored under.
+pub data Entry { key key: Text, name: Name?, reading: Reading }
+
+// An entry that has been read and is sound.
+pub data KeptCard { key: Text, name: Name?, summary: Summary }
+
+pub fn Entry.card(self) -> KeptCard? {
+  if @reading is :sound(summary) { KeptCard { key: @key, name: @name, summary } } else { none }
+}
 
 pub type Listing = waiting | listed | refused
 
 pub var is_open = false
 pub var listing = Listing.waiting
-pub var entries: List<Entry> = []
 pub var counter: List<Finished> = []
 
-// By each card's key. They're read apart from the cards, which are far larger.
+// Both are by each card's key, and the readings are newest first. The names are read apart from the
+// cards, which are far larger.
+var readings = Map<Text, Reading>()
 var names = Map<Text, Name>()
 pub var are_names_refused = false
+
+pub live entries = @readings.map((key, reading) => Entry { key, name: @names.get(key), reading })
 
 var changes = 0
 var name_changes = 0
@@ -40,6 +50,15 @@ pub fn close() { (@is_open, @counter) = (false, []) }
 
 pub fn show_counter(cards: [Finished]) {
   if @is_open { @counter = cards.sorted_by(card => card.number).reversed() }
+}
+
+// Gives none for a card that can't be read or has gone, as when another tab has removed it.
+pub fn kept_card(key: Str) -> KeptCard? {
+  (try @entries.first_where(entry => entry.key == key)).card()
+}
+
+pub fn counter_card(number: Size) -> Finished? {
+  @counter.first_where(card => card.number == number)
 }
 
 pub action ask_to_remove(key: Text) {
@@ -61,7 +80,7 @@ pub action ask_to_remove(key: Text) {
 
 // Returns whether the name was stored.
 pub fn rename(key: Str, name: Name?) -> Bool {
-  claim before show_name(card, shown) { last shelf.set_name(card, shown) returned true }
+  claim before show_name(named, shown) { last shelf.set_name(named, shown) returned true }
 
   if not await shelf.set_name(key, name) {
     toasts.show("Naming failed: the browser couldn't store this name.", kind: :error)
@@ -79,8 +98,6 @@ fn show_name(key: Str, name: Name?) {
   if name is some(text) { @names[key] = text } else { _ = @names.swap_remove(key) }
 }
 
-pub fn name_of(key: Str) -> Name? { @names.get(key) }
-
 task read_names {
   run while @is_open
   restart on @name_changes
@@ -96,42 +113,33 @@ task read_cards {
   restart on @changes, keeping.store.running
 
   files = await shelf.files() else {
-    (@listing, @entries) = (:refused, [])
+    (@listing, @readings) = (:refused, Map())
     return
   }
 
   // So that a named card is never listed without its name.
   await until not read_names.running
-  @entries = files.map(((key, _)) => Entry { key, reading: reading_of(key) })
+  @readings = Map.of(files, ((key, _)) => (key, reading_of(key)))
   @listing = :listed
   for (key, file) in files {
     found = await Files.read_bytes(file)
-    if reading_of(key) is :sound(_, packed) and found == packed { continue }
+    if reading_of(key) is :sound(summary) and found == summary.packed { continue }
     reading = await read(found) else :unreadable
-    for edit entry in @entries {
-      if entry.key == key { entry.reading = copy reading }
-    }
+    @readings[key] = reading
   }
 }
 
-fn reading_of(key: Str) -> Reading {
-  @entries.first_where(entry => entry.key == key)?.reading else :waiting
-}
-
-pub fn summary_of(key: Str) -> Summary? {
-  if reading_of(key) is :sound(summary, _) { summary } else { none }
-}
+fn reading_of(key: Str) -> Reading { @readings.get(key) else :waiting }
 
 fn read(found: List<u8>?) -> Reading? {
   packed = try found
   card = try await shelf.unpack(packed)
   painting = try card.open()
-  summary = Summary {
+  :sound(Summary {
     picture: painting.picture(card.paper),
     tally: painting.tally(),
     speed: speed_in_words(card.rpm, card.is_reversed),
     at: card.at,
-  }
-
-  :sound(summary, packed)
+    packed,
+  })
 }

@@ -6,7 +6,7 @@ import ../card_name { Name }
 import ../gallery { Finished }
 import ../kept { Kept }
 import ../shelf { most_cards }
-import ./album { Entry, Summary }
+import ./album { Entry, KeptCard }
 import ./counts { Counts }
 import ./display
 import ./naming { NameForm }
@@ -15,20 +15,15 @@ import ./portrait { Portrait, SaveButton }
 // A kept card by its key, one from the counter by its number, or the two that are ticked.
 type Chosen = kept(Text) | finished(Size) | both
 
-data Compared { name: Name?, summary: Summary }
-
 pub view Album(on.put_back: Kept) {
   var chosen: Chosen? = none
   var ticked: List<Text> = []
-  live pair = @ticked.filter_map(key => Compared {
-    name: album.name_of(key),
-    summary: try album.summary_of(key),
-  })
+  live pair = @ticked.filter_map(key => album.kept_card(key))
 
   // A third tick takes the place of the first.
   fn tick(key: Str, is_ticked: Bool) {
     @chosen = none
-    @ticked.retain(other => other != key and album.summary_of(other) is not none)
+    @ticked.retain(other => other != key and album.kept_card(other) is not none)
     if is_ticked { @ticked.push(key) }
     if @ticked.size > 2 { _ = @ticked.remove(0) }
   }
@@ -96,29 +91,24 @@ pub view Album(on.put_back: Kept) {
   </dialog.Dialog>
 
   // Another tab may remove a card while it's shown here.
-  for entry in album.entries {
-    if @chosen == :kept(entry.key) and entry.reading is :sound(summary, packed) {
-      <KeptPage
-        card={entry.key}
-        name={album.name_of(entry.key)}
-        summary={summary}
-        on.close={@chosen = none}
+  if @chosen is some(:kept(key)) and album.kept_card(key) is some(card) {
+    <KeptPage key={key} card={card} on.close={@chosen = none}>
+      <button
+        class="primary"
+        disabled={not display.has_gpu}
+        on.click={await put_back(card.summary.packed)}
       >
-        <button class="primary" disabled={not display.has_gpu} on.click={await put_back(packed)}>
-          "Put on the turntable"
-        </button>
-        <SaveButton picture={summary.picture} name={album.name_of(entry.key)}/>
-        <button class="ghost" on.click={album.ask_to_remove(entry.key)}>"Remove"</button>
-      </KeptPage>
-    }
+        "Put on the turntable"
+      </button>
+      <SaveButton picture={card.summary.picture} name={card.name}/>
+      <button class="ghost" on.click={album.ask_to_remove(key)}>"Remove"</button>
+    </KeptPage>
   }
   if @chosen == :both and @pair is [left, right] {
     <PairPage left={left} right={right} on.close={@chosen = none}/>
   }
-  for card in album.counter key card.number {
-    if @chosen == :finished(card.number) {
-      <FinishedPage card={card} on.close={@chosen = none}/>
-    }
+  if @chosen is some(:finished(number)) and album.counter_card(number) is some(card) {
+    <FinishedPage key={number} card={card} on.close={@chosen = none}/>
   }
 }
 
@@ -128,30 +118,28 @@ fn whose(card: Finished) -> Str {
 
 view KeptTile(entry: Entry, nth: Int, is_ticked: Bool, on.see, on.tick: Bool) {
   <li>
-    match entry.reading {
-      :waiting => <div class="blank" aria-busy="true">"Opening…"</div>
-      :unreadable => {
-        <div class="blank">"Unreadable"</div>
-        <CardName name={album.name_of(entry.key)}/>
-        <button aria-label="Remove card {nth}" on.click={album.ask_to_remove(entry.key)}>
-          "Remove"
-        </button>
-      }
-      :sound(summary, _) => {
-        <button class="plain" aria-label="See card {nth}" on.click={on.see()}>
-          <Portrait picture={summary.picture} side={portrait.small}/>
-        </button>
-        <Caption name={album.name_of(entry.key)} summary={summary}/>
-        <label>
-          <input
-            type="checkbox"
-            aria-label="Compare card {nth}"
-            checked={is_ticked}
-            on.change={on.tick(checked)}
-          />
-          "Compare"
-        </label>
-      }
+    if entry.card() is some(card) {
+      <button class="plain" aria-label="See card {nth}" on.click={on.see()}>
+        <Portrait picture={card.summary.picture} side={portrait.small}/>
+      </button>
+      <Caption card={card}/>
+      <label>
+        <input
+          type="checkbox"
+          aria-label="Compare card {nth}"
+          checked={is_ticked}
+          on.change={on.tick(checked)}
+        />
+        "Compare"
+      </label>
+    } else if entry.reading is :waiting {
+      <div class="blank" aria-busy="true">"Opening…"</div>
+    } else {
+      <div class="blank">"Unreadable"</div>
+      <CardName name={entry.name}/>
+      <button aria-label="Remove card {nth}" on.click={album.ask_to_remove(entry.key)}>
+        "Remove"
+      </button>
     }
   </li>
 }
@@ -160,10 +148,10 @@ view CardName(name: Name?) {
   if name is some(text) { <bdi class="name">{text}</bdi> }
 }
 
-view Caption(name: Name?, summary: Summary) {
-  <CardName name={name}/>
-  <strong>{summary.speed}</strong>
-  <small>{locale.date_time(summary.at)}</small>
+view Caption(card: KeptCard) {
+  <CardName name={card.name}/>
+  <strong>{card.summary.speed}</strong>
+  <small>{locale.date_time(card.summary.at)}</small>
 }
 
 view Overleaf(title: Str, note: Str, name: Name? = none, on.close, children: view(), ...dialog) {
@@ -178,7 +166,7 @@ view Overleaf(title: Str, note: Str, name: Name? = none, on.close, children: vie
   </dialog.Dialog>
 }
 
-view KeptPage(card: Str, name: Name?, summary: Summary, on.close, children: view()) {
+view KeptPage(card: KeptCard, on.close, children: view()) {
   var typed: Text? = none
 
   // Escape only closes the page if there's nothing to drop.
@@ -188,38 +176,38 @@ view KeptPage(card: Str, name: Name?, summary: Summary, on.close, children: view
   }
 
   <Overleaf
-    name={name}
-    title={summary.speed}
-    note="Kept {locale.date_time(summary.at)}"
+    name={card.name}
+    title={card.summary.speed}
+    note="Kept {locale.date_time(card.summary.at)}"
     on.close={on.close()}
     on.keydown.escape={drop_typing(event)}
   >
     <section class="large">
-      <Portrait picture={summary.picture} side={portrait.large}/>
+      <Portrait picture={card.summary.picture} side={portrait.large}/>
       <div class="details">
-        <Counts tally={summary.tally}/>
+        <Counts tally={card.summary.tally}/>
         <div class="row">children()</div>
-        <NameForm card={card} name={name} typed={edit @typed}/>
+        <NameForm card={card} typed={edit @typed}/>
       </div>
     </section>
   </Overleaf>
 }
 
-view PairPage(left: Compared, right: Compared, on.close) {
+view PairPage(left: KeptCard, right: KeptCard, on.close) {
   <Overleaf title="Side by side" note="" on.close={on.close()}>
     <section class="both">
-      <Figure name={left.name} summary={left.summary}/>
-      <Figure name={right.name} summary={right.summary}/>
+      <Figure card={left}/>
+      <Figure card={right}/>
       <Counts title="On the left" tally={left.summary.tally}/>
       <Counts title="On the right" tally={right.summary.tally}/>
     </section>
   </Overleaf>
 }
 
-view Figure(name: Name?, summary: Summary) {
+view Figure(card: KeptCard) {
   <figure>
-    <Portrait picture={summary.picture} side={portrait.large}/>
-    <figcaption><Caption name={name} summary={summary}/></figcaption>
+    <Portrait picture={card.summary.picture} side={portrait.large}/>
+    <figcaption><Caption card={card}/></figcaption>
   </figure>
 }
 

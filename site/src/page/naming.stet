@@ -1,9 +1,9 @@
 // Where a kept card's name is typed.
-import ../card_name { Name, most_characters }
-import ./album
+import ../card_name { most_characters }
+import ./album { KeptCard }
 
-// `card` is its key. While `typed` is none, the field follows the stored name.
-pub view NameForm(card: Str, name: Name?, edit typed: Text?) {
+// While `typed` is none, the field follows the stored name.
+pub view NameForm(card: KeptCard, edit typed: Text?) {
   var refused: Text? = none
   live is_too_long = @typed is not none and @typed == @refused
 
@@ -15,7 +15,7 @@ pub view NameForm(card: Str, name: Name?, edit typed: Text?) {
     }
 
     // More may have been typed meanwhile.
-    if await album.rename(card, wanted) and @typed == text { @typed = none }
+    if await album.rename(card.key, wanted) and @typed == text { @typed = none }
   }
 
   // The message is above the field, since below it would be off a phone's screen.
@@ -32,7 +32,7 @@ pub view NameForm(card: Str, name: Name?, edit typed: Text?) {
       autocomplete="off"
       enterkeyhint="done"
       aria-invalid={@is_too_long}
-      value={@typed else name else ""}
+      value={@typed else card.name else ""}
       on.input={@typed = value}
     />
     <button>"Save name"</button>
