@@ -57,6 +57,16 @@ fn flat_color_at(words: [u32], x: Size, y: Size, paper: Rgb, fades_dry: Bool) ->
 fn height_of(cell: Cell) -> F32 { sqrt(F32(cell.wet_depth) + F32(cell.dried_depth) * 0.4) }
 fn height_at(words: [u32], x: Int, y: Int) -> F32 { height_of(cell_near(words, x, y)) }
 
+// Running paint has a faint grid of the sweep's tiles, which would show in a puddle's gloss.
+// Between these wet depths, the lean changes to one that spans a whole tile, which evens that out.
+const puddle_begins: F32 = 5000
+const puddle_depth: F32 = 9000
+
+// Between these, it changes to one that spans two. That rounds off a mound whose top is deeper than
+// the picture shows.
+const mound_begins: F32 = 25_000
+const mound_depth: F32 = 50_000
+
 // The lean is averaged over the cells around, and over more of them in a deep puddle.
 fn relief_at(words: [u32], x: Size, y: Size) -> Rgba {
   var lean = Vec2.zero(), wetness: F32 = 0
@@ -70,15 +80,13 @@ fn relief_at(words: [u32], x: Size, y: Size) -> Rgba {
     }
   }
 
-  // Running paint has a faint grid of the sweep's tiles, which spanning a whole one evens out.
-  // Spanning two rounds off a mound that's deeper than the picture shows.
   wet = F32(cell_near(words, x, y).wet_depth)
-  if wet > 5000 {
-    lean = lean.mix(lean_across(words, x, y, 1), smoothstep(5000, 9000, wet))
+  if wet > puddle_begins {
+    lean = lean.mix(lean_across(words, x, y, 1), smoothstep(puddle_begins, puddle_depth, wet))
   }
 
-  if wet > 25_000 {
-    lean = lean.mix(lean_across(words, x, y, 2), smoothstep(25_000, 50_000, wet))
+  if wet > mound_begins {
+    lean = lean.mix(lean_across(words, x, y, 2), smoothstep(mound_begins, mound_depth, wet))
   }
 
   rgba(lean.x * 0.11, lean.y * 0.11, wetness, 0)

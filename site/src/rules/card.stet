@@ -1,7 +1,7 @@
 // The card, and all the paint that has been poured over it. Other modules can only change a Card
 // through these methods, so its rules hold whatever they do.
 import ./flow { Depth, Film, Grain, NeighborCount, Pull, Steps }
-import ./grid { Direction, Place, cell_count, neighbor }
+import ./grid { Direction, Place, cell_count, neighbor, unit }
 import ./paint { Mix, PigmentNumber, Share, Stiffness, pigment_count, whole }
 
 part proofs/card
@@ -360,19 +360,15 @@ fn Card.outflows(self, from: Place, pull: Pull, steps: Steps) -> [Int; 8] {
 
   film = @film(from)
   runniness = film.runniness() * steps
-
-  // Paint at an edge isn't steered. It takes any way that's open, which draws it out into rays.
   is_in_sheet = Direction.all.all(toward => @depths[neighbor(from, toward)] > 0)
-  strength = pull.strength()
+  sheet = if is_in_sheet { some(pull.strength()) } else { none }
   var shares = [0; 8], total = 0
   for toward in Direction.all {
     to = neighbor(from, toward)
     excess = film.push(pull, toward, @depths[to]) - film.stiffness
     if excess > 0 and excess > @grip_at(to) {
-      steering = if is_in_sheet { film.steering(pull, strength, toward) } else { 0 }
-      drive =
-        (min(excess, film.most_excess(pull, toward, @depths[to])) + steering).clamp(0, 1 << 24)
-      shares[Int(toward)] = drive * runniness * toward.nearness / (1024 * 1024)
+      drive = film.drive(pull, sheet, toward, @depths[to])
+      shares[Int(toward)] = drive * runniness * toward.nearness / (unit * unit)
       total += shares[Int(toward)]
     }
   }

@@ -9,7 +9,11 @@ pub const card_radius = 252
 // Cells are numbered row by row, from the top left.
 pub type Place = Int where 0 <= it < cell_count
 
-// `nearness` is 1024 divided by the length of the step.
+// A fraction, such as a nearness or a cosine, is counted in 1,024 parts.
+pub const unit = 1 << unit_bits
+pub const unit_bits = 10
+
+// `nearness` is `unit` divided by the length of the step.
 pub table Direction | dx: i8 | dy: i8 | nearness: u16 {
   east              | 1      | 0      | 1024
   southeast         | 1      | 1      | 724
