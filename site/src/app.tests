@@ -8,6 +8,29 @@ import ./helpers/readings { controls, counts, invitation, remark }
 
 with test_tabs
 
+// The attendant may have left the card reversed or shifted, so this tries that too.
+test "the first painting in README.md comes out as it says" {
+  set_time_limit(240s)
+  tab = open_booth(is_attended: true)
+  tab.click("New white card")
+  if each(false, true) {
+    for choice in ["Thick", "Reverse"] { tab.click(choice) }
+    tab.press_in(css(".pad"), "up")
+  }
+
+  for choice in ["Red", "Thin", "Stream"] { tab.click(choice) }
+  tab.type("Speed", "60")
+  if not tab.is_disabled("Center") { tab.click("Center") }
+  wait(2s)
+  pour(tab, 0.25, 0, 2s)
+  draw(tab, after: 5s)
+  expect count_around(tab, 0.28, is_red) == 24 and count_around(tab, 0.15, is_paper) == 24
+  expect count_around(tab, 0.6, is_red) > 0 and count_around(tab, 0.6, is_paper) > 0
+
+  [red] = counts(tab) else panic("there should be one row")
+  expect 8_500_000 < red.poured < 9_500_000 and red.wet > 0 and red.dry > 0 and red.guard > 0
+}
+
 // What's drawn.
 
 test "a clean card lies in a tin bowl with a red lip" {
